@@ -1,0 +1,134 @@
+// One tank, a day at a time. Everything is counted in whole liters, so nothing is lost to rounding.
+
+pub const max_capacity = 1_000_000
+
+// The most is far above a record day's rain on the largest roof that the page accepts.
+pub type Liters = Int where 0 <= it <= 100_000_000
+
+pub type Capacity = Int where 1 <= it <= max_capacity, "Enter whole liters, from 1 to 1,000,000."
+
+pub type Start = full | empty
+
+pub data Tank { capacity: Capacity, start: Start }
+
+// What a day brings, whichever tank is there.
+pub data Day { collected: Liters, wanted: Liters }
+
+// What became of a day's water. `short` is what the family wanted and didn't get, and `level` is
+// what's left in the evening.
+pub data Outcome { collected: Liters, used: Liters, spilled: Liters, short: Liters, level: Liters }
+
+pub fn Tank.starting_water(self) -> Liters {
+  if @start == :full { @capacity } else { 0 }
+}
+
+// A tank that gives its last liter to a family who needed no more hasn't failed them.
+pub fn Outcome.is_empty_day(self) -> Bool { @short > 0 }
+
+// The rain comes first, and whatever doesn't fit spills before the family draws any. Of the two
+// possible orders, that's the one that never flatters a tank.
+pub fn pass_day(level: Liters, capacity: Capacity, day: Day) -> Outcome {
+  claim level + day.collected == result.used + result.spilled + result.level
+  claim result.collected == day.collected and result.used + result.short == day.wanted
+  claim result.level + result.used <= capacity
+
+  // Water spills only from a full tank, and the family goes short only with an empty one.
+  claim result.spilled == 0 or result.level + result.used == capacity
+  claim result.short == 0 or result.level == 0
+
+  held = min(level + day.collected, capacity)
+  used = min(held, day.wanted)
+
+  Outcome {
+    collected: day.collected,
+    used,
+    spilled: level + day.collected - held,
+    short: day.wanted - used,
+    level: held - used,
+  }
+}
+
+// What the tank holds once the first `count` days have passed.
+pub spec fn level_after(days: [Day], tank: Tank, count: Int) -> Liters {
+  require 0 <= count <= days.size
+  claim result <= tank.capacity
+  decreases count
+
+  if count == 0 { return tank.starting_water() }
+  pass_day(level_after(days, tank, count - 1), tank.capacity, days[count - 1]).level
+}
+
+pub spec fn outcome_on(days: [Day], tank: Tank, at: Int) -> Outcome {
+  require 0 <= at < days.size
+
+  pass_day(level_after(days, tank, at), tank.capacity, days[at])
+}
+
+pub spec fn empty_days_in(days: [Day], tank: Tank, count: Int) -> Int {
+  require 0 <= count <= days.size
+  claim 0 <= result <= count
+  claim (result == 0) == every at in 0..count { outcome_on(days, tank, at).short == 0 }
+  decreases count
+
+  if count == 0 { return 0 }
+  empty_days_in(days, tank, count - 1)
+    + if outcome_on(days, tank, count - 1).short > 0 { 1 } else { 0 }
+}
+
+// A tank's whole history.
+pub type Run {
+  pub readonly tank: Tank,
+  pub readonly outcomes: List<Outcome>,
+  pub readonly empty_days: Size,
+}
+  // Each day's water is accounted for.
+  claim every at, day in @outcomes {
+    opening = if at == 0 { @tank.starting_water() } else { @outcomes[at - 1].level }
+    opening + day.collected == day.used + day.spilled + day.level
+  }
+  claim @empty_days == @outcomes.count(day => day.short > 0)
+
+pub fn simulate(days: [Day], tank: Tank) -> Run {
+  claim result.tank == tank and result.outcomes.size == days.size
+  claim every at in 0..days.size { result.outcomes[at] == outcome_on(days, tank, at) }
+  claim result.empty_days == empty_days_in(days, tank, days.size)
+
+  var outcomes = List<Outcome>(), level = tank.starting_water(), empty_days = 0
+  for at, day in days {
+    invariant level == level_after(days, tank, at) and outcomes.size == at
+    invariant every done in 0..at { outcomes[done] == outcome_on(days, tank, done) }
+    invariant empty_days == empty_days_in(days, tank, at)
+    invariant empty_days == outcomes.count(done => done.short > 0)
+
+    outcome = pass_day(level, tank.capacity, day)
+    if outcome.is_empty_day() { empty_days += 1 }
+    level = outcome.level
+    outcomes.push(outcome)
+  }
+
+  Run { tank, outcomes, empty_days }
+}
+
+// The page calls a size sufficient only where this says so.
+pub fn Run.is_sufficient(self) -> Bool {
+  claim result == every day in @outcomes { day.short == 0 }
+
+  @empty_days == 0
+}
+
+// A larger tank is never empty on a day when a smaller one isn't, so it has no more empty days.
+pub proof fn a_larger_tank_is_never_worse(days: [Day], smaller: Tank, larger: Tank) {
+  require smaller.capacity <= larger.capacity and smaller.start == larger.start
+  claim simulate(days, larger).empty_days <= simulate(days, smaller).empty_days
+  claim every at in 0..days.size {
+    simulate(days, larger).outcomes[at].short <= simulate(days, smaller).outcomes[at].short
+  }
+
+  prove every count in 0..=days.size {
+    level_after(days, smaller, count) <= level_after(days, larger, count)
+  }
+
+  prove every count in 0..=days.size {
+    empty_days_in(days, larger, count) <= empty_days_in(days, smaller, count)
+  }
+}
