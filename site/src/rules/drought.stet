@@ -1,0 +1,98 @@
+// The stretch of days that demands the most storage, which is what sets the size of tank needed.
+// Engineers know the method as the sequent peak.
+import ./span { Span }
+import ./tank { Day, Tank }
+
+// The tank is brim full on the stretch's first day, and lowest on its last. `collected` leaves out
+// that first day's rain, which only tops the tank up.
+pub data Drought { span: Span, wanted: Int, collected: Int }
+
+pub fn Drought.storage(self) -> Int { @wanted - @collected }
+
+// The water that has to be in store on day `from`, for the family to get through to day `to`.
+spec fn storage_for(days: [Day], from: Int, to: Int) -> Int {
+  require 0 <= from < to <= days.size
+
+  days[from..to].sum(day => day.wanted) - days[from + 1..to].sum(day => day.collected)
+}
+
+// How far below its brim a bottomless tank would be, once `count` days have passed.
+spec fn depth_after(days: [Day], count: Int) -> Int {
+  require 0 <= count <= days.size
+  claim result >= 0
+  decreases count
+
+  if count == 0 { return 0 }
+  max(depth_after(days, count - 1) - days[count - 1].collected, 0) + days[count - 1].wanted
+}
+
+// Of two stretches that demand the same, this gives the earlier.
+pub fn worst_drought(days: [Day]) -> Drought {
+  require days.size > 0
+  spec from = result.span.from
+  spec to = result.span.to
+  claim from < to <= days.size
+  claim result.wanted == days[from..to].sum(day => day.wanted)
+  claim result.collected == days[from + 1..to].sum(day => day.collected)
+  claim result.storage() == depth_after(days, to)
+  claim every count in 0..=days.size { depth_after(days, count) <= result.storage() }
+
+  var current = beginning_on(0, days[0])
+  var worst = current
+  for at in 1..days.size {
+    invariant current.span.to == at and describes(current, days)
+    invariant worst.span.to <= at and describes(worst, days)
+    invariant every count in 0..=at { depth_after(days, count) <= worst.storage() }
+
+    day = days[at]
+    if day.collected >= current.storage() {
+      current = beginning_on(at, day)
+    } else {
+      current = Drought {
+        span: Span { from: current.span.from, to: at + 1 },
+        wanted: current.wanted + day.wanted,
+        collected: current.collected + day.collected,
+      }
+    }
+
+    if current.storage() > worst.storage() { worst = current }
+  }
+
+  worst
+}
+
+fn beginning_on(at: Size, day: Day) -> Drought {
+  Drought { span: Span { from: at, to: at + 1 }, wanted: day.wanted, collected: 0 }
+}
+
+spec fn describes(drought: Drought, days: [Day]) -> Bool {
+  (from, to) = (drought.span.from, drought.span.to)
+  from < to <= days.size
+    and drought.wanted == days[from..to].sum(day => day.wanted)
+    and drought.collected == days[from + 1..to].sum(day => day.collected)
+    and drought.storage() == depth_after(days, to)
+}
+
+pub proof fn no_stretch_demands_more(days: [Day], from: Int, to: Int) {
+  require 0 <= from < to <= days.size
+  claim storage_for(days, from, to) <= worst_drought(days).storage()
+
+  prove every end in from + 1..=to { storage_for(days, from, end) <= depth_after(days, end) }
+}
+
+// A tank that starts full never fails if it has the drought's storage, and fails with a liter less.
+pub proof fn the_drought_sets_the_size(days: [Day], full: Tank) {
+  require days.size > 0 and full.start == :full
+  claim tank.simulate(days, full).is_sufficient()
+    == (full.capacity >= worst_drought(days).storage())
+
+  if full.capacity >= worst_drought(days).storage() {
+    prove every count in 0..=days.size {
+      tank.level_after(days, full, count) == full.capacity - depth_after(days, count)
+    }
+  } else if tank.simulate(days, full).is_sufficient() {
+    prove every count in 0..=days.size {
+      tank.level_after(days, full, count) == full.capacity - depth_after(days, count)
+    }
+  }
+}
