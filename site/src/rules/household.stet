@@ -1,0 +1,66 @@
+// Turns rain on a roof, and the people under it, into liters collected and wanted.
+import ./holidays { Holiday }
+import ./rainfall { Rain, Record }
+import ./tank { Day, Liters, Tank }
+
+// Square meters. This leaves room above what can be entered, for trying larger roofs.
+pub type Area = Int where 1 <= it <= 10_000
+
+pub type Percent = Int where 1 <= it <= 100, "Enter a whole percentage, from 1 to 100."
+pub type DailyUse = Int where 1 <= it <= 10_000, "Enter whole liters, from 1 to 10,000."
+
+// The rest of the rain splashes off, dries up, or is let go to wash the roof.
+pub data Roof { area: Area, caught_percent: Percent }
+
+pub data Habits { term_use: DailyUse, holiday_use: DailyUse, holidays: List<Holiday> }
+
+// A day's rain and thirst, before any roof or tank is chosen.
+pub data Conditions { rain: Rain, wanted: Liters }
+
+// A millimeter on a square meter is a liter. A part of a liter is dropped, and never rounded up.
+pub fn Roof.collect(self, rain: Rain) -> Liters {
+  spec exact_times_10_000 = rain * @area * @caught_percent
+  claim result * 10_000 <= exact_times_10_000 < (result + 1) * 10_000
+
+  rain * @area * @caught_percent / 10_000
+}
+
+pub fn daily_conditions(record: Record, habits: Habits) -> List<Conditions> {
+  List.filled_by(record.rain.size, at => {
+    date = record.date_of(at)
+    is_holiday = habits.holidays.any(holiday => holiday.has(date))
+    Conditions {
+      rain: record.rain[at],
+      wanted: if is_holiday { habits.holiday_use } else { habits.term_use },
+    }
+  })
+}
+
+pub fn days_under(roof: Roof, conditions: [Conditions]) -> List<Day> {
+  conditions.map(day => Day { collected: roof.collect(day.rain), wanted: day.wanted })
+}
+
+pub fn empty_days_with(roof: Roof, chosen: Tank, conditions: [Conditions]) -> Size {
+  tank.simulate(days_under(roof, conditions), chosen).empty_days
+}
+
+pub proof fn a_larger_roof_is_never_worse(
+  conditions: [Conditions],
+  chosen: Tank,
+  smaller: Roof,
+  larger: Roof,
+) {
+  require smaller.area <= larger.area and smaller.caught_percent == larger.caught_percent
+  claim empty_days_with(larger, chosen, conditions) <= empty_days_with(smaller, chosen, conditions)
+
+  less = days_under(smaller, conditions)
+  more = days_under(larger, conditions)
+  prove every at in 0..conditions.size { less[at].collected <= more[at].collected }
+  prove every count in 0..=conditions.size {
+    tank.level_after(less, chosen, count) <= tank.level_after(more, chosen, count)
+  }
+
+  prove every count in 0..=conditions.size {
+    tank.empty_days_in(more, chosen, count) <= tank.empty_days_in(less, chosen, count)
+  }
+}

@@ -1,0 +1,56 @@
+// A record of daily rain, with no days left out.
+import json { Json }
+import time { Date }
+import ./span { Span }
+
+// A hundred years.
+pub const max_days = 36_525
+
+// The wettest day ever measured had 1,825 mm.
+pub const max_millimeters = 2000
+
+// Hundredths of a millimeter.
+pub type Rain = Int where 0 <= it <= max_millimeters * 100
+
+// Rain that has no real dates, such as made-up rain, is counted from the year 1, so that nobody
+// takes its droughts for ones that happened.
+pub const undated_start = Date { year: 1, month: 1, day: 1 }
+
+// `missing_days` had no reading. They're in `rain` as dry days.
+pub data Record { first_date: Date, rain: List<Rain>, missing_days: Size = 0 }
+  where 1 <= rain.size <= max_days and first_date.year <= 9000
+
+pub Record is Json
+
+pub data Year { number: Int, span: Span, is_whole: Bool }
+
+pub fn Record.whole(self) -> Span { Span { from: 0, to: @rain.size } }
+
+pub fn Record.date_of(self, at: Int) -> Date {
+  @first_date.plus_days(at) else panic("a record ends long before the calendar does")
+}
+
+// Where a date is in the record, or would be if the record reached it.
+pub fn Record.place_of(self, date: Date) -> Int { time.days_between(@first_date, date) }
+
+pub fn Record.millimeters_in(self, span: Span) -> F64 {
+  F64(@rain[span.from..span.to].sum()) / 100.0
+}
+
+// The calendar years that the record touches. The first and the last may be only parts of years.
+pub fn Record.years(self) -> List<Year> {
+  var years = List<Year>()
+  for number in @first_date.year..=@date_of(@rain.size - 1).year {
+    from = @place_of(Date { year: number, month: 1, day: 1 })
+    to = @place_of(Date { year: number, month: 12, day: 31 }) + 1
+    span = Span { from: max(from, 0), to: min(to, @rain.size) }
+    years.push(Year { number, span, is_whole: span.length() == to - from })
+  }
+
+  years
+}
+
+// Scales a total for the whole record to an average year, to the nearest whole number.
+pub fn Record.per_year(self, total: Int) -> Int {
+  (total * 36_525 + @rain.size * 50) / (@rain.size * 100)
+}
