@@ -80,19 +80,38 @@ pub proof fn no_stretch_demands_more(days: [Day], from: Int, to: Int) {
   prove every end in from + 1..=to { storage_for(days, from, end) <= depth_after(days, end) }
 }
 
-// A tank that starts full never fails if it has the drought's storage, and fails with a liter less.
-pub proof fn the_drought_sets_the_size(days: [Day], full: Tank) {
+// A tank that starts full never fails if it has the drought's storage.
+pub proof fn a_full_tank_of_that_size_lasts(days: [Day], full: Tank) {
   require days.size > 0 and full.start == :full
+  require full.capacity >= worst_drought(days).storage()
   claim tank.simulate(days, full).is_sufficient()
-    == (full.capacity >= worst_drought(days).storage())
 
-  if full.capacity >= worst_drought(days).storage() {
+  prove every count in 0..=days.size {
+    tank.level_after(days, full, count) == full.capacity - depth_after(days, count)
+  }
+}
+
+// With a liter less than that it fails, however it starts.
+pub proof fn less_room_always_fails(days: [Day], small: Tank) {
+  require days.size > 0 and small.capacity < worst_drought(days).storage()
+  claim not tank.simulate(days, small).is_sufficient()
+
+  if tank.simulate(days, small).is_sufficient() {
     prove every count in 0..=days.size {
-      tank.level_after(days, full, count) == full.capacity - depth_after(days, count)
+      tank.level_after(days, small, count) <= small.capacity - depth_after(days, count)
     }
-  } else if tank.simulate(days, full).is_sufficient() {
-    prove every count in 0..=days.size {
-      tank.level_after(days, full, count) == full.capacity - depth_after(days, count)
-    }
+  }
+}
+
+// If a tank with the drought's storage fails, it's for lack of water, and a larger one fails too.
+pub proof fn more_room_is_never_needed(days: [Day], exact: Tank, larger: Tank) {
+  require days.size > 0 and exact.start == larger.start
+  require worst_drought(days).storage() <= exact.capacity <= larger.capacity
+  require tank.simulate(days, larger).is_sufficient()
+  claim tank.simulate(days, exact).is_sufficient()
+
+  prove every count in 0..=days.size {
+    tank.level_after(days, exact, count)
+      == min(tank.level_after(days, larger, count), exact.capacity - depth_after(days, count))
   }
 }

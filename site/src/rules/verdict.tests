@@ -1,0 +1,22 @@
+fn days_of(rain: [u8]) -> List<Day> { rain.map(collected => Day { collected, wanted: 10 }) }
+
+test "a drought in the middle of the record sets the size, with nothing to warn of" {
+  found = judge(days_of([50, 50, 0, 0, 50]), :empty)
+  expect found.least_size == some(30)
+  expect not (found.needs_first_filling or found.is_cut_off or found.is_roof_too_small())
+}
+
+test "no size is sufficient for a tank that starts empty on a dry day" {
+  expect judge(days_of([0, 90, 0, 0, 50]), :empty).least_size is none
+  expect judge(days_of([0, 90, 0, 0, 50]), :full).least_size == some(30)
+}
+
+test "a tank that lives off its first filling is found out" {
+  found = judge(days_of([5, 5, 5, 5]), :full)
+  expect found.least_size == some(25)
+  expect found.needs_first_filling and found.is_cut_off and found.is_roof_too_small()
+}
+
+test "a drought too deep for any tank has no size" {
+  expect judge(List.filled(101, Day { collected: 0, wanted: 10_000 }), :full).least_size is none
+}
