@@ -3,11 +3,13 @@ import ./holidays { Holiday }
 import ./rainfall { Rain, Record }
 import ./tank { Day, Liters, Tank }
 
+pub const max_use = 10_000
+
 // Square meters. This leaves room above what can be entered, for trying larger roofs.
 pub type Area = Int where 1 <= it <= 10_000
 
-pub type Percent = Int where 1 <= it <= 100, "Enter a whole percentage, from 1 to 100."
-pub type DailyUse = Int where 1 <= it <= 10_000, "Enter whole liters, from 1 to 10,000."
+pub type Percent = Int where 1 <= it <= 100
+pub type DailyUse = Int where 1 <= it <= max_use
 
 // The rest of the rain splashes off, dries up, or is let go to wash the roof.
 pub data Roof { area: Area, caught_percent: Percent }

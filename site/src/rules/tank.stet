@@ -5,7 +5,7 @@ pub const max_capacity = 1_000_000
 // The most is far above a record day's rain on the largest roof that the page accepts.
 pub type Liters = Int where 0 <= it <= 100_000_000
 
-pub type Capacity = Int where 1 <= it <= max_capacity, "Enter whole liters, from 1 to 1,000,000."
+pub type Capacity = Int where 1 <= it <= max_capacity
 
 pub type Start = full | empty
 

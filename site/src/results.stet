@@ -1,0 +1,8 @@
+// What follows from the plan. Every view reads these, so no two of them can disagree.
+import ./plan
+import ./rules/household
+import ./rules/verdict
+
+pub live conditions = household.daily_conditions(plan.record, plan.habits)
+pub live days = household.days_under(plan.roof, @conditions)
+pub live findings = verdict.judge(@days, plan.start)

@@ -1,0 +1,52 @@
+// How figures and dates are written and read.
+import time { Date }
+import ./rainfall { Record }
+import ./span { Span }
+
+const jerrycan_liters = 20
+
+pub fn liters(amount: Int) -> Text { "{amount.with_commas()} L" }
+
+pub fn counted(count: Int, one: Str, many: Str) -> Text {
+  "{count.with_commas()} {if count == 1 { one } else { many }}"
+}
+
+pub fn days(count: Int) -> Text { counted(count, "day", "days") }
+
+pub fn empty_days(count: Int) -> Text { counted(count, "empty day", "empty days") }
+
+// A can that's only partly needed still has to be fetched.
+pub fn jerrycans(amount: Int) -> Int { amount.ceil_div(jerrycan_liters) }
+
+pub fn month(number: time.Month) -> Text { time.month_names[number - 1].first_bytes(3) }
+
+// Undated rain is counted from the year 1.
+fn is_counted(number: Int) -> Bool { number < 1000 }
+
+pub fn year(number: Int) -> Text {
+  if is_counted(number) { "Year {number}" } else { "{number}" }
+}
+
+pub fn date(day: Date) -> Text {
+  "{day.day} {month(day.month)}{if is_counted(day.year) { ", year" } else { "" }} {day.year}"
+}
+
+pub fn dates(record: Record, span: Span) -> Text {
+  first = date(record.date_of(span.from))
+  if span.length() <= 1 { first } else { "{first} to {date(record.date_of(span.to - 1))}" }
+}
+
+// Years are rounded down, so that a record never sounds longer than it is.
+pub fn length_of(record: Record) -> Text {
+  years = (record.rain.size + 1) * 100 / 36_525
+  if years < 2 { days(record.rain.size) } else { "{years} years" }
+}
+
+// Reads a number from 1 to `most`. Commas have to mark thousands, since "1,5" may mean a half.
+pub fn read_whole(text: Str, most: Int) -> Int? {
+  claim if result is some(number) { 1 <= number <= most }
+
+  number = try text.trim().replace(",", "").to_int()
+  if text.has(',') and number.with_commas() != text.trim() { return none }
+  if 1 <= number <= most { number } else { none }
+}

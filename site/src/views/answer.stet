@@ -1,0 +1,64 @@
+// The size that's needed, in a sentence, and whatever a family should know before trusting it.
+import ../plan
+import ../results
+import ../rules/tank
+import ../rules/words
+
+// A record that's shorter than this has quite likely missed the area's bad droughts.
+const trusted_days = 3650
+
+pub view Answer() {
+  live found = results.findings
+  live length = words.length_of(plan.record)
+
+  <section class="answer" aria-label="The answer">
+    if @found.is_roof_too_small() {
+      <h2>"This roof can't keep up. " <em>"More roof comes before more tank."</em></h2>
+      <p class="lead">
+        "In {@length} it collects {words.liters(@found.collected)}, and the family needs {words.liters(@found.wanted)}. "
+        if @found.least_size is some(size) {
+          "A tank of {words.liters(size)} would last, but only by using up the water that it started with."
+        } else {
+          "No size is sufficient."
+        }
+      </p>
+    } else if @found.least_size is some(size) {
+      <h2>"It takes " <em>"{size.with_commas()} liters"</em> " to get through all {@length}."</h2>
+      <p class="lead">
+        "With a liter less, the tank fails at least once. One stretch sets that size: the {words.days(@found.drought.span.length())} from {words.dates(plan.record, @found.drought.span)}."
+      </p>
+    } else {
+      <h2>"No size gets through all {@length}."</h2>
+      <p class="lead">
+        if @found.drought.storage() > tank.max_capacity {
+          "The worst stretch calls for {words.liters(@found.drought.storage())}, which is beyond any household tank."
+        } else {
+          "A tank that starts empty runs dry before enough rain has fallen, however large it is. Filled on the first day, it would take {words.liters(@found.drought.storage())}."
+        }
+      </p>
+    }
+    <Caveats/>
+  </section>
+}
+
+view Caveats() {
+  live found = results.findings
+
+  <ul class="caveats">
+    if plan.record.rain.size < trusted_days {
+      <li>"The record is under ten years long, so it may have missed the bad droughts."</li>
+    }
+    if @found.least_size is not none and not @found.is_roof_too_small() {
+      if @found.needs_first_filling {
+        <li>
+          "This counts on the tank being full at the start. Rain alone wouldn't have filled it before the drought."
+        </li>
+      }
+      if @found.is_cut_off {
+        <li>
+          "The record ends in the middle of that drought, so it may have gone on to demand more."
+        </li>
+      }
+    }
+  </ul>
+}
