@@ -1,0 +1,96 @@
+// Reads one line of pasted rainfall.
+import csv
+import time { Date }
+import ./rainfall { Rain }
+
+// `rain` is none for a day on which the gauge wasn't read.
+pub data Reading { date: Date?, rain: Rain? }
+
+pub type Mistake = bad_date | bad_amount | too_wet | wrong_columns
+
+const no_reading: List<Text> = ["", "na", "n/a", "nan", "null", "-", "m"]
+const trace_of_rain: List<Text> = ["t", "tr", "trace"]
+
+// Whether a line is meant as a day's rain, and not as a heading.
+pub fn looks_like_a_day(line: Str) -> Bool {
+  first = cells_of(line).first() else return false
+  digits = first.strip_prefix("-") else first
+  first != "" and (digits.bytes.first() is some('0'..='9' | '.') or is_a_mark(first.lower_ascii()))
+}
+
+fn is_a_mark(word: Str) -> Bool { no_reading.has(word) or trace_of_rain.has(word) }
+
+pub fn read(line: Str) -> Reading {
+  match cells_of(line) {
+    [] => Reading { date: none, rain: none }
+    [rain] => Reading { date: none, rain: read_rain(rain) }
+    [date, rain] => Reading { date: read_date(date), rain: read_rain(rain) }
+    [year, day_of_year, rain] => Reading {
+      date: numbered_day(year, day_of_year),
+      rain: read_rain(rain),
+    }
+    [year, month, day, rain] => Reading { date: date_from(year, month, day), rain: read_rain(rain) }
+    else => fail Mistake.wrong_columns
+  }
+}
+
+// A comma only separates cells where nothing else does, since it may be a decimal mark.
+fn cells_of(line: Str) -> List<Text> {
+  separator = [csv.Separator('\t'), ';', ','].first_where(mark => line.has(mark))
+    else return line.replace("\"", "").words().list().map(word => Text(word))
+  rows = csv.rows(line, separator) catch _ { return [line] }
+  rows.flat_map(row => row.map(cell => Text(cell.trim())))
+}
+
+// Digits past a hundredth of a millimeter are dropped, so rain is never rounded up.
+fn read_rain(cell: Str) -> Rain? {
+  word = cell.lower_ascii()
+  if no_reading.has(word) { return none }
+  if trace_of_rain.has(word) { return 0 }
+
+  // Stations and satellites write -99, -999 and the like for a missing day.
+  if word.starts_with("-9") and word.to_float() is some(code) and code <= -9.0 { return none }
+
+  number = word.replace(",", ".")
+  (whole, fraction) = number.cut('.')
+  decimals = fraction else ""
+  digits = whole + decimals
+  if digits == "" or not digits.bytes.all(byte => byte.is_digit()) { fail Mistake.bad_amount }
+  hundredths =
+    (whole + decimals.pad_end(2, fill: '0').first_bytes(2)).to_int() else fail Mistake.too_wet
+  Rain.of(hundredths) else fail Mistake.too_wet
+}
+
+// Unless the year comes first, the day does, as it's written in Kenya.
+fn read_date(cell: Str) -> Date {
+  match cell.replace("/", "-").replace(".", "-").split('-').list() {
+    [year, month, day] if year.size == 4 => date_from(year, month, day)
+    [day, month, year] => date_from(year, month, day)
+    [packed] if packed.size == 8 =>
+      date_from(packed.slice(0, 4) else "", packed.slice(4, 6) else "", packed.slice(6, 8) else "")
+    else => fail Mistake.bad_date
+  }
+}
+
+fn date_from(year: Str, month: Str, day: Str) -> Date {
+  Date.of(read_year(year), read_part(month), read_part(day)) else fail Mistake.bad_date
+}
+
+fn numbered_day(year: Str, day_of_year: Str) -> Date {
+  new_year = date_from(year, "1", "1")
+  date = new_year.plus_days(read_part(day_of_year) - 1) else fail Mistake.bad_date
+  if date.year != new_year.year { fail Mistake.bad_date }
+  date
+}
+
+// A year needs all four digits, which also keeps a row of amounts from passing for a date.
+fn read_year(text: Str) -> Int {
+  year = read_part(text)
+  if not (1000 <= year <= 9000) { fail Mistake.bad_date }
+  year
+}
+
+fn read_part(text: Str) -> Int {
+  if text.size > 4 { fail Mistake.bad_date }
+  text.parse_digits(10) else fail Mistake.bad_date
+}
