@@ -2,6 +2,7 @@
 import icons { Icon }
 import ./views/answer { Answer }
 import ./views/home_form { RoofForm, UseForm }
+import ./views/rain_form { RainForm }
 
 view Page() {
   <div class="page">
@@ -14,6 +15,7 @@ view Page() {
       <aside class="entries" aria-label="The household">
         <RoofForm/>
         <UseForm/>
+        <RainForm/>
       </aside>
     </main>
   </div>

@@ -1,9 +1,8 @@
-// All that the agent enters, which is kept in the browser.
+// What the agent enters about the household, which is kept in the browser.
 import json { Json }
 import storage
 import ./rules/holidays { Holiday }
 import ./rules/household { DailyUse, Habits, Percent, Roof }
-import ./rules/made_up
 import ./rules/tank { Start }
 
 pub const max_roof = 2000
@@ -33,8 +32,6 @@ pub live habits = Habits {
   holiday_use: @home.value.holiday_use,
   holidays: @home.value.holidays,
 }
-
-pub live record = made_up.record(:kitui, 5)
 
 pub fn set_roof_area(area: RoofArea) { @home.change(it => it.roof_area = area) }
 pub fn set_caught_percent(percent: Percent) { @home.change(it => it.caught_percent = percent) }

@@ -6,6 +6,7 @@ import ./rainfall { Rain, Record }
 pub type Problem =
   | no_readings
   | too_long
+  | late_start
   | unreadable(line: Int, mistake: Mistake)
   | repeated_date(line: Int)
   | mixed_forms(line: Int)
@@ -65,6 +66,7 @@ fn from_dated(entries: [Entry]) -> Record {
 // Counting a missing day as dry can make a tank look worse than it is, but never better.
 fn record_of(first_date: Date, readings: [Rain?]) -> Record {
   if readings.size > rainfall.max_days { fail Problem.too_long }
+  if first_date.year > rainfall.last_first_year { fail Problem.late_start }
   Record {
     first_date,
     rain: readings.map(rain => rain else 0),
@@ -76,6 +78,7 @@ pub fn Problem.explanation(self) -> Text {
   match self {
     :no_readings => "There's no rainfall here. Give one day on each line."
     :too_long => "That covers more than 100 years. Check for a mistyped year."
+    :late_start => "Check the year of the first day."
     :repeated_date(line) => "Line {line} has a date that has already been given."
     :mixed_forms(line) => "Line {line} isn't like the first. Give every line a date, or none."
     :unreadable(line, mistake) => "Line {line} {complaint(mistake)}"

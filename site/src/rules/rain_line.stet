@@ -86,7 +86,7 @@ fn numbered_day(year: Str, day_of_year: Str) -> Date {
 // A year needs all four digits, which also keeps a row of amounts from passing for a date.
 fn read_year(text: Str) -> Int {
   year = read_part(text)
-  if not (1000 <= year <= 9000) { fail Mistake.bad_date }
+  if not (1000 <= year <= rainfall.last_first_year) { fail Mistake.bad_date }
   year
 }
 

@@ -6,6 +6,9 @@ import ./span { Span }
 // A hundred years.
 pub const max_days = 36_525
 
+// This leaves room for a whole record before the calendar ends.
+pub const last_first_year = 9000
+
 // The wettest day ever measured had 1,825 mm.
 pub const max_millimeters = 2000
 
@@ -18,7 +21,7 @@ pub const undated_start = Date { year: 1, month: 1, day: 1 }
 
 // `missing_days` had no reading. They're in `rain` as dry days.
 pub data Record { first_date: Date, rain: List<Rain>, missing_days: Size = 0 }
-  where 1 <= rain.size <= max_days and first_date.year <= 9000
+  where 1 <= rain.size <= max_days and first_date.year <= last_first_year
 
 pub Record is Json
 

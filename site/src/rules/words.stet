@@ -42,6 +42,10 @@ pub fn length_of(record: Record) -> Text {
   if years < 2 { days(record.rain.size) } else { "{years} years" }
 }
 
+pub fn missing(record: Record) -> Text {
+  "The record has no reading for {days(record.missing_days)}. It's assumed that no rain fell then."
+}
+
 // Reads a number from 1 to `most`. Commas have to mark thousands, since "1,5" may mean a half.
 pub fn read_whole(text: Str, most: Int) -> Int? {
   claim if result is some(number) { 1 <= number <= most }

@@ -1,5 +1,5 @@
 // The size that's needed, in a sentence, and whatever a family should know before trusting it.
-import ../plan
+import ../rain_source
 import ../results
 import ../rules/tank
 import ../rules/words
@@ -9,7 +9,7 @@ const trusted_days = 3650
 
 pub view Answer() {
   live found = results.findings
-  live length = words.length_of(plan.record)
+  live length = words.length_of(rain_source.record)
 
   <section class="answer" aria-label="The answer">
     if @found.is_roof_too_small() {
@@ -25,7 +25,7 @@ pub view Answer() {
     } else if @found.least_size is some(size) {
       <h2>"It takes " <em>"{size.with_commas()} liters"</em> " to get through all {@length}."</h2>
       <p class="lead">
-        "With a liter less, the tank fails at least once. One stretch sets that size: the {words.days(@found.drought.span.length())} from {words.dates(plan.record, @found.drought.span)}."
+        "With a liter less, the tank fails at least once. One stretch sets that size: the {words.days(@found.drought.span.length())} from {words.dates(rain_source.record, @found.drought.span)}."
       </p>
     } else {
       <h2>"No size gets through all {@length}."</h2>
@@ -45,9 +45,13 @@ view Caveats() {
   live found = results.findings
 
   <ul class="caveats">
-    if plan.record.rain.size < trusted_days {
+    if rain_source.is_made_up {
+      <li>"This rain is made up. Paste a local record before anyone buys a tank."</li>
+    }
+    if rain_source.record.rain.size < trusted_days {
       <li>"The record is under ten years long, so it may have missed the bad droughts."</li>
     }
+    if rain_source.record.missing_days > 0 { <li>{words.missing(rain_source.record)}</li> }
     if @found.least_size is not none and not @found.is_roof_too_small() {
       if @found.needs_first_filling {
         <li>

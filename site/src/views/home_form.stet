@@ -1,6 +1,7 @@
 // The roof, and what the family uses.
 import icons { Icon }
 import ../plan
+import ../rain_source
 import ../results
 import ../rules/household
 import ../rules/words
@@ -24,7 +25,7 @@ pub view RoofForm() {
       on.enter={plan.set_caught_percent(value)}
     />
     <p class="hint" id="roof-yield">
-      "Measure the ground that it covers. This roof collects {words.liters(plan.record.per_year(results.findings.collected))} in an average year."
+      "Measure the ground that it covers. This roof collects {words.liters(rain_source.record.per_year(results.findings.collected))} in an average year."
     </p>
   </section>
 }
@@ -47,7 +48,7 @@ pub view UseForm() {
       on.enter={plan.set_holiday_use(value)}
     />
     <p class="hint" id="yearly-use">
-      "A jerrycan is 20 L. The family needs {words.liters(plan.record.per_year(results.findings.wanted))} a year."
+      "A jerrycan is 20 L. The family needs {words.liters(rain_source.record.per_year(results.findings.wanted))} a year."
     </p>
   </section>
 }

@@ -1,0 +1,29 @@
+import test_tabs { BrowserTab, css, open_tab }
+
+pub fn paste_rain(tab: BrowserTab, text: Str) {
+  tab.click("Paste real rain")
+  tab.type("Daily rainfall", text)
+  tab.click("Use this rain")
+}
+
+// Twenty days from 25 March 2021, small enough to work out by hand. The roof collects 50 liters
+// a millimeter. The family uses 100 liters a day, and 200 from 5 April, when the holiday begins.
+//
+//     March      25   26  27  28  29  30  31
+//     collected  0    0   2000 0  0   0   0
+//     April      1    2   3   4   5   6   7   8   9   10    11  12  13
+//     collected  150  0   0   0   0   0   0   0   0   5000  0   0   0
+//
+// From 27 March to 9 April the family wants 9 × 100 + 5 × 200 = 1,900 liters, and 150 come.
+pub fn open_small_example() -> BrowserTab {
+  tab = open_tab("/")
+  paste_rain(tab, "2021-03-25,0\n2021-03-27,40\n2021-04-01,3\n2021-04-10,100\n2021-04-13,0")
+  tab.type("Area with gutters", "100")
+  tab.type("Share of rain caught", "50")
+  tab.type("In term time", "100")
+  tab.type("In school holidays", "200")
+  tab.press("tab")
+  tab
+}
+
+pub fn text_of(tab: BrowserTab, selector: Str) -> Text { tab.texts(css(selector)).join(" | ") }

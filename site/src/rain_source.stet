@@ -1,0 +1,41 @@
+// Where the rain comes from. A pasted record is kept while made-up rain is shown in its place.
+import json { Json }
+import storage
+import ./rules/made_up { Climate }
+import ./rules/rainfall { Record }
+
+data Saved {
+  climate: Climate = :kitui,
+  seed: u32 = 5,
+  pasted: Record? = none,
+  uses_pasted: Bool = false,
+}
+
+Saved is Json
+
+live saved = storage.slot("rain", Saved {})
+
+pub live climate = @saved.value.climate
+pub live has_pasted = @saved.value.pasted is not none
+pub live is_made_up = not (@has_pasted and @saved.value.uses_pasted)
+
+pub live record = if @saved.value.uses_pasted and @saved.value.pasted is some(pasted) {
+  pasted
+} else {
+  made_up.record(@climate, @saved.value.seed)
+}
+
+pub fn make_up(choice: Climate) {
+  @saved.change(it => {
+    it.climate = choice
+    it.uses_pasted = false
+  })
+}
+
+pub fn make_up_again() { @saved.change(it => it.seed = it.seed +% 1) }
+
+pub fn use_pasted() { @saved.change(it => it.uses_pasted = true) }
+
+pub fn replace_pasted(pasted: Record) {
+  @saved.set(Saved { ..@saved.value, pasted, uses_pasted: true })
+}

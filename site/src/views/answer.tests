@@ -1,0 +1,31 @@
+import test_tabs { css, open_tab }
+import ../helpers { open_small_example, paste_rain, text_of }
+
+with test_tabs
+
+test "the answer is the size and the stretch that were worked out by hand" {
+  tab = open_small_example()
+  expect text_of(tab, ".answer h2") == "It takes 1,750 liters to get through all 20 days."
+  expect text_of(tab, ".lead").ends_with("the 14 days from 27 Mar 2021 to 9 Apr 2021.")
+  expect tab.texts(css(".caveats li")) == [
+    "The record is under ten years long, so it may have missed the bad droughts.",
+    "The record has no reading for 15 days. It's assumed that no rain fell then.",
+  ]
+}
+
+test "a roof that's too small is told what a large tank would be living on" {
+  tab = open_small_example()
+  tab.type("Area with gutters", "10")
+  expect text_of(tab, ".lead")
+    == "In 20 days it collects 715 L, and the family needs 2,900 L. A tank of 2,185 L would last, but only by using up the water that it started with."
+}
+
+test "a size that leans on the first filling, or on where the record stops, says so" {
+  tab = open_tab("/")
+  paste_rain(tab, "0\n0\n0\n100")
+  expect text_of(tab, ".caveats li").contains("counts on the tank being full at the start")
+  expect not text_of(tab, ".caveats li").contains("ends in the middle")
+  paste_rain(tab, "100\n0\n0\n0")
+  expect not text_of(tab, ".caveats li").contains("counts on the tank being full at the start")
+  expect text_of(tab, ".caveats li").contains("ends in the middle")
+}

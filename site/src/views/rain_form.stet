@@ -1,0 +1,149 @@
+// The choice of rainfall, and the dialog that takes a pasted record.
+import icons { Icon }
+import time { Date }
+import uploads
+import widgets/dialog
+import ../rain_source
+import ../rules/made_up { Climate }
+import ../rules/pasted
+import ../rules/rainfall { Record }
+import ../rules/words
+
+// These outlast the dialog, so that a stray click outside it doesn't lose a long paste.
+var text = ""
+var first_date: Date? = none
+
+type Preview = readable(Record) | unreadable(Text)
+
+// A hundred years of dated lines come to under a megabyte.
+const max_file_bytes = 5_000_000
+
+pub view RainForm() {
+  var is_pasting = false
+
+  fn choose(name: Str) {
+    if Climate.from_name(name) is some(climate) {
+      rain_source.make_up(climate)
+    } else {
+      rain_source.use_pasted()
+    }
+  }
+
+  <section>
+    <h2><Icon name={icons.cloud_rain}/>"Rainfall"</h2>
+    <select
+      aria-label="Rainfall record"
+      value={if rain_source.is_made_up { rain_source.climate.name } else { "pasted" }}
+      on.change={choose(value)}
+    >
+      if rain_source.has_pasted { <option value="pasted">"Your pasted record"</option> }
+      <optgroup label="Made up, with the seasons of">
+        for climate in Climate.all {
+          <option value={climate.name}>"Like {climate.label}"</option>
+        }
+      </optgroup>
+    </select>
+    <p class="hint" id="rain-summary">{summary_of(rain_source.record)}</p>
+    <div class="row screen-only">
+      <button class="small" on.click={@is_pasting = true}>"Paste real rain"</button>
+      if rain_source.is_made_up {
+        <button class="small" on.click={rain_source.make_up_again()}>"Make up another"</button>
+      }
+    </div>
+    if @is_pasting { <PasteDialog on.close={@is_pasting = false}/> }
+  </section>
+}
+
+fn summary_of(record: Record) -> Text {
+  total = record.rain.sum()
+  amount = if record.rain.size >= 365 {
+    "{((record.per_year(total) + 50) / 100).with_commas()} mm a year"
+  } else {
+    "{record.millimeters_in(record.whole()).to_fixed(1)} mm in all"
+  }
+
+  "{words.dates(record, record.whole())}, with {amount}."
+}
+
+fn preview_of(typed: Str, from: Date?) -> Preview {
+  record = pasted.read(typed, from else rainfall.undated_start) catch problem {
+    return :unreadable(problem.explanation())
+  }
+
+  :readable(record)
+}
+
+view PasteDialog(on.close) {
+  var file_problem: Text? = none
+  live preview = preview_of(@text, @first_date)
+
+  action open_files(files: List<File>) {
+    restart if running
+
+    file = files.first() else return
+    @file_problem = none
+    if Files.size(file) <= max_file_bytes and await Files.read_text(file) is some(contents) {
+      @text = contents
+    } else {
+      @file_problem =
+        "That file isn't a text file of under 5 MB. Save the sheet as CSV, or copy its columns."
+    }
+  }
+
+  fn accept() {
+    :readable(record) = @preview else return
+    rain_source.replace_pasted(record)
+    (@text, @first_date) = ("", none)
+    on.close()
+  }
+
+  <dialog.Dialog aria-label="Paste daily rainfall" class="paste" on.close={on.close()}>
+    <form on.submit={accept()}>
+      <h2>"Paste daily rainfall"</h2>
+      <p class="muted">
+        "Give one day on each line: a date and its millimeters, or just the millimeters. Dates are read day first, as in 27/03/2019, unless they begin with the year."
+      </p>
+      <uploads.DropZone on.files={open_files(value)}>
+        <textarea
+          aria-label="Daily rainfall"
+          placeholder="2019-03-27, 0\n2019-03-28, 12.5\n2019-03-29, 3.1"
+          spellcheck="false"
+          autofocus
+          value={edit @text}
+          on.input={@file_problem = none}
+        ></textarea>
+      </uploads.DropZone>
+      <label>
+        "First day, if there are no dates"
+        <input type="date" value={edit @first_date}/>
+        <small>"It places the school holidays. Left blank, it's 1 January."</small>
+      </label>
+      <div role="status" id="paste-preview">
+        if @file_problem is some(problem) {
+          <p class="alert danger">{problem}</p>
+        } else if not @text.is_blank() {
+          <PreviewNote preview={@preview}/>
+        }
+      </div>
+      <footer>
+        <uploads.FileButton accept=".csv,.txt,.tsv" multiple={false} on.files={open_files(value)}>
+          "Open a file"
+        </uploads.FileButton>
+        <button type="button" on.click={on.close()}>"Cancel"</button>
+        <button class="primary" disabled={@preview is :unreadable(_)}>"Use this rain"</button>
+      </footer>
+    </form>
+  </dialog.Dialog>
+}
+
+view PreviewNote(preview: Preview) {
+  match preview {
+    :unreadable(explanation) => <p class="alert danger">{explanation}</p>
+    :readable(record) => {
+      <p class="alert success">"{words.days(record.rain.size)}: {summary_of(record)}"</p>
+      if record.missing_days > 0 {
+        <p class="alert warning">{words.missing(record)}</p>
+      }
+    }
+  }
+}

@@ -1,0 +1,75 @@
+import test_tabs { css, open_tab, wait }
+import ../helpers { open_small_example, paste_rain, text_of }
+
+with test_tabs
+
+test "a paste is described before it's used" {
+  tab = open_tab("/")
+  tab.click("Paste real rain")
+  expect tab.is_disabled("Use this rain")
+  tab.type("Daily rainfall", "date,mm\n01/02/2020,4\n04/02/2020,2.5")
+  expect tab.texts(css("#paste-preview p")) == [
+    "4 days: 1 Feb 2020 to 4 Feb 2020, with 6.5 mm in all.",
+    "The record has no reading for 2 days. It's assumed that no rain fell then.",
+  ]
+}
+
+test "a mistake is pointed out by its line, and can't be used" {
+  tab = open_tab("/")
+  tab.click("Paste real rain")
+  tab.type("Daily rainfall", "1\n2\n3 mm")
+  expect text_of(tab, "#paste-preview p").starts_with("Line 3 ")
+  expect tab.is_disabled("Use this rain")
+}
+
+test "closing the dialog keeps the paste, and leaves the rain as it was" {
+  tab = open_tab("/")
+  before = text_of(tab, "#rain-summary")
+  tab.click("Paste real rain")
+  tab.type("Daily rainfall", "1\n2")
+  tab.press("escape")
+  expect text_of(tab, "#rain-summary") == before
+  tab.click("Paste real rain")
+  expect tab.value("Daily rainfall") == "1\n2"
+}
+
+test "bare amounts start on the day that's given" {
+  tab = open_tab("/")
+  tab.click("Paste real rain")
+  tab.type("Daily rainfall", "2\n".repeat(1461))
+  tab.type(css("input[type=date]"), "9999-01-01")
+  expect tab.is_disabled("Use this rain")
+  tab.type(css("input[type=date]"), "2015-06-01")
+  tab.click("Use this rain")
+  expect text_of(tab, "#rain-summary") == "1 Jun 2015 to 31 May 2019, with 731 mm a year."
+}
+
+test "a dropped file is read, unless it isn't text" {
+  tab = open_tab("/")
+  tab.click("Paste real rain")
+  tab.add_file("rain.xlsx", "application/zip", [0x50, 0x4b, 0xff, 0xfe])
+  tab.add_file("rain.csv", "text/csv", "2020-01-01,7".bytes)
+  tab.drop_files("Daily rainfall", ["rain.xlsx"])
+  wait(1s)
+  expect text_of(tab, "#paste-preview p").starts_with("That file isn't a text file")
+  tab.drop_files("Daily rainfall", ["rain.csv"])
+  wait(1s)
+  expect text_of(tab, "#paste-preview p") == "1 day: 1 Jan 2020, with 7.0 mm in all."
+}
+
+test "a pasted record outlasts a reload, and a look at made-up rain" {
+  tab = open_small_example()
+  tab.type("Rainfall record", "kisumu")
+  expect text_of(tab, "#rain-summary").starts_with("1 Jan, year 1 to 31 Dec, year 30")
+  tab.reload()
+  tab.type("Rainfall record", "pasted")
+  expect text_of(tab, "#rain-summary") == "25 Mar 2021 to 13 Apr 2021, with 143.0 mm in all."
+}
+
+test "other made-up rain gives another answer, and is still called made up" {
+  tab = open_tab("/")
+  before = text_of(tab, ".answer h2")
+  tab.click("Make up another")
+  expect text_of(tab, ".answer h2") != before
+  expect text_of(tab, ".caveats li").starts_with("This rain is made up")
+}
