@@ -1,8 +1,10 @@
 // Thirty Years of Tank: decades of daily rain, run through one household's roof and tank.
 import icons { Icon }
 import ./views/answer { Answer }
+import ./views/holidays_form { HolidaysForm }
 import ./views/home_form { RoofForm, UseForm }
 import ./views/rain_form { RainForm }
+import ./views/tanks_form { TanksForm }
 
 view Page() {
   <div class="page">
@@ -15,7 +17,9 @@ view Page() {
       <aside class="entries" aria-label="The household">
         <RoofForm/>
         <UseForm/>
+        <HolidaysForm/>
         <RainForm/>
+        <TanksForm/>
       </aside>
     </main>
   </div>

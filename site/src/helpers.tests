@@ -27,3 +27,8 @@ pub fn open_small_example() -> BrowserTab {
 }
 
 pub fn text_of(tab: BrowserTab, selector: Str) -> Text { tab.texts(css(selector)).join(" | ") }
+
+pub fn add_size(tab: BrowserTab, liters: Str) {
+  tab.type("Another size, in liters", liters)
+  tab.click("Add size")
+}

@@ -1,9 +1,10 @@
 // What the agent enters about the household, which is kept in the browser.
 import json { Json }
 import storage
-import ./rules/holidays { Holiday }
+import ./rules/holidays { DayOfYear, Holiday }
 import ./rules/household { DailyUse, Habits, Percent, Roof }
-import ./rules/tank { Start }
+import ./rules/sizes { Sizes }
+import ./rules/tank { Capacity, Start }
 
 pub const max_roof = 2000
 
@@ -17,6 +18,7 @@ data Home {
   holiday_use: DailyUse = 120,
   holidays: List<Holiday> = holidays.kenyan,
   start: Start = :full,
+  sizes: Sizes = Sizes(),
 }
 
 Home is Json
@@ -25,6 +27,7 @@ live home = storage.slot("home", Home {})
 
 pub live roof_area = @home.value.roof_area
 pub live roof = Roof { area: @roof_area, caught_percent: @home.value.caught_percent }
+pub live sizes = @home.value.sizes
 pub live start = @home.value.start
 
 pub live habits = Habits {
@@ -38,3 +41,21 @@ pub fn set_caught_percent(percent: Percent) { @home.change(it => it.caught_perce
 pub fn set_term_use(liters: DailyUse) { @home.change(it => it.term_use = liters) }
 pub fn set_holiday_use(liters: DailyUse) { @home.change(it => it.holiday_use = liters) }
 pub fn set_start(choice: Start) { @home.change(it => it.start = choice) }
+
+pub fn add_size(capacity: Capacity) { @home.change(it => it.sizes.add(capacity)) }
+pub fn remove_size(capacity: Capacity) { @home.change(it => it.sizes.remove(capacity)) }
+pub fn choose_size(capacity: Capacity) { @home.change(it => it.sizes.choose(capacity)) }
+
+// It starts as a half-term break.
+pub fn add_holiday() {
+  @home.change(it => it.holidays.push(Holiday { first: DayOfYear(6, 24), last: DayOfYear(6, 28) }))
+}
+
+// Another tab may have removed the holiday since it was drawn.
+pub fn set_holiday(at: Size, holiday: Holiday) {
+  @home.change(it => if at < it.holidays.size { it.holidays[at] = holiday })
+}
+
+pub fn remove_holiday(at: Size) {
+  @home.change(it => if at < it.holidays.size { _ = it.holidays.remove(at) })
+}

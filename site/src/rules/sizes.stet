@@ -1,0 +1,50 @@
+// The tank sizes that are being compared, and the one that's being looked at.
+import json { Json }
+import ./tank { Capacity }
+
+// More than this wouldn't fit on one chart.
+pub const max_count = 6
+
+pub type Refusal = already_there | too_many
+
+pub type Sizes { pub readonly all: List<Capacity>, pub readonly chosen: Capacity }
+  claim @all.size <= max_count and @all.has(@chosen)
+  claim every later in 0..@all.size {
+    every earlier in 0..later { @all[earlier] < @all[later] }
+  }
+
+pub Sizes is Json
+
+// These are common sizes of plastic tank in Kenya.
+pub fn Sizes.new() -> Sizes {
+  Sizes { all: [5000, 10_000, 16_000, 24_000], chosen: 10_000 }
+}
+
+// The new size becomes the chosen one.
+pub fn Sizes.add(edit self, capacity: Capacity) {
+  claim if fails { identical(self, old self) } else { @chosen == capacity }
+
+  if @all.has(capacity) { fail Refusal.already_there }
+  if @all.size == max_count { fail Refusal.too_many }
+  @all.insert(@all.find_where(other => other > capacity) else @all.size, capacity)
+  @chosen = capacity
+}
+
+// The last size can't be removed.
+pub fn Sizes.remove(edit self, capacity: Capacity) {
+  at = @all.find(capacity) else return
+  if @all.size == 1 { return }
+  _ = @all.remove(at)
+  if not @all.has(@chosen) { @chosen = @all[min(at, @all.size - 1)] }
+}
+
+pub fn Sizes.choose(edit self, capacity: Capacity) {
+  if @all.has(capacity) { @chosen = capacity }
+}
+
+// The next size up from the chosen one, or twice the chosen one if that's the largest.
+pub fn Sizes.step_up(self) -> Capacity {
+  claim result >= @chosen
+
+  @all.first_where(other => other > @chosen) else min(@chosen * 2, tank.max_capacity)
+}

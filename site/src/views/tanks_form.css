@@ -1,0 +1,15 @@
+.sizes { display: flex; flex-wrap: wrap; gap: 0.35rem; margin: 0; padding: 0; list-style: none }
+
+.sizes li {
+  display: flex;
+  align-items: center;
+  margin: 0;
+  padding-inline: 0.7rem 0.15rem;
+  border-radius: 1rem;
+  background: color-mix(in srgb, var(--water-pale) 50%, transparent);
+}
+
+.sizes button { border-radius: 50% }
+form { display: grid; grid-template-columns: minmax(0, 1fr) auto; gap: 0.4rem }
+input, select, form button { background-color: var(--sheet) }
+.danger { color: var(--destructive) }
