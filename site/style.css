@@ -13,11 +13,14 @@
   --empty: light-dark(#c93c1b, #ff7d5a);
   --drought: light-dark(#97620a, #e9b653);
   --drought-pale: light-dark(#f2b73f40, #e9b65326);
+  --rain: light-dark(#5b6f86, #93a7bd);
+  --holiday: light-dark(#b79bd6, #8468a8);
   --plastic: light-dark(#272d33, #aab4bd);
 }
 
 body { background: var(--paper) }
 h1, h2 { font-family: var(--font-heading) }
+h1, h2, h3, p { margin: 0 }
 
 .page { max-width: 92rem; margin-inline: auto; padding: 1rem clamp(0.75rem, 2.5vw, 2rem) 3rem }
 
@@ -42,9 +45,33 @@ main { display: grid; grid-template-columns: minmax(0, 1fr); gap: 1.25rem 2rem }
 .entries { display: grid; gap: 1.5rem; align-content: start }
 .entries section { display: grid; gap: 0.5rem; align-content: start }
 .entries h2 { display: flex; align-items: center; gap: 0.45rem; font-size: 1.1rem }
+.entries .small:not(.ghost) { border-color: var(--input); background-color: var(--sheet) }
 .entries h2 svg { color: var(--water) }
 
 @media screen and (min-width: 64rem) {
   main { grid-template-columns: 18.5rem minmax(0, 1fr); grid-template-rows: auto 1fr }
   .entries { grid-area: 1 / 1 / 3 }
 }
+
+.evidence { display: grid; grid-template-columns: minmax(0, 1fr); gap: 1.25rem; align-content: start }
+
+.sheet {
+  display: grid;
+  grid-template-columns: minmax(0, 1fr);
+  gap: 0.75rem;
+  align-content: start;
+  padding: clamp(0.75rem, 1.6vw, 1.25rem);
+  border: 1px solid var(--border);
+  border-radius: 0.9rem;
+  background: var(--sheet);
+}
+
+.sheet h2 { font-size: 1.4rem; line-height: 1.2 }
+
+.legend { display: flex; flex-wrap: wrap; gap: 0.2rem 1rem; margin: 0; padding: 0; list-style: none }
+.legend li { display: flex; align-items: center; gap: 0.35rem; margin: 0; color: var(--muted-foreground); font-size: 0.8rem }
+.legend li::before { content: ""; width: 0.9rem; height: 0.55rem; border-radius: 2px; background: var(--key) }
+.key-water { --key: var(--water) }
+.key-spill { --key: var(--spill) }
+.key-empty { --key: var(--empty) }
+.key-holiday { --key: var(--holiday) }

@@ -1,6 +1,7 @@
 // Thirty Years of Tank: decades of daily rain, run through one household's roof and tank.
 import icons { Icon }
 import ./views/answer { Answer }
+import ./views/chart { Chart }
 import ./views/holidays_form { HolidaysForm }
 import ./views/home_form { RoofForm, UseForm }
 import ./views/rain_form { RainForm }
@@ -21,6 +22,9 @@ view Page() {
         <RainForm/>
         <TanksForm/>
       </aside>
+      <div class="evidence">
+        <Chart/>
+      </div>
     </main>
   </div>
 }

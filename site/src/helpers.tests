@@ -32,3 +32,13 @@ pub fn add_size(tab: BrowserTab, liters: Str) {
   tab.type("Another size, in liters", liters)
   tab.click("Add size")
 }
+
+// The small example, with a tank that's far too small, one that's a liter short, and one that's
+// just enough. The first is chosen. It runs dry on 6 April, and is 750 liters short by 9 April.
+pub fn open_three_tanks() -> BrowserTab {
+  tab = open_small_example()
+  for size in ["5,000", "10,000", "16,000"] { tab.click("Remove {size} L") }
+  for size in ["1750", "1749", "1000"] { add_size(tab, size) }
+  tab.click("Remove 24,000 L")
+  tab
+}

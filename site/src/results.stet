@@ -2,8 +2,15 @@
 import ./plan
 import ./rain_source
 import ./rules/household
+import ./rules/spells
+import ./rules/tank { Tank }
 import ./rules/verdict
 
 pub live conditions = household.daily_conditions(rain_source.record, plan.habits)
 pub live days = household.days_under(plan.roof, @conditions)
 pub live findings = verdict.judge(@days, plan.start)
+pub live holiday_spans = spells.runs_of(@conditions.map(day => day.is_holiday))
+
+// These go from the smallest tank to the largest.
+pub live runs =
+  plan.sizes.all.map(capacity => tank.simulate(@days, Tank { capacity, start: plan.start }))

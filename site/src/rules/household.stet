@@ -17,7 +17,7 @@ pub data Roof { area: Area, caught_percent: Percent }
 pub data Habits { term_use: DailyUse, holiday_use: DailyUse, holidays: List<Holiday> }
 
 // A day's rain and thirst, before any roof or tank is chosen.
-pub data Conditions { rain: Rain, wanted: Liters }
+pub data Conditions { rain: Rain, wanted: Liters, is_holiday: Bool = false }
 
 // A millimeter on a square meter is a liter. A part of a liter is dropped, and never rounded up.
 pub fn Roof.collect(self, rain: Rain) -> Liters {
@@ -34,6 +34,7 @@ pub fn daily_conditions(record: Record, habits: Habits) -> List<Conditions> {
     Conditions {
       rain: record.rain[at],
       wanted: if is_holiday { habits.holiday_use } else { habits.term_use },
+      is_holiday,
     }
   })
 }

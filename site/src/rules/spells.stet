@@ -12,7 +12,7 @@ pub fn shortfall(run: Run, span: Span) -> Int {
 }
 
 // Each unbroken run of marked days, in order.
-fn runs_of(marks: [Bool]) -> List<Span> {
+pub fn runs_of(marks: [Bool]) -> List<Span> {
   claim every at in 0..marks.size { marks[at] == result.any(span => span.has(at)) }
   claim every span in result { span.from < span.to <= marks.size }
   claim every i in 1..result.size { result[i - 1].to < result[i].from }

@@ -16,5 +16,3 @@ select {
   background: var(--sheet);
   text-align: center;
 }
-
-.row button { background-color: var(--sheet) }

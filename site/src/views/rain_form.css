@@ -1,4 +1,4 @@
-select, .small { background-color: var(--sheet) }
+select { background-color: var(--sheet) }
 .paste { width: min(36rem, 100% - 1.5rem) }
 textarea { field-sizing: fixed; width: 100%; height: 10rem; font-family: ui-monospace, monospace }
 #paste-preview { display: grid; gap: 0.5rem }

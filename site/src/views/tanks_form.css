@@ -10,6 +10,6 @@
 }
 
 .sizes button { border-radius: 50% }
-form { display: grid; grid-template-columns: minmax(0, 1fr) auto; gap: 0.4rem }
-input, select, form button { background-color: var(--sheet) }
+form { display: grid; grid-template-columns: minmax(0, 1fr) auto; align-items: center; gap: 0.4rem }
+input, select { background-color: var(--sheet) }
 .danger { color: var(--destructive) }

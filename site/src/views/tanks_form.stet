@@ -57,7 +57,7 @@ pub view TanksForm() {
         value={edit @typed}
         on.input={@problem = none}
       />
-      <button>"Add size"</button>
+      <button class="small">"Add size"</button>
     </form>
     if @problem is some(message) { <p class="hint danger" role="alert">{message}</p> }
     <select aria-label="Starting water" value={plan.start} on.change={plan.set_start(value)}>

@@ -1,0 +1,69 @@
+// The SVG paths of the charts. Across, a unit is a day, counted from the first one in view. Down,
+// it's a liter or a hundredth of a millimeter. The drawing is then stretched to fit.
+import ./rainfall { Record }
+import ./span { Span }
+import ./tank { Run }
+
+// About as many as a chart has pixels.
+const max_columns = 1000
+
+pub fn days_per_column(shown: Span) -> Int { max(shown.length().ceil_div(max_columns), 1) }
+
+// Columns are counted from the record's first day, so that they don't shimmer as the view slides.
+fn columns_of(shown: Span) -> List<Span> {
+  width = days_per_column(shown)
+  var columns = List<Span>(), from = shown.from
+  while from < shown.to {
+    to = min((from / width + 1) * width, shown.to)
+    columns.push(Span { from, to })
+    from = to
+  }
+
+  columns
+}
+
+// The least that the tank held in each column. An average would hide a day on which it ran dry.
+pub fn low_water(run: Run, shown: Span) -> Text {
+  skyline(shown, run.tank.capacity, column => {
+    run.outcomes[column.from..column.to].map(day => day.level).min()
+      else panic("a column has a day")
+  })
+}
+
+// The most that it held, which is after a day's rain and before its use.
+pub fn high_water(run: Run, shown: Span) -> Text {
+  skyline(shown, run.tank.capacity, column => {
+    run.outcomes[column.from..column.to].map(day => day.level + day.used).max()
+      else panic("a column has a day")
+  })
+}
+
+pub data RainBars { path: Text, tallest: Int }
+
+pub fn rain_bars(record: Record, shown: Span) -> RainBars {
+  tallest = columns_of(shown).map(column => rain_in(record, column)).max() else 0
+  RainBars { path: skyline(shown, tallest, column => rain_in(record, column)), tallest }
+}
+
+fn rain_in(record: Record, column: Span) -> Int { record.rain[column.from..column.to].sum() }
+
+// A filled shape with a flat top for each column, in a drawing that's `top` units high.
+fn skyline(shown: Span, top: Int, height_of: fn(Span) -> Int) -> Text {
+  var path = "M0 {top}"
+  for column in columns_of(shown) {
+    path.add("V{top - height_of(column)}H{column.to - shown.from}")
+  }
+
+  path + "V{top}Z"
+}
+
+// A box, one unit high, for the part of each span that's in view.
+pub fn bands(spans: [Span], shown: Span) -> Text {
+  parts = spans.filter_map(marked => marked.overlap(shown))
+  parts.map(part => "M{part.from - shown.from} 0h{part.length()}v1h-{part.length()}Z").join("")
+}
+
+// How far across the view a day begins.
+pub fn percent_across(shown: Span, at: Int) -> F64 {
+  100.0 * F64(at - shown.from) / F64(shown.length())
+}

@@ -1,0 +1,36 @@
+import test_tabs { BrowserTab, css }
+import ../helpers { open_three_tanks, text_of }
+
+with test_tabs
+
+fn path(tab: BrowserTab, selector: Str) -> Text { tab.attribute(css(selector), "d") else "no path" }
+
+test "only the size that never fails is called sufficient" {
+  tab = open_three_tanks()
+  expect text_of(tab, ".tank-words strong") == "1,000 L | 1,749 L | 1,750 L"
+  expect text_of(tab, ".outcome") == "4 empty days | 1 empty day | Sufficient"
+}
+
+test "a lane draws its own tank's water, spills and empty days" {
+  tab = open_three_tanks()
+  evenings = [
+    900, 800, 900, 800, 700, 600, 500, 550, 450, 350, 250, 50, 0, 0, 0, 0, 800, 600, 400, 200,
+  ]
+  steps = List.filled_by(20, at => "V{1000 - evenings[at]}H{at + 1}").join("")
+  expect path(tab, "[data-capacity='1000'] .low") == "M0 1000{steps}V1000Z"
+  expect path(tab, "[data-capacity='1000'] .high").starts_with("M0 1000V0H1V100H2V0H3V100H4")
+  expect tab.attribute(css("[data-capacity='1000'] .level"), "viewBox") == "0 0 20 1000"
+  expect path(tab, "[data-capacity='1000'] .spills path") == "M2 0h1v1h-1ZM16 0h1v1h-1Z"
+  expect path(tab, "[data-capacity='1000'] .empty-runs path") == "M12 0h4v1h-4Z"
+  expect path(tab, "[data-capacity='1749'] .empty-runs path") == "M15 0h1v1h-1Z"
+  expect path(tab, "[data-capacity='1750'] .empty-runs path") == ""
+}
+
+test "the rain, the holiday and the drought are drawn on their days" {
+  tab = open_three_tanks()
+  expect path(tab, ".rain path").starts_with("M0 10000V10000H1V10000H2V6000H3V10000H4")
+  expect text_of(tab, ".rain-label small") == "up to 100 mm a day"
+  expect path(tab, ".holidays path") == "M11 0h9v1h-9Z"
+  style = tab.attribute(css(".drought"), "style") else ""
+  expect style.contains("left: 10") and style.contains("width: 70")
+}

@@ -1,0 +1,40 @@
+/* A label and its plot are in separate columns, and line up by having the same height. */
+.rain-label, .rain-plot { height: var(--rain-height) }
+.tank-label, .tank-plot { height: var(--lane-height) }
+
+.rain-label { display: grid; align-content: end; padding: 0 0.5rem 0.4rem 0.7rem; line-height: 1.25 }
+.rain-label small { color: var(--muted-foreground); font-size: 0.75rem }
+
+.tank-label {
+  display: flex;
+  align-items: center;
+  justify-content: start;
+  gap: 0.6rem;
+  width: 100%;
+  padding: 0 0.5rem;
+  border-radius: 0.6rem;
+  text-align: start;
+}
+
+.tank-label:hover { background: var(--muted) }
+.tank-label[aria-pressed="true"] { background: var(--selected); box-shadow: inset 0 0 0 1.5px var(--water) }
+.tank-words { display: grid; line-height: 1.3; white-space: nowrap }
+.tank-words strong { font-size: 1.15rem }
+.outcome { color: var(--empty); font-size: 0.85rem; font-weight: 600 }
+.outcome.is-sufficient { color: var(--success) }
+
+.rain-plot, .tank-plot { display: grid; padding-block: 0.4rem }
+.rain-plot { grid-template-rows: minmax(0, 1fr) 4px; gap: 2px; padding-top: 1.3rem }
+.tank-plot { grid-template-rows: 4px minmax(0, 1fr) 8px; gap: 1px }
+svg { width: 100%; height: 100% }
+
+.rain { fill: var(--rain) }
+.holidays { fill: var(--holiday) }
+.level { background: color-mix(in srgb, var(--water) 6%, transparent) }
+.high { fill: var(--water-pale) }
+.low { fill: var(--water) }
+.spills { fill: var(--spill); stroke: var(--spill) }
+.empty-runs { fill: var(--empty); stroke: var(--empty) }
+
+/* The outline keeps a single day visible when it's far less than a pixel wide. */
+.spills path, .empty-runs path { stroke-width: 0.7px; vector-effect: non-scaling-stroke }

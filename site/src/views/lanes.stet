@@ -1,0 +1,84 @@
+// The chart's lanes: one for the rain, and one for each tank. Each has a label and a plot.
+import ../plan
+import ../rain_source
+import ../results
+import ../rules/shapes
+import ../rules/span { Span }
+import ../rules/spells
+import ../rules/tank { Run }
+import ../rules/words
+import ./tank_picture { TankPicture }
+
+pub view RainLabel(shown: Span, tallest: Int) {
+  live width = shapes.days_per_column(shown)
+
+  <div class="rain-label">
+    <strong>"Rain"</strong>
+    <small>
+      "up to {(F64(tallest) / 100.0).to_fixed(0)} mm {if @width == 1 { "a day" } else { "in {@width} days" }}"
+    </small>
+  </div>
+}
+
+pub view RainPlot(shown: Span, bars: shapes.RainBars) {
+  <div class="rain-plot">
+    <svg
+      class="rain"
+      viewBox="0 0 {shown.length()} {max(bars.tallest, 1)}"
+      preserveAspectRatio="none"
+    >
+      <path d={bars.path}/>
+    </svg>
+    <svg class="holidays" viewBox="0 0 {shown.length()} 1" preserveAspectRatio="none">
+      <path d={shapes.bands(results.holiday_spans, shown)}/>
+    </svg>
+  </div>
+}
+
+// The tank is drawn as it is on the evening of day `at`.
+pub view TankLabel(run: Run, at: Size) {
+  live capacity = run.tank.capacity
+  live level = run.outcomes.get(at)?.level else 0
+
+  <button
+    class="plain tank-label"
+    aria-pressed={@capacity == plan.sizes.chosen}
+    on.click={plan.choose_size(@capacity)}
+  >
+    <TankPicture
+      capacity={@capacity}
+      largest={plan.sizes.all.last() else @capacity}
+      level={@level}
+    />
+    <span class="tank-words">
+      <strong>{words.liters(@capacity)}</strong>
+      if run.is_sufficient() {
+        <span class="outcome is-sufficient">"Sufficient"</span>
+      } else {
+        <span class="outcome">{words.empty_days(run.empty_days)}</span>
+      }
+    </span>
+  </button>
+}
+
+pub view TankPlot(run: Run, shown: Span) {
+  live spills = spells.spills(run)
+  live empty_runs = spells.empty_runs(run)
+
+  <div class="tank-plot" data-capacity="{run.tank.capacity}">
+    <svg class="spills" viewBox="0 0 {shown.length()} 1" preserveAspectRatio="none">
+      <path d={shapes.bands(@spills, shown)}/>
+    </svg>
+    <svg
+      class="level"
+      viewBox="0 0 {shown.length()} {run.tank.capacity}"
+      preserveAspectRatio="none"
+    >
+      <path class="high" d={shapes.high_water(run, shown)}/>
+      <path class="low" d={shapes.low_water(run, shown)}/>
+    </svg>
+    <svg class="empty-runs" viewBox="0 0 {shown.length()} 1" preserveAspectRatio="none">
+      <path d={shapes.bands(@empty_runs, shown)}/>
+    </svg>
+  </div>
+}
