@@ -1,6 +1,18 @@
 .chart { --rain-height: 4.4rem; --lane-height: 5.6rem }
-.lanes { display: grid; grid-template-columns: 13rem minmax(0, 1fr); gap: 0.6rem }
-.plots { position: relative; isolation: isolate }
+.lanes { display: grid; grid-template-columns: 13rem minmax(0, 1fr); gap: 0 0.6rem }
+header { display: flex; flex-wrap: wrap; align-items: center; justify-content: space-between; gap: 0.5rem 1rem }
+.readout { color: var(--muted-foreground); font-variant-numeric: tabular-nums }
+.readout strong { color: var(--foreground) }
+.legend .how { margin-inline-start: auto }
+.legend .how::before { display: none }
+
+.cursor {
+  position: absolute;
+  inset-block: 1.2rem 1.5rem;
+  outline: 0.5px solid var(--foreground);
+  background: color-mix(in srgb, var(--foreground) 6%, transparent);
+  pointer-events: none;
+}
 
 .drought {
   position: absolute;

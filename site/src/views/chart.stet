@@ -1,32 +1,63 @@
 // The water in every tank, over the days in view.
+import ../focus
 import ../rain_source
 import ../results
 import ../rules/shapes
 import ../rules/span { Span }
 import ../rules/ticks
+import ../rules/words
+import ./chart_controls { Overview, Surface, ZoomButtons }
 import ./lanes { RainLabel, RainPlot, TankLabel, TankPlot }
 
 pub view Chart() {
-  live shown = rain_source.record.whole()
+  live shown = focus.shown
   live bars = shapes.rain_bars(rain_source.record, @shown)
 
-  <section class="sheet chart" aria-label="Water levels">
+  <section class="sheet chart" id="chart" aria-label="Water levels">
+    <header>
+      <h2 id="days-in-view">{words.dates(rain_source.record, @shown)}</h2>
+      <ZoomButtons/>
+    </header>
+    <Readout/>
     <div class="lanes">
       <div class="labels">
         <RainLabel shown={@shown} tallest={@bars.tallest}/>
-        for run in results.runs key run.tank.capacity {
-          <TankLabel run={run} at={results.findings.drought.span.to - 1}/>
-        }
+        for run in results.runs key run.tank.capacity { <TankLabel run={run} at={focus.day}/> }
       </div>
-      <div class="plots">
+      <Surface>
         <DroughtBand shown={@shown}/>
         <RainPlot shown={@shown} bars={@bars}/>
         for run in results.runs key run.tank.capacity { <TankPlot run={run} shown={@shown}/> }
         <Axis shown={@shown}/>
-      </div>
+        <Cursor shown={@shown}/>
+      </Surface>
+      <Overview/>
     </div>
     <Legend/>
   </section>
+}
+
+view Readout() {
+  weather = results.conditions.get(focus.day) else return
+  water = results.days.get(focus.day) else return
+
+  <p class="readout" role="status">
+    <strong>{words.date(rain_source.record.date_of(focus.day))}</strong>
+    if weather.rain == 0 {
+      ": no rain."
+    } else {
+      ": {F64(weather.rain) / 100.0} mm of rain brings {words.liters(water.collected)}."
+    }
+    " The family needs {words.liters(water.wanted)}{if weather.is_holiday { ", in the holidays" } else { "" }}."
+  </p>
+}
+
+view Cursor(shown: Span) {
+  <div
+    class="cursor"
+    style.left="{shapes.percent_across(shown, focus.day).round_to(2)}%"
+    style.width="{(100.0 / F64(shown.length())).round_to(2)}%"
+  ></div>
 }
 
 view DroughtBand(shown: Span) {
@@ -59,5 +90,6 @@ view Legend() {
     <li class="key-spill">"Spilling"</li>
     <li class="key-empty">"Empty"</li>
     <li class="key-holiday">"School holiday"</li>
+    <li class="how screen-only">"Drag to move. Pinch, double-click or Ctrl+scroll to zoom."</li>
   </ul>
 }

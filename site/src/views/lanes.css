@@ -20,6 +20,7 @@
 .tank-label[aria-pressed="true"] { background: var(--selected); box-shadow: inset 0 0 0 1.5px var(--water) }
 .tank-words { display: grid; line-height: 1.3; white-space: nowrap }
 .tank-words strong { font-size: 1.15rem }
+.level-now { color: var(--muted-foreground); font-size: 0.8rem; font-variant-numeric: tabular-nums }
 .outcome { color: var(--empty); font-size: 0.85rem; font-weight: 600 }
 .outcome.is-sufficient { color: var(--success) }
 

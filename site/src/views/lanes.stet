@@ -5,7 +5,7 @@ import ../results
 import ../rules/shapes
 import ../rules/span { Span }
 import ../rules/spells
-import ../rules/tank { Run }
+import ../rules/tank { Outcome, Run }
 import ../rules/words
 import ./tank_picture { TankPicture }
 
@@ -57,8 +57,20 @@ pub view TankLabel(run: Run, at: Size) {
       } else {
         <span class="outcome">{words.empty_days(run.empty_days)}</span>
       }
+      if run.outcomes.get(at) is some(outcome) {
+        <small class="level-now">{main_event(outcome)}</small>
+      }
     </span>
   </button>
+}
+
+fn main_event(day: Outcome) -> Text {
+  if day.is_empty_day() { return "{words.liters(day.short)} short" }
+  if day.spilled > 0 {
+    "{words.liters(day.spilled)} spilled"
+  } else {
+    "{words.liters(day.level)} left"
+  }
 }
 
 pub view TankPlot(run: Run, shown: Span) {

@@ -1,0 +1,90 @@
+import test_tabs { BrowserTab, css, open_blank_tab, open_tab }
+import ../helpers { open_three_tanks, paste_rain, text_of }
+
+with test_tabs
+
+const plots = css(".plots")
+
+fn shown(tab: BrowserTab) -> Text { text_of(tab, "#days-in-view") }
+
+test "the buttons zoom from decades to days, round the drought's last day" {
+  tab = open_tab("/")
+  tab.click("Week")
+  expect shown(tab) == "7 Oct, year 7 to 13 Oct, year 7"
+  expect text_of(tab, ".axis span").starts_with("7 Oct | 8 Oct | 9 Oct")
+  tab.click("Go to the drought")
+  expect shown(tab) == "12 Jan, year 6 to 24 Jan, year 8"
+  tab.click("All")
+  expect shown(tab) == "1 Jan, year 1 to 31 Dec, year 30"
+}
+
+test "a zoomed lane draws only the days in view" {
+  tab = open_three_tanks()
+  tab.click("Week")
+  expect shown(tab) == "6 Apr 2021 to 12 Apr 2021"
+  expect tab.attribute(css("[data-capacity='1750'] .low"), "d")
+    == "M0 1750V1150H1V1350H2V1550H3V1750H4V200H5V400H6V600H7V1750Z"
+  expect tab.attribute(css("[data-capacity='1000'] .empty-runs path"), "d") == "M0 0h4v1h-4Z"
+}
+
+test "the readout gives the day that the keys have reached, and the view slides to keep it" {
+  tab = open_three_tanks()
+  tab.click("Week")
+  for _ in 0..4 { tab.press_in(plots, "left") }
+  expect shown(tab) == "5 Apr 2021 to 11 Apr 2021"
+  expect text_of(tab, ".readout") == "5 Apr 2021: no rain. The family needs 200 L, in the holidays."
+  expect text_of(tab, ".level-now") == "50 L left | 799 L left | 800 L left"
+  tab.press_in(plots, "right")
+  expect text_of(tab, ".level-now") == "150 L short | 599 L left | 600 L left"
+  for _ in 0..4 { tab.press_in(plots, "right") }
+  expect text_of(tab, ".readout").starts_with("10 Apr 2021: 100 mm of rain brings 5,000 L.")
+  expect text_of(tab, ".level-now") == "4,000 L spilled | 3,251 L spilled | 3,250 L spilled"
+}
+
+test "the pointer reads the day under it, and a drag slides the days along" {
+  tab = open_three_tanks()
+  tab.click("Week")
+  day_width = tab.bounding_box(plots).width / 7.0
+  tab.point_at(plots, day_width * 1.5, 100.0)
+  expect text_of(tab, ".readout").starts_with("7 Apr 2021")
+  tab.pointer_down()
+  tab.point_at(plots, day_width * 4.5, 100.0)
+  tab.pointer_up()
+  tab.point_at(plots, day_width * 0.5, 100.0)
+  expect shown(tab) == "3 Apr 2021 to 9 Apr 2021"
+}
+
+test "a pinch zooms, and one that's interrupted leaves nothing held" {
+  tab = open_blank_tab()
+  tab.add_touch_screen()
+  tab.visit("/")
+  paste_rain(tab, "1\n".repeat(100))
+  width = tab.bounding_box(plots).width
+  tab.finger_down(plots, width * 0.4, 100.0)
+  tab.finger_down(plots, width * 0.6, 100.0, finger: 2)
+  tab.finger_move(plots, width * 0.3, 100.0)
+  tab.finger_move(plots, width * 0.7, 100.0, finger: 2)
+  tab.cancel_touch()
+  expect shown(tab) == "26 Jan, year 1 to 16 Mar, year 1"
+  tab.point_at(plots, 2.0, 100.0)
+  expect shown(tab) == "26 Jan, year 1 to 16 Mar, year 1"
+  expect text_of(tab, ".readout").starts_with("26 Jan, year 1")
+}
+
+test "the slider and the chart follow each other" {
+  tab = open_three_tanks()
+  tab.type("First day in view", "10")
+  expect shown(tab) == "4 Apr 2021 to 13 Apr 2021"
+  tab.click("Week")
+  expect tab.value("First day in view") == "12"
+}
+
+test "the view stays while the roof changes, and starts over with other rain" {
+  tab = open_tab("/")
+  tab.click("Year")
+  before = shown(tab)
+  tab.type("Area with gutters", "120")
+  expect shown(tab) == before
+  paste_rain(tab, "1\n2\n3")
+  expect shown(tab) == "1 Jan, year 1 to 3 Jan, year 1"
+}
