@@ -45,7 +45,7 @@ main { display: grid; grid-template-columns: minmax(0, 1fr); gap: 1.25rem 2rem }
 .entries { display: grid; gap: 1.5rem; align-content: start }
 .entries section { display: grid; gap: 0.5rem; align-content: start }
 .entries h2 { display: flex; align-items: center; gap: 0.45rem; font-size: 1.1rem }
-.entries .small:not(.ghost) { border-color: var(--input); background-color: var(--sheet) }
+.entries .small:not(.ghost) { background-color: var(--sheet); box-shadow: inset 0 0 0 1px var(--input) }
 .entries h2 svg { color: var(--water) }
 
 @media screen and (min-width: 64rem) {

@@ -1,10 +1,12 @@
 // Thirty Years of Tank: decades of daily rain, run through one household's roof and tank.
 import icons { Icon }
+import ./views/accounts { Accounts }
 import ./views/answer { Answer }
 import ./views/chart { Chart }
 import ./views/holidays_form { HolidaysForm }
 import ./views/home_form { RoofForm, UseForm }
 import ./views/rain_form { RainForm }
+import ./views/sizes_table { SizesTable }
 import ./views/tanks_form { TanksForm }
 
 view Page() {
@@ -24,6 +26,8 @@ view Page() {
       </aside>
       <div class="evidence">
         <Chart/>
+        <SizesTable/>
+        <Accounts/>
       </div>
     </main>
   </div>

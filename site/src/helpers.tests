@@ -42,3 +42,9 @@ pub fn open_three_tanks() -> BrowserTab {
   tab.click("Remove 24,000 L")
   tab
 }
+
+// Each row of the table in a section, with bars between its cells.
+pub fn rows_of(tab: BrowserTab, section: Str) -> List<Text> {
+  columns = tab.count(css("{section} thead th"))
+  tab.texts(css("{section} tbody :is(th, td)")).chunks(columns).map(cells => cells.join(" | "))
+}

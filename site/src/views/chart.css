@@ -9,8 +9,8 @@ header { display: flex; flex-wrap: wrap; align-items: center; justify-content: s
 .cursor {
   position: absolute;
   inset-block: 1.2rem 1.5rem;
-  outline: 0.5px solid var(--foreground);
-  background: color-mix(in srgb, var(--foreground) 6%, transparent);
+  background: color-mix(in srgb, var(--foreground) 12%, transparent);
+  box-shadow: 0 0 0 0.5px color-mix(in srgb, var(--foreground) 60%, transparent);
   pointer-events: none;
 }
 
@@ -44,3 +44,4 @@ header { display: flex; flex-wrap: wrap; align-items: center; justify-content: s
   font-size: 0.75rem;
   white-space: nowrap;
 }
+.scope { align-self: center; font-size: 0.75rem }

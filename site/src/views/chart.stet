@@ -31,6 +31,7 @@ pub view Chart() {
         <Axis shown={@shown}/>
         <Cursor shown={@shown}/>
       </Surface>
+      <p class="hint scope">"Empty days count the whole record."</p>
       <Overview/>
     </div>
     <Legend/>

@@ -1,5 +1,5 @@
-.zoom { position: relative; display: flex; flex-wrap: wrap; align-items: center; gap: 0.5rem }
-.drought-button { border-color: var(--drought); background: var(--drought-pale) }
+.zoom { display: flex; flex-wrap: wrap; align-items: center; gap: 0.5rem }
+.drought-button { background: var(--drought-pale); box-shadow: inset 0 0 0 1px var(--drought) }
 
 .plots {
   position: relative;
@@ -10,3 +10,6 @@
 }
 
 .overview { grid-column: -2; width: 100% }
+
+/* The ready-made buttons would float in a corner. */
+.zoom > :global(:last-child) { position: static }

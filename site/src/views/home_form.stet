@@ -5,7 +5,7 @@ import ../rain_source
 import ../results
 import ../rules/household
 import ../rules/words
-import ./fields { NumberField }
+import ./number_field { NumberField }
 
 pub view RoofForm() {
   <section>
