@@ -55,6 +55,8 @@ main { display: grid; grid-template-columns: minmax(0, 1fr); gap: 1.25rem 2rem }
 
 .evidence { display: grid; grid-template-columns: minmax(0, 1fr); gap: 1.25rem; align-content: start }
 
+.pair { display: grid; grid-template-columns: repeat(auto-fit, minmax(min(24rem, 100%), 1fr)); gap: 1.25rem }
+
 .sheet {
   display: grid;
   grid-template-columns: minmax(0, 1fr);

@@ -3,6 +3,7 @@ import icons { Icon }
 import ./views/accounts { Accounts }
 import ./views/answer { Answer }
 import ./views/chart { Chart }
+import ./views/drought_story { DroughtStory }
 import ./views/holidays_form { HolidaysForm }
 import ./views/home_form { RoofForm, UseForm }
 import ./views/rain_form { RainForm }
@@ -27,6 +28,9 @@ view Page() {
       <div class="evidence">
         <Chart/>
         <SizesTable/>
+        <div class="pair">
+          <DroughtStory/>
+        </div>
         <Accounts/>
       </div>
     </main>

@@ -1,8 +1,9 @@
 // The SVG paths of the charts. Across, a unit is a day, counted from the first one in view. Down,
 // it's a liter or a hundredth of a millimeter. The drawing is then stretched to fit.
+import ./drought { Drought }
 import ./rainfall { Record }
 import ./span { Span }
-import ./tank { Run }
+import ./tank { Day, Run }
 
 // About as many as a chart has pixels.
 const max_columns = 1000
@@ -46,6 +47,23 @@ pub fn rain_bars(record: Record, shown: Span) -> RainBars {
 }
 
 fn rain_in(record: Record, column: Span) -> Int { record.rain[column.from..column.to].sum() }
+
+pub data RunningTotals { wanted: Text, collected: Text }
+
+// What has been wanted and collected so far, through a drought.
+pub fn running_totals(days: [Day], worst: Drought) -> RunningTotals {
+  var wanted = List<Int>(), collected = List<Int>()
+  for at, day in days[worst.span.from..worst.span.to] {
+    wanted.push((wanted.last() else 0) + day.wanted)
+    collected.push(if at == 0 { 0 } else { collected[at - 1] + day.collected })
+  }
+
+  whole = Span { from: 0, to: worst.span.length() }
+  RunningTotals {
+    wanted: skyline(whole, worst.wanted, column => wanted[column.to - 1]),
+    collected: skyline(whole, worst.wanted, column => collected[column.to - 1]),
+  }
+}
 
 // A filled shape with a flat top for each column, in a drawing that's `top` units high.
 fn skyline(shown: Span, top: Int, height_of: fn(Span) -> Int) -> Text {

@@ -1,0 +1,73 @@
+// Why the size is what it is: the sum for the stretch that demands the most storage.
+import ../focus
+import ../plan
+import ../rain_source
+import ../results
+import ../rules/shapes
+import ../rules/sizes
+import ../rules/span { Span }
+import ../rules/tank
+import ../rules/words
+
+pub view DroughtStory() {
+  live drought = results.findings.drought
+  live record = rain_source.record
+  live rain = @record.millimeters_in(Span { from: @drought.span.from + 1, to: @drought.span.to })
+
+  <section class="sheet" id="drought">
+    <h2>"The drought that sets the size"</h2>
+    <p class="story">
+      "Say the tank is brim full on {words.date(@record.date_of(@drought.span.from))}. "
+      if @drought.span.length() == 1 {
+        "The rain always keeps up, so it only has to hold that one day's water."
+      } else {
+        "From then to {words.date(@record.date_of(@drought.span.to - 1))}, {@rain.to_fixed(0)} mm of rain falls, and it never catches up with what the family uses. No other stretch falls further behind."
+      }
+    </p>
+    <Gap/>
+    <dl>
+      <div class="needed">
+        <dt>"Needed in {words.days(@drought.span.length())}"</dt>
+        <dd>{words.liters(@drought.wanted)}</dd>
+      </div>
+      <div class="collected"><dt>"− Collected"</dt><dd>{words.liters(@drought.collected)}</dd></div>
+      <div class="stored"><dt>"= To be stored"</dt><dd>{words.liters(@drought.storage())}</dd></div>
+    </dl>
+    <div class="row screen-only">
+      <button class="small" on.click={focus.visit(@drought.span)}>"See it in the chart"</button>
+      if results.findings.least_size is some(size)
+          and not plan.sizes.all.has(size)
+          and plan.sizes.all.size < sizes.max_count {
+        <button class="small" on.click={try_size(size)}>
+          "Try a tank of {words.liters(size)}"
+        </button>
+      }
+    </div>
+  </section>
+}
+
+fn try_size(size: tank.Capacity) {
+  // It's only refused if another tab has just added a size.
+  plan.add_size(size) catch _ { return }
+  focus.visit(results.findings.drought.span)
+}
+
+// Two running totals. The gap between them is what the tank has had to give so far.
+view Gap() {
+  live drought = results.findings.drought
+  live totals = shapes.running_totals(results.days, @drought)
+
+  <div
+    class="gap"
+    role="img"
+    aria-label="Water needed and water collected, added up through the drought"
+  >
+    <svg viewBox="0 0 {@drought.span.length()} {@drought.wanted}" preserveAspectRatio="none">
+      <path class="needed" d={@totals.wanted}/>
+      <path class="collected" d={@totals.collected}/>
+    </svg>
+    <div class="bracket" style.height="{@drought.storage() * 100 / max(@drought.wanted, 1)}%">
+      {words.liters(@drought.storage())}
+    </div>
+  </div>
+}

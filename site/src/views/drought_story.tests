@@ -1,0 +1,30 @@
+import test_tabs { css, open_tab }
+import ../helpers { open_small_example, paste_rain, text_of }
+
+with test_tabs
+
+test "the drought's sum and its drawing agree with the one by hand" {
+  tab = open_small_example()
+  expect text_of(tab, ".story").starts_with(
+    "Say the tank is brim full on 27 Mar 2021. From then to 9 Apr 2021, 3 mm of rain falls"
+  )
+  expect text_of(tab, "#drought dd") == "1,900 L | 150 L | 1,750 L"
+  needed = tab.attribute(css("path.needed"), "d") else ""
+  expect needed.starts_with("M0 1900V1800H1V1700H2") and needed.ends_with("V200H13V0H14V1900Z")
+  collected = tab.attribute(css("path.collected"), "d") else ""
+  expect collected.starts_with("M0 1900V1900H1") and collected.contains("V1900H5V1750H6")
+}
+
+test "a tank of exactly the size named is sufficient, and ends the drought with nothing" {
+  tab = open_tab("/")
+  tab.click("Try a tank of 20,825 L")
+  expect text_of(tab, ".tank-label[aria-pressed=true] .tank-words > *")
+    == "20,825 L | Sufficient | 0 L left"
+  expect not tab.is_visible("Try a tank of 20,825 L")
+}
+
+test "rain that always keeps up isn't called a drought's worth" {
+  tab = open_tab("/")
+  paste_rain(tab, "50\n50\n50")
+  expect text_of(tab, ".story").ends_with("it only has to hold that one day's water.")
+}
