@@ -7,6 +7,7 @@ import ./views/drought_story { DroughtStory }
 import ./views/holidays_form { HolidaysForm }
 import ./views/home_form { RoofForm, UseForm }
 import ./views/rain_form { RainForm }
+import ./views/roof_or_tank { RoofOrTank }
 import ./views/sizes_table { SizesTable }
 import ./views/tanks_form { TanksForm }
 
@@ -30,6 +31,7 @@ view Page() {
         <SizesTable/>
         <div class="pair">
           <DroughtStory/>
+          <RoofOrTank/>
         </div>
         <Accounts/>
       </div>

@@ -13,6 +13,7 @@ pub type RoofArea = Int where 1 <= it <= max_roof
 // The defaults are a family of five, under iron sheets.
 data Home {
   roof_area: RoofArea = 80,
+  spare_roof: RoofArea = 20,
   caught_percent: Percent = 85,
   term_use: DailyUse = 80,
   holiday_use: DailyUse = 120,
@@ -26,6 +27,7 @@ Home is Json
 live home = storage.slot("home", Home {})
 
 pub live roof_area = @home.value.roof_area
+pub live spare_roof = @home.value.spare_roof
 pub live roof = Roof { area: @roof_area, caught_percent: @home.value.caught_percent }
 pub live sizes = @home.value.sizes
 pub live start = @home.value.start
@@ -37,6 +39,7 @@ pub live habits = Habits {
 }
 
 pub fn set_roof_area(area: RoofArea) { @home.change(it => it.roof_area = area) }
+pub fn set_spare_roof(area: RoofArea) { @home.change(it => it.spare_roof = area) }
 pub fn set_caught_percent(percent: Percent) { @home.change(it => it.caught_percent = percent) }
 pub fn set_term_use(liters: DailyUse) { @home.change(it => it.term_use = liters) }
 pub fn set_holiday_use(liters: DailyUse) { @home.change(it => it.holiday_use = liters) }

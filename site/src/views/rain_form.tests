@@ -36,7 +36,7 @@ test "closing the dialog keeps the paste, and leaves the rain as it was" {
 test "bare amounts start on the day that's given" {
   tab = open_tab("/")
   tab.click("Paste real rain")
-  tab.type("Daily rainfall", "2\n".repeat(1461))
+  tab.paste("Daily rainfall", "2\n".repeat(1461))
   tab.type(css("input[type=date]"), "9999-01-01")
   expect tab.is_disabled("Use this rain")
   tab.type(css("input[type=date]"), "2015-06-01")

@@ -1,0 +1,96 @@
+// Whether the next step for the chosen tank should be more roof, or a larger tank.
+import ../plan
+import ../rain_source
+import ../results
+import ../rules/advice { Comparison }
+import ../rules/tank { Tank }
+import ../rules/words
+import ./number_field { NumberField }
+import ./size_picker { SizePicker }
+
+// The search for a roof that would do as well stops at this many times the present one.
+const furthest_growth = 5
+
+pub view RoofOrTank() {
+  live chosen = Tank { capacity: plan.sizes.chosen, start: plan.start }
+  live larger = plan.sizes.step_up()
+  live found = advice.compare(
+    results.conditions,
+    plan.roof,
+    @chosen,
+    plan.roof_area + plan.spare_roof,
+    @larger,
+  )
+
+  <section class="sheet" id="roof-or-tank">
+    <h2>"More roof, or more tank?"</h2>
+    <SizePicker label="Tank to improve on"/>
+    <NumberField
+      label="Roof that could be added, such as a kitchen or a cowshed"
+      unit="m²"
+      amount={plan.spare_roof}
+      most={plan.max_roof}
+      on.enter={plan.set_spare_roof(value)}
+    />
+    <ul>
+      <Bar label="As it is" empty_days={@found.as_it_is} most={@found.as_it_is}/>
+      <Bar
+        label="A tank of {words.liters(@larger)}"
+        empty_days={@found.with_more_tank}
+        most={@found.as_it_is}
+      />
+      <Bar
+        label="{plan.spare_roof.with_commas()} m² more roof"
+        empty_days={@found.with_more_roof}
+        most={@found.as_it_is}
+      />
+    </ul>
+    <p class="advice">
+      <strong>{conclusion(@found)}</strong>
+      if @found.as_it_is > 0 {
+        " " <BreakEven chosen={@chosen} to_beat={@found.with_more_tank}/>
+      }
+    </p>
+  </section>
+}
+
+fn conclusion(found: Comparison) -> Text {
+  lead = words.empty_days((found.with_more_roof - found.with_more_tank).abs())
+  match found.better() {
+    :no_need => "This tank never fails in the record, so it needs neither."
+    :roof => "More roof helps more, by {lead}."
+    :tank => "More tank helps more, by {lead}."
+    :both_the_same => "The two help equally."
+    :neither_helps => "Neither of these saves a single day."
+  }
+}
+
+// The roof at which the answer tips over. A tank that never fails can be matched, but not beaten.
+view BreakEven(chosen: Tank, to_beat: Size) {
+  live area = advice.least_roof(
+    results.conditions,
+    plan.roof,
+    chosen,
+    max(to_beat - 1, 0),
+    plan.roof_area * furthest_growth,
+  )
+  live goal = if to_beat == 0 { "match" } else { "beat" }
+
+  if @area is some(enough) {
+    "It takes {(enough - plan.roof_area).with_commas()} m² more roof to {@goal} the larger tank."
+  } else {
+    "Even {furthest_growth} times the roof wouldn't {@goal} the larger tank."
+  }
+}
+
+view Bar(label: Str, empty_days: Size, most: Size) {
+  <li>
+    <span>{label}</span>
+    <span class="track">
+      if empty_days > 0 {
+        <span style.width="{empty_days * 100 / max(most, 1)}%"></span>
+      }
+    </span>
+    <span class="count">{words.empty_days(empty_days)}</span>
+  </li>
+}

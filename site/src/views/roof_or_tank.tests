@@ -1,0 +1,41 @@
+import test_tabs { BrowserTab, css }
+import ../helpers { add_size, open_three_tanks, text_of }
+
+with test_tabs
+
+const spare_roof = "Roof that could be added, such as a kitchen or a cowshed"
+
+fn bars(tab: BrowserTab) -> Text { text_of(tab, "#roof-or-tank li > span:not(.track)") }
+
+// Only 1 April's 3 mm reach the tank in the drought, and each square meter makes 1.5 liters of
+// them. With 1,000 liters of room the tank is full after them at best, and lasts to 7 April.
+test "a small tank that spills is told to get more tank" {
+  tab = open_three_tanks()
+  expect bars(tab)
+    == "As it is | 4 empty days | A tank of 1,749 L | 1 empty day | 20 m² more roof | 4 empty days"
+  expect text_of(tab, ".advice")
+    == "More tank helps more, by 3 empty days. Even 5 times the roof wouldn't beat the larger tank."
+}
+
+// The tank is 200 liters short, so it needs 350 liters on 1 April, which takes 234 m².
+test "the roof that's named is just the one that tips the answer" {
+  tab = open_three_tanks()
+  for size in ["1,749", "1,750"] { tab.click("Remove {size} L") }
+  for size in ["1600", "1550"] { add_size(tab, size) }
+  expect text_of(tab, ".advice")
+    == "Neither of these saves a single day. It takes 134 m² more roof to beat the larger tank."
+  tab.type(spare_roof, "133")
+  expect text_of(tab, ".advice strong") == "Neither of these saves a single day."
+  tab.type(spare_roof, "134")
+  expect text_of(tab, ".advice strong") == "More roof helps more, by 1 empty day."
+}
+
+test "a tie is called a tie, and a sufficient tank is sold nothing" {
+  tab = open_three_tanks()
+  tab.click(css("#roof-or-tank button", text: "1,749 L"))
+  expect text_of(tab, ".advice")
+    == "The two help equally. It takes 1 m² more roof to match the larger tank."
+  tab.click(css("#roof-or-tank button", text: "1,750 L"))
+  expect text_of(tab, ".advice") == "This tank never fails in the record, so it needs neither."
+  expect bars(tab).contains("A tank of 3,500 L")
+}

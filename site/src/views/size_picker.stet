@@ -1,0 +1,17 @@
+import ../plan
+import ../rules/words
+
+// The whole page has one chosen size, whichever picker chose it.
+pub view SizePicker(label: Str) {
+  <div class="segmented" role="group" aria-label={label}>
+    for capacity in plan.sizes.all {
+      <button
+        class="small"
+        aria-pressed={capacity == plan.sizes.chosen}
+        on.click={plan.choose_size(capacity)}
+      >
+        {words.liters(capacity)}
+      </button>
+    }
+  </div>
+}
