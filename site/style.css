@@ -77,3 +77,5 @@ main { display: grid; grid-template-columns: minmax(0, 1fr); gap: 1.25rem 2rem }
 .key-spill { --key: var(--spill) }
 .key-empty { --key: var(--empty) }
 .key-holiday { --key: var(--holiday) }
+.key-pale-water { --key: var(--water-pale) }
+.key-drought { --key: var(--drought-pale) }

@@ -4,6 +4,7 @@ import ./views/accounts { Accounts }
 import ./views/answer { Answer }
 import ./views/chart { Chart }
 import ./views/drought_story { DroughtStory }
+import ./views/dry_spells { DrySpells }
 import ./views/holidays_form { HolidaysForm }
 import ./views/home_form { RoofForm, UseForm }
 import ./views/rain_form { RainForm }
@@ -33,6 +34,7 @@ view Page() {
           <DroughtStory/>
           <RoofOrTank/>
         </div>
+        <DrySpells/>
         <Accounts/>
       </div>
     </main>

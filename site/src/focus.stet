@@ -28,6 +28,11 @@ pub fn show(days: Span) {
   @zoomed = Viewport(F64(days.from), F64(days.length()), @total)
 }
 
+pub fn visit_exactly(days: Span) {
+  show(days)
+  Window.scroll_into_view("chart")
+}
+
 // Shows a stretch with some of what led to it and what followed, and points at its last day.
 pub fn visit(days: Span) {
   length = F64(days.length())
