@@ -42,15 +42,33 @@ main { display: grid; grid-template-columns: minmax(0, 1fr); gap: 1.25rem 2rem }
 
 .hint { color: var(--muted-foreground); font-size: 0.85rem; line-height: 1.45 }
 
-.entries { display: grid; gap: 1.5rem; align-content: start }
+.entries {
+  display: grid;
+  grid-template-columns: repeat(auto-fill, minmax(min(16rem, 100%), 1fr));
+  gap: 1.25rem 2rem;
+  align-content: start;
+}
+
 .entries section { display: grid; gap: 0.5rem; align-content: start }
 .entries h2 { display: flex; align-items: center; gap: 0.45rem; font-size: 1.1rem }
 .entries .small:not(.ghost) { background-color: var(--sheet); box-shadow: inset 0 0 0 1px var(--input) }
 .entries h2 svg { color: var(--water) }
 
 @media screen and (min-width: 64rem) {
-  main { grid-template-columns: 18.5rem minmax(0, 1fr); grid-template-rows: auto 1fr }
-  .entries { grid-area: 1 / 1 / 3 }
+  main { grid-template-columns: 19rem minmax(0, 1fr); column-gap: 1.5rem }
+  .to-household { display: none }
+
+  /* The entries stay in sight, so that any figure can be watched as they change. */
+  .entries {
+    grid-area: 1 / 1 / 4;
+    align-self: start;
+    position: sticky;
+    top: 0;
+    max-height: 100dvh;
+    padding: 0.5rem 0.5rem 1rem 0.2rem;
+    overflow-y: auto;
+    scrollbar-width: thin;
+  }
 }
 
 .evidence { display: grid; grid-template-columns: minmax(0, 1fr); gap: 1.25rem; align-content: start }
@@ -66,8 +84,10 @@ main { display: grid; grid-template-columns: minmax(0, 1fr); gap: 1.25rem 2rem }
   border: 1px solid var(--border);
   border-radius: 0.9rem;
   background: var(--sheet);
+  --background: var(--sheet);
 }
 
+.segmented { flex-wrap: wrap; max-width: 100% }
 .sheet h2 { font-size: 1.4rem; line-height: 1.2 }
 
 .legend { display: flex; flex-wrap: wrap; gap: 0.2rem 1rem; margin: 0; padding: 0; list-style: none }
@@ -79,3 +99,13 @@ main { display: grid; grid-template-columns: minmax(0, 1fr); gap: 1.25rem 2rem }
 .key-holiday { --key: var(--holiday) }
 .key-pale-water { --key: var(--water-pale) }
 .key-drought { --key: var(--drought-pale) }
+
+@media print {
+  body { background: none; font-size: 12px; print-color-adjust: exact }
+  .page { padding: 0 }
+  .screen-only { display: none !important }
+  main, .evidence { display: block }
+  main > *, .evidence > * { margin-bottom: 1rem }
+  .sheet, .entries { break-inside: avoid }
+  .entries { grid-template-columns: repeat(3, 1fr) }
+}

@@ -1,5 +1,7 @@
 // Thirty Years of Tank: decades of daily rain, run through one household's roof and tank.
 import icons { Icon }
+import widgets/toasts
+import ./plan
 import ./views/accounts { Accounts }
 import ./views/answer { Answer }
 import ./views/chart { Chart }
@@ -7,6 +9,7 @@ import ./views/drought_story { DroughtStory }
 import ./views/dry_spells { DrySpells }
 import ./views/holidays_form { HolidaysForm }
 import ./views/home_form { RoofForm, UseForm }
+import ./views/method { Method }
 import ./views/rain_form { RainForm }
 import ./views/roof_or_tank { RoofOrTank }
 import ./views/sizes_table { SizesTable }
@@ -14,13 +17,11 @@ import ./views/tanks_form { TanksForm }
 
 view Page() {
   <div class="page">
-    <header class="masthead">
-      <h1><Icon name={icons.cloud_rain}/>"Thirty Years of Tank"</h1>
-      <p>"What a bigger rainwater tank would really buy"</p>
-    </header>
+    <Masthead/>
     <main>
       <Answer/>
-      <aside class="entries" aria-label="The household">
+      <Chart/>
+      <aside class="entries" id="household" aria-label="The household">
         <RoofForm/>
         <UseForm/>
         <HolidaysForm/>
@@ -28,7 +29,6 @@ view Page() {
         <TanksForm/>
       </aside>
       <div class="evidence">
-        <Chart/>
         <SizesTable/>
         <div class="pair">
           <DroughtStory/>
@@ -36,7 +36,27 @@ view Page() {
         </div>
         <DrySpells/>
         <Accounts/>
+        <Method/>
       </div>
     </main>
+    <toasts.ToastList/>
   </div>
+}
+
+view Masthead() {
+  <header class="masthead">
+    <h1><Icon name={icons.cloud_rain}/>"Thirty Years of Tank"</h1>
+    <p>"What a bigger rainwater tank would really buy"</p>
+    <div class="row end screen-only">
+      <button class="ghost small to-household" on.click={Window.scroll_to("household")}>
+        <Icon name={icons.house}/>"Household"
+      </button>
+      <button class="ghost small" disabled={plan.is_untouched} on.click={plan.start_over()}>
+        <Icon name={icons.rotate_ccw}/>"Start over"
+      </button>
+      <button class="ghost small" on.click={Window.print()}>
+        <Icon name={icons.printer}/>"Print"
+      </button>
+    </div>
+  </header>
 }

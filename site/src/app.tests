@@ -1,4 +1,5 @@
 import test_tabs { css, open_tab }
+import ./helpers { add_size, open_small_example, paste_rain, text_of }
 
 with test_tabs
 
@@ -39,4 +40,53 @@ test "what's entered outlasts a reload" {
   tab.type("In school holidays", "1,250")
   tab.reload()
   expect tab.value("In school holidays") == "1250"
+}
+
+test "starting over keeps the rain, and can be undone" {
+  tab = open_small_example()
+  tab.click("Start over")
+  expect tab.value("Area with gutters") == "80" and tab.is_disabled("Start over")
+  expect text_of(tab, "#rain-summary").starts_with("25 Mar 2021")
+  tab.click("Undo")
+  expect text_of(tab, ".answer h2 em") == "1,750 liters"
+}
+
+test "saved sizes that break their rules give way to the example" {
+  tab = open_tab("/")
+  tab.store(:local, "home", `{"roof_area":50,"sizes":{"all":[],"chosen":9}}`)
+  tab.reload()
+  expect tab.texts(css(".answer h2")) == [opening_answer]
+}
+
+test "the page still works when nothing can be saved" {
+  tab = open_tab("/")
+  tab.set_storage_full(true)
+  paste_rain(tab, "50\n0")
+  tab.type("In school holidays", "300")
+  expect text_of(tab, ".answer h2") == "It takes 600 liters to get through all 2 days."
+}
+
+test "the smallest and largest entries are all drawn" {
+  tab = open_tab("/")
+  paste_rain(tab, each("0", "2000\n0\n2000"))
+  (roof, liters) = each(("1", "10000"), ("2000", "1"))
+  tab.type("Area with gutters", roof)
+  tab.type("In school holidays", liters)
+  for size in ["1", "1000000"] { add_size(tab, size) }
+  tab.click("Go to the drought")
+  expect tab.count(css(".tank-plot")) == 6 and tab.count(css(".sheet")) == 7
+}
+
+test "nothing runs off the side of a phone or a small laptop" {
+  tab = open_tab("/")
+  for size in ["100,000", "1,000,000"] { add_size(tab, size) }
+  for width in [360, 700, 1024] {
+    tab.resize(width, 800)
+    expect not tab.overflows_horizontally(css("html"))
+  }
+}
+
+test "clicking and typing at random breaks nothing" {
+  set_time_limit(120s)
+  open_small_example().run_random_steps(120)
 }

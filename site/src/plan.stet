@@ -1,6 +1,7 @@
 // What the agent enters about the household, which is kept in the browser.
 import json { Json }
 import storage
+import widgets/toasts
 import ./rules/holidays { DayOfYear, Holiday }
 import ./rules/household { DailyUse, Habits, Percent, Roof }
 import ./rules/sizes { Sizes }
@@ -26,6 +27,7 @@ Home is Json
 
 live home = storage.slot("home", Home {})
 
+pub live is_untouched = @home.value == Home {}
 pub live roof_area = @home.value.roof_area
 pub live spare_roof = @home.value.spare_roof
 pub live roof = Roof { area: @roof_area, caught_percent: @home.value.caught_percent }
@@ -61,4 +63,15 @@ pub fn set_holiday(at: Size, holiday: Holiday) {
 
 pub fn remove_holiday(at: Size) {
   @home.change(it => if at < it.holidays.size { _ = it.holidays.remove(at) })
+}
+
+// The rain is kept, since the next family is likely to be a neighbor.
+pub action start_over() {
+  overlap if running
+
+  before = @home.value
+  @home.set(Home {})
+  if await toasts.show_with_button("The household is back to the example.", "Undo") {
+    @home.set(before)
+  }
 }

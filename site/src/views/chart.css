@@ -1,6 +1,10 @@
 .chart { --rain-height: 4.4rem; --lane-height: 5.6rem }
 .lanes { display: grid; grid-template-columns: 13rem minmax(0, 1fr); gap: 0 0.6rem }
 header { display: flex; flex-wrap: wrap; align-items: center; justify-content: space-between; gap: 0.5rem 1rem }
+
+/* Its width doesn't depend on the dates, so the buttons stay put while the chart is dragged. */
+.chart h2 { flex: 1 1 15.5rem; min-width: 0; font-size: 1.05rem; white-space: nowrap }
+
 .readout { color: var(--muted-foreground); font-variant-numeric: tabular-nums }
 .readout strong { color: var(--foreground) }
 .legend .how { margin-inline-start: auto }
@@ -34,7 +38,7 @@ header { display: flex; flex-wrap: wrap; align-items: center; justify-content: s
 
 .drought.is-late span { left: auto; right: 0.3rem }
 
-.axis { position: relative; height: 1.5rem; overflow: hidden }
+.axis { position: relative; height: 1.5rem; overflow: hidden; container-type: inline-size }
 
 .axis span {
   position: absolute;
@@ -44,4 +48,20 @@ header { display: flex; flex-wrap: wrap; align-items: center; justify-content: s
   font-size: 0.75rem;
   white-space: nowrap;
 }
+
+@container (max-width: 34rem) {
+  .axis span:nth-child(even) { display: none }
+}
+
 .scope { align-self: center; font-size: 0.75rem }
+
+/* On a phone the plots take the whole width, and each label lies in a gap above its plot. */
+@media (max-width: 40rem) {
+  .chart { --rain-height: 5.4rem; --lane-height: 6.6rem; --tank-width: 1.6rem }
+  .lanes { grid-template-columns: minmax(0, 1fr) }
+  .labels, .lanes > :global(.plots) { grid-area: 1 / 1 }
+  .labels { z-index: 1; pointer-events: none }
+  .scope { order: 1 }
+  .readout { min-height: 3.2em }
+  .legend .how { margin-inline-start: 0 }
+}

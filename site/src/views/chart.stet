@@ -67,7 +67,7 @@ view DroughtBand(shown: Span) {
     right = shapes.percent_across(shown, part.to)
     <div
       class="drought"
-      class.is-late={left > 70.0}
+      class.is-late={left > 45.0}
       style.left="{left.round_to(2)}%"
       style.width="{(right - left).round_to(2)}%"
     >

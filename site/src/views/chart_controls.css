@@ -13,3 +13,9 @@
 
 /* The ready-made buttons would float in a corner. */
 .zoom > :global(:last-child) { position: static }
+
+@media (max-width: 40rem) {
+  .zoom { width: 100%; justify-content: space-between }
+  .segmented { order: 1; width: 100% }
+  .segmented button { padding-inline: 0.35rem }
+}

@@ -12,9 +12,9 @@ path.collected { fill: var(--water) }
   font-weight: 700;
 }
 
-dl { display: flex; flex-wrap: wrap; justify-content: space-between; gap: 0.5rem 1rem; margin: 0 }
+dl { display: flex; flex-wrap: wrap; justify-content: space-between; gap: 0.5rem; margin: 0 }
 dl div { display: grid }
-dt { color: var(--muted-foreground); font-size: 0.85rem }
-dd { margin: 0; font-size: 1.3rem; font-weight: 600 }
+dt { color: var(--muted-foreground); font-size: clamp(0.75rem, 3vw, 0.85rem) }
+dd { margin: 0; font-size: clamp(1rem, 4.5vw, 1.3rem); font-weight: 600 }
 .collected dd { color: var(--primary-text) }
 .stored dd { color: var(--drought) }

@@ -109,7 +109,7 @@ view SpellList(run: Run, empty_runs: [Span]) {
     on.query: @query = value,
   )
 
-  <div class="spell-list">
+  <div class="spell-list screen-only">
     <data_table.Table table={@table} label="Dry spells" cards={false}>
       view cell(row, field) {
         match field {

@@ -39,3 +39,13 @@ svg { width: 100%; height: 100% }
 
 /* The outline keeps a single day visible when it's far less than a pixel wide. */
 .spills path, .empty-runs path { stroke-width: 0.7px; vector-effect: non-scaling-stroke }
+
+@media (max-width: 40rem) {
+  .rain-label { display: flex; align-items: baseline; gap: 0.5rem; padding: 1.2rem 0.3rem 0 }
+  .rain-plot { padding-top: 2.4rem }
+  .tank-label { height: 2.1rem; margin-bottom: calc(var(--lane-height) - 2.1rem); padding-inline: 0.3rem; gap: 0.4rem; pointer-events: auto }
+  .tank-plot { padding-top: 2.25rem }
+  .tank-words { flex: 1; display: flex; align-items: baseline; gap: 0.5rem }
+  .tank-words strong { font-size: 1rem }
+  .level-now { margin-inline-start: auto }
+}

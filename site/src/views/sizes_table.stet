@@ -9,7 +9,7 @@ pub view SizesTable() {
   live columns = [
     data_table.column("capacity", "Tank", sortable: false),
     data_table.column("empty_days", "Empty days", sortable: false),
-    data_table.column("days_saved", "Gain on the size before", sortable: false),
+    data_table.column("days_saved", "This step buys", sortable: false),
     data_table.column("failed_years", "Years it runs dry", sortable: false),
     data_table.column("longest_run", "Longest empty", sortable: false),
     data_table.column("jerrycans", "Jerrycans to fetch", sortable: false),

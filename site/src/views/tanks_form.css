@@ -10,6 +10,7 @@
 }
 
 .sizes button { border-radius: 50% }
+form button { align-self: center }
 form { display: grid; grid-template-columns: minmax(0, 1fr) auto; align-items: center; gap: 0.4rem }
 input, select { background-color: var(--sheet) }
 .danger { color: var(--destructive) }
