@@ -1,4 +1,4 @@
-import test_tabs { css, open_tab }
+import test_tabs { becomes_true, css, open_tab }
 import ./helpers { add_size, open_small_example, paste_rain, text_of }
 
 with test_tabs
@@ -13,7 +13,7 @@ test "a roof that collects less than is used isn't answered with a size" {
   tab = open_tab("/")
   tab.type("Area with gutters", "30")
   expect tab.texts(css(".answer h2"))
-    == ["This roof can't keep up. More roof comes before more tank."]
+    == ["This roof can't keep up. It collects less than the family uses."]
 }
 
 test "a number that's typed past its limit doesn't leave its first digits behind" {
@@ -89,4 +89,23 @@ test "nothing runs off the side of a phone or a small laptop" {
 test "clicking and typing at random breaks nothing" {
   set_time_limit(120s)
   open_small_example().run_random_steps(120)
+}
+
+test "a field that's being edited follows a change from another tab" {
+  (first, second) = (open_tab("/"), open_tab("/"))
+  first.type("Area with gutters", "90")
+  second.type("Area with gutters", "120")
+  expect becomes_true(1s, () => first.value("Area with gutters") == "120")
+}
+
+// With 68 liters a day coming in and 80 going out, the tank loses 12 a day after the first.
+test "a hundred years of rain is read, saved and answered" {
+  set_time_limit(120s)
+  tab = open_tab("/")
+  tab.type("In school holidays", "80")
+  tab.click("Paste real rain")
+  tab.paste("Daily rainfall", "1\n".repeat(36_525))
+  tab.click("Use this rain")
+  tab.reload()
+  expect text_of(tab, "#drought dd") == "2,922,000 L | 2,483,632 L | 438,368 L"
 }

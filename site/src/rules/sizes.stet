@@ -9,6 +9,7 @@ pub type Refusal = already_there | too_many
 
 pub type Sizes { pub readonly all: List<Capacity>, pub readonly chosen: Capacity }
   claim @all.size <= max_count and @all.has(@chosen)
+  // allow(slow-guard): There are at most six sizes.
   claim every later in 0..@all.size {
     every earlier in 0..later { @all[earlier] < @all[later] }
   }

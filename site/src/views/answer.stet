@@ -13,9 +13,9 @@ pub view Answer() {
 
   <section class="answer" aria-label="The answer">
     if @found.is_roof_too_small() {
-      <h2>"This roof can't keep up. " <em>"More roof comes before more tank."</em></h2>
+      <h2>"This roof can't keep up. " <em>"It collects less than the family uses."</em></h2>
       <p class="lead">
-        "In {@length} it collects {words.liters(@found.collected)}, and the family needs {words.liters(@found.wanted)}. "
+        "In {@length} it collects {words.liters(@found.collected)}, and the family needs {words.liters(@found.wanted)}. Only more roof or less use closes that gap. "
         if @found.least_size is some(size) {
           "A tank of {words.liters(size)} would last, but only by using up the water that it started with."
         } else {

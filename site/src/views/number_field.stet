@@ -7,6 +7,15 @@ pub view NumberField(label: Str, unit: Str, amount: Int, most: Int, on.enter: In
   live is_wrong =
     @editing is some((text, _)) and not text.is_blank() and words.read_whole(text, most) is none
 
+  // Start over, or another tab, may change the amount while the field still has the focus.
+  task drop_stale_text {
+    restart on amount
+
+    if @editing is some((text, before)) and amount != (words.read_whole(text, most) else before) {
+      @editing = none
+    }
+  }
+
   // On the way to a roof of 5000, the page has seen 500. It goes back to the amount from before,
   // so that it never keeps a figure that nobody meant.
   fn enter(text: Str) {

@@ -8,7 +8,8 @@ import ../rules/words
 import ./number_field { NumberField }
 import ./size_picker { SizePicker }
 
-// The search for a roof that would do as well stops at this many times the present one.
+// The search for a roof that would do as well stops at this many times the present one, unless
+// the family could add more than that.
 const furthest_growth = 5
 
 pub view RoofOrTank() {
@@ -72,7 +73,7 @@ view BreakEven(chosen: Tank, to_beat: Size) {
     plan.roof,
     chosen,
     max(to_beat - 1, 0),
-    plan.roof_area * furthest_growth,
+    max(plan.roof_area * furthest_growth, plan.roof_area + plan.spare_roof),
   )
   live goal = if to_beat == 0 { "match" } else { "beat" }
 

@@ -39,3 +39,11 @@ test "a tie is called a tie, and a sufficient tank is sold nothing" {
   expect text_of(tab, ".advice") == "This tank never fails in the record, so it needs neither."
   expect bars(tab).contains("A tank of 3,500 L")
 }
+
+test "a roof that wins is never said to be out of reach" {
+  tab = open_three_tanks()
+  tab.type("Area with gutters", "1")
+  tab.type(spare_roof, "500")
+  expect text_of(tab, ".advice").starts_with("More roof helps more")
+  expect text_of(tab, ".advice").ends_with("m² more roof to beat the larger tank.")
+}
