@@ -1,7 +1,7 @@
 test "made-up rain is thirty whole years, near its climate's average" {
   for climate in Climate.all {
     made = record(climate, 7)
-    expect made.years().size == 30 and made.years().all(year => year.is_whole)
+    expect made.years().size == 30 and made.rain.size == 30 * 365 + 7
     usual = climate.monthly.sum()
     expect usual * 80 <= made.per_year(made.rain.sum()) <= usual * 120
   }

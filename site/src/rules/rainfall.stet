@@ -25,7 +25,7 @@ pub data Record { first_date: Date, rain: List<Rain>, missing_days: Size = 0 }
 
 pub Record is Json
 
-pub data Year { number: Int, span: Span, is_whole: Bool }
+pub data Year { number: Int, span: Span }
 
 pub fn Record.whole(self) -> Span { Span { from: 0, to: @rain.size } }
 
@@ -46,8 +46,7 @@ pub fn Record.years(self) -> List<Year> {
   for number in @first_date.year..=@date_of(@rain.size - 1).year {
     from = @place_of(Date { year: number, month: 1, day: 1 })
     to = @place_of(Date { year: number, month: 12, day: 31 }) + 1
-    span = Span { from: max(from, 0), to: min(to, @rain.size) }
-    years.push(Year { number, span, is_whole: span.length() == to - from })
+    years.push(Year { number, span: Span { from: max(from, 0), to: min(to, @rain.size) } })
   }
 
   years

@@ -5,9 +5,9 @@ test "a record's years include parts at each end, and a leap day" {
   }
 
   expect record.years() == [
-    Year { number: 2019, span: Span { from: 0, to: 2 }, is_whole: false },
-    Year { number: 2020, span: Span { from: 2, to: 368 }, is_whole: true },
-    Year { number: 2021, span: Span { from: 368, to: 371 }, is_whole: false },
+    Year { number: 2019, span: Span { from: 0, to: 2 } },
+    Year { number: 2020, span: Span { from: 2, to: 368 } },
+    Year { number: 2021, span: Span { from: 368, to: 371 } },
   ]
   expect record.millimeters_in(Span { from: 0, to: 3 }) == 4.5
 }

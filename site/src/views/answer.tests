@@ -29,3 +29,13 @@ test "a size that leans on the first filling, or on where the record stops, says
   expect not text_of(tab, ".caveats li").contains("counts on the tank being full at the start")
   expect text_of(tab, ".caveats li").contains("ends in the middle")
 }
+
+// Each year brings 365 or 366 days of 2 mm, and has 118 days of holiday.
+test "the roof's yield and the family's need are given for an average year" {
+  tab = open_tab("/")
+  tab.click("Paste real rain")
+  tab.paste("Daily rainfall", "2\n".repeat(1461))
+  tab.click("Use this rain")
+  expect text_of(tab, "#roof-yield").ends_with("collects 49,674 L in an average year.")
+  expect text_of(tab, "#yearly-use").ends_with("needs 33,940 L a year.")
+}

@@ -88,3 +88,24 @@ test "the view stays while the roof changes, and starts over with other rain" {
   paste_rain(tab, "1\n2\n3")
   expect shown(tab) == "1 Jan, year 1 to 3 Jan, year 1"
 }
+
+test "a double click and the keys zoom" {
+  tab = open_tab("/")
+  paste_rain(tab, "1\n".repeat(100))
+  tab.double_click(plots)
+  expect tab.attribute(css(".holidays"), "viewBox") == "0 0 25 1"
+  tab.press_in(plots, "-")
+  expect tab.attribute(css(".holidays"), "viewBox") == "0 0 50 1"
+  tab.press_in(plots, "0")
+  expect tab.attribute(css(".holidays"), "viewBox") == "0 0 100 1"
+}
+
+// A test's wheel can't be turned with Ctrl held, so zooming that way isn't tried here.
+test "a sideways wheel slides the days along, and an upright one leaves them" {
+  tab = open_three_tanks()
+  tab.click("Week")
+  tab.scroll_by(plots, 0.0, -100.0)
+  expect shown(tab) == "6 Apr 2021 to 12 Apr 2021"
+  tab.scroll_by(plots, -tab.bounding_box(plots).width, 0.0)
+  expect shown(tab) == "30 Mar 2021 to 5 Apr 2021"
+}
