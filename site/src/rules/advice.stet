@@ -52,9 +52,9 @@ pub fn least_roof(
 
   var low = 1, high = largest + 1
   while low < high {
-    invariant 1 <= low <= high <= largest + 1
-    invariant high > largest or is_enough(conditions, roof, chosen, allowed, high)
+    // Every roof below `low` is too small, and `high` is enough unless it's past the largest.
     invariant every area in 1..low { not is_enough(conditions, roof, chosen, allowed, area) }
+    invariant high > largest or is_enough(conditions, roof, chosen, allowed, high)
 
     middle = (low + high) / 2
     if is_enough(conditions, roof, chosen, allowed, middle) {

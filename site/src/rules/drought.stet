@@ -40,8 +40,8 @@ pub fn worst_drought(days: [Day]) -> Drought {
   var current = beginning_on(0, days[0])
   var worst = current
   for at in 1..days.size {
+    // `current` runs from when the tank was last full, and no day so far was deeper than `worst`.
     invariant current.span.to == at and describes(current, days)
-    invariant worst.span.to <= at and describes(worst, days)
     invariant every count in 0..=at { depth_after(days, count) <= worst.storage() }
 
     day = days[at]

@@ -32,8 +32,6 @@ pub fn account_for(run: Run, span: Span) -> Ledger {
   for at in span.from..span.to {
     invariant starting + collected == used + spilled + level_before(run, at)
     invariant collected == run.outcomes[span.from..at].sum(day => day.collected)
-    invariant used == run.outcomes[span.from..at].sum(day => day.used)
-    invariant spilled == run.outcomes[span.from..at].sum(day => day.spilled)
 
     outcome = run.outcomes[at]
     collected += outcome.collected

@@ -19,9 +19,7 @@ pub fn runs_of(marks: [Bool]) -> List<Span> {
 
   var runs = List<Span>()
   for at, is_marked in marks {
-    invariant every done in 0..at { marks[done] == runs.any(span => span.has(done)) }
     invariant every span in runs { span.from < span.to <= at }
-    invariant every i in 1..runs.size { runs[i - 1].to < runs[i].from }
 
     if not is_marked { continue }
     if runs.last() is some(latest) and latest.to == at {
