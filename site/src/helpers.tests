@@ -48,3 +48,7 @@ pub fn rows_of(tab: BrowserTab, section: Str) -> List<Text> {
   columns = tab.count(css("{section} thead th"))
   tab.texts(css("{section} tbody :is(th, td)")).chunks(columns).map(cells => cells.join(" | "))
 }
+
+pub fn style_of(tab: BrowserTab, selector: Str) -> Text {
+  tab.attribute(css(selector), "style") else "no style"
+}

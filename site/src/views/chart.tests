@@ -1,5 +1,5 @@
 import test_tabs { BrowserTab, css }
-import ../helpers { open_three_tanks, text_of }
+import ../helpers { open_three_tanks, style_of, text_of }
 
 with test_tabs
 
@@ -33,4 +33,20 @@ test "the rain, the holiday and the drought are drawn on their days" {
   expect path(tab, ".holidays path") == "M11 0h9v1h-9Z"
   style = tab.attribute(css(".drought"), "style") else ""
   expect style.contains("left: 10") and style.contains("width: 70")
+}
+
+test "the dates and the cursor stand over their own days" {
+  tab = open_three_tanks()
+  expect text_of(tab, ".axis span:nth-child(4)") == "1 Apr"
+  expect style_of(tab, ".axis span:nth-child(4)").contains("left: 35%")
+  expect style_of(tab, ".cursor").contains("left: 75%")
+}
+
+// A tank's picture is 44 units deep inside.
+test "a tank's picture holds the water of the day that's pointed at" {
+  tab = open_three_tanks()
+  water = css(".tank-label[aria-pressed=true] .water")
+  expect tab.attribute(water, "height") == "0"
+  tab.press_in(css(".plots"), "right")
+  expect tab.attribute(water, "height") == "35.2"
 }

@@ -17,6 +17,8 @@ test "a spell over the New Year is listed once, and drawn in both years" {
   expect rows_of(tab, ".spell-list") == ["29 Dec 2020 | 4 | 400 L", "3 Jan 2021 | 1 | 40 L"]
   expect text_of(tab, ".year > span:not(.strip)") == "2020 | 0 mm | 3 | 2021 | 30 mm | 2"
   expect tab.attribute(css(".year:nth-of-type(1) svg:last-child"), "viewBox") == "-362 0 366 1"
+  expect tab.attribute(css(".year:nth-of-type(1) .water"), "d")
+    == "M0 200V120H1V200H2V200H3V200H4V200Z"
   expect tab.attribute(css(".year:nth-of-type(1) .dry"), "d") == "M1 0h3v1h-3Z"
   expect tab.attribute(css(".year:nth-of-type(2) .dry"), "d") == "M0 0h1v1h-1ZM2 0h1v1h-1Z"
 }

@@ -1,5 +1,5 @@
 import test_tabs { BrowserTab, css }
-import ../helpers { add_size, open_three_tanks, text_of }
+import ../helpers { add_size, open_three_tanks, style_of, text_of }
 
 with test_tabs
 
@@ -46,4 +46,12 @@ test "a roof that wins is never said to be out of reach" {
   tab.type(spare_roof, "500")
   expect text_of(tab, ".advice").starts_with("More roof helps more")
   expect text_of(tab, ".advice").ends_with("m² more roof to beat the larger tank.")
+}
+
+test "the bars are as long as their empty days" {
+  tab = open_three_tanks()
+  for row, width in ["100%", "25%", "100%"] {
+    expect style_of(tab, "#roof-or-tank li:nth-child({row + 1}) .track span")
+      .contains("width: {width}")
+  }
 }

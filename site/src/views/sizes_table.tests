@@ -1,5 +1,5 @@
 import test_tabs
-import ../helpers { add_size, open_three_tanks, rows_of }
+import ../helpers { add_size, open_three_tanks, rows_of, style_of }
 
 with test_tabs
 
@@ -12,4 +12,10 @@ test "each size's gain is given, and so is a gain of nothing" {
     "1,750 L | None: sufficient | 1 day of water | 0 of 1 | 0 days | 0",
     "9,000 L | None: sufficient | Nothing | 0 of 1 | 0 days | 0",
   ]
+}
+
+test "the bars are drawn against the smallest tank's empty days" {
+  tab = open_three_tanks()
+  expect style_of(tab, "#sizes tr:has(+ tr .track) .track span").contains("width: 100%")
+  expect style_of(tab, "#sizes tr:has(+ tr .badge) .track span").contains("width: 25%")
 }

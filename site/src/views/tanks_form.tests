@@ -1,5 +1,5 @@
 import test_tabs { open_tab }
-import ../helpers { add_size, open_small_example, text_of }
+import ../helpers { add_size, open_small_example, open_three_tanks, rows_of, text_of }
 
 with test_tabs
 
@@ -36,4 +36,14 @@ test "two tabs that each add a size both keep theirs" {
   add_size(second, "2000")
   first.reload()
   expect text_of(first, ".sizes span").starts_with("1,000 L | 2,000 L | 5,000 L")
+}
+
+// The two dry days before the first rain are added to each tank's empty days.
+test "an empty start reaches every part of the page" {
+  tab = open_three_tanks()
+  tab.type("Starting water", "empty")
+  expect text_of(tab, ".outcome") == "6 empty days | 3 empty days | 2 empty days"
+  expect text_of(tab, "#roof-or-tank .count") == "6 empty days | 3 empty days | 6 empty days"
+  expect rows_of(tab, ".spell-list") == ["6 Apr 2021 | 4 | 750 L", "25 Mar 2021 | 2 | 200 L"]
+  expect rows_of(tab, "#accounts")[0] == "1,000 L | 0 | 7,150 | 1,950 | 5,000 | 200"
 }
