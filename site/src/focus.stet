@@ -28,18 +28,23 @@ pub fn show(days: Span) {
   @zoomed = Viewport(F64(days.from), F64(days.length()), @total)
 }
 
-pub fn visit_exactly(days: Span) {
-  show(days)
-  Window.scroll_into_view("chart")
-}
-
 // Shows a stretch with some of what led to it and what followed, and points at its last day.
-pub fn visit(days: Span) {
+pub fn show_around(days: Span) {
   length = F64(days.length())
   @zoomed =
     Viewport.centered(F64(days.from) + length / 2.0, max(length * 1.4, length + 90.0), @total)
   @pointed = days.to - 1
-  Window.scroll_into_view("chart")
+}
+
+// These two are for the sections below the chart, so they scroll back up to it.
+pub fn visit(days: Span) {
+  show_around(days)
+  Window.scroll_to("chart")
+}
+
+pub fn visit_exactly(days: Span) {
+  show(days)
+  Window.scroll_to("chart")
 }
 
 // Zooms to a number of days, round the day that's pointed at.

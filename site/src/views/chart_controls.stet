@@ -22,7 +22,10 @@ pub view ZoomButtons() {
   live length = focus.shown.length()
 
   <div class="zoom screen-only">
-    <button class="small drought-button" on.click={focus.visit(results.findings.drought.span)}>
+    <button
+      class="small drought-button"
+      on.click={focus.show_around(results.findings.drought.span)}
+    >
       "Go to the drought"
     </button>
     <div class="segmented" role="group" aria-label="Days in view">

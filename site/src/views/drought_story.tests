@@ -1,4 +1,4 @@
-import test_tabs { css, open_tab }
+import test_tabs { css, open_tab, wait }
 import ../helpers { open_small_example, paste_rain, text_of }
 
 with test_tabs
@@ -27,4 +27,12 @@ test "rain that always keeps up isn't called a drought's worth" {
   tab = open_tab("/")
   paste_rain(tab, "50\n50\n50")
   expect text_of(tab, ".story").ends_with("it only has to hold that one day's water.")
+}
+
+test "on a phone, the chart is brought back with its dates in sight" {
+  tab = open_tab("/")
+  tab.resize(360, 640)
+  tab.click("See it in the chart")
+  wait(1s)
+  expect 0.0 <= tab.bounding_box(css("#days-in-view")).y < 100.0
 }
