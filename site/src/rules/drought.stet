@@ -10,7 +10,7 @@ pub data Drought { span: Span, wanted: Int, collected: Int }
 pub fn Drought.storage(self) -> Int { @wanted - @collected }
 
 // The water that has to be in store on day `from`, for the family to get through to day `to`.
-spec fn storage_for(days: [Day], from: Int, to: Int) -> Int {
+pub spec fn storage_for(days: [Day], from: Int, to: Int) -> Int {
   require 0 <= from < to <= days.size
 
   days[from..to].sum(day => day.wanted) - days[from + 1..to].sum(day => day.collected)
@@ -34,8 +34,14 @@ pub fn worst_drought(days: [Day]) -> Drought {
   claim from < to <= days.size
   claim result.wanted == days[from..to].sum(day => day.wanted)
   claim result.collected == days[from + 1..to].sum(day => day.collected)
+  claim result.storage() == storage_for(days, from, to)
   claim result.storage() == depth_after(days, to)
   claim every count in 0..=days.size { depth_after(days, count) <= result.storage() }
+  claim every count in 1..to { depth_after(days, count) < result.storage() }
+
+  // The rain has made up for all earlier use on the first day, and never does so after that.
+  claim days[from].collected >= depth_after(days, from)
+  claim every at in from + 1..to { days[at].collected < storage_for(days, from, at) }
 
   var current = beginning_on(0, days[0])
   var worst = current
@@ -114,4 +120,15 @@ pub proof fn more_room_is_never_needed(days: [Day], exact: Tank, larger: Tank) {
     tank.level_after(days, exact, count)
       == min(tank.level_after(days, larger, count), exact.capacity - depth_after(days, count))
   }
+}
+
+// A tank that gets through a stretch has given up at least the storage that the stretch demands.
+pub proof fn a_stretch_takes_its_storage(days: [Day], chosen: Tank, from: Int, to: Int) {
+  require 0 <= from < to <= days.size
+  require every at in from..to { tank.outcome_on(days, chosen, at).short == 0 }
+
+  spec held = min(tank.level_after(days, chosen, from) + days[from].collected, chosen.capacity)
+  claim tank.level_after(days, chosen, to) <= held - storage_for(days, from, to)
+
+  if to > from + 1 { a_stretch_takes_its_storage(days, chosen, from, to - 1) }
 }

@@ -19,6 +19,8 @@ pub data Day { collected: Liters, wanted: Liters }
 pub data Outcome { collected: Liters, used: Liters, spilled: Liters, short: Liters, level: Liters }
 
 pub fn Tank.starting_water(self) -> Liters {
+  claim (@start == :full and result == @capacity) or (@start == :empty and result == 0)
+
   if @start == :full { @capacity } else { 0 }
 }
 
@@ -62,6 +64,13 @@ pub spec fn outcome_on(days: [Day], tank: Tank, at: Int) -> Outcome {
   require 0 <= at < days.size
 
   pass_day(level_after(days, tank, at), tank.capacity, days[at])
+}
+
+// Whether the day's rain brings the water to the brim, before the family draws any.
+pub spec fn is_brim_full_on(days: [Day], tank: Tank, at: Int) -> Bool {
+  require 0 <= at < days.size
+
+  level_after(days, tank, at) + days[at].collected >= tank.capacity
 }
 
 pub spec fn empty_days_in(days: [Day], tank: Tank, count: Int) -> Int {
@@ -124,5 +133,25 @@ pub proof fn a_larger_tank_is_never_worse(days: [Day], smaller: Tank, larger: Ta
   // The larger tank holds at least as much water every evening, and the rest follows.
   prove every count in 0..=days.size {
     level_after(days, smaller, count) <= level_after(days, larger, count)
+  }
+}
+
+// Once rain has filled a tank, it no longer matters how it started.
+pub proof fn a_filled_tank_forgets_its_start(days: [Day], capacity: Capacity, from: Int) {
+  spec unfilled = Tank { capacity, start: :empty }
+  spec full = Tank { capacity, start: :full }
+
+  require 0 <= from < days.size and is_brim_full_on(days, unfilled, from)
+
+  claim every at in from..days.size {
+    outcome_on(days, unfilled, at).short == outcome_on(days, full, at).short
+  }
+
+  prove every count in 0..=days.size {
+    level_after(days, unfilled, count) <= level_after(days, full, count)
+  }
+
+  prove every count in from + 1..=days.size {
+    level_after(days, unfilled, count) == level_after(days, full, count)
   }
 }

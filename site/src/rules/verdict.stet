@@ -17,6 +17,12 @@ pub fn Verdict.is_roof_too_small(self) -> Bool { @collected < @wanted }
 pub fn judge(days: [Day], start: Start) -> Verdict {
   require days.size > 0
   claim result.least_size == least_sufficient_size(days, start)
+  claim result.drought == drought.worst_drought(days)
+  claim if result.least_size is some(size) { size == max(result.drought.storage(), 1) }
+  claim result.collected == days.sum(day => day.collected)
+  claim result.wanted == days.sum(day => day.wanted)
+  claim result.is_roof_too_small() == (days.sum(day => day.collected) < days.sum(day => day.wanted))
+  claim result.is_cut_off == result.drought.span.has(days.size - 1)
 
   worst = drought.worst_drought(days)
   Verdict {
@@ -38,6 +44,11 @@ fn least_sufficient_size(days: [Day], start: Start) -> Capacity? {
 }
 
 fn fills_by_itself(days: [Day], worst: Drought) -> Bool {
+  require worst.span.from < days.size
+  claim result
+    == (Capacity.of(worst.storage()) is some(capacity)
+      and tank.is_brim_full_on(days, Tank { capacity, start: :empty }, worst.span.from))
+
   capacity = Capacity.of(worst.storage()) else return false
   run = tank.simulate(days[..=worst.span.from], Tank { capacity, start: :empty })
   first_day = run.outcomes[worst.span.from]
@@ -59,5 +70,83 @@ pub proof fn the_size_is_exact(days: [Day], offered: Tank) {
     }
   } else {
     drought.less_room_always_fails(days, offered)
+  }
+}
+
+// The sum that the page shows for the drought is the sum of its days, and no stretch has a larger.
+pub proof fn no_stretch_beats_the_drought_shown(days: [Day], start: Start, from: Int, to: Int) {
+  require 0 <= from < to <= days.size
+
+  spec shown = judge(days, start).drought
+  claim shown.span.from < shown.span.to <= days.size
+  claim shown.storage() == drought.storage_for(days, shown.span.from, shown.span.to)
+  claim drought.storage_for(days, from, to) <= shown.storage()
+
+  drought.no_stretch_demands_more(days, from, to)
+}
+
+// The drought really sets the size: the tank that's named goes from brim full to nothing in it.
+pub proof fn the_drought_drains_the_size_named(days: [Day], named: Tank) {
+  require days.size > 0 and days.all(day => day.wanted > 0)
+  require judge(days, named.start).least_size == some(named.capacity)
+
+  spec stretch = judge(days, named.start).drought.span
+  claim tank.is_brim_full_on(days, named, stretch.from)
+  claim tank.level_after(days, named, stretch.to) == 0
+
+  drought.a_stretch_takes_its_storage(days, named, stretch.from, stretch.to)
+}
+
+// The warning about the first filling is given just when the size named, if it started empty,
+// would fail in the drought. So it's never given for tanks that do start empty.
+pub proof fn the_first_filling_is_warned_of(days: [Day], start: Start, size: Capacity) {
+  require days.size > 0 and days.all(day => day.wanted > 0)
+
+  spec found = judge(days, start)
+  spec unfilled = Tank { capacity: size, start: :empty }
+
+  require found.least_size == some(size)
+
+  claim found.needs_first_filling
+    == not tank.is_brim_full_on(days, unfilled, found.drought.span.from)
+  claim found.needs_first_filling == any at in found.drought.span.from..days.size {
+    tank.outcome_on(days, unfilled, at).short > 0
+  }
+
+  claim if start == :empty { not found.needs_first_filling }
+
+  stretch = found.drought.span
+  if not found.needs_first_filling {
+    drought.a_full_tank_of_that_size_lasts(days, Tank { capacity: size, start: :full })
+    tank.a_filled_tank_forgets_its_start(days, size, stretch.from)
+  } else if every at in stretch.from..stretch.to {
+    tank.outcome_on(days, unfilled, at).short == 0
+  } {
+    drought.a_stretch_takes_its_storage(days, unfilled, stretch.from, stretch.to)
+  }
+}
+
+// Under a roof that's too small, a tank only lasts by ending with less than it started with.
+pub proof fn a_small_roof_drains_any_tank(days: [Day], offered: Tank) {
+  require days.size > 0 and judge(days, offered.start).is_roof_too_small()
+  require tank.simulate(days, offered).is_sufficient()
+  claim tank.level_after(days, offered, days.size) < offered.starting_water()
+  claim offered.start == :full
+
+  prove every count in 0..=days.size {
+    tank.level_after(days, offered, count) + days[..count].sum(day => day.wanted)
+      <= offered.starting_water() + days[..count].sum(day => day.collected)
+  }
+}
+
+// If no size is named for a drought that a tank could hold, the empty start is to blame.
+pub proof fn a_full_start_has_a_size(days: [Day]) {
+  require days.size > 0
+
+  spec found = judge(days, :full)
+  claim (found.least_size is none) == (found.drought.storage() > tank.max_capacity)
+
+  if Capacity.of(max(found.drought.storage(), 1)) is some(capacity) {
+    drought.a_full_tank_of_that_size_lasts(days, Tank { capacity, start: :full })
   }
 }

@@ -20,3 +20,18 @@ test "a tank that lives off its first filling is found out" {
 test "a drought too deep for any tank has no size" {
   expect judge(List.filled(101, Day { collected: 0, wanted: 10_000 }), :full).least_size is none
 }
+
+test "a tank that rain fills just to the brim doesn't need its first filling, but a liter less does" {
+  expect not judge(days_of([30, 0, 0, 90]), :full).needs_first_filling
+  expect judge(days_of([29, 0, 0, 90]), :full).needs_first_filling
+}
+
+test "a roof that collects exactly what's used isn't too small" {
+  expect not judge(days_of([20, 0]), :full).is_roof_too_small()
+  expect judge(days_of([19, 0]), :full).is_roof_too_small()
+}
+
+test "a drought that the largest tank just holds has a size" {
+  days = List.filled(100, Day { collected: 0, wanted: 10_000 })
+  expect judge(days, :full).least_size == some(tank.max_capacity)
+}
