@@ -18,7 +18,21 @@ pub fn DayOfYear.new(month: time.Month, day: time.Day) -> DayOfYear {
 
 fn DayOfYear.order(self) -> Int { @month * 100 + @day }
 
+// The calendar's own order, which doesn't rely on `order`.
+pub spec fn Holiday.covers(self, date: Date) -> Bool {
+  first = (@first.month, @first.day)
+  last = (@last.month, @last.day)
+  today = (date.month, date.day)
+  if first <= last {
+    first <= today and today <= last
+  } else {
+    not (last < today and today < first)
+  }
+}
+
 pub fn Holiday.has(self, date: Date) -> Bool {
+  claim result == @covers(date)
+
   (first, last, today) = (@first.order(), @last.order(), date.month * 100 + date.day)
   if first <= last { first <= today <= last } else { today >= first or today <= last }
 }

@@ -15,3 +15,10 @@ expect days_a_year(kenyan) == 23 + 23 + 72
 expect days_a_year([kenyan[0], kenyan[0]]) == 23
 expect days_a_year([Holiday { first: DayOfYear(3, 1), last: DayOfYear(3, 1) }]) == 1
 expect DayOfYear(2, 31) == DayOfYear { month: 2, day: 29 }
+
+test "a holiday on 29 February is passed over in the years that don't have it" {
+  leap_day = Holiday { first: DayOfYear(2, 29), last: DayOfYear(2, 29) }
+  expect leap_day.has(on(2, 29)) and days_a_year([leap_day]) == 0
+}
+
+expect days_a_year([Holiday { first: DayOfYear(3, 2), last: DayOfYear(3, 1) }]) == 365

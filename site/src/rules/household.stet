@@ -28,6 +28,13 @@ pub fn Roof.collect(self, rain: Rain) -> Liters {
 }
 
 pub fn daily_conditions(record: Record, habits: Habits) -> List<Conditions> {
+  claim result.size == record.rain.size
+  claim every at, day in result {
+    day.rain == record.rain[at]
+      and day.is_holiday == (any holiday in habits.holidays { holiday.covers(record.date_of(at)) })
+      and day.wanted == if day.is_holiday { habits.holiday_use } else { habits.term_use }
+  }
+
   List.filled_by(record.rain.size, at => {
     date = record.date_of(at)
     is_holiday = habits.holidays.any(holiday => holiday.has(date))
@@ -40,6 +47,12 @@ pub fn daily_conditions(record: Record, habits: Habits) -> List<Conditions> {
 }
 
 pub fn days_under(roof: Roof, conditions: [Conditions]) -> List<Day> {
+  claim result.size == conditions.size
+  claim every at, day in result {
+    day.wanted == conditions[at].wanted
+      and day.collected == conditions[at].rain * roof.area * roof.caught_percent / 10_000
+  }
+
   conditions.map(day => Day { collected: roof.collect(day.rain), wanted: day.wanted })
 }
 
@@ -56,14 +69,36 @@ pub proof fn a_larger_roof_is_never_worse(
   require smaller.area <= larger.area and smaller.caught_percent == larger.caught_percent
   claim empty_days_with(larger, chosen, conditions) <= empty_days_with(smaller, chosen, conditions)
 
-  less = days_under(smaller, conditions)
-  more = days_under(larger, conditions)
-  prove every at in 0..conditions.size { less[at].collected <= more[at].collected }
-  prove every count in 0..=conditions.size {
+  more_water_is_never_worse(chosen, days_under(smaller, conditions), days_under(larger, conditions))
+}
+
+// A day that's counted as dry for want of a reading can't make a tank look better than it is.
+pub proof fn less_rain_is_never_better(
+  roof: Roof,
+  chosen: Tank,
+  recorded: [Conditions],
+  real: [Conditions],
+) {
+  require recorded.size == real.size
+  require every at, day in recorded { day.rain <= real[at].rain and day.wanted == real[at].wanted }
+  claim empty_days_with(roof, chosen, real) <= empty_days_with(roof, chosen, recorded)
+
+  more_water_is_never_worse(chosen, days_under(roof, recorded), days_under(roof, real))
+}
+
+proof fn more_water_is_never_worse(chosen: Tank, less: [Day], more: [Day]) {
+  require less.size == more.size
+  require every at, day in less {
+    day.collected <= more[at].collected and day.wanted == more[at].wanted
+  }
+
+  claim tank.empty_days_in(more, chosen, more.size) <= tank.empty_days_in(less, chosen, less.size)
+
+  prove every count in 0..=less.size {
     tank.level_after(less, chosen, count) <= tank.level_after(more, chosen, count)
   }
 
-  prove every count in 0..=conditions.size {
+  prove every count in 0..=less.size {
     tank.empty_days_in(more, chosen, count) <= tank.empty_days_in(less, chosen, count)
   }
 }

@@ -30,6 +30,8 @@ pub data Year { number: Int, span: Span }
 pub fn Record.whole(self) -> Span { Span { from: 0, to: @rain.size } }
 
 pub fn Record.date_of(self, at: Int) -> Date {
+  claim time.days_between(@first_date, result) == at
+
   @first_date.plus_days(at) else panic("a record ends long before the calendar does")
 }
 
@@ -42,6 +44,15 @@ pub fn Record.millimeters_in(self, span: Span) -> F64 {
 
 // The calendar years that the record touches. The first and the last may be only parts of years.
 pub fn Record.years(self) -> List<Year> {
+  // Each day of the record is in the year of its date, and in no other.
+  claim every year in result {
+    year.span.from < year.span.to <= @rain.size
+      and every at in 0..@rain.size { year.span.has(at) == (@date_of(at).year == year.number) }
+  }
+
+  claim result.size == @date_of(@rain.size - 1).year - @first_date.year + 1
+  claim every i, year in result { year.number == @first_date.year + i }
+
   var years = List<Year>()
   for number in @first_date.year..=@date_of(@rain.size - 1).year {
     from = @place_of(Date { year: number, month: 1, day: 1 })
