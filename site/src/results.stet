@@ -12,7 +12,5 @@ pub live findings = verdict.judge(@days, plan.start)
 pub live holiday_spans = spells.runs_of(@conditions.map(day => day.is_holiday))
 
 // These go from the smallest tank to the largest.
-pub live runs =
-  plan.sizes.all.map(capacity => tank.simulate(@days, Tank { capacity, start: plan.start }))
-
+pub live runs = plan.sizes.simulate(@days, plan.start)
 pub live chosen_run = tank.simulate(@days, Tank { capacity: plan.sizes.chosen, start: plan.start })

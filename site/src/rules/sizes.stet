@@ -1,6 +1,6 @@
 // The tank sizes that are being compared, and the one that's being looked at.
 import json { Json }
-import ./tank { Capacity }
+import ./tank { Capacity, Day, Run, Start, Tank }
 
 // More than this wouldn't fit on one chart.
 pub const max_count = 6
@@ -24,6 +24,8 @@ pub fn Sizes.new() -> Sizes {
 // The new size becomes the chosen one.
 pub fn Sizes.add(edit self, capacity: Capacity) {
   claim if fails { identical(self, old self) } else { @chosen == capacity }
+  claim fails == (old @all.has(capacity) or old @all.size == max_count)
+  claim if succeeds { is_permutation(@all, old @all + [capacity]) }
 
   if @all.has(capacity) { fail Refusal.already_there }
   if @all.size == max_count { fail Refusal.too_many }
@@ -33,6 +35,12 @@ pub fn Sizes.add(edit self, capacity: Capacity) {
 
 // The last size can't be removed.
 pub fn Sizes.remove(edit self, capacity: Capacity) {
+  claim every size: Capacity {
+    @all.has(size) == (old @all.has(size) and (size != capacity or old @all.size == 1))
+  }
+
+  claim old @chosen == capacity or @chosen == old @chosen
+
   at = @all.find(capacity) else return
   if @all.size == 1 { return }
   _ = @all.remove(at)
@@ -40,12 +48,27 @@ pub fn Sizes.remove(edit self, capacity: Capacity) {
 }
 
 pub fn Sizes.choose(edit self, capacity: Capacity) {
+  claim @all == old @all
+  claim @chosen == capacity or (@chosen == old @chosen and not @all.has(capacity))
+
   if @all.has(capacity) { @chosen = capacity }
 }
 
 // The next size up from the chosen one, or twice the chosen one if that's the largest.
 pub fn Sizes.step_up(self) -> Capacity {
   claim result >= @chosen
+  claim result > @chosen or @chosen == tank.max_capacity
+  claim every size in @all { size <= @chosen or size >= result }
+  claim if any size in @all { size > @chosen } {
+    @all.has(result)
+  } else {
+    result == min(@chosen * 2, tank.max_capacity)
+  }
 
   @all.first_where(other => other > @chosen) else min(@chosen * 2, tank.max_capacity)
+}
+
+// Every size is given the same days and the same start. They go from the smallest to the largest.
+pub fn Sizes.simulate(self, days: [Day], start: Start) -> List<Run> {
+  @all.map(capacity => tank.simulate(days, Tank { capacity, start }))
 }

@@ -16,7 +16,11 @@ pub fn days(count: Int) -> Text { counted(count, "day", "days") }
 pub fn empty_days(count: Int) -> Text { counted(count, "empty day", "empty days") }
 
 // A can that's only partly needed still has to be fetched.
-pub fn jerrycans(amount: Int) -> Int { amount.ceil_div(jerrycan_liters) }
+pub fn jerrycans(amount: Int) -> Int {
+  claim (result - 1) * 20 < amount <= result * 20
+
+  amount.ceil_div(jerrycan_liters)
+}
 
 pub fn month(number: time.Month) -> Text { time.month_names[number - 1].first_bytes(3) }
 
