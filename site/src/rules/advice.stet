@@ -14,6 +14,25 @@ pub fn compare(
   larger_area: Area,
   larger_capacity: Capacity,
 ) -> Comparison {
+  spec days = household.days_under(roof, conditions)
+  spec wider = Roof { area: larger_area, caught_percent: roof.caught_percent }
+  spec bigger = Tank { capacity: larger_capacity, start: chosen.start }
+
+  // Each choice changes one thing, and leaves the other as it is.
+  claim result.as_it_is == tank.empty_days_in(days, chosen, days.size)
+  claim result.with_more_tank == tank.empty_days_in(days, bigger, days.size)
+  claim result.with_more_roof
+    == tank.empty_days_in(household.days_under(wider, conditions), chosen, days.size)
+
+  // Buying more is never shown to cost the family a day.
+  claim if larger_capacity >= chosen.capacity { result.with_more_tank <= result.as_it_is } by {
+    tank.a_larger_tank_is_never_worse(days, chosen, bigger)
+  }
+
+  claim if larger_area >= roof.area { result.with_more_roof <= result.as_it_is } by {
+    household.a_larger_roof_is_never_worse(conditions, chosen, roof, wider)
+  }
+
   Comparison {
     as_it_is: empty_days_with(roof, chosen, conditions),
     with_more_tank: empty_days_with(roof, Tank { ..chosen, capacity: larger_capacity }, conditions),
@@ -26,6 +45,9 @@ pub fn Comparison.better(self) -> Better {
   claim (result == :roof) == (@with_more_roof < min(@with_more_tank, @as_it_is))
   claim (result == :tank) == (@with_more_tank < min(@with_more_roof, @as_it_is))
   claim (result == :no_need) == (@as_it_is == 0)
+  claim (result == :both_the_same)
+    == (@with_more_roof == @with_more_tank and @with_more_tank < @as_it_is)
+  claim (result == :neither_helps) == (0 < @as_it_is <= min(@with_more_roof, @with_more_tank))
 
   if @as_it_is == 0 { return :no_need }
   if min(@with_more_roof, @with_more_tank) >= @as_it_is { return :neither_helps }
@@ -33,9 +55,58 @@ pub fn Comparison.better(self) -> Better {
   if @with_more_roof < @with_more_tank { :roof } else { :tank }
 }
 
+// The square meters to add, for the roof to beat a tank that has `to_beat` empty days. A tank that
+// never fails can only be matched. This is none if even a roof of `largest` wouldn't do.
+pub fn roof_to_add(
+  conditions: [Conditions],
+  roof: Roof,
+  chosen: Tank,
+  to_beat: Size,
+  largest: Area,
+) -> Int? {
+  claim if result is some(extra) { 1 <= roof.area + extra <= largest }
+  claim every area in 1..=largest {
+    left = empty_days_with(Roof { ..roof, area }, chosen, conditions)
+    (left < to_beat or left == 0) == (result is some(extra) and area >= roof.area + extra)
+  }
+
+  least = try least_roof(conditions, roof, chosen, max(to_beat - 1, 0), largest)
+  prove every area in least..=largest {
+    is_enough(conditions, roof, chosen, max(to_beat - 1, 0), area)
+  } by {
+    household.a_larger_roof_is_never_worse(
+      conditions,
+      chosen,
+      Roof { ..roof, area: least },
+      Roof { ..roof, area },
+    )
+  }
+
+  least - roof.area
+}
+
+// The two sentences of the advice agree, and the roof to add is never nothing or less.
+pub proof fn the_roof_to_add_tips_the_advice(
+  conditions: [Conditions],
+  roof: Roof,
+  chosen: Tank,
+  larger_area: Area,
+  larger_capacity: Capacity,
+  largest: Area,
+) {
+  require roof.area <= larger_area <= largest and chosen.capacity <= larger_capacity
+
+  spec found = compare(conditions, roof, chosen, larger_area, larger_capacity)
+  spec needed = roof_to_add(conditions, roof, chosen, found.with_more_tank, largest)
+  claim if found.as_it_is > 0 and needed is some(extra) { extra > 0 }
+  claim if found.with_more_tank > 0 {
+    (found.better() == :roof) == (needed is some(extra) and roof.area + extra <= larger_area)
+  }
+}
+
 // The smallest roof that leaves a tank no more than `allowed` empty days, or none if even
 // `largest` leaves it more.
-pub fn least_roof(
+fn least_roof(
   conditions: [Conditions],
   roof: Roof,
   chosen: Tank,

@@ -33,3 +33,11 @@ test "the least roof is found to the square meter" {
   expect least_roof(shower(4), small_roof, small_tank, 2, 500) == some(20)
   expect least_roof(shower(4), small_roof, small_tank, 0, 24) is none
 }
+
+// Each square meter brings 4 liters, and the ten days take 100.
+test "the roof to add beats a tank that fails, and matches one that doesn't" {
+  expect roof_to_add(shower(4), small_roof, small_tank, 3, 500) == some(10)
+  expect roof_to_add(shower(4), small_roof, small_tank, 1, 500) == some(15)
+  expect roof_to_add(shower(4), small_roof, small_tank, 0, 500) == some(15)
+  expect roof_to_add(shower(4), small_roof, small_tank, 0, 24) is none
+}

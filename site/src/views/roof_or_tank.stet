@@ -68,17 +68,17 @@ fn conclusion(found: Comparison) -> Text {
 
 // The roof at which the answer tips over. A tank that never fails can be matched, but not beaten.
 view BreakEven(chosen: Tank, to_beat: Size) {
-  live area = advice.least_roof(
+  live extra = advice.roof_to_add(
     results.conditions,
     plan.roof,
     chosen,
-    max(to_beat - 1, 0),
+    to_beat,
     max(plan.roof_area * furthest_growth, plan.roof_area + plan.spare_roof),
   )
   live goal = if to_beat == 0 { "match" } else { "beat" }
 
-  if @area is some(enough) {
-    "It takes {(enough - plan.roof_area).with_commas()} m² more roof to {@goal} the larger tank."
+  if @extra is some(area) {
+    "It takes {area.with_commas()} m² more roof to {@goal} the larger tank."
   } else {
     "Even {furthest_growth} times the roof wouldn't {@goal} the larger tank."
   }
