@@ -10,8 +10,9 @@ pub type Problem =
   | unreadable(line: Int, mistake: Mistake)
   | repeated_date(line: Int)
   | mixed_forms(line: Int)
+  | uneven_columns(line: Int)
 
-data Entry { line: Int, date: Date?, rain: Rain? }
+data Entry { line: Int, date: Date?, rain: Rain?, columns: Size }
 
 // If the lines have no dates, they're days in a row from `first_date`.
 pub fn read(text: Str, first_date: Date) -> Record fails Problem {
@@ -33,13 +34,16 @@ fn entries_in(text: Str) -> List<Entry> {
   last = lines.find_last_where(line => not line.is_blank()) else return []
   var entries = List<Entry>()
   for at in first..=last {
-    reading = rain_line.read(if lines[at].is_blank() { "" } else { lines[at] }) catch mistake {
-      fail Problem.unreadable(at + 1, mistake)
-    }
+    reading = rain_line.read(lines[at]) catch mistake { fail Problem.unreadable(at + 1, mistake) }
 
     // Among dated lines a blank one means nothing, but in a bare column it's a day with no reading.
     if lines[at].is_blank() and entries[0].date is not none { continue }
-    entries.push(Entry { line: at + 1, date: reading.date, rain: reading.rain })
+    entries.push(Entry {
+      line: at + 1,
+      date: reading.date,
+      rain: reading.rain,
+      columns: reading.columns,
+    })
   }
 
   entries
@@ -50,6 +54,9 @@ fn from_dated(entries: [Entry]) -> Record {
   var by_day = Map<Int, Rain?>()
   for entry in entries {
     date = entry.date else fail Problem.mixed_forms(entry.line)
+
+    // A year, a month and a day with no rain after them would pass for a numbered day and its rain.
+    if entry.columns != entries[0].columns { fail Problem.uneven_columns(entry.line) }
     if by_day.has(date.day_number()) { fail Problem.repeated_date(entry.line) }
     by_day[date.day_number()] = entry.rain
   }
@@ -81,6 +88,7 @@ pub fn Problem.explanation(self) -> Text {
     :late_start => "Check the year of the first day."
     :repeated_date(line) => "Line {line} has a date that has already been given."
     :mixed_forms(line) => "Line {line} isn't like the first. Give every line a date, or none."
+    :uneven_columns(line) => "Line {line} doesn't have the same columns as the first day. Write NA where there's no reading."
     :unreadable(line, mistake) => "Line {line} {complaint(mistake)}"
   }
 }

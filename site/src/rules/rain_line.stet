@@ -4,7 +4,7 @@ import time { Date }
 import ./rainfall { Rain }
 
 // `rain` is none for a day on which the gauge wasn't read.
-pub data Reading { date: Date?, rain: Rain? }
+pub data Reading { date: Date?, rain: Rain?, columns: Size }
 
 pub type Mistake = bad_date | bad_amount | too_wet | wrong_columns
 
@@ -21,17 +21,17 @@ pub fn looks_like_a_day(line: Str) -> Bool {
 fn is_a_mark(word: Str) -> Bool { no_reading.has(word) or trace_of_rain.has(word) }
 
 pub fn read(line: Str) -> Reading {
-  match cells_of(line) {
-    [] => Reading { date: none, rain: none }
-    [rain] => Reading { date: none, rain: read_rain(rain) }
-    [date, rain] => Reading { date: read_date(date), rain: read_rain(rain) }
-    [year, day_of_year, rain] => Reading {
-      date: numbered_day(year, day_of_year),
-      rain: read_rain(rain),
-    }
-    [year, month, day, rain] => Reading { date: date_from(year, month, day), rain: read_rain(rain) }
+  if line.is_blank() { return Reading { date: none, rain: none, columns: 0 } }
+  cells = cells_of(line)
+  date: Date? = match cells {
+    [] | [_] => none
+    [whole_date, _] => read_date(whole_date)
+    [year, day_of_year, _] => numbered_day(year, day_of_year)
+    [year, month, day, _] => date_from(year, month, day)
     else => fail Mistake.wrong_columns
   }
+
+  Reading { date, rain: read_rain(cells.last() else ""), columns: cells.size }
 }
 
 // A comma only separates cells where nothing else does, since it may be a decimal mark.

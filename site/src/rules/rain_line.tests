@@ -12,7 +12,8 @@ test "a day can be written in several ways" {
     "2020,60,12.5",
   )
 
-  expect read(line) == Reading { date: leap_day, rain: 1250 }
+  reading = read(line)
+  expect reading.date == some(leap_day) and reading.rain == some(1250)
 }
 
 test "a missing day isn't taken for an amount" {
