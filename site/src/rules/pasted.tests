@@ -59,3 +59,15 @@ test "a line that has lost its last column isn't read as rain on another day" {
     expect read(lines[1..].join("\n"), new_year) fails Problem.uneven_columns(2)
   }
 }
+
+// Passing one of these over would move every later reading in a bare column back by a day.
+test "a first day isn't taken for a heading, whether or not it can be read" {
+  expect read("mm\n\",5\"\n7", new_year).rain == [50, 700]
+  expect read("mm\n\"\"\n7", new_year)
+    == Record { first_date: new_year, rain: [0, 700], missing_days: 1 }
+  for first_day in ["<0.1", "+3", "\u{a0}3", "\"2020-01-01,9"] {
+    expect read("mm\n{first_day}\n7", new_year) fails Problem.unreadable(2, :bad_amount)
+  }
+}
+
+expect read("Kitui, 1991 to 2020\n-----\n\n7", new_year).rain == [700]

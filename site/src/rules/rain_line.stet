@@ -13,9 +13,25 @@ const trace_of_rain: List<Text> = ["t", "tr", "trace"]
 
 // Whether a line is meant as a day's rain, and not as a heading.
 pub fn looks_like_a_day(line: Str) -> Bool {
+  // No line that could be read is ever passed over.
+  claim if line.is_blank() { not result } else if read(line) succeeds { result }
+
+  if line.is_blank() { return false }
+  if can_be_read(line) or is_only_figures(line) { return true }
   first = cells_of(line).first() else return false
   digits = first.strip_prefix("-") else first
   first != "" and (digits.bytes.first() is some('0'..='9' | '.') or is_a_mark(first.lower_ascii()))
+}
+
+fn can_be_read(line: Str) -> Bool {
+  _ = read(line) catch _ { return false }
+  true
+}
+
+// A heading has words, so "<0.1" is a day that needs mending.
+fn is_only_figures(line: Str) -> Bool {
+  line.bytes.any(byte => byte.is_digit())
+    and not line.bytes.any(byte => byte is 'a'..='z' | 'A'..='Z')
 }
 
 fn is_a_mark(word: Str) -> Bool { no_reading.has(word) or trace_of_rain.has(word) }
@@ -37,7 +53,7 @@ pub fn read(line: Str) -> Reading {
 // A comma only separates cells where nothing else does, since it may be a decimal mark.
 fn cells_of(line: Str) -> List<Text> {
   separator = [csv.Separator('\t'), ';', ','].first_where(mark => line.has(mark))
-    else return line.replace("\"", "").words().list().map(word => Text(word))
+    else return line.replace("\"", " ").words().list().map(word => Text(word))
   rows = csv.rows(line, separator) catch _ { return [line] }
   rows.flat_map(row => row.map(cell => Text(cell.trim())))
 }
