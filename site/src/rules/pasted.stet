@@ -1,6 +1,6 @@
 // Reads pasted rainfall into a record. A line that can't be read stops it, and is never skipped.
 import time { Date }
-import ./rain_line { Mistake }
+import ./rain_line { Mistake, Reading }
 import ./rainfall { Rain, Record }
 
 pub type Problem =
@@ -16,7 +16,77 @@ data Entry { line: Int, date: Date?, rain: Rain?, columns: Size }
 
 // If the lines have no dates, they're days in a row from `first_date`.
 pub fn read(text: Str, first_date: Date) -> Record fails Problem {
-  entries = entries_in(text)
+  spec lines = with_plain_line_ends(text).lines()
+  claim if succeeds { has_every_reading(result, lines, first_date) }
+  claim if succeeds { has_no_other_rain(result, lines, first_date) }
+  claim if succeeds { skips_only_headings(lines) }
+  claim if succeeds {
+    result.missing_days == result.rain.size - lines.count(gives_rain)
+  }
+
+  plain = with_plain_line_ends(text)
+  read_lines(plain.lines(), first_date)
+}
+
+fn with_plain_line_ends(text: Str) -> Text {
+  (text.strip_prefix("\u{feff}") else text).replace("\r\n", "\n").replace("\r", "\n")
+}
+
+spec fn first_day_in(lines: [Str]) -> Int {
+  lines.find_where(line => rain_line.looks_like_a_day(line)) else lines.size
+}
+
+// Where a line's rain belongs: on its date, or else as many days after `first_date` as the line
+// is below the first day's.
+spec fn place_for(
+  record: Record,
+  lines: [Str],
+  at: Int,
+  reading: Reading,
+  first_date: Date,
+) -> Int {
+  match reading.date {
+    some(date) => time.days_between(record.first_date, date)
+    none => time.days_between(record.first_date, first_date) + at - first_day_in(lines)
+  }
+}
+
+spec fn has_every_reading(record: Record, lines: [Str], first_date: Date) -> Bool {
+  every at, line in lines {
+    if rain_line.try_read(line) is some(reading) and reading.rain is some(rain) {
+      place = place_for(record, lines, at, reading, first_date)
+      0 <= place < record.rain.size and record.rain[place] == rain
+    }
+  }
+}
+
+spec fn has_no_other_rain(record: Record, lines: [Str], first_date: Date) -> Bool {
+  every place, rain in record.rain {
+    rain == 0 or any at, line in lines {
+      rain_line.try_read(line) is some(reading)
+        and reading.rain == some(rain)
+        and place_for(record, lines, at, reading, first_date) == place
+    }
+  }
+}
+
+spec fn skips_only_headings(lines: [Str]) -> Bool {
+  every at in first_day_in(lines)..lines.size {
+    lines[at].is_blank() or rain_line.try_read(lines[at]) is not none
+  }
+}
+
+spec fn gives_rain(line: Str) -> Bool { rain_line.try_read(line)?.rain is not none }
+
+fn read_lines(lines: [Str], first_date: Date) -> Record fails Problem {
+  claim if succeeds { has_every_reading(result, lines, first_date) }
+  claim if succeeds { has_no_other_rain(result, lines, first_date) }
+  claim if succeeds { skips_only_headings(lines) }
+  claim if succeeds {
+    result.missing_days == result.rain.size - lines.count(gives_rain)
+  }
+
+  entries = entries_in(lines)
   if entries.all(entry => entry.rain is none) { fail Problem.no_readings }
   if entries[0].date is not none { return from_dated(entries) }
   if entries.first_where(entry => entry.date is not none) is some(dated) {
@@ -26,14 +96,56 @@ pub fn read(text: Str, first_date: Date) -> Record fails Problem {
   record_of(first_date, entries.map(entry => entry.rain))
 }
 
+spec fn is_from(entry: Entry, lines: [Str]) -> Bool {
+  1 <= entry.line <= lines.size
+    and rain_line.try_read(lines[entry.line - 1])
+      == some(Reading { date: entry.date, rain: entry.rain, columns: entry.columns })
+}
+
 // Headings come before the first day, and are passed over.
-fn entries_in(text: Str) -> List<Entry> {
-  lines =
-    (text.strip_prefix("\u{feff}") else text).replace("\r\n", "\n").replace("\r", "\n").lines()
+fn entries_in(lines: [Str]) -> List<Entry> {
+  claim if succeeds {
+    result.count(entry => entry.rain is not none) == lines.count(gives_rain)
+  }
+
+  claim if succeeds { skips_only_headings(lines) }
+  claim if succeeds {
+    every entry in result { is_from(entry, lines) }
+  }
+
+  claim if succeeds {
+    every at, line in lines {
+      if at >= first_day_in(lines) and not line.is_blank() {
+        any entry in result { entry.line == at + 1 }
+      }
+    }
+  }
+
+  claim if succeeds and result.first() is some(top) and top.date is none {
+    every i, entry in result { entry.line == first_day_in(lines) + i + 1 }
+  }
+
   first = lines.find_where(line => rain_line.looks_like_a_day(line)) else return []
   last = lines.find_last_where(line => not line.is_blank()) else return []
+
+  // The lines outside these are headings, or blank.
+  prove every at in last + 1..lines.size { lines[at].is_blank() and not gives_rain(lines[at]) }
+  prove lines[..first].count(gives_rain) == 0
+  prove lines[..last + 1].count(gives_rain) == lines.count(gives_rain)
   var entries = List<Entry>()
-  for at in first..=last {
+  for at in first..last + 1 {
+    invariant entries.count(entry => entry.rain is not none) == lines[..at].count(gives_rain)
+    invariant every done in first..at { rain_line.try_read(lines[done]) is not none }
+    invariant every entry in entries { is_from(entry, lines) }
+    invariant every done in first..at {
+      lines[done].is_blank() or any entry in entries { entry.line == done + 1 }
+    }
+
+    invariant (entries.size == 0) == (at == first)
+    invariant if entries.first() is some(top) and top.date is none {
+      entries.size == at - first and every i, entry in entries { entry.line == first + i + 1 }
+    }
+
     reading = rain_line.read(lines[at]) catch mistake { fail Problem.unreadable(at + 1, mistake) }
 
     // Among dated lines a blank one means nothing, but in a bare column it's a day with no reading.
@@ -51,8 +163,44 @@ fn entries_in(text: Str) -> List<Entry> {
 
 // The dates may come in any order, and may have gaps.
 fn from_dated(entries: [Entry]) -> Record {
+  require entries.size > 0
+  claim if succeeds {
+    result.missing_days == result.rain.size - entries.count(entry => entry.rain is not none)
+  }
+
+  claim if succeeds {
+    every entry in entries {
+      entry.date is some(date)
+        and result.rain.get(time.days_between(result.first_date, date)) == some(entry.rain else 0)
+    }
+  }
+
+  claim if succeeds {
+    every place, rain in result.rain {
+      rain == 0 or any entry in entries {
+        entry.rain == some(rain)
+          and entry.date is some(date)
+          and time.days_between(result.first_date, date) == place
+      }
+    }
+  }
+
   var by_day = Map<Int, Rain?>()
-  for entry in entries {
+  for at, entry in entries {
+    // `by_day` has the entries so far, and nothing else.
+    invariant every done in entries[..at] {
+      done.date is some(day) and by_day.get(day.day_number()) == some(done.rain)
+    }
+
+    invariant every number, rain in by_day {
+      any done in entries[..at] {
+        done.date is some(day) and day.day_number() == number and done.rain == rain
+      }
+    }
+
+    invariant by_day.values().count(rain => rain is not none)
+      == entries[..at].count(done => done.rain is not none)
+
     date = entry.date else fail Problem.mixed_forms(entry.line)
 
     // A year, a month and a day with no rain after them would pass for a numbered day and its rain.
@@ -64,10 +212,31 @@ fn from_dated(entries: [Entry]) -> Record {
   days = by_day.keys().sorted()
   (first, last) = (days[0], days[days.size - 1])
   if last - first >= rainfall.max_days { fail Problem.too_long }
-  record_of(
-    Date.from_day_number(first),
-    List.filled_by(last - first + 1, at => by_day.get(first + at) else none),
-  )
+  prove every number, _ in by_day { first <= number <= last }
+  proof time.date_round_trip_from_day(first)
+  record_of(Date.from_day_number(first), in_order(by_day, first, last))
+}
+
+fn in_order(by_day: Map<Int, Rain?>, first: Int, last: Int) -> List<Rain?> {
+  proved require first <= last and every number, _ in by_day { first <= number <= last }
+  claim result.size == last - first + 1
+  claim every at, rain in result { rain == (by_day.get(first + at) else none) }
+  claim result.count(rain => rain is not none) == by_day.values().count(rain => rain is not none)
+
+  var readings: List<Rain?> = List.filled(last - first + 1, none)
+  for number, rain in by_day {
+    invariant every at, placed in readings {
+      placed == if _rest.has(first + at) { none } else { by_day.get(first + at) else none }
+    }
+
+    invariant readings.count(placed => placed is not none)
+        + _rest.entry_list().count(left => left.value is not none)
+      == by_day.values().count(given => given is not none)
+
+    readings[number - first] = rain
+  }
+
+  readings
 }
 
 // Counting a missing day as dry can make a tank look worse than it is, but never better.

@@ -14,18 +14,17 @@ const trace_of_rain: List<Text> = ["t", "tr", "trace"]
 // Whether a line is meant as a day's rain, and not as a heading.
 pub fn looks_like_a_day(line: Str) -> Bool {
   // No line that could be read is ever passed over.
-  claim if line.is_blank() { not result } else if read(line) succeeds { result }
+  claim if line.is_blank() { not result } else if try_read(line) is not none { result }
 
   if line.is_blank() { return false }
-  if can_be_read(line) or is_only_figures(line) { return true }
+  if try_read(line) is not none or is_only_figures(line) { return true }
   first = cells_of(line).first() else return false
   digits = first.strip_prefix("-") else first
   first != "" and (digits.bytes.first() is some('0'..='9' | '.') or is_a_mark(first.lower_ascii()))
 }
 
-fn can_be_read(line: Str) -> Bool {
-  _ = read(line) catch _ { return false }
-  true
+pub fn try_read(line: Str) -> Reading? {
+  read(line) catch _ { none }
 }
 
 // A heading has words, so "<0.1" is a day that needs mending.
