@@ -1,3 +1,5 @@
+import random
+
 const new_year = Date { year: 2021, month: 1, day: 1 }
 
 test "dates are put in order, and a gap counts as dry" {
@@ -71,3 +73,80 @@ test "a first day isn't taken for a heading, whether or not it can be read" {
 }
 
 expect read("Kitui, 1991 to 2020\n-----\n\n7", new_year).rain == [700]
+
+type DateForm = year_first | day_first | packed | numbered | own_columns
+type Gauge = measured(Rain) | trace | marked_missing | coded_missing | left_out
+type Gauges = List<Gauge> where it.size <= 40
+type Year = Int where 1000 <= it <= 8999
+
+fn cells_for(date: Date, form: DateForm) -> List<Text> {
+  match form {
+    :year_first => ["{date}"]
+    :day_first => ["{date.day}/{date.month}/{date.year}"]
+    :packed => ["{date.year}{date.month.zero_pad(2)}{date.day.zero_pad(2)}"]
+    :numbered => ["{date.year}", "{date.day_of_year()}"]
+    :own_columns => ["{date.year}", "{date.month}", "{date.day}"]
+  }
+}
+
+// An amount gets a third decimal, which has to be dropped.
+fn cell_for(gauge: Gauge) -> Text {
+  match gauge {
+    :measured(rain) => "{rain / 100}.{(rain % 100).zero_pad(2)}9"
+    :trace => "Tr"
+    :marked_missing => "N/A"
+    :coded_missing => "-99.9"
+    :left_out => ""
+  }
+}
+
+fn record_for(first_date: Date, gauges: [Gauge]) -> Record {
+  Record {
+    first_date,
+    rain: gauges.map(gauge => if gauge is :measured(rain) { rain } else { 0 }),
+    missing_days: gauges.count(gauge => gauge is :marked_missing | :coded_missing | :left_out),
+  }
+}
+
+// The proofs say what an accepted paste holds. These two also say that a good one is accepted, and
+// that its columns are told apart.
+test "a dated record reads back, in every form and any order" (
+  year: Year,
+  skipped: u8,
+  between: Gauges,
+  seed: u8,
+) {
+  first_date =
+    Date { year, month: 11, day: 1 }.plus_days(skipped) else panic("it's in the calendar")
+  gauges: List<Gauge> = [Gauge.trace] + between + [Gauge.measured(125)]
+  var rng = random.new(seed)
+  for form in DateForm.all {
+    var lines = List<Text>()
+    separator = [",", ";", "\t", "  "][rng.below(4)]
+    for at, gauge in gauges {
+      date = first_date.plus_days(at) else panic("it's in the calendar")
+      lines.push(
+        if gauge == :left_out {
+          ""
+        } else {
+          (cells_for(date, form) + [cell_for(gauge)]).join(separator)
+        }
+      )
+    }
+
+    rng.shuffle(edit lines)
+    text = (["Station 9138014", "date, mm"] + lines).join(["\n", "\r\n", "\r"][rng.below(3)])
+    expect read(text, new_year) == record_for(first_date, gauges)
+  }
+}
+
+test "a bare column reads back, with its gaps in their places" (between: Gauges) {
+  gauges: List<Gauge> = [Gauge.marked_missing] + between + [Gauge.measured(125)]
+  expect read("mm\n{gauges.map(cell_for).join("\n")}\n\n", new_year) == record_for(new_year, gauges)
+}
+
+test "a dated record may cover a hundred years, and not a day more" {
+  expect read("2000-01-01,1\n2099-12-31,2", new_year).rain.size == 36_525
+  expect read("2000-01-01,1\n2100-01-01,2", new_year) fails Problem.too_long
+  expect read("9000-12-31,1", new_year).years().size == 1
+}

@@ -59,6 +59,14 @@ fn cells_of(line: Str) -> List<Text> {
 
 // Digits past a hundredth of a millimeter are dropped, so rain is never rounded up.
 fn read_rain(cell: Str) -> Rain? {
+  spec written = cell.lower_ascii()
+  claim if succeeds and result is some(rain) {
+    rain == if trace_of_rain.has(written) { 0 } else { hundredths_in(written.replace(",", ".")) }
+  }
+
+  // A number that isn't negative is never taken for a missing day.
+  claim if succeeds and result is none { no_reading.has(written) or written.starts_with("-9") }
+
   word = cell.lower_ascii()
   if no_reading.has(word) { return none }
   if trace_of_rain.has(word) { return 0 }
@@ -76,6 +84,14 @@ fn read_rain(cell: Str) -> Rain? {
   Rain.of(hundredths) else fail Mistake.too_wet
 }
 
+spec fn hundredths_in(number: [u8]) -> Int {
+  (whole, fraction) = number.cut('.')
+  decimals = fraction else []
+  tenths = if decimals.size > 0 { Int(decimals[0]) - Int('0') } else { 0 }
+  hundredths = if decimals.size > 1 { Int(decimals[1]) - Int('0') } else { 0 }
+  value_of_digits(whole, 10) * 100 + tenths * 10 + hundredths
+}
+
 // Unless the year comes first, the day does, as it's written in Kenya.
 fn read_date(cell: Str) -> Date {
   match cell.replace("/", "-").replace(".", "-").split('-').list() {
@@ -88,10 +104,22 @@ fn read_date(cell: Str) -> Date {
 }
 
 fn date_from(year: Str, month: Str, day: Str) -> Date {
+  claim if succeeds {
+    result.year == value_of_digits(year, 10)
+      and result.month == value_of_digits(month, 10)
+      and result.day == value_of_digits(day, 10)
+  }
+
   Date.of(read_year(year), read_part(month), read_part(day)) else fail Mistake.bad_date
 }
 
 fn numbered_day(year: Str, day_of_year: Str) -> Date {
+  claim if succeeds {
+    result.year == value_of_digits(year, 10)
+      and time.days_between(Date { year: result.year, month: 1, day: 1 }, result) + 1
+        == value_of_digits(day_of_year, 10)
+  }
+
   new_year = date_from(year, "1", "1")
   date = new_year.plus_days(read_part(day_of_year) - 1) else fail Mistake.bad_date
   if date.year != new_year.year { fail Mistake.bad_date }
