@@ -1,0 +1,207 @@
+// The whole page against a plain model that shares no code with the rules.
+import test_tabs { BrowserTab, css, open_blank_tab }
+import ./helpers { rows_of, text_of }
+
+with test_tabs
+
+// Everything is small, so that tanks often just fill or just last, and every figure is under 1,000.
+type Small = Int where 1 <= it <= 30
+type Shower = dry | wet(millimeters: Small)
+
+// The rain begins on 22 December 2020, so the new year is its day 10, counting from 0.
+data Household {
+  first_shower: Small,
+  showers: [Shower; 19],
+  area: Int where 1 <= it <= 3,
+  spare_roof: Int where 1 <= it <= 3,
+  term_use: Small,
+  holiday_use: Small,
+  holiday_from: Int where 0 <= it < 10,
+  holiday_to: Int where 10 <= it < 20,
+  steps: [Small; 3],
+  chosen: Int where 0 <= it < 3,
+  starts_full: Bool,
+}
+
+const day_count = 20
+const new_year = 10
+
+fn Household.millimeters(self, at: Int) -> Int {
+  if at == 0 { return @first_shower }
+  if @showers[at - 1] is :wet(millimeters) { millimeters } else { 0 }
+}
+
+// The roof catches half of the rain.
+fn Household.collected(self, at: Int, area: Int) -> Int { @millimeters(at) * area / 2 }
+
+fn Household.wanted(self, at: Int) -> Int {
+  if @holiday_from <= at <= @holiday_to { @holiday_use } else { @term_use }
+}
+
+fn Household.sizes(self) -> List<Int> { List.filled_by(3, at => @steps[..=at].sum() * 3) }
+
+data History {
+  short: List<Int>,
+  starting: Int,
+  collected: Int,
+  used: Int,
+  spilled: Int,
+  level: Int,
+}
+
+fn Household.history(self, size: Int, area: Int) -> History {
+  starting = if @starts_full { size } else { 0 }
+  var found = History { short: [], starting, collected: 0, used: 0, spilled: 0, level: starting }
+  for at in 0..day_count {
+    for _ in 0..@collected(at, area) {
+      found.collected += 1
+      if found.level < size { found.level += 1 } else { found.spilled += 1 }
+    }
+
+    found.short.push(0)
+    for _ in 0..@wanted(at) {
+      if found.level > 0 {
+        found.level -= 1
+        found.used += 1
+      } else {
+        found.short[at] += 1
+      }
+    }
+  }
+
+  found
+}
+
+fn History.empty_days(self) -> Int { @short.count(liters => liters > 0) }
+
+// The first day and the length of each dry spell.
+fn History.spells(self) -> List<(Int, Int)> {
+  var found = List<(Int, Int)>()
+  for at, liters in @short {
+    if liters > 0 and (at == 0 or @short[at - 1] == 0) {
+      found.push((at, @short[at..].find(0) else day_count - at))
+    }
+  }
+
+  found
+}
+
+fn open_with(home: Household) -> BrowserTab {
+  rain = List.filled_by(day_count, at => "{home.millimeters(at) * 100}").join(",")
+  sizes = home.sizes()
+  saved_rain = """
+    \{"uses_pasted": true, "pasted": \{"first_date": "2020-12-22", "rain": [{rain}]}}
+    """
+  saved_home = """
+    \{
+      "roof_area": {home.area}, "spare_roof": {home.spare_roof}, "caught_percent": 50,
+      "term_use": {home.term_use}, "holiday_use": {home.holiday_use},
+      "holidays": [\{
+        "first": \{"month": 12, "day": {22 + home.holiday_from}},
+        "last": \{"month": 1, "day": {home.holiday_to - 9}}
+      }],
+      "start": "{if home.starts_full { "full" } else { "empty" }}",
+      "sizes": \{"all": [{sizes[0]}, {sizes[1]}, {sizes[2]}], "chosen": {sizes[home.chosen]}}
+    }
+    """
+
+  tab = open_blank_tab()
+  tab.store(:local, "rain", saved_rain)
+  tab.store(:local, "home", saved_home)
+  tab.visit("/")
+  tab
+}
+
+fn date(at: Int) -> Text {
+  if at < new_year { "{22 + at} Dec 2020" } else { "{at - 9} Jan 2021" }
+}
+
+fn empty_days(count: Int) -> Text { count.with_noun("empty day", "empty days") }
+
+fn expect_the_answer(tab: BrowserTab, home: Household) {
+  var worst = (0, 0, 0)
+  for to in 1..=day_count {
+    for from in reverse 0..to {
+      storage = List.filled_by(to - from, at => home.wanted(from + at)).sum()
+        - List.filled_by(to - from - 1, at => home.collected(from + 1 + at, home.area)).sum()
+      if storage > worst.0 { worst = (storage, from, to) }
+    }
+  }
+
+  (storage, from, to) = worst
+  expect text_of(tab, ".stored dd") == "{storage} L"
+  expect text_of(tab, ".needed dt") == "Needed in {(to - from).with_noun("day", "days")}"
+  expect text_of(tab, ".story").starts_with("Say the tank is brim full on {date(from)}.")
+
+  // Twenty days can't take more than 600 liters.
+  var least = 1
+  while least <= 600 and home.history(least, home.area).empty_days() > 0 { least += 1 }
+  wanted = List.filled_by(day_count, at => home.wanted(at)).sum()
+  (headline, lead) = (text_of(tab, ".answer h2"), text_of(tab, ".lead"))
+  if home.history(1, home.area).collected < wanted {
+    expect headline.starts_with("This roof can't keep up.")
+    expect lead.contains(
+      if least > 600 { "No size is sufficient." } else { "A tank of {least} L would last" }
+    )
+  } else if least > 600 {
+    expect headline == "No size gets through all 20 days."
+    expect lead.ends_with("it would take {storage} L.")
+  } else {
+    expect headline == "It takes {least} liters to get through all 20 days."
+  }
+}
+
+fn expect_each_size(tab: BrowserTab, home: Household) {
+  (table, accounts) = (rows_of(tab, "#sizes"), rows_of(tab, "#accounts"))
+  outcomes = tab.texts(css(".outcome"))
+  expect table.size == 3 and accounts.size == 3 and outcomes.size == 3
+  for at, size in home.sizes() {
+    found = home.history(size, home.area)
+    count = found.empty_days()
+    expect outcomes[at] == if count == 0 { "Sufficient" } else { empty_days(count) }
+    expect table[at].starts_with(
+      "{size} L | {if count == 0 { "None: sufficient" } else { "{count}" }} |"
+    )
+
+    years =
+      [found.short[..new_year].sum(), found.short[new_year..].sum()].count(liters => liters > 0)
+    longest = found.spells().map(spell => spell.1).max() else 0
+    jerrycans = (found.short.sum() + 19) / 20
+    expect table[at].ends_with("| {years} of 2 | {longest.with_noun("day", "days")} | {jerrycans}")
+    expect accounts[at]
+      == "{size} L | {found.starting} | {found.collected} | {found.used} | {found.spilled} | {found.level}"
+  }
+}
+
+fn expect_the_chosen_size(tab: BrowserTab, home: Household) {
+  size = home.sizes()[home.chosen]
+  found = home.history(size, home.area)
+  larger = home.sizes().get(home.chosen + 1) else size * 2
+  choices = [
+    found,
+    home.history(larger, home.area),
+    home.history(size, home.area + home.spare_roof),
+  ]
+  expect tab.texts(css("#roof-or-tank .count"))
+    == choices.map(choice => empty_days(choice.empty_days()))
+
+  spells = found.spells().sorted_by(spell => -spell.1).map(((from, days)) => {
+    "{date(from)} | {days} | {found.short[from..from + days].sum()} L"
+  })
+
+  if spells.is_empty() {
+    expect tab.count(css(".spell-list")) == 0
+  } else {
+    expect rows_of(tab, ".spell-list") == spells
+    expect text_of(tab, "#dry-spells .hint")
+      .contains("runs dry {spells.size.with_noun("time", "times")}.")
+  }
+}
+
+test "the page agrees with tanks that are filled and drawn a liter at a time" (home: Household) {
+  set_time_limit(120s)
+  tab = open_with(home)
+  expect_the_answer(tab, home)
+  expect_each_size(tab, home)
+  expect_the_chosen_size(tab, home)
+}
