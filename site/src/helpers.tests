@@ -6,6 +6,13 @@ pub fn paste_rain(tab: BrowserTab, text: Str) {
   tab.click("Use this rain")
 }
 
+// The same rain every day. It's too long to type.
+pub fn paste_days(tab: BrowserTab, millimeters: Str, count: Int) {
+  tab.click("Paste real rain")
+  tab.paste("Daily rainfall", "{millimeters}\n".repeat(count))
+  tab.click("Use this rain")
+}
+
 // Twenty days from 25 March 2021, small enough to work out by hand. The roof collects 50 liters
 // a millimeter. The family uses 100 liters a day, and 200 from 5 April, when the holiday begins.
 //

@@ -5,7 +5,7 @@ import ../rules/tank
 import ../rules/words
 
 // A record that's shorter than this has quite likely missed the area's bad droughts.
-const trusted_days = 3650
+const trusted_days = 3652
 
 pub view Answer() {
   live found = results.findings

@@ -1,5 +1,5 @@
 import test_tabs { css, open_tab }
-import ../helpers { open_small_example, paste_rain, text_of }
+import ../helpers { open_small_example, paste_days, paste_rain, text_of }
 
 with test_tabs
 
@@ -33,9 +33,15 @@ test "a size that leans on the first filling, or on where the record stops, says
 // Each year brings 365 or 366 days of 2 mm, and has 118 days of holiday.
 test "the roof's yield and the family's need are given for an average year" {
   tab = open_tab("/")
-  tab.click("Paste real rain")
-  tab.paste("Daily rainfall", "2\n".repeat(1461))
-  tab.click("Use this rain")
+  paste_days(tab, "2", 1461)
   expect text_of(tab, "#roof-yield").ends_with("collects 49,674 L in an average year.")
   expect text_of(tab, "#yearly-use").ends_with("needs 33,940 L a year.")
+}
+
+test "a record is warned of for as long as it's called less than ten years" {
+  (day_count, length, is_short) = each((3651, "9 years", true), (3652, "10 years", false))
+  tab = open_tab("/")
+  paste_days(tab, "5", day_count)
+  expect text_of(tab, ".answer h2").ends_with("all {length}.")
+  expect text_of(tab, ".caveats").contains("under ten years long") == is_short
 }

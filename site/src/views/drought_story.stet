@@ -19,7 +19,7 @@ pub view DroughtStory() {
     <p class="story">
       "Say the tank is brim full on {words.date(@record.date_of(@drought.span.from))}. "
       if @drought.span.length() == 1 {
-        "The rain always keeps up, so it only has to hold that one day's water."
+        "No longer stretch falls further behind, so it only has to hold that one day's water."
       } else {
         "From then to {words.date(@record.date_of(@drought.span.to - 1))}, {@rain.to_fixed(0)} mm of rain falls, and it never catches up with what the family uses. No other stretch falls further behind."
       }

@@ -29,6 +29,15 @@ test "rain that always keeps up isn't called a drought's worth" {
   expect text_of(tab, ".story").ends_with("it only has to hold that one day's water.")
 }
 
+// The holiday's last day takes 500 liters, and the two days after it take only 160.
+test "a drought of one day doesn't say that the rain keeps up on dry days" {
+  tab = open_tab("/")
+  tab.type("In school holidays", "500")
+  paste_rain(tab, "2021-01-04,50\n2021-01-05,50\n2021-01-06,0")
+  expect text_of(tab, ".story")
+    == "Say the tank is brim full on 4 Jan 2021. No longer stretch falls further behind, so it only has to hold that one day's water."
+}
+
 test "on a phone, the chart is brought back with its dates in sight" {
   tab = open_tab("/")
   tab.resize(360, 640)
