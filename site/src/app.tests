@@ -42,6 +42,22 @@ test "what's entered outlasts a reload" {
   expect tab.value("In school holidays") == "1250"
 }
 
+test "after a reload, each field shows its own figure" {
+  tab = open_tab("/")
+  entries = [
+    ("Area with gutters", "61"),
+    ("Share of rain caught", "100"),
+    ("In term time", "63"),
+    ("In school holidays", "64"),
+    ("Roof that could be added, such as a kitchen or a cowshed", "65"),
+    ("Starting water", "empty"),
+  ]
+
+  for (field, entered) in entries { tab.type(field, entered) }
+  tab.reload()
+  for (field, entered) in entries { expect tab.value(field) == entered }
+}
+
 test "starting over keeps the rain, and can be undone" {
   tab = open_small_example()
   tab.click("Start over")

@@ -15,3 +15,5 @@ test "a record's years include parts at each end, and a leap day" {
 test "four years' total is scaled to one" {
   expect Record { first_date: undated_start, rain: List.filled(1461, 0) }.per_year(403) == 101
 }
+
+expect Record { first_date: undated_start, rain: List.filled(1461, 0) }.per_year(400_000) == 100_000

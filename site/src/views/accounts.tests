@@ -1,5 +1,5 @@
 import test_tabs { css, open_tab }
-import ../helpers { open_three_tanks, rows_of }
+import ../helpers { open_three_tanks, rows_of, text_of }
 
 with test_tabs
 
@@ -13,6 +13,9 @@ test "the accounts cover the whole record, and then just the days in view" {
 
   tab.click("Week")
   expect rows_of(tab, "#accounts")[0] == "1,000 L | 50 | 5,000 | 650 | 4,000 | 400"
+  expect text_of(tab, "#accounts .hint").ends_with("6 Apr 2021 to 12 Apr 2021.")
+  expect text_of(tab, "#accounts thead th")
+    == "Tank | Starting water | + Collected | = Used | + Spilled | + Remaining"
 }
 
 test "the figures on the page balance over thirty years, at every zoom" {

@@ -45,3 +45,37 @@ test "a record is warned of for as long as it's called less than ten years" {
   expect text_of(tab, ".answer h2").ends_with("all {length}.")
   expect text_of(tab, ".caveats").contains("under ten years long") == is_short
 }
+
+test "a single missing day is owned up to" {
+  tab = open_tab("/")
+  paste_rain(tab, "50\nNA\n50")
+  expect text_of(tab, ".caveats").contains("no reading for 1 day.")
+}
+
+// Both records end on their drought's last day.
+test "the warnings about a size aren't given where no size is recommended" {
+  tab = open_tab("/")
+  only_short = "The record is under ten years long, so it may have missed the bad droughts."
+  paste_rain(tab, "0\n0")
+  expect text_of(tab, ".lead").contains("A tank of 240 L would last")
+  expect text_of(tab, ".caveats li") == only_short
+  tab.type("Starting water", "empty")
+  expect text_of(tab, ".lead").ends_with("No size is sufficient.")
+  paste_rain(tab, "0\n100\n0\n0")
+  expect text_of(tab, ".answer h2") == "No size gets through all 4 days."
+  expect text_of(tab, ".caveats li") == only_short
+}
+
+// The family needs 10,000 liters a day, and each millimeter brings 2,000.
+test "a drought that's too deep for any tank says so, and one that just fits doesn't" {
+  tab = open_tab("/")
+  tab.type("Area with gutters", "2000")
+  tab.type("Share of rain caught", "100")
+  for field in ["In term time", "In school holidays"] { tab.type(field, "10000") }
+  paste_rain(tab, "2021-01-01,0\n2021-01-02,1\n2021-04-12,1000")
+  expect text_of(tab, ".lead")
+    == "The worst stretch calls for 1,008,000 L, which is beyond any household tank."
+  tab.type("Starting water", "empty")
+  paste_rain(tab, "2021-01-01,0\n2021-04-11,1000")
+  expect text_of(tab, ".lead").ends_with("Filled on the first day, it would take 1,000,000 L.")
+}

@@ -1,5 +1,5 @@
 import test_tabs { css, open_tab, wait }
-import ../helpers { open_small_example, paste_rain, text_of }
+import ../helpers { add_size, open_small_example, paste_rain, style_of, text_of }
 
 with test_tabs
 
@@ -44,4 +44,19 @@ test "on a phone, the chart is brought back with its dates in sight" {
   tab.click("See it in the chart")
   wait(1s)
   expect 0.0 <= tab.bounding_box(css("#days-in-view")).y < 100.0
+}
+
+test "the drought's drawing is as high as the need, and its bracket as the storage" {
+  tab = open_small_example()
+  expect text_of(tab, "#drought dt") == "Needed in 14 days | − Collected | = To be stored"
+  expect tab.attribute(css(".gap svg"), "viewBox") == "0 0 14 1900"
+  expect text_of(tab, ".bracket") == "1,750 L" and style_of(tab, ".bracket").contains("height: 92%")
+}
+
+test "the size named is offered only while the chart has room for it" {
+  tab = open_small_example()
+  add_size(tab, "100")
+  expect tab.is_visible("Try a tank of 1,750 L")
+  add_size(tab, "200")
+  expect not tab.is_visible("Try a tank of 1,750 L")
 }

@@ -43,3 +43,28 @@ test "the years' empty days add up to the tank's" {
   counts = open_tab("/").texts(css(".year > span:last-child")).filter_map(text => text.to_int())
   expect counts.size == 30 and counts.sum() == 1058
 }
+
+// The drought is the five days before the rain, which take 600 liters.
+test "a year marks its part of the drought, and is drawn to the tank's size however it starts" {
+  tab = open_new_year()
+  expect tab.attribute(css(".year:nth-of-type(1) .worst"), "d") == "M0 0h4v1h-4Z"
+  expect tab.attribute(css(".year:nth-of-type(2) .worst"), "d") == "M0 0h1v1h-1Z"
+  tab.type("Starting water", "empty")
+  expect tab.attribute(css(".year:nth-of-type(1) svg:first-child"), "viewBox") == "-362 0 366 200"
+}
+
+test "one empty day marks its year as failed" {
+  tab = open_three_tanks()
+  tab.click(css("#dry-spells button", text: "1,749 L"))
+  expect text_of(tab, ".has-failed") == "1"
+  tab.click(css("#dry-spells button", text: "1,750 L"))
+  expect tab.count(css(".has-failed")) == 0
+}
+
+test "a spell that's picked is read off on its last day" {
+  tab = open_new_year()
+  tab.click("3 Jan 2021")
+  expect text_of(tab, ".readout strong") == "3 Jan 2021"
+  tab.click("29 Dec 2020")
+  expect text_of(tab, ".readout strong") == "1 Jan 2021"
+}

@@ -27,3 +27,12 @@ test "every holiday can be removed, and one added" {
   tab.click("Add a holiday")
   expect text_of(tab, "#holiday-days") == "5 days a year"
 }
+
+test "a change to one end of a holiday leaves the other, and the holiday that's named is removed" {
+  tab = open_tab("/")
+  tab.type("Holiday 2 ends: day", "11")
+  expect tab.value("Holiday 2 begins: day") == "2"
+  expect text_of(tab, "#holiday-days") == "105 days a year"
+  tab.click("Remove holiday 2")
+  expect text_of(tab, "#holiday-days") == "95 days a year"
+}

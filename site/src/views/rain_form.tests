@@ -73,3 +73,25 @@ test "other made-up rain gives another answer, and is still called made up" {
   expect text_of(tab, ".answer h2") != before
   expect text_of(tab, ".caveats li").starts_with("This rain is made up")
 }
+
+test "the climate that's chosen is the one that's made up" {
+  tab = open_tab("/")
+  var yearly = List<Int>()
+  for climate in ["lodwar", "kitui", "kisumu"] {
+    tab.type("Rainfall record", climate)
+    (_, amount) = text_of(tab, "#rain-summary").cut_text("with ")
+    yearly.push((amount else "").replace(" mm a year.", "").replace(",", "").to_int() else 0)
+  }
+
+  expect 0 < yearly[0] < 300 and 600 < yearly[1] < 900 and 1200 < yearly[2]
+}
+
+test "one paste's first day isn't given to the next" {
+  tab = open_tab("/")
+  tab.click("Paste real rain")
+  tab.type("Daily rainfall", "1")
+  tab.type(css("input[type=date]"), "2015-06-01")
+  tab.click("Use this rain")
+  paste_rain(tab, "2")
+  expect text_of(tab, "#rain-summary") == "1 Jan, year 1, with 2.0 mm in all."
+}

@@ -55,3 +55,26 @@ test "the bars are as long as their empty days" {
       .contains("width: {width}")
   }
 }
+
+// Under a small roof both tanks have two empty days. To save one, the smaller needs 150 liters on
+// 1 April, which takes 100 m².
+test "the search stops at five times the roof, unless more than that could be added" {
+  tab = open_three_tanks()
+  for size in ["1,749", "1,750"] { tab.click("Remove {size} L") }
+  for size in ["1600", "1550"] { add_size(tab, size) }
+  tab.type("Area with gutters", "20")
+  expect text_of(tab, ".advice").ends_with("It takes 80 m² more roof to beat the larger tank.")
+  tab.type("Area with gutters", "19")
+  expect text_of(tab, ".advice").ends_with("Even 5 times the roof wouldn't beat the larger tank.")
+  tab.type(spare_roof, "81")
+  expect text_of(tab, ".advice")
+    == "More roof helps more, by 1 empty day. It takes 81 m² more roof to beat the larger tank."
+}
+
+test "each picker shows just the size that's chosen" {
+  tab = open_three_tanks()
+  tab.click(css("#roof-or-tank button", text: "1,749 L"))
+  for picker in ["#roof-or-tank", "#dry-spells"] {
+    expect text_of(tab, "{picker} [aria-pressed=true]") == "1,749 L"
+  }
+}
