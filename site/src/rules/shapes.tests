@@ -1,3 +1,5 @@
+import ./drought
+import ./rainfall
 import ./tank { Day, Tank }
 
 test "a day of empty tank still shows among ten thousand" {
@@ -23,4 +25,24 @@ test "the columns cover each day in view once" (from: u16, length: u16) {
   }
 
   expect next == shown.to
+}
+
+// In each of these, a column is two days wide.
+test "a column shows the most that a tank held in it, and all of its rain" {
+  days = List.filled_by(2000, at => Day { collected: if at % 2 == 0 { 0 } else { 60 }, wanted: 30 })
+  run = tank.simulate(days, Tank { capacity: 100, start: :empty })
+  whole = Span { from: 0, to: 2000 }
+  expect high_water(run, whole).starts_with("M0 100V40H2V40H4")
+
+  var rain: List<rainfall.Rain> = List.filled(2000, 0)
+  (rain[0], rain[1], rain[3]) = (10, 20, 5)
+  bars = rain_bars(Record { first_date: rainfall.undated_start, rain }, whole)
+  expect bars.tallest == 30 and bars.path.starts_with("M0 30V0H2V25H4V30H6")
+}
+
+test "a long drought's running totals end at the figures in its sum" {
+  days = List.filled(2000, Day { collected: 1, wanted: 3 })
+  totals = running_totals(days, drought.worst_drought(days))
+  expect totals.wanted.ends_with("V0H2000V6000Z")
+  expect totals.collected.ends_with("V4001H2000V6000Z")
 }

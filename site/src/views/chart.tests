@@ -1,5 +1,5 @@
-import test_tabs { BrowserTab, css }
-import ../helpers { open_three_tanks, style_of, text_of }
+import test_tabs { BrowserTab, css, open_tab }
+import ../helpers { add_size, open_three_tanks, paste_days, paste_rain, style_of, text_of }
 
 with test_tabs
 
@@ -49,4 +49,49 @@ test "a tank's picture holds the water of the day that's pointed at" {
   expect tab.attribute(water, "height") == "0"
   tab.press_in(css(".plots"), "right")
   expect tab.attribute(water, "height") == "35.2"
+  expect (tab.attribute(water, "y") else "").starts_with("22.")
+}
+
+test "a tank of an eighth of the volume is drawn half as wide" {
+  tab = open_tab("/")
+  add_size(tab, "40,000")
+  expect (tab.attribute(css(".tank-label:nth-of-type(1) g"), "transform") else "").contains(
+    "scale(0.5)"
+  )
+}
+
+// The week is 6 to 12 April. The drought ends on the 9th, and 100 mm fall on the 10th.
+test "every layer of a zoomed chart is drawn on the days in view" {
+  tab = open_three_tanks()
+  tab.click("Week")
+  lane = "[data-capacity='1000']"
+  expect path(tab, "{lane} .high") == "M0 1000V950H1V1000H2V1000H3V1000H4V0H5V200H6V400H7V1000Z"
+  expect path(tab, "{lane} .spills path") == "M4 0h1v1h-1Z"
+  expect path(tab, ".holidays path") == "M0 0h7v1h-7Z"
+  expect path(tab, ".rain path")
+    == "M0 10000V10000H1V10000H2V10000H3V10000H4V0H5V10000H6V10000H7V10000Z"
+  expect style_of(tab, ".drought").contains("left: 0%")
+    and style_of(tab, ".drought").contains("width: 57.14%")
+  for (layer, height) in [
+    ("{lane} .spills", 1),
+    ("{lane} .level", 1000),
+    ("{lane} .empty-runs", 1),
+    (".holidays", 1),
+    (".rain", 10_000),
+  ] {
+    expect tab.attribute(css(layer), "viewBox") == "0 0 7 {height}"
+  }
+}
+
+test "bars that stand for several days say how many" {
+  tab = open_tab("/")
+  paste_days(tab, "4", 2500)
+  expect text_of(tab, ".rain-label small") == "up to 12 mm in 3 days"
+}
+
+test "rain that's too light to bring a liter is still rain" {
+  tab = open_tab("/")
+  paste_rain(tab, "2021-02-01,0.01")
+  expect text_of(tab, ".readout")
+    == "1 Feb 2021: 0.01 mm of rain brings 0 L. The family needs 80 L."
 }

@@ -1,5 +1,5 @@
 import test_tabs { BrowserTab, css, open_blank_tab, open_tab }
-import ../helpers { open_three_tanks, paste_rain, text_of }
+import ../helpers { open_three_tanks, paste_days, paste_rain, text_of }
 
 with test_tabs
 
@@ -77,6 +77,8 @@ test "the slider and the chart follow each other" {
   expect shown(tab) == "4 Apr 2021 to 13 Apr 2021"
   tab.click("Week")
   expect tab.value("First day in view") == "12"
+  tab.type("First day in view", "2")
+  expect shown(tab) == "27 Mar 2021 to 12 Apr 2021"
 }
 
 test "the view stays while the roof changes, and starts over with other rain" {
@@ -108,4 +110,27 @@ test "a sideways wheel slides the days along, and an upright one leaves them" {
   expect shown(tab) == "6 Apr 2021 to 12 Apr 2021"
   tab.scroll_by(plots, -tab.bounding_box(plots).width, 0.0)
   expect shown(tab) == "30 Mar 2021 to 5 Apr 2021"
+}
+
+test "each button and key zooms to its own number of days" {
+  tab = open_tab("/")
+  for (button, days) in [
+    ("Decade", 3653), ("Year", 365), ("Month", 31), ("Season", 120), ("Zoom in", 60),
+    ("Zoom out", 120),
+  ] {
+    tab.click(button)
+    expect tab.attribute(css(".holidays"), "viewBox") == "0 0 {days} 1"
+  }
+
+  tab.press_in(plots, "=")
+  expect tab.attribute(css(".holidays"), "viewBox") == "0 0 60 1"
+}
+
+test "the view slides forward too, and other rain isn't read off on the old rain's day" {
+  tab = open_three_tanks()
+  tab.click("Week")
+  for _ in 0..4 { tab.press_in(plots, "right") }
+  expect shown(tab) == "7 Apr 2021 to 13 Apr 2021"
+  paste_days(tab, "0", 31)
+  expect text_of(tab, ".readout strong") == "31 Jan, year 1"
 }
