@@ -12,6 +12,11 @@ pub fn days_per_column(shown: Span) -> Int { max(shown.length().ceil_div(max_col
 
 // Columns are counted from the record's first day, so that they don't shimmer as the view slides.
 fn columns_of(shown: Span) -> List<Span> {
+  // No day in view is left out of the drawing, and none is drawn twice.
+  claim every at: Int { shown.has(at) == result.any(column => column.has(at)) }
+  claim every column in result { column.from < column.to }
+  claim every i in 1..result.size { result[i - 1].to == result[i].from }
+
   width = days_per_column(shown)
   var columns = List<Span>(), from = shown.from
   while from < shown.to {
