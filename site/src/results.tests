@@ -118,6 +118,23 @@ fn date(at: Int) -> Text {
 
 fn empty_days(count: Int) -> Text { count.with_noun("empty day", "empty days") }
 
+fn conclusion(counts: [Int]) -> Text {
+  (now, more_tank, more_roof) = (counts[0], counts[1], counts[2])
+  if now == 0 {
+    return "This tank never fails in the record, so it needs neither."
+  }
+
+  if more_roof < more_tank {
+    return "More roof helps more, by {empty_days(more_tank - more_roof)}."
+  }
+
+  if more_tank < more_roof {
+    return "More tank helps more, by {empty_days(more_roof - more_tank)}."
+  }
+
+  if more_tank == now { "Neither of these saves a single day." } else { "The two help equally." }
+}
+
 fn expect_the_answer(tab: BrowserTab, home: Household) {
   var worst = (0, 0, 0)
   for to in 1..=day_count {
@@ -184,6 +201,16 @@ fn expect_the_chosen_size(tab: BrowserTab, home: Household) {
   ]
   expect tab.texts(css("#roof-or-tank .count"))
     == choices.map(choice => empty_days(choice.empty_days()))
+
+  expect text_of(tab, ".tank-label[aria-pressed=true] strong") == "{size} L"
+  expect text_of(tab, ".advice strong") == conclusion(choices.map(choice => choice.empty_days()))
+
+  for row, (from, to) in [(0, new_year), (new_year, day_count)] {
+    rain = List.filled_by(to - from, at => home.millimeters(from + at)).sum()
+    count = found.short[from..to].count(liters => liters > 0)
+    expect tab.attribute(css(".year:nth-of-type({row + 1})"), "aria-label")
+      == "{2020 + row}: {rain} mm, {empty_days(count)}"
+  }
 
   spells = found.spells().sorted_by(spell => -spell.1).map(((from, days)) => {
     "{date(from)} | {days} | {found.short[from..from + days].sum()} L"

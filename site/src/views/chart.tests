@@ -68,6 +68,7 @@ test "every layer of a zoomed chart is drawn on the days in view" {
   expect path(tab, "{lane} .high") == "M0 1000V950H1V1000H2V1000H3V1000H4V0H5V200H6V400H7V1000Z"
   expect path(tab, "{lane} .spills path") == "M4 0h1v1h-1Z"
   expect path(tab, ".holidays path") == "M0 0h7v1h-7Z"
+  expect style_of(tab, ".cursor").contains("width: 14.29%")
   expect path(tab, ".rain path")
     == "M0 10000V10000H1V10000H2V10000H3V10000H4V0H5V10000H6V10000H7V10000Z"
   expect style_of(tab, ".drought").contains("left: 0%")

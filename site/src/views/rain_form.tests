@@ -1,5 +1,5 @@
 import test_tabs { css, open_tab, wait }
-import ../helpers { open_small_example, paste_rain, text_of }
+import ../helpers { open_small_example, paste_days, paste_rain, text_of }
 
 with test_tabs
 
@@ -61,8 +61,10 @@ test "a pasted record outlasts a reload, and a look at made-up rain" {
   tab = open_small_example()
   tab.type("Rainfall record", "kisumu")
   expect text_of(tab, "#rain-summary").starts_with("1 Jan, year 1 to 31 Dec, year 30")
+  expect text_of(tab, ".caveats").contains("This rain is made up")
   tab.reload()
   tab.type("Rainfall record", "pasted")
+  expect not text_of(tab, ".caveats").contains("This rain is made up")
   expect text_of(tab, "#rain-summary") == "25 Mar 2021 to 13 Apr 2021, with 143.0 mm in all."
 }
 
@@ -94,4 +96,19 @@ test "one paste's first day isn't given to the next" {
   tab.click("Use this rain")
   paste_rain(tab, "2")
   expect text_of(tab, "#rain-summary") == "1 Jan, year 1, with 2.0 mm in all."
+}
+
+test "the preview owns up to a single missing day" {
+  tab = open_tab("/")
+  tab.click("Paste real rain")
+  tab.type("Daily rainfall", "1\nNA")
+  expect text_of(tab, "#paste-preview .warning").contains("no reading for 1 day.")
+}
+
+test "less than a year's rain isn't scaled up to a year" {
+  tab = open_tab("/")
+  paste_days(tab, "1", 364)
+  expect text_of(tab, "#rain-summary").ends_with("with 364.0 mm in all.")
+  paste_days(tab, "1", 365)
+  expect text_of(tab, "#rain-summary").ends_with("with 365 mm a year.")
 }
