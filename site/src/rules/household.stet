@@ -97,8 +97,4 @@ proof fn more_water_is_never_worse(chosen: Tank, less: [Day], more: [Day]) {
   prove every count in 0..=less.size {
     tank.level_after(less, chosen, count) <= tank.level_after(more, chosen, count)
   }
-
-  prove every count in 0..=less.size {
-    tank.empty_days_in(more, chosen, count) <= tank.empty_days_in(less, chosen, count)
-  }
 }

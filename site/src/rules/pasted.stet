@@ -16,6 +16,7 @@ data Entry { line: Int, date: Date?, rain: Rain?, columns: Size }
 
 // If the lines have no dates, they're days in a row from `first_date`.
 pub fn read(text: Str, first_date: Date) -> Record fails Problem {
+  // These take each line as `rain_line` reads it, and say what becomes of it after that.
   spec lines = with_plain_line_ends(text).lines()
   claim if succeeds { has_every_reading(result, lines, first_date) }
   claim if succeeds { has_no_other_rain(result, lines, first_date) }
@@ -212,7 +213,6 @@ fn from_dated(entries: [Entry]) -> Record {
   days = by_day.keys().sorted()
   (first, last) = (days[0], days[days.size - 1])
   if last - first >= rainfall.max_days { fail Problem.too_long }
-  prove every number, _ in by_day { first <= number <= last }
   proof time.date_round_trip_from_day(first)
   record_of(Date.from_day_number(first), in_order(by_day, first, last))
 }

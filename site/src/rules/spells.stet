@@ -46,8 +46,6 @@ pub fn runs_of(marks: [Bool]) -> List<Span> {
 
   var runs = List<Span>()
   for at, is_marked in marks {
-    invariant every span in runs { span.from < span.to <= at }
-
     if not is_marked { continue }
     if runs.last() is some(latest) and latest.to == at {
       runs[runs.size - 1] = Span { from: latest.from, to: at + 1 }

@@ -98,7 +98,7 @@ pub proof fn the_drought_drains_the_size_named(days: [Day], named: Tank) {
 }
 
 // The warning about the first filling is given just when the size named, if it started empty,
-// would fail in the drought. So it's never given for tanks that do start empty.
+// would fail in the drought or after it. So it's never given for tanks that do start empty.
 pub proof fn the_first_filling_is_warned_of(days: [Day], start: Start, size: Capacity) {
   require days.size > 0 and days.all(day => day.wanted > 0)
 
