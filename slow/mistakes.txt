@@ -1,0 +1,135 @@
+# Mistakes for plant_mistakes.py. Under each file: the right text  =>  the wrong text.
+# After a file come the tests that should notice, if those aren't just its own.
+
+results.stet results.tests
+  verdict.judge(@days, plan.start)  =>  verdict.judge(@days, :full)
+  simulate(@days, plan.start)  =>  simulate(@days, :full)
+  chosen, start: plan.start }  =>  chosen, start: :full }
+  days_under(plan.roof,  =>  days_under(household.Roof { ..plan.roof, caught_percent: 85 },
+
+plan.stet views/holidays_form.tests views/roof_or_tank.tests results.tests
+  it.spare_roof = area  =>  it.roof_area = area
+  { it.holidays[at] = holiday }  =>  { it.holidays[0] = holiday }
+  _ = it.holidays.remove(at)  =>  _ = it.holidays.remove(0)
+  it.sizes.choose(capacity)  =>  it.sizes.choose(it.sizes.chosen)
+  @home.value.holiday_use,  =>  max(@home.value.holiday_use, @home.value.term_use),
+
+rain_source.stet views/rain_form.tests
+  not (@has_pasted and @saved.value.uses_pasted)  =>  not @has_pasted
+  made_up.record(@climate,  =>  made_up.record(:kitui,
+
+focus.stet views/chart_controls.tests views/dry_spells.tests
+  (@zoomed, @pointed) = (none, none)  =>  @zoomed = none
+  @pointed = days.to - 1  =>  @pointed = days.from
+  Viewport(F64(@shown.from + days),  =>  Viewport(F64(@shown.from - 1),
+
+views/answer.stet views/answer.tests views/rain_form.tests
+  const trusted_days = 3652  =>  const trusted_days = 365
+  record.missing_days > 0  =>  record.missing_days > 1
+  @found.least_size is not none and not @found.is_roof_too_small()  =>  not @found.is_roof_too_small()
+  @found.least_size is not none and not @found.is_roof_too_small()  =>  @found.least_size is not none
+  "No size is sufficient."  =>  ""
+  calls for {words.liters(@found.drought.storage())}  =>  calls for {words.liters(@found.drought.wanted)}
+  storage() > tank.max_capacity  =>  storage() >= tank.max_capacity
+  if rain_source.is_made_up {  =>  if not rain_source.has_pasted {
+  words.days(@found.drought.span.length())  =>  words.days(@found.drought.span.to)
+
+views/accounts.stet
+  account_for(run, focus.shown)  =>  account_for(run, rain_source.record.whole())
+  words.dates(rain_source.record, focus.shown)  =>  words.dates(rain_source.record, rain_source.record.whole())
+  "used", "= Used"  =>  "used", "+ Spilled"
+
+views/chart.stet views/chart.tests views/chart_controls.tests
+  percent_across(shown, focus.day)  =>  percent_across(shown, focus.day + 1)
+  percent_across(shown, tick.at)  =>  percent_across(shown, tick.at + 1)
+  drought.span.overlap(shown)  =>  drought.span.overlap(rain_source.record.whole())
+  rain_bars(rain_source.record, @shown)  =>  rain_bars(rain_source.record, rain_source.record.whole())
+  if weather.is_holiday {  =>  if weather.wanted > 0 {
+  if weather.rain == 0 {  =>  if water.collected == 0 {
+  at={focus.day}  =>  at={@shown.to - 1}
+  100.0 / F64(shown.length())  =>  100.0 / F64(shown.to)
+
+views/chart_controls.stet
+  "Season"   | 120  =>  "Season"   | 12
+  "+" | "=" => focus.zoom_by(2.0)  =>  "+" | "=" => focus.zoom_by(0.5)
+  on.zoom={focus.zoom_by(value)}  =>  on.zoom={focus.zoom_by(1.0 / value)}
+  to: @range.high }  =>  to: rain_source.record.rain.size }
+  if @taps.is_double(event) { focus.zoom_by(4.0) }  =>  if @taps.is_double(event) { focus.zoom_by(0.25) }
+
+views/drought_story.stet
+  Needed in {words.days(@drought.span.length())}  =>  Needed in {words.days(@drought.span.to)}
+  from: @drought.span.from + 1,  =>  from: @drought.span.from,
+  0 0 {@drought.span.length()} {@drought.wanted}  =>  0 0 {@drought.span.length()} {@drought.storage()}
+  {@drought.storage() * 100 /  =>  {@drought.collected * 100 /
+  plan.sizes.all.size < sizes.max_count  =>  plan.sizes.all.size <= sizes.max_count
+  on.click={try_size(size)}  =>  on.click={try_size(min(size + 1, tank.max_capacity))}
+
+views/dry_spells.stet views/dry_spells.tests results.tests
+  shapes.low_water(run, @days)  =>  shapes.high_water(run, @days)
+  [results.findings.drought.span], @days  =>  empty_runs, @days
+  0 366 {run.tank.capacity}  =>  0 366 {run.tank.starting_water()}
+  to: row.from + row.days }  =>  to: row.from + 1 }
+  has-failed={@empty_days > 0}  =>  has-failed={@empty_days > 1}
+  words.counted(@empty_runs.size,  =>  words.counted(@run.empty_days,
+  millimeters_in(@days)  =>  millimeters_in(Span { from: 0, to: @days.to })
+  shortfall(run, spell)  =>  shortfall(run, Span { from: 0, to: spell.to })
+  words.empty_days(@empty_days)  =>  words.empty_days(run.empty_days)
+
+views/holidays_form.stet
+  Holiday { ..holiday, last: value }  =>  Holiday { first: value, last: value }
+
+views/home_form.stet views/answer.tests app.tests
+  per_year(results.findings.collected)  =>  per_year(results.findings.wanted)
+  amount={plan.roof.caught_percent}  =>  amount={plan.roof_area}
+  most={100}  =>  most={99}
+
+views/lanes.stet views/chart.tests views/chart_controls.tests results.tests
+  if run.is_sufficient() {  =>  if run.empty_days <= 1 {
+  shapes.bands(@spills, shown)  =>  shapes.bands(@spills, rain_source.record.whole())
+  results.holiday_spans, shown  =>  results.holiday_spans, rain_source.record.whole()
+  shapes.high_water(run, shown)  =>  shapes.high_water(run, rain_source.record.whole())
+  class="empty-runs" viewBox="0 0 {shown.length()} 1"  =>  class="empty-runs" viewBox="0 0 {shown.to} 1"
+  {max(bars.tallest, 1)}"  =>  {max(bars.tallest, 20_000)}"
+  if @width == 1 {  =>  if @width >= 1 {
+  largest={plan.sizes.all.last() else @capacity}  =>  largest={@capacity}
+  run.outcomes.get(at)?.level  =>  run.outcomes.get(at)?.used
+  words.liters(day.short)  =>  words.liters(day.used)
+  @capacity == plan.sizes.chosen  =>  @capacity <= plan.sizes.chosen
+
+views/rain_form.stet
+  (@text, @first_date) = ("", none)  =>  @text = ""
+  if rain_source.is_made_up { rain_source.climate.name }  =>  if not rain_source.has_pasted { rain_source.climate.name }
+  record.rain.size >= 365  =>  record.rain.size >= 30
+  record.missing_days > 0  =>  record.missing_days > 1
+
+views/roof_or_tank.stet views/roof_or_tank.tests results.tests
+  start: plan.start }  =>  start: :full }
+  plan.roof_area + plan.spare_roof),  =>  plan.spare_roof),
+  plan.roof_area * furthest_growth  =>  plan.roof_area * (furthest_growth - 1)
+  to_beat={@found.with_more_tank}  =>  to_beat={@found.as_it_is}
+  "{empty_days * 100 / max(most, 1)}%"  =>  "{most * 100 / max(empty_days, 1)}%"
+  if to_beat == 0 {  =>  if to_beat <= 1 {
+  found.with_more_roof - found.with_more_tank  =>  found.as_it_is - min(found.with_more_roof, found.with_more_tank)
+
+views/size_picker.stet views/roof_or_tank.tests
+  capacity == plan.sizes.chosen  =>  capacity >= plan.sizes.chosen
+
+views/sizes_table.stet views/sizes_table.tests results.tests
+  if row.is_sufficient {  =>  if row.failed_years == 0 or row.empty_days == 1 {
+  words.days(row.longest_run)  =>  words.days(row.empty_days)
+  rain_source.record.years().size  =>  max(rain_source.record.rain.size / 365, 1)
+  @rows.first()?.empty_days  =>  @rows.last()?.empty_days
+
+views/tank_picture.stet views/chart.tests
+  y={58.0 - @depth}  =>  y={14.0}
+
+views/tanks_form.stet app.tests
+  value={plan.start}  =>  value={tank.Start.full}
+
+rules/shapes.stet
+  day.level + day.used).max()  =>  day.level + day.used).min()
+  record.rain[column.from..column.to].sum()  =>  record.rain[column.from]
+  column => wanted[column.to - 1]  =>  column => wanted[column.from]
+
+rules/rainfall.stet
+  total * 36_525  =>  total * 36_500
