@@ -9,6 +9,13 @@ what's entered in the browser. It's written in Stet, whose pages are experimenta
     stet prove          # proves the claims
     stet release        # writes the site to site/dist
 
+## Open questions
+
+- Is a blank line at the top of a bare column a day with no reading? It can't be told from a gap
+  under a heading, so it's passed over, and the first reading lands on the first day. Write NA there.
+- Some stations write 999 or 999.9 for a missing day. Only negative codes are known, so those are
+  read as rain. Should a day of that much be refused?
+
 ## Using it
 
 1. Enter the roof, the daily use in term time and in the holidays, and the holidays' dates.
@@ -21,28 +28,71 @@ what's entered in the browser. It's written in Stet, whose pages are experimenta
 
 ## The rules that it keeps
 
-These are proved, for any days and any sizes. The claims are in site/src/rules.
+### Proved
+
+These hold for any rain, any sizes and any daily use of a liter or more. The claims are in
+site/src/rules. Each is about a call that returns, so none rules out a panic, and each stops at the
+value that's handed to a view.
 
 - **Starting water plus water collected equals use, spill and what remains,** in whole liters, on
   each day and over any run of days (tank.stet, ledger.stet).
 - **A larger tank never has more empty days,** and is never shorter of water on any day, given the
-  same days and the same kind of start (tank.stet). Nor does a larger roof give more empty days
-  (household.stet).
-- **A size is sufficient just when it never fails in the record** (tank.stet).
+  same days and the same kind of start (tank.stet). In "What each size buys", no row has more empty
+  days or more jerrycans than one above it (summary.stet).
+- **A size is sufficient just when it never fails in the record** (tank.stet). The table says so of
+  just those sizes, and agrees with the size that's named. Its empty days, days saved, years,
+  longest spell and jerrycans are each that row's own (summary.stet).
 - **The size that's named is exact.** Every tank that large or larger is sufficient, and no smaller
   one is. If none is named, no tank of up to 1,000,000 liters is sufficient (verdict.stet).
-- **No stretch of days demands more storage than the drought that's found** (drought.stet).
-- **The empty runs and spills are just the marked days,** with none dropped or added (spells.stet).
-  Which days are marked is only tested.
-- **Given the three counts of empty days, roof or tank is recommended just when it leaves fewer than
-  the other and than doing nothing.** The roof that's found for a number of empty days is the least
-  that reaches it (advice.stet). Which roof, tank and number the page asks about is only tested.
+- **No stretch of days demands more storage than the drought in the verdict.** Its sum is that of
+  its own days, and it takes a tank of the size named from brim full to nothing (drought.stet,
+  verdict.stet).
+- **The verdict's totals and warnings mean what they say** (verdict.stet).
+  - The roof is too small just when it collects less than is wanted over the whole record. A tank
+    that lasts even so started full, and ends with less.
+  - Where a size is named, the first filling is warned of just when that tank, had it started empty,
+    wouldn't be full as the drought begins, and would fail from then on. It may fail before the
+    drought with no such warning.
+  - The drought is cut off just when it includes the record's last day.
+- **The empty runs are just the days on which the family goes short, and the spills just those on
+  which water is lost.** The runs add up to the empty days that are counted (spells.stet).
+- **Each day gets its own rain and its own use.** It's a holiday just when its date is within one,
+  and it's counted in the year of its date (household.stet, holidays.stet, rainfall.stet).
+- **A larger roof never gives more empty days, and less rain never gives fewer.** So counting a
+  missing day as dry can't flatter a tank (household.stet).
+- **Roof and tank are compared fairly.** The three counts are for things as they are, for the larger
+  tank alone and for the larger roof alone. Each of the five conclusions is reached just when those
+  counts bear it out. The roof to add is the least that beats the larger tank, or matches one that
+  never fails (advice.stet). The larger tank is the next size listed, or else double, up to
+  1,000,000 liters (sizes.stet).
+- **In a paste that's accepted, each line's rain lands on its own date, and there's no other rain.**
+  The other days are counted as missing. The only lines passed over are blank ones, and those before
+  the first day that can't be read (pasted.stet). A cell's digits become that amount, rounded down
+  to a hundredth, or that year, month or day (rain_line.stet). Splitting the text into lines and
+  cells, telling which cell is which, and accepting a good paste are only tested.
 
-The rest is only tested: reading a paste, making up rain, placing the holidays, the totals in "What
-each size buys", the warnings, and all that the page writes and draws. Page tests read the figures
-and the paths back, and compare them with a twenty-day example that was worked out by hand
-(site/src/helpers.tests). Zooming by Ctrl and the wheel isn't tested, since a page test can't do
-it, and nor is printing.
+### Only tested
+
+- **What the page passes to the rules, and all that it writes and draws,** including which warnings
+  it shows. Page tests read the figures and the paths back, and compare them with a twenty-day
+  example that was worked out by hand (site/src/helpers.tests). The figures are also compared with
+  a plain model, on generated households (site/src/results.tests). After each event of each test,
+  two claims check that the runs agree with the verdict (site/src/results.stet).
+- **Making up rain, the yearly averages, zooming and saving.** That the chart's columns cover each
+  day in view once is proved (shapes.stet), but their heights are only tested.
+
+slow/plant_mistakes.py plants the mistakes in slow/mistakes.txt one at a time, and fails unless a
+test notices each. It takes about 25 minutes, so run it by hand after changing a view. The tests
+were written to catch those mistakes, and an unlisted one may well get past them.
+
+### Checked as it runs
+
+What's loaded from the browser's storage is checked against its type's limits, and against the rule
+that the sizes are in order and include the chosen one. If it breaks them, the example is shown.
+
+### Not checked
+
+Zooming by Ctrl and the wheel, since a page test can't do it, and printing.
 
 ## What it decides for itself
 
@@ -50,12 +100,13 @@ it, and nor is printing.
   make a tank look a little larger than it is. A day's catch is rounded down to whole liters.
 - An empty day is one on which the family gets less than it needs. Ending a day at exactly zero
   isn't one. Nobody rations, and nothing leaks.
-- Tanks start full, or all start empty. The page warns if the size named relies on that first
-  filling, if the roof collects less than is used, if the record is under ten years, and if it ends
-  on the drought's last day.
+- Tanks start full, or all start empty. The page warns if rain alone wouldn't have filled the size
+  named before the drought, if the roof collects less than is used, if the record is under ten
+  years, and if it ends on the drought's last day. Of two equal droughts, the earlier is shown.
 - A day with no reading counts as dry, and the page says how many there are. A line that can't be
-  read stops the paste, apart from headings before the first day. Dates are read day first, unless
-  they begin with the year.
+  read stops the paste, apart from headings before the first day. A line that begins with a number,
+  or has digits and no letters, is never a heading. Every dated line needs the same number of
+  columns. Dates are read day first, unless they begin with the year.
 - Made-up rain follows rough monthly averages for five Kenyan towns, and isn't fitted to their
   records. It's dated "year 1" to "year 30", so that nobody takes its droughts for real ones.
 - Roof and tank are compared by empty days, and not by price: the next size listed, or double the
