@@ -150,3 +150,7 @@ test "a dated record may cover a hundred years, and not a day more" {
   expect read("2000-01-01,1\n2100-01-01,2", new_year) fails Problem.too_long
   expect read("9000-12-31,1", new_year).years().size == 1
 }
+
+test "a year at the head of a column isn't a day's rain" {
+  expect read("1991\n0\n3", new_year) fails Problem.unreadable(1, :too_wet)
+}

@@ -79,3 +79,11 @@ test "a drought that's too deep for any tank says so, and one that just fits doe
   paste_rain(tab, "2021-01-01,0\n2021-04-11,1000")
   expect text_of(tab, ".lead").ends_with("Filled on the first day, it would take 1,000,000 L.")
 }
+
+// The twenty days without rain take 80 liters each.
+test "a station's 999.9 for a missing day doesn't fill the tank" {
+  tab = open_tab("/")
+  paste_rain(tab, "2021-02-01,100\n2021-02-11,999.9\n2021-02-21,100")
+  expect text_of(tab, ".answer h2 em") == "1,600 liters"
+  expect text_of(tab, ".caveats").contains("no reading for 19 days.")
+}
