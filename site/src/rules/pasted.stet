@@ -25,6 +25,11 @@ pub fn read(text: Str, first_date: Date) -> Record fails Problem {
     result.missing_days == result.rain.size - lines.count(gives_rain)
   }
 
+  // Whatever is written, no tank is filled by a day wetter than Kenya has ever had.
+  claim if succeeds {
+    every rain in result.rain { rain < 999 * 100 }
+  }
+
   plain = with_plain_line_ends(text)
   read_lines(plain.lines(), first_date)
 }
