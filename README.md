@@ -13,8 +13,8 @@ what's entered in the browser. It's written in Stet, whose pages are experimenta
 
 - Is a blank line at the top of a bare column a day with no reading? It can't be told from a gap
   under a heading, so it's passed over, and the first reading lands on the first day. Write NA there.
-- Some stations write 999 or 999.9 for a missing day. Only negative codes are known, so those are
-  read as rain. Should a day of that much be refused?
+- A missing-day code that could also be rain, such as 99.9 or 888, is read as rain, which flatters a
+  tank. Should the limit of 999 mm be lower, or the preview name the wettest day?
 
 ## Using it
 
@@ -68,8 +68,9 @@ value that's handed to a view.
 - **In a paste that's accepted, each line's rain lands on its own date, and there's no other rain.**
   The other days are counted as missing. The only lines passed over are blank ones, and those before
   the first day that can't be read (pasted.stet). A cell's digits become that amount, rounded down
-  to a hundredth, or that year, month or day (rain_line.stet). Splitting the text into lines and
-  cells, telling which cell is which, and accepting a good paste are only tested.
+  to a hundredth, or that year, month or day (rain_line.stet), and no day gets 999 mm or more.
+  Splitting the text into lines and cells, telling which cell is which, and accepting a good paste
+  are only tested.
 
 ### Only tested
 
@@ -107,6 +108,8 @@ Zooming by Ctrl and the wheel, since a page test can't do it, and printing.
   read stops the paste, apart from headings before the first day. A line that begins with a number,
   or has digits and no letters, is never a heading. Every dated line needs the same number of
   columns. Dates are read day first, unless they begin with the year.
+- NA, -99 and the like are days with no reading, and so are 999 and 999.9. A day of 1,000 mm or more
+  stops the paste. If a saved record has a day of 999 mm or more, the page asks for it again.
 - Made-up rain follows rough monthly averages for five Kenyan towns, and isn't fitted to their
   records. It's dated "year 1" to "year 30", so that nobody takes its droughts for real ones.
 - Roof and tank are compared by empty days, and not by price: the next size listed, or double the

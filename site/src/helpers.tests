@@ -13,6 +13,16 @@ pub fn paste_days(tab: BrowserTab, millimeters: Str, count: Int) {
   tab.click("Use this rain")
 }
 
+// A saved record may have wetter days than a paste can. These are hundredths of a millimeter.
+pub fn load_saved_rain(tab: BrowserTab, rain: [Int]) {
+  days = rain.map(day => "{day}").join(",")
+  saved = """
+    \{"uses_pasted": true, "pasted": \{"first_date": "0001-01-01", "rain": [{days}]}}
+    """
+  tab.store(:local, "rain", saved)
+  tab.reload()
+}
+
 // Twenty days from 25 March 2021, small enough to work out by hand. The roof collects 50 liters
 // a millimeter. The family uses 100 liters a day, and 200 from 5 April, when the holiday begins.
 //

@@ -270,6 +270,6 @@ pub fn Problem.explanation(self) -> Text {
 table complaint(mistake: Mistake) -> Str {
   :bad_date      => "has a date that can't be read. Write 2019-03-27 or 27/03/2019."
   :bad_amount    => "has an amount that can't be read. Write millimeters, such as 12.5."
-  :too_wet       => "has more than 2,000 mm, which no day has ever had."
+  :too_wet       => "has 1,000 mm or more, which can't be one day's rain. Remove a year or a total, and write NA where there's no reading."
   :wrong_columns => "has too many columns. Give one day on each line."
 }

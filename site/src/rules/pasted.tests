@@ -1,4 +1,5 @@
 import random
+import ./rainfall { Believable }
 
 const new_year = Date { year: 2021, month: 1, day: 1 }
 
@@ -35,8 +36,8 @@ expect read("2020-01-01,1\n1020-01-02,1", new_year) fails Problem.too_long
 expect read("0\n".repeat(36_525), new_year).rain.size == 36_525
 expect read("0\n".repeat(36_526), new_year) fails Problem.too_long
 
-test "any rain that's written out reads back the same" (first: Rain, rest: List<Rain>) {
-  record = Record { first_date: new_year, rain: [first] + rest }
+test "any rain that's written out reads back the same" (first: Believable, rest: List<Believable>) {
+  record = Record { first_date: new_year, rain: ([first] + rest).map(rain => Rain(rain)) }
   lines = List.filled_by(
     record.rain.size,
     at => "{record.date_of(at)},{record.rain[at] / 100}.{(record.rain[at] % 100).zero_pad(2)}",
@@ -75,7 +76,7 @@ test "a first day isn't taken for a heading, whether or not it can be read" {
 expect read("Kitui, 1991 to 2020\n-----\n\n7", new_year).rain == [700]
 
 type DateForm = year_first | day_first | packed | numbered | own_columns
-type Gauge = measured(Rain) | trace | marked_missing | coded_missing | left_out
+type Gauge = measured(Believable) | trace | marked_missing | coded_missing | nines | left_out
 type Gauges = List<Gauge> where it.size <= 40
 type Year = Int where 1000 <= it <= 8999
 
@@ -96,6 +97,7 @@ fn cell_for(gauge: Gauge) -> Text {
     :trace => "Tr"
     :marked_missing => "N/A"
     :coded_missing => "-99.9"
+    :nines => "999.9"
     :left_out => ""
   }
 }
@@ -104,7 +106,7 @@ fn record_for(first_date: Date, gauges: [Gauge]) -> Record {
   Record {
     first_date,
     rain: gauges.map(gauge => if gauge is :measured(rain) { rain } else { 0 }),
-    missing_days: gauges.count(gauge => gauge is :marked_missing | :coded_missing | :left_out),
+    missing_days: gauges.count(gauge => gauge is not :measured(_) | :trace),
   }
 }
 

@@ -1,10 +1,10 @@
 // Reads one line of pasted rainfall.
 import csv
 import time { Date }
-import ./rainfall { Rain }
+import ./rainfall { Believable }
 
 // `rain` is none for a day on which the gauge wasn't read.
-pub data Reading { date: Date?, rain: Rain?, columns: Size }
+pub data Reading { date: Date?, rain: Believable?, columns: Size }
 
 pub type Mistake = bad_date | bad_amount | too_wet | wrong_columns
 
@@ -58,14 +58,18 @@ fn cells_of(line: Str) -> List<Text> {
 }
 
 // Digits past a hundredth of a millimeter are dropped, so rain is never rounded up.
-fn read_rain(cell: Str) -> Rain? {
+fn read_rain(cell: Str) -> Believable? {
   spec written = cell.lower_ascii()
   claim if succeeds and result is some(rain) {
     rain == if trace_of_rain.has(written) { 0 } else { hundredths_in(written.replace(",", ".")) }
   }
 
-  // A number that isn't negative is never taken for a missing day.
-  claim if succeeds and result is none { no_reading.has(written) or written.starts_with("-9") }
+  // No amount that could have fallen is taken for a missing day.
+  claim if succeeds and result is none {
+    no_reading.has(written)
+      or written.starts_with("-9")
+      or hundredths_in(written.replace(",", ".")) / 100 == 999
+  }
 
   word = cell.lower_ascii()
   if no_reading.has(word) { return none }
@@ -81,7 +85,10 @@ fn read_rain(cell: Str) -> Rain? {
   if digits == "" or not digits.bytes.all(byte => byte.is_digit()) { fail Mistake.bad_amount }
   hundredths =
     (whole + decimals.pad_end(2, fill: '0').first_bytes(2)).to_int() else fail Mistake.too_wet
-  Rain.of(hundredths) else fail Mistake.too_wet
+
+  // Others write 999, 999.9 or 999.99.
+  if hundredths / 100 == 999 { return none }
+  Believable.of(hundredths) else fail Mistake.too_wet
 }
 
 spec fn hundredths_in(number: [u8]) -> Int {

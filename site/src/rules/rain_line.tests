@@ -17,12 +17,16 @@ test "a day can be written in several ways" {
 }
 
 test "a missing day isn't taken for an amount" {
-  for line in ["", "NA", "-999.0", "-99", "2020-02-29,"] { expect read(line).rain is none }
+  for line in ["", "NA", "-999.0", "-99", "999", "999.99", "2020-02-29;999,9", "2020-02-29,"] {
+    expect read(line).rain is none
+  }
 }
 
 expect read("TR").rain == some(0)
 expect read(".5").rain == some(50)
-expect read("2000").rain == some(200_000)
+expect read("998.99").rain == some(99_899)
+expect read("1000") fails Mistake.too_wet
+expect read("2000") fails Mistake.too_wet
 expect read("2000.01") fails Mistake.too_wet
 expect read("99999999999999999999") fails Mistake.too_wet
 expect read("-3") fails Mistake.bad_amount

@@ -15,6 +15,10 @@ pub const max_millimeters = 2000
 // Hundredths of a millimeter.
 pub type Rain = Int where 0 <= it <= max_millimeters * 100
 
+// Kenya's wettest days bring a few hundred millimeters, so 999 or more is a code, a year or a
+// total. A paste can't give that much, though a record that's already saved may have it.
+pub type Believable = Rain where it < 999 * 100
+
 // Rain that has no real dates, such as made-up rain, is counted from the year 1, so that nobody
 // takes its droughts for ones that happened.
 pub const undated_start = Date { year: 1, month: 1, day: 1 }

@@ -1,6 +1,7 @@
 // The size that's needed, in a sentence, and whatever a family should know before trusting it.
 import ../rain_source
 import ../results
+import ../rules/rainfall { Believable }
 import ../rules/tank
 import ../rules/words
 
@@ -52,6 +53,9 @@ view Caveats() {
       <li>"The record is under ten years long, so it may have missed the bad droughts."</li>
     }
     if rain_source.record.missing_days > 0 { <li>{words.missing(rain_source.record)}</li> }
+    if rain_source.record.rain.any(rain => Believable.of(rain) is none) {
+      <li>"The record has a day of 999 mm or more, which can't be rain. Paste it again."</li>
+    }
     if @found.least_size is not none and not @found.is_roof_too_small() {
       if @found.needs_first_filling {
         <li>

@@ -1,5 +1,5 @@
 import test_tabs { css, open_tab }
-import ../helpers { open_small_example, paste_days, paste_rain, text_of }
+import ../helpers { load_saved_rain, open_small_example, paste_days, paste_rain, text_of }
 
 with test_tabs
 
@@ -72,11 +72,11 @@ test "a drought that's too deep for any tank says so, and one that just fits doe
   tab.type("Area with gutters", "2000")
   tab.type("Share of rain caught", "100")
   for field in ["In term time", "In school holidays"] { tab.type(field, "10000") }
-  paste_rain(tab, "2021-01-01,0\n2021-01-02,1\n2021-04-12,1000")
+  paste_rain(tab, "2021-01-01,0\n2021-01-02,1\n2021-04-12,900")
   expect text_of(tab, ".lead")
     == "The worst stretch calls for 1,008,000 L, which is beyond any household tank."
   tab.type("Starting water", "empty")
-  paste_rain(tab, "2021-01-01,0\n2021-04-11,1000")
+  paste_rain(tab, "2021-01-01,0\n2021-04-11,900")
   expect text_of(tab, ".lead").ends_with("Filled on the first day, it would take 1,000,000 L.")
 }
 
@@ -86,4 +86,11 @@ test "a station's 999.9 for a missing day doesn't fill the tank" {
   paste_rain(tab, "2021-02-01,100\n2021-02-11,999.9\n2021-02-21,100")
   expect text_of(tab, ".answer h2 em") == "1,600 liters"
   expect text_of(tab, ".caveats").contains("no reading for 19 days.")
+}
+
+test "a saved record with a day that can't be rain is warned of" {
+  (rain, is_warned_of) = each((99_899, false), (99_900, true))
+  tab = open_tab("/")
+  load_saved_rain(tab, [0, rain])
+  expect text_of(tab, ".caveats").contains("a day of 999 mm or more") == is_warned_of
 }
