@@ -112,3 +112,14 @@ test "less than a year's rain isn't scaled up to a year" {
   paste_days(tab, "1", 365)
   expect text_of(tab, "#rain-summary").ends_with("with 365 mm a year.")
 }
+
+test "days that are left off either end of a bare column are owned up to" {
+  tab = open_tab("/")
+  tab.click("Paste real rain")
+  tab.paste("Daily rainfall", "mm\nNIL\n\n3\n4\n\n\n")
+  expect tab.texts(css("#paste-preview p")) == [
+    "2 days: 1 Jan, year 1 to 2 Jan, year 1, with 7.0 mm in all.",
+    "This leaves out 3 lines at the top. If a day is among them, write 0 or NA for it, or all the rain will land too early.",
+    "This leaves out 2 blank lines at the end. If they're days, write 0 or NA on the last.",
+  ]
+}
