@@ -123,3 +123,29 @@ test "days that are left off either end of a bare column are owned up to" {
     "This leaves out 2 blank lines at the end. If they're days, write 0 or NA on the last.",
   ]
 }
+
+type Cell = Int where 0 <= it < 10
+type Cells = List<Cell> where it.size <= 4
+
+// A day's place in a bare column is its only date, so a line that goes unnoticed moves the rest.
+test "each line of a bare column is a day, or is said to be left out" (above: Cells, below: Cells) {
+  set_time_limit(120s)
+  cells = ["0", "NA", "", " ", "NIL", "#N/A", "--", "mm", "1991", "<0.1"]
+  lines = above.map(cell => cells[cell]) + ["7"] + below.map(cell => cells[cell % 4])
+  tab = open_tab("/")
+  tab.click("Paste real rain")
+  tab.paste("Daily rainfall", "{lines.join("\n")}\n")
+
+  // A word can only be a heading if it's above the first day, and the last two cells never are.
+  first_day = above.find_where(cell => cell < 2) else above.size
+  is_refused = above.any(cell => cell >= 8) or above[first_day..].any(cell => cell >= 4)
+  expect tab.is_disabled("Use this rain") == is_refused
+  if not is_refused {
+    notes = tab.texts(css("#paste-preview p")).filter(note => not note.contains("no reading for"))
+    expect notes.sum(first_number_in) == lines.size
+  }
+}
+
+fn first_number_in(note: Text) -> Int {
+  note.words().list().filter_map(word => word.to_int()).first() else panic("a note has a count")
+}
