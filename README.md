@@ -11,8 +11,9 @@ what's entered in the browser. It's written in Stet, whose pages are experimenta
 
 ## Open questions
 
-- Is a blank line at the top of a bare column a day with no reading? It can't be told from a gap
-  under a heading, so it's passed over, and the first reading lands on the first day. Write NA there.
+- Are blank lines at either end of a bare column days with no reading? They can't be told from stray
+  ones, nor a leading NIL from a heading, so they're left out, and the preview says how many there
+  are. Should such a paste be refused instead?
 - A missing-day code that could also be rain, such as 99.9 or 888, is read as rain, which flatters a
   tank. Should the limit of 999 mm be lower, or the preview name the wettest day?
 
@@ -67,7 +68,8 @@ value that's handed to a view.
   1,000,000 liters (sizes.stet).
 - **In a paste that's accepted, each line's rain lands on its own date, and there's no other rain.**
   The other days are counted as missing. The only lines passed over are blank ones, and those before
-  the first day that can't be read (pasted.stet). A cell's digits become that amount, rounded down
+  the first day that can't be read (pasted.stet). In a bare column, the days and the lines that are
+  counted as left out add up to all the lines. A cell's digits become that amount, rounded down
   to a hundredth, or that year, month or day (rain_line.stet), and no day gets 999 mm or more.
   Splitting the text into lines and cells, telling which cell is which, and accepting a good paste
   are only tested.

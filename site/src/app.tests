@@ -1,5 +1,5 @@
 import test_tabs { becomes_true, css, open_tab }
-import ./helpers { add_size, load_saved_rain, open_small_example, paste_rain, text_of }
+import ./helpers { add_size, open_small_example, open_with_saved_rain, paste_rain, text_of }
 
 with test_tabs
 
@@ -83,9 +83,8 @@ test "the page still works when nothing can be saved" {
 }
 
 test "the smallest and largest entries are all drawn" {
-  tab = open_tab("/")
   rain: List<Int> = each([0], [200_000, 0, 200_000])
-  load_saved_rain(tab, rain)
+  tab = open_with_saved_rain(rain)
   (roof, liters) = each(("1", "10000"), ("2000", "1"))
   tab.type("Area with gutters", roof)
   tab.type("In school holidays", liters)

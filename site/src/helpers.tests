@@ -1,4 +1,4 @@
-import test_tabs { BrowserTab, css, open_tab }
+import test_tabs { BrowserTab, css, open_blank_tab, open_tab }
 
 pub fn paste_rain(tab: BrowserTab, text: Str) {
   tab.click("Paste real rain")
@@ -14,13 +14,15 @@ pub fn paste_days(tab: BrowserTab, millimeters: Str, count: Int) {
 }
 
 // A saved record may have wetter days than a paste can. These are hundredths of a millimeter.
-pub fn load_saved_rain(tab: BrowserTab, rain: [Int]) {
+pub fn open_with_saved_rain(rain: [Int]) -> BrowserTab {
   days = rain.map(day => "{day}").join(",")
   saved = """
     \{"uses_pasted": true, "pasted": \{"first_date": "0001-01-01", "rain": [{days}]}}
     """
+  tab = open_blank_tab()
   tab.store(:local, "rain", saved)
-  tab.reload()
+  tab.visit("/")
+  tab
 }
 
 // Twenty days from 25 March 2021, small enough to work out by hand. The roof collects 50 liters

@@ -2,6 +2,7 @@
 import time { Date }
 import ./rain_line { Mistake, Reading }
 import ./rainfall { Rain, Record }
+import ./span { Span }
 
 pub type Problem =
   | no_readings
@@ -30,8 +31,33 @@ pub fn read(text: Str, first_date: Date) -> Record fails Problem {
     every rain in result.rain { rain < 999 * 100 }
   }
 
+  // Each line of a bare column is a day, or is among those that are said to be left out.
+  claim if succeeds and not has_dates(lines) {
+    left_out(text).above == first_day_in(lines)
+      and left_out(text).above + result.rain.size + left_out(text).below == lines.size
+  }
+
   plain = with_plain_line_ends(text)
   read_lines(plain.lines(), first_date)
+}
+
+// How many lines above a bare column's first day, and below its last, aren't in the record.
+pub data LeftOut { above: Size = 0, below: Size = 0 }
+
+// A heading or a stray blank line can't be told from a day with no reading, so only the person who
+// pasted it can say which it is. Where the lines have dates, it makes no difference.
+pub fn left_out(text: Str) -> LeftOut {
+  plain = with_plain_line_ends(text)
+  lines = plain.lines()
+  days = span_of_days(lines) else return LeftOut {}
+  if rain_line.try_read(lines[days.from])?.date is not none { return LeftOut {} }
+  LeftOut { above: days.from, below: lines.size - days.to }
+}
+
+fn span_of_days(lines: [Str]) -> Span? {
+  first = try lines.find_where(line => rain_line.looks_like_a_day(line))
+  last = try lines.find_last_where(line => not line.is_blank())
+  Span { from: first, to: last + 1 }
 }
 
 fn with_plain_line_ends(text: Str) -> Text {
@@ -82,6 +108,10 @@ spec fn skips_only_headings(lines: [Str]) -> Bool {
   }
 }
 
+spec fn has_dates(lines: [Str]) -> Bool {
+  any line in lines { rain_line.try_read(line)?.date is not none }
+}
+
 spec fn gives_rain(line: Str) -> Bool { rain_line.try_read(line)?.rain is not none }
 
 fn read_lines(lines: [Str], first_date: Date) -> Record fails Problem {
@@ -90,6 +120,10 @@ fn read_lines(lines: [Str], first_date: Date) -> Record fails Problem {
   claim if succeeds { skips_only_headings(lines) }
   claim if succeeds {
     result.missing_days == result.rain.size - lines.count(gives_rain)
+  }
+
+  claim if succeeds and not has_dates(lines) {
+    span_of_days(lines) is some(days) and result.rain.size == days.length()
   }
 
   entries = entries_in(lines)
@@ -131,8 +165,12 @@ fn entries_in(lines: [Str]) -> List<Entry> {
     every i, entry in result { entry.line == first_day_in(lines) + i + 1 }
   }
 
-  first = lines.find_where(line => rain_line.looks_like_a_day(line)) else return []
-  last = lines.find_last_where(line => not line.is_blank()) else return []
+  claim if succeeds and result.first() is some(top) and top.date is none {
+    span_of_days(lines) is some(days) and result.size == days.length()
+  }
+
+  days = span_of_days(lines) else return []
+  (first, last) = (days.from, days.to - 1)
 
   // The lines outside these are headings, or blank.
   prove every at in last + 1..lines.size { lines[at].is_blank() and not gives_rain(lines[at]) }

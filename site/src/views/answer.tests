@@ -1,5 +1,5 @@
 import test_tabs { css, open_tab }
-import ../helpers { load_saved_rain, open_small_example, paste_days, paste_rain, text_of }
+import ../helpers { open_small_example, open_with_saved_rain, paste_days, paste_rain, text_of }
 
 with test_tabs
 
@@ -90,7 +90,6 @@ test "a station's 999.9 for a missing day doesn't fill the tank" {
 
 test "a saved record with a day that can't be rain is warned of" {
   (rain, is_warned_of) = each((99_899, false), (99_900, true))
-  tab = open_tab("/")
-  load_saved_rain(tab, [0, rain])
+  tab = open_with_saved_rain([0, rain])
   expect text_of(tab, ".caveats").contains("a day of 999 mm or more") == is_warned_of
 }

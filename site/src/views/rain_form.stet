@@ -5,7 +5,7 @@ import uploads
 import widgets/dialog
 import ../rain_source
 import ../rules/made_up { Climate }
-import ../rules/pasted
+import ../rules/pasted { LeftOut }
 import ../rules/rainfall { Record }
 import ../rules/words
 
@@ -13,7 +13,7 @@ import ../rules/words
 var text = ""
 var first_date: Date? = none
 
-type Preview = readable(Record) | unreadable(Text)
+type Preview = readable(Record, LeftOut) | unreadable(Text)
 
 // A hundred years of dated lines come to under a megabyte.
 const max_file_bytes = 5_000_000
@@ -70,7 +70,7 @@ fn preview_of(typed: Str, from: Date?) -> Preview {
     return :unreadable(problem.explanation())
   }
 
-  :readable(record)
+  :readable(record, pasted.left_out(typed))
 }
 
 view PasteDialog(on.close) {
@@ -91,7 +91,7 @@ view PasteDialog(on.close) {
   }
 
   fn accept() {
-    :readable(record) = @preview else return
+    :readable(record, _) = @preview else return
     rain_source.replace_pasted(record)
     (@text, @first_date) = ("", none)
     on.close()
@@ -139,10 +139,20 @@ view PasteDialog(on.close) {
 view PreviewNote(preview: Preview) {
   match preview {
     :unreadable(explanation) => <p class="alert danger">{explanation}</p>
-    :readable(record) => {
+    :readable(record, left_out) => {
       <p class="alert success">"{words.days(record.rain.size)}: {summary_of(record)}"</p>
       if record.missing_days > 0 {
         <p class="alert warning">{words.missing(record)}</p>
+      }
+      if left_out.above > 0 {
+        <p class="alert warning">
+          "This leaves out {words.counted(left_out.above, "line", "lines")} at the top. If a day is left out, write 0 or NA for it, or all the rain will land too early."
+        </p>
+      }
+      if left_out.below > 0 {
+        <p class="alert warning">
+          "This leaves out {words.counted(left_out.below, "blank line", "blank lines")} at the end. If the days go on, write 0 or NA on the last."
+        </p>
       }
     }
   }

@@ -1,5 +1,5 @@
 import test_tabs { css, open_tab, wait }
-import ../helpers { open_small_example, paste_days, paste_rain, text_of }
+import ../helpers { open_small_example, open_with_saved_rain, paste_days, paste_rain, text_of }
 
 with test_tabs
 
@@ -119,8 +119,8 @@ test "days that are left off either end of a bare column are owned up to" {
   tab.paste("Daily rainfall", "mm\nNIL\n\n3\n4\n\n\n")
   expect tab.texts(css("#paste-preview p")) == [
     "2 days: 1 Jan, year 1 to 2 Jan, year 1, with 7.0 mm in all.",
-    "This leaves out 3 lines at the top. If a day is among them, write 0 or NA for it, or all the rain will land too early.",
-    "This leaves out 2 blank lines at the end. If they're days, write 0 or NA on the last.",
+    "This leaves out 3 lines at the top. If a day is left out, write 0 or NA for it, or all the rain will land too early.",
+    "This leaves out 2 blank lines at the end. If the days go on, write 0 or NA on the last.",
   ]
 }
 
@@ -132,7 +132,7 @@ test "each line of a bare column is a day, or is said to be left out" (above: Ce
   set_time_limit(120s)
   cells = ["0", "NA", "", " ", "NIL", "#N/A", "--", "mm", "1991", "<0.1"]
   lines = above.map(cell => cells[cell]) + ["7"] + below.map(cell => cells[cell % 4])
-  tab = open_tab("/")
+  tab = open_with_saved_rain([0])
   tab.click("Paste real rain")
   tab.paste("Daily rainfall", "{lines.join("\n")}\n")
 
