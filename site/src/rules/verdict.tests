@@ -35,3 +35,9 @@ test "a drought that the largest tank just holds has a size" {
   days = List.filled(100, Day { collected: 0, wanted: 10_000 })
   expect judge(days, :full).least_size == some(tank.max_capacity)
 }
+
+test "a drought isn't over after a light shower, or because an equal one came before it" {
+  rain: List<u8> = each([90, 0, 0, 11], [90, 0, 0, 90, 0, 0])
+  found = judge(days_of(rain), :full)
+  expect found.least_size == some(30) and found.is_cut_off
+}
