@@ -126,6 +126,19 @@ pub proof fn the_first_filling_is_warned_of(days: [Day], start: Start, size: Cap
   }
 }
 
+// A size goes without the warning just when the record sees it recover: whenever that tank is
+// drained, rain later brings it back to the brim.
+pub proof fn an_unfinished_drought_is_warned_of(days: [Day], named: Tank) {
+  require days.size > 0 and days.all(day => day.wanted > 0)
+  require judge(days, named.start).least_size == some(named.capacity)
+
+  claim (not judge(days, named.start).is_cut_off) == every evening in 0..days.size {
+    if tank.outcome_on(days, named, evening).level == 0 {
+      any later in evening + 1..days.size { tank.is_brim_full_on(days, named, later) }
+    }
+  }
+}
+
 // Under a roof that's too small, a tank only lasts by ending with less than it started with.
 pub proof fn a_small_roof_drains_any_tank(days: [Day], offered: Tank) {
   require days.size > 0 and judge(days, offered.start).is_roof_too_small()
