@@ -54,7 +54,8 @@ value that's handed to a view.
   - Where a size is named, the first filling is warned of just when that tank, had it started empty,
     wouldn't be full as the drought begins, and would fail from then on. It may fail before the
     drought with no such warning.
-  - The drought is cut off just when it includes the record's last day.
+  - Where a size is named, the drought is cut off just when that tank is drained to nothing, and
+    rain doesn't bring it back to the brim before the record ends.
 - **The empty runs are just the days on which the family goes short, and the spills just those on
   which water is lost.** The runs add up to the empty days that are counted (spells.stet).
 - **Each day gets its own rain and its own use.** It's a holiday just when its date is within one,
@@ -105,7 +106,8 @@ Zooming by Ctrl and the wheel, since a page test can't do it, and printing.
   isn't one. Nobody rations, and nothing leaks.
 - Tanks start full, or all start empty. The page warns if rain alone wouldn't have filled the size
   named before the drought, if the roof collects less than is used, if the record is under ten
-  years, and if it ends on the drought's last day. Of two equal droughts, the earlier is shown.
+  years, and if it ends before the size named has refilled from nothing. Of two equal droughts, the
+  earlier is shown.
 - A day with no reading counts as dry, and the page says how many there are. A line that can't be
   read stops the paste, apart from headings before the first day. A line that begins with a number,
   or has digits and no letters, is never a heading. Every dated line needs the same number of

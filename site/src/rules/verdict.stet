@@ -8,7 +8,7 @@ pub data Verdict {
   collected: Int,
   wanted: Int,
   needs_first_filling: Bool,  // Rain alone wouldn't have filled the tank before the drought.
-  is_cut_off: Bool,           // The record ends before the drought does.
+  is_cut_off: Bool,           // The record ends before the size named has refilled from nothing.
 }
 
 // No tank can make up for a roof that collects less than is used. It can only put off the day.
@@ -22,16 +22,16 @@ pub fn judge(days: [Day], start: Start) -> Verdict {
   claim result.collected == days.sum(day => day.collected)
   claim result.wanted == days.sum(day => day.wanted)
   claim result.is_roof_too_small() == (days.sum(day => day.collected) < days.sum(day => day.wanted))
-  claim result.is_cut_off == result.drought.span.has(days.size - 1)
 
   worst = drought.worst_drought(days)
+  least_size = least_sufficient_size(days, start)
   Verdict {
     drought: worst,
-    least_size: least_sufficient_size(days, start),
+    least_size,
     collected: days.sum(day => day.collected),
     wanted: days.sum(day => day.wanted),
     needs_first_filling: not fills_by_itself(days, worst),
-    is_cut_off: worst.span.to == days.size,
+    is_cut_off: least_size is some(capacity) and ends_unrefilled(days, Tank { capacity, start }),
   }
 }
 
@@ -53,6 +53,28 @@ fn fills_by_itself(days: [Day], worst: Drought) -> Bool {
   run = tank.simulate(days[..=worst.span.from], Tank { capacity, start: :empty })
   first_day = run.outcomes[worst.span.from]
   first_day.level + first_day.used == capacity
+}
+
+// Whenever the tank is drained, rain later brings it back to the brim.
+spec fn always_refills(days: [Day], named: Tank) -> Bool {
+  every evening in 0..days.size {
+    if tank.outcome_on(days, named, evening).level == 0 {
+      any later in evening + 1..days.size { tank.is_brim_full_on(days, named, later) }
+    }
+  }
+}
+
+fn ends_unrefilled(days: [Day], named: Tank) -> Bool {
+  claim result == not always_refills(days, named)
+
+  outcomes = tank.simulate(days, named).outcomes
+  prove every at, day in outcomes {
+    (day.level + day.used == named.capacity) == tank.is_brim_full_on(days, named, at)
+  }
+
+  drained = outcomes.find_last_where(day => day.level == 0) else return false
+  prove tank.outcome_on(days, named, drained).level == 0
+  not outcomes[drained + 1..].any(day => day.level + day.used == named.capacity)
 }
 
 // Every tank of the size that's named or larger never fails, and every other tank does.
@@ -126,16 +148,17 @@ pub proof fn the_first_filling_is_warned_of(days: [Day], start: Start, size: Cap
   }
 }
 
-// A size goes without the warning just when the record sees it recover: whenever that tank is
-// drained, rain later brings it back to the brim.
+// A size goes without the warning just when the record sees its tank recover.
 pub proof fn an_unfinished_drought_is_warned_of(days: [Day], named: Tank) {
   require days.size > 0 and days.all(day => day.wanted > 0)
-  require judge(days, named.start).least_size == some(named.capacity)
 
-  claim (not judge(days, named.start).is_cut_off) == every evening in 0..days.size {
-    if tank.outcome_on(days, named, evening).level == 0 {
-      any later in evening + 1..days.size { tank.is_brim_full_on(days, named, later) }
-    }
+  spec found = judge(days, named.start)
+
+  require found.least_size == some(named.capacity)
+
+  claim found.is_cut_off == not always_refills(days, named)
+  claim if found.drought.span.has(days.size - 1) { found.is_cut_off } by {
+    the_drought_drains_the_size_named(days, named)
   }
 }
 

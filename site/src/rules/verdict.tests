@@ -41,3 +41,8 @@ test "a drought isn't over after a light shower, or because an equal one came be
   found = judge(days_of(rain), :full)
   expect found.least_size == some(30) and found.is_cut_off
 }
+
+test "a drought is over once rain brings the tank to its brim, and not a liter before" {
+  expect not judge(days_of([90, 0, 0, 30, 0]), :full).is_cut_off
+  expect judge(days_of([90, 0, 0, 29, 0]), :full).is_cut_off
+}

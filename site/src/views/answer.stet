@@ -64,7 +64,7 @@ view Caveats() {
       }
       if @found.is_cut_off {
         <li>
-          "The record ends in the middle of that drought, so it may have gone on to demand more."
+          "The record ends before that tank has refilled from its lowest, so the drought may have gone on to demand more."
         </li>
       }
     }

@@ -24,10 +24,10 @@ test "a size that leans on the first filling, or on where the record stops, says
   tab = open_tab("/")
   paste_rain(tab, "0\n0\n0\n100")
   expect text_of(tab, ".caveats li").contains("counts on the tank being full at the start")
-  expect not text_of(tab, ".caveats li").contains("ends in the middle")
+  expect not text_of(tab, ".caveats li").contains("ends before that tank has refilled")
   paste_rain(tab, "100\n0\n0\n0")
   expect not text_of(tab, ".caveats li").contains("counts on the tank being full at the start")
-  expect text_of(tab, ".caveats li").contains("ends in the middle")
+  expect text_of(tab, ".caveats li").contains("ends before that tank has refilled")
 }
 
 // Each year brings 365 or 366 days of 2 mm, and has 118 days of holiday.
