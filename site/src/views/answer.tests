@@ -93,3 +93,11 @@ test "a saved record with a day that can't be rain is warned of" {
   tab = open_with_saved_rain([0, rain])
   expect text_of(tab, ".caveats").contains("a day of 999 mm or more") == is_warned_of
 }
+
+// These are twenty days of the April holiday, and each millimeter brings 68 liters.
+test "a few wet weeks aren't scaled up to an average year" {
+  tab = open_tab("/")
+  paste_rain(tab, "2021-04-05,60\n2021-04-24,40")
+  expect text_of(tab, "#roof-yield").ends_with("collects 6,800 L in the record's 20 days.")
+  expect text_of(tab, "#yearly-use").ends_with("needs 2,400 L in the record's 20 days.")
+}
