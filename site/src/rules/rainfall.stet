@@ -67,7 +67,12 @@ pub fn Record.years(self) -> List<Year> {
   years
 }
 
+pub fn Record.has_every_season(self) -> Bool { @rain.size >= 365 }
+
 // Scales a total for the whole record to an average year, to the nearest whole number.
 pub fn Record.per_year(self, total: Int) -> Int {
+  // A part of a year says nothing about the other seasons.
+  proved require @has_every_season()
+
   (total * 36_525 + @rain.size * 50) / (@rain.size * 100)
 }
