@@ -116,6 +116,7 @@ Zooming by Ctrl and the wheel, since a page test can't do it, and printing.
   stops the paste. If a saved record has a day of 999 mm or more, the page asks for it again.
 - Made-up rain follows rough monthly averages for five Kenyan towns, and isn't fitted to their
   records. It's dated "year 1" to "year 30", so that nobody takes its droughts for real ones.
+- A record of under a year gives its own totals, and is never scaled up to a year.
 - Roof and tank are compared by empty days, and not by price: the next size listed, or double the
   largest, against the roof that the family could add.
 - Holidays fall on the same dates each year, and a day in two of them counts once.

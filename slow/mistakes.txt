@@ -79,7 +79,7 @@ views/holidays_form.stet
   Holiday { ..holiday, last: value }  =>  Holiday { first: value, last: value }
 
 views/home_form.stet views/answer.tests app.tests
-  per_year(results.findings.collected)  =>  per_year(results.findings.wanted)
+  record, results.findings.collected)  =>  record, results.findings.wanted)
   amount={plan.roof.caught_percent}  =>  amount={plan.roof_area}
   most={100}  =>  most={99}
 
@@ -99,7 +99,8 @@ views/lanes.stet views/chart.tests views/chart_controls.tests results.tests
 views/rain_form.stet
   (@text, @first_date) = ("", none)  =>  @text = ""
   if rain_source.is_made_up { rain_source.climate.name }  =>  if not rain_source.has_pasted { rain_source.climate.name }
-  record.rain.size >= 365  =>  record.rain.size >= 30
+  left_out.above > 0  =>  left_out.above > 1
+  counted(left_out.below,  =>  counted(left_out.above,
   record.missing_days > 0  =>  record.missing_days > 1
 
 views/roof_or_tank.stet views/roof_or_tank.tests results.tests
@@ -131,5 +132,6 @@ rules/shapes.stet
   record.rain[column.from..column.to].sum()  =>  record.rain[column.from]
   column => wanted[column.to - 1]  =>  column => wanted[column.from]
 
-rules/rainfall.stet
+rules/rainfall.stet rules/rainfall.tests views/rain_form.tests
+  @rain.size >= 365  =>  @rain.size >= 30
   total * 36_525  =>  total * 36_500

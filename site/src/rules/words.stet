@@ -46,6 +46,15 @@ pub fn length_of(record: Record) -> Text {
   if years < 2 { days(record.rain.size) } else { "{years} years" }
 }
 
+// A total for the whole record, as a year's share of it if the record has a year.
+pub fn yearly_liters(record: Record, total: Int) -> Text {
+  if record.has_every_season() {
+    "{liters(record.per_year(total))} in an average year"
+  } else {
+    "{liters(total)} in the record's {days(record.rain.size)}"
+  }
+}
+
 pub fn missing(record: Record) -> Text {
   "The record has no reading for {days(record.missing_days)}. It's assumed that no rain fell then."
 }

@@ -35,7 +35,7 @@ test "the roof's yield and the family's need are given for an average year" {
   tab = open_tab("/")
   paste_days(tab, "2", 1461)
   expect text_of(tab, "#roof-yield").ends_with("collects 49,674 L in an average year.")
-  expect text_of(tab, "#yearly-use").ends_with("needs 33,940 L a year.")
+  expect text_of(tab, "#yearly-use").ends_with("needs 33,940 L in an average year.")
 }
 
 test "a record is warned of for as long as it's called less than ten years" {

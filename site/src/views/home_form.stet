@@ -25,7 +25,7 @@ pub view RoofForm() {
       on.enter={plan.set_caught_percent(value)}
     />
     <p class="hint" id="roof-yield">
-      "Measure the ground that it covers. This roof collects {words.liters(rain_source.record.per_year(results.findings.collected))} in an average year."
+      "Measure the ground that it covers. This roof collects {words.yearly_liters(rain_source.record, results.findings.collected)}."
     </p>
   </section>
 }
@@ -48,7 +48,7 @@ pub view UseForm() {
       on.enter={plan.set_holiday_use(value)}
     />
     <p class="hint" id="yearly-use">
-      "A jerrycan is 20 L. The family needs {words.liters(rain_source.record.per_year(results.findings.wanted))} a year."
+      "A jerrycan is 20 L. The family needs {words.yearly_liters(rain_source.record, results.findings.wanted)}."
     </p>
   </section>
 }

@@ -56,7 +56,7 @@ pub view RainForm() {
 
 fn summary_of(record: Record) -> Text {
   total = record.rain.sum()
-  amount = if record.rain.size >= 365 {
+  amount = if record.has_every_season() {
     "{((record.per_year(total) + 50) / 100).with_commas()} mm a year"
   } else {
     "{record.millimeters_in(record.whole()).to_fixed(1)} mm in all"
