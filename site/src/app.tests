@@ -1,4 +1,4 @@
-import test_tabs { becomes_true, css, open_tab }
+import test_tabs { becomes_true, css, open_tab, wait }
 import ./helpers { add_size, open_small_example, open_with_saved_rain, paste_rain, text_of }
 
 with test_tabs
@@ -124,4 +124,15 @@ test "a hundred years of rain is read, saved and answered" {
   tab.click("Use this rain")
   tab.reload()
   expect text_of(tab, "#drought dd") == "2,922,000 L | 2,483,632 L | 438,368 L"
+}
+
+test "undoing a start over doesn't erase what another tab has entered since" {
+  first = open_small_example()
+  first.click("Start over")
+  second = open_tab("/")
+  second.type("In term time", "33")
+  wait(1s)
+  if first.is_visible("Undo") { first.click("Undo") }
+  second.reload()
+  expect second.value("In term time") == "33"
 }
