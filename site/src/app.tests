@@ -1,4 +1,4 @@
-import test_tabs { becomes_true, css, open_tab, wait }
+import test_tabs { BrowserTab, becomes_true, css, open_tab, wait }
 import ./helpers { add_size, open_small_example, open_with_saved_rain, paste_rain, text_of }
 
 with test_tabs
@@ -135,4 +135,29 @@ test "undoing a start over doesn't erase what another tab has entered since" {
   if first.is_visible("Undo") { first.click("Undo") }
   second.reload()
   expect second.value("In term time") == "33"
+}
+
+// The other tab's save may not even have been heard of when Undo is pressed.
+test "whatever is entered after starting over, and wherever, outlasts an Undo" {
+  tab = open_with_saved_rain([0])
+  tab.type("Share of rain caught", "50")
+  tab.click("Start over")
+  editor = if each(true, false) { tab } else { open_tab("/") }
+  match each("roof", "holiday", "size", "start", "unheard") {
+    "roof" => editor.type("Area with gutters", "61")
+    "holiday" => editor.click("Remove holiday 1")
+    "size" => add_size(editor, "700")
+    "start" => editor.type("Starting water", "empty")
+    else => tab.store(:local, "home", `{"term_use":33}`, is_heard: false)
+  }
+
+  wait(1s)
+  entered = household_in(open_tab("/"))
+  if tab.is_visible("Undo") { tab.click("Undo") }
+  expect household_in(open_tab("/")) == entered
+}
+
+fn household_in(tab: BrowserTab) -> List<Text> {
+  fields = ["Area with gutters", "Share of rain caught", "In term time", "Starting water"]
+  fields.map(field => tab.value(field)) + tab.texts(css("#holiday-days, .sizes li"))
 }
