@@ -119,6 +119,7 @@ Zooming by Ctrl and the wheel, since a page test can't do it, and printing.
 - A record of under a year gives its own totals, and is never scaled up to a year.
 - Roof and tank are compared by empty days, and not by price: the next size listed, or double the
   largest, against the roof that the family could add.
+- Start over can be undone for ten seconds, or until anything else is entered for the household.
 - Holidays fall on the same dates each year, and a day in two of them counts once.
 
 ## The code

@@ -126,13 +126,14 @@ test "a hundred years of rain is read, saved and answered" {
   expect text_of(tab, "#drought dd") == "2,922,000 L | 2,483,632 L | 438,368 L"
 }
 
-test "undoing a start over doesn't erase what another tab has entered since" {
+test "Undo is withdrawn once another tab has entered something" {
   first = open_small_example()
   first.click("Start over")
+  expect first.is_visible("Undo")
   second = open_tab("/")
   second.type("In term time", "33")
   wait(1s)
-  if first.is_visible("Undo") { first.click("Undo") }
+  expect not first.is_visible("Undo")
   second.reload()
   expect second.value("In term time") == "33"
 }
@@ -160,4 +161,14 @@ test "whatever is entered after starting over, and wherever, outlasts an Undo" {
 fn household_in(tab: BrowserTab) -> List<Text> {
   fields = ["Area with gutters", "Share of rain caught", "In term time", "Starting water"]
   fields.map(field => tab.value(field)) + tab.texts(css("#holiday-days, .sizes li"))
+}
+
+test "starting over can be undone even when nothing can be saved" {
+  tab = open_with_saved_rain([0])
+  tab.set_storage_full(true)
+  tab.type("In term time", "33")
+  tab.click("Start over")
+  expect tab.value("In term time") == "80"
+  tab.click("Undo")
+  expect tab.value("In term time") == "33"
 }

@@ -67,11 +67,18 @@ pub fn remove_holiday(at: Size) {
 
 // The rain is kept, since the next family is likely to be a neighbor.
 pub action start_over() {
-  overlap if running
+  restart if running
 
-  before = @home.value
-  @home.set(Home {})
+  before = @home.change(it => replace(edit it, Home {}))
   if await toasts.show_with_button("The household is back to the example.", "Undo") {
-    @home.set(before)
+    // Another tab may have saved something that this one hasn't heard of yet.
+    @home.change(it => if it == Home {} { it = before })
   }
+}
+
+// Once anything else is entered, Undo would erase it.
+task withdraw_undo {
+  restart on @is_untouched
+
+  if not @is_untouched { start_over.stop() }
 }
