@@ -149,3 +149,20 @@ test "each line of a bare column is a day, or is said to be left out" (above: Ce
 fn first_number_in(note: Text) -> Int {
   note.words().list().filter_map(word => word.to_int()).first() else panic("a note has a count")
 }
+
+test "rain that's being typed in outlasts a reload" {
+  tab = open_with_saved_rain([0])
+  tab.click("Paste real rain")
+  tab.type("Daily rainfall", "1\n2")
+  tab.reload()
+  tab.click("Paste real rain")
+  expect tab.value("Daily rainfall") == "1\n2"
+}
+
+test "a record that another paste replaces can be got back" {
+  tab = open_with_saved_rain([100, 200])
+  paste_rain(tab, "9")
+  tab.click("Undo")
+  tab.reload()
+  expect text_of(tab, "#rain-summary") == "1 Jan, year 1 to 2 Jan, year 1, with 3.0 mm in all."
+}
