@@ -1,3 +1,4 @@
+import random
 import test_tabs { css, open_tab, wait }
 import ../helpers { open_small_example, open_with_saved_rain, paste_days, paste_rain, text_of }
 
@@ -165,4 +166,37 @@ test "a record that another paste replaces can be got back" {
   tab.click("Undo")
   tab.reload()
   expect text_of(tab, "#rain-summary") == "1 Jan, year 1 to 2 Jan, year 1, with 3.0 mm in all."
+}
+
+type Step = type_rain | type_date | cancel | reload | accept | accept_and_undo
+
+test "no run of steps loses the rain in the dialog, or the record before it" {
+  var rng = random.new(each(1, 2, 3)), typed = "", first_day = "", kept = "0"
+  tab = open_with_saved_rain([0])
+  tab.click("Paste real rain")
+  for count in 1..=30 {
+    step = Step.all[rng.below(Step.all.size)]
+    match step {
+      :type_rain => {
+        typed = "{count}"
+        tab.type("Daily rainfall", typed)
+      }
+      :type_date => {
+        first_day = "{2000 + count}-06-01"
+        tab.type(css("input[type=date]"), first_day)
+      }
+      :cancel => tab.click("Cancel")
+      :reload => tab.reload()
+      :accept | :accept_and_undo => {
+        if typed == "" { continue }
+        tab.click("Use this rain")
+        if step == :accept { kept = copy typed } else { tab.click("Undo") }
+        (typed, first_day) = ("", "")
+      }
+    }
+
+    if step is not :type_rain | :type_date { tab.click("Paste real rain") }
+    expect tab.value("Daily rainfall") == typed and tab.value(css("input[type=date]")) == first_day
+    expect text_of(tab, "#rain-summary").ends_with("with {kept}.0 mm in all.")
+  }
 }
