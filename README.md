@@ -120,6 +120,8 @@ Zooming by Ctrl and the wheel, since a page test can't do it, and printing.
 - Roof and tank are compared by empty days, and not by price: the next size listed, or double the
   largest, against the roof that the family could add.
 - Start over can be undone for ten seconds, or until anything else is entered for the household.
+- One pasted record is kept. A paste that replaces it can be undone for ten seconds. What's in the
+  paste dialog outlasts a reload, if it fits in the browser's storage, but goes with the tab.
 - Holidays fall on the same dates each year, and a day in two of them counts once.
 
 ## The code

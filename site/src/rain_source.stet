@@ -1,6 +1,7 @@
 // Where the rain comes from. A pasted record is kept while made-up rain is shown in its place.
 import json { Json }
 import storage
+import widgets/toasts
 import ./rules/made_up { Climate }
 import ./rules/rainfall { Record }
 
@@ -36,6 +37,18 @@ pub fn make_up_again() { @saved.change(it => it.seed = it.seed +% 1) }
 
 pub fn use_pasted() { @saved.change(it => it.uses_pasted = true) }
 
-pub fn replace_pasted(pasted: Record) {
-  @saved.set(Saved { ..@saved.value, pasted, uses_pasted: true })
+// The earlier record may be the only copy, so it can be got back.
+pub action replace_pasted(pasted: Record) {
+  restart if running
+
+  earlier = @saved.change(it => {
+    it.uses_pasted = true
+    replace(edit it.pasted, pasted)
+  })
+
+  if earlier is none or earlier == pasted { return }
+  if await toasts.show_with_button("This replaces the record that was pasted before.", "Undo") {
+    // Another tab may have pasted one of its own since.
+    @saved.change(it => if it.pasted == pasted { it.pasted = earlier })
+  }
 }

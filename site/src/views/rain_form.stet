@@ -1,5 +1,7 @@
 // The choice of rainfall, and the dialog that takes a pasted record.
 import icons { Icon }
+import json { Json }
+import storage
 import time { Date }
 import uploads
 import widgets/dialog
@@ -9,9 +11,22 @@ import ../rules/pasted { LeftOut }
 import ../rules/rainfall { Record }
 import ../rules/words
 
-// These outlast the dialog, so that a stray click outside it doesn't lose a long paste.
-var text = ""
-var first_date: Date? = none
+data Draft { text: Text = "", first_date: Date? = none }
+
+Draft is Json
+
+// It's kept for this tab alone, where a large file can't take the room that the record needs.
+live draft = storage.slot("paste", Draft {}, area: :tab, shows_notice: false)
+
+// These outlast the dialog and a reload, so that neither loses a long paste.
+var text = @draft.value.text
+var first_date = @draft.value.first_date
+
+task keep_draft {
+  restart on @text, @first_date
+
+  @draft.set(Draft { text: @text, first_date: @first_date })
+}
 
 type Preview = readable(Record, LeftOut) | unreadable(Text)
 

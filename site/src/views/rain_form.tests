@@ -200,3 +200,12 @@ test "no run of steps loses the rain in the dialog, or the record before it" {
     expect text_of(tab, "#rain-summary").ends_with("with {kept}.0 mm in all.")
   }
 }
+
+test "undoing a paste doesn't erase one that another tab has made since" {
+  first = open_with_saved_rain([0])
+  paste_rain(first, "1")
+  paste_rain(open_tab("/"), "2")
+  first.click("Undo")
+  first.reload()
+  expect text_of(first, "#rain-summary").ends_with("with 2.0 mm in all.")
+}
