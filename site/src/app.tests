@@ -172,3 +172,16 @@ test "starting over can be undone even when nothing can be saved" {
   tab.click("Undo")
   expect tab.value("In term time") == "33"
 }
+
+test "the family's printed copy has the answer, its warnings and the entries, and fits the sheet" {
+  tab = open_small_example()
+  tab.resize(720, 1000)
+  tab.set_printing(true)
+  for part in [".answer h2", ".caveats", ".plots", "#household", "#sizes", ".calendar"] {
+    expect tab.is_visible(css(part))
+  }
+
+  expect not tab.is_visible("Print") and not tab.overflows_horizontally(css("html"))
+  tab.set_printing(false)
+  expect tab.is_visible("Print")
+}

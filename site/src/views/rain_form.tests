@@ -130,7 +130,6 @@ type Cells = List<Cell> where it.size <= 4
 
 // A day's place in a bare column is its only date, so a line that goes unnoticed moves the rest.
 test "each line of a bare column is a day, or is said to be left out" (above: Cells, below: Cells) {
-  set_time_limit(120s)
   cells = ["0", "NA", "", " ", "NIL", "#N/A", "--", "mm", "1991", "<0.1"]
   lines = above.map(cell => cells[cell]) + ["7"] + below.map(cell => cells[cell % 4])
   tab = open_with_saved_rain([0])
