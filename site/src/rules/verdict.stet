@@ -68,12 +68,13 @@ fn ends_unrefilled(days: [Day], named: Tank) -> Bool {
   claim result == not always_refills(days, named)
 
   outcomes = tank.simulate(days, named).outcomes
+
+  // What's left and what was drawn are what the tank held after the day's rain.
   prove every at, day in outcomes {
     (day.level + day.used == named.capacity) == tank.is_brim_full_on(days, named, at)
   }
 
   drained = outcomes.find_last_where(day => day.level == 0) else return false
-  prove tank.outcome_on(days, named, drained).level == 0
   not outcomes[drained + 1..].any(day => day.level + day.used == named.capacity)
 }
 
@@ -104,6 +105,7 @@ pub proof fn no_stretch_beats_the_drought_shown(days: [Day], start: Start, from:
   claim shown.storage() == drought.storage_for(days, shown.span.from, shown.span.to)
   claim drought.storage_for(days, from, to) <= shown.storage()
 
+  // The drought that's shown is `worst_drought`'s.
   drought.no_stretch_demands_more(days, from, to)
 }
 
