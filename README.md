@@ -11,6 +11,14 @@ what's entered in the browser. It's written in Stet, whose pages are experimenta
 
 ## Open questions
 
+- Should a gap in the record be able to set the size? A day with no reading counts as dry, so one
+  missing year takes the example from 20,825 to 41,155 liters, and is shown as the drought. The page
+  says how many days are missing, but not where. It could mark them, or decline to name a size.
+- Should the headline say that it counts on a full tank at the start? It only warns when the worst
+  drought depends on that. The example's 20,825 liters, started empty, has 22 empty days before the
+  first rain, with no warning. Nearly every record that begins on a dry day would get one.
+- How near must a record's last dry stretch come to the worst, to be warned of? It has to drain the
+  size named, so one that's a liter short of that when the record ends gets no warning.
 - Are blank lines at either end of a bare column days with no reading? They can't be told from stray
   ones, nor a leading NIL from a heading, so they're left out, and the preview says how many there
   are. Should such a paste be refused instead?
@@ -82,8 +90,8 @@ value that's handed to a view.
   example that was worked out by hand (site/src/helpers.tests). The figures are also compared with
   a plain model, on generated households (site/src/results.tests). After each event of each test,
   two claims check that the runs agree with the verdict (site/src/results.stet).
-- **Making up rain, the yearly averages, zooming and saving.** That the chart's columns cover each
-  day in view once is proved (shapes.stet), but their heights are only tested.
+- **Making up rain, the yearly averages, zooming, saving, Undo and what's printed.** That the chart's
+  columns cover each day in view once is proved (shapes.stet), but their heights are only tested.
 
 slow/plant_mistakes.py plants the mistakes in slow/mistakes.txt one at a time, and fails unless a
 test notices each. It takes about 25 minutes, so run it by hand after changing a view. The tests
@@ -96,7 +104,7 @@ that the sizes are in order and include the chosen one. If it breaks them, the e
 
 ### Not checked
 
-Zooming by Ctrl and the wheel, since a page test can't do it, and printing.
+Zooming by Ctrl and the wheel, and how a printed copy breaks into sheets. A page test can't do either.
 
 ## What it decides for itself
 
@@ -121,7 +129,8 @@ Zooming by Ctrl and the wheel, since a page test can't do it, and printing.
   largest, against the roof that the family could add.
 - Start over can be undone for ten seconds, or until anything else is entered for the household.
 - One pasted record is kept. A paste that replaces it can be undone for ten seconds. What's in the
-  paste dialog outlasts a reload, if it fits in the browser's storage, but goes with the tab.
+  paste dialog outlasts a reload, if it fits in the browser's storage, but goes with the tab, and a
+  file that's opened takes its place.
 - Holidays fall on the same dates each year, and a day in two of them counts once.
 
 ## The code

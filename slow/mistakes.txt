@@ -14,7 +14,12 @@ plan.stet views/holidays_form.tests views/roof_or_tank.tests results.tests
   it.sizes.choose(capacity)  =>  it.sizes.choose(it.sizes.chosen)
   @home.value.holiday_use,  =>  max(@home.value.holiday_use, @home.value.term_use),
 
+plan.stet app.tests
+  if it == Home {} { it = before }  =>  it = before
+  if not @is_untouched { start_over  =>  if @roof_area == 1 { start_over
+
 rain_source.stet views/rain_form.tests
+  if it.pasted == pasted { it.pasted = earlier }  =>  it.pasted = earlier
   not (@has_pasted and @saved.value.uses_pasted)  =>  not @has_pasted
   made_up.record(@climate,  =>  made_up.record(:kitui,
 
@@ -99,6 +104,7 @@ views/lanes.stet views/chart.tests views/chart_controls.tests results.tests
 views/rain_form.stet
   (@text, @first_date) = ("", none)  =>  @text = ""
   if rain_source.is_made_up { rain_source.climate.name }  =>  if not rain_source.has_pasted { rain_source.climate.name }
+  restart on @text, @first_date  =>  restart on @text
   left_out.above > 0  =>  left_out.above > 1
   counted(left_out.below,  =>  counted(left_out.above,
   record.missing_days > 0  =>  record.missing_days > 1
