@@ -52,7 +52,7 @@ test "a single missing day is owned up to" {
   expect text_of(tab, ".caveats").contains("no reading for 1 day.")
 }
 
-// Both records end on their drought's last day.
+// Two of these records end on their drought's last day, and the third begins with its drought.
 test "the warnings about a size aren't given where no size is recommended" {
   tab = open_tab("/")
   only_short = "The record is under ten years long, so it may have missed the bad droughts."
@@ -61,9 +61,11 @@ test "the warnings about a size aren't given where no size is recommended" {
   expect text_of(tab, ".caveats li") == only_short
   tab.type("Starting water", "empty")
   expect text_of(tab, ".lead").ends_with("No size is sufficient.")
-  paste_rain(tab, "0\n100\n0\n0")
-  expect text_of(tab, ".answer h2") == "No size gets through all 4 days."
-  expect text_of(tab, ".caveats li") == only_short
+  for rain in ["0\n100\n0\n0", "0\n0\n0\n100"] {
+    paste_rain(tab, rain)
+    expect text_of(tab, ".answer h2") == "No size gets through all 4 days."
+    expect text_of(tab, ".caveats li") == only_short
+  }
 }
 
 // The family needs 10,000 liters a day, and each millimeter brings 2,000.
