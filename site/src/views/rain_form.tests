@@ -208,3 +208,14 @@ test "undoing a paste doesn't erase one that another tab has made since" {
   first.reload()
   expect text_of(first, "#rain-summary").ends_with("with 2.0 mm in all.")
 }
+
+test "a year of monthly totals is refused, and daily rain is asked for" {
+  form = each("1995,MM,40", "1995-MM-01,40")
+  months = List.filled_by(12, at => form.replace("MM", (at + 1).zero_pad(2)))
+  tab = open_with_saved_rain([0])
+  tab.click("Paste real rain")
+  tab.paste("Daily rainfall", months.join("\n"))
+  expect text_of(tab, "#paste-preview p")
+    == "These look like monthly totals. Daily rain is needed, with one day on each line."
+  expect tab.is_disabled("Use this rain")
+}
