@@ -31,6 +31,9 @@ pub fn read(text: Str, first_date: Date) -> Record fails Problem {
     every rain in result.rain { rain < 999 * 100 }
   }
 
+  // A month's rain is never taken for a day's.
+  claim if succeeds { not looks_monthly(lines) }
+
   // Each line of a bare column is a day, or is among those that are said to be left out.
   claim if succeeds and not has_dates(lines) {
     left_out(text).above == first_day_in(lines)
@@ -110,6 +113,27 @@ spec fn skips_only_headings(lines: [Str]) -> Bool {
 
 spec fn has_dates(lines: [Str]) -> Bool {
   any line in lines { rain_line.try_read(line)?.date is not none }
+}
+
+spec fn date_on(line: Str) -> Date? { rain_line.try_read(line)?.date }
+
+// The middle one of three columns is read as the day of the year.
+spec fn looks_monthly(lines: [Str]) -> Bool {
+  is_year_and_month = every line in lines {
+    if rain_line.try_read(line) is some(reading) and reading.date is some(date) {
+      reading.columns == 3 and date.day_of_year() <= 12
+    }
+  }
+
+  shares_a_month = any later in 0..lines.size {
+    any earlier in 0..later {
+      date_on(lines[earlier]) is some(one)
+        and date_on(lines[later]) is some(other)
+        and (one.year, one.month) == (other.year, other.month)
+    }
+  }
+
+  lines.count(line => date_on(line) is not none) >= 12 and (is_year_and_month or not shares_a_month)
 }
 
 spec fn gives_rain(line: Str) -> Bool { rain_line.try_read(line)?.rain is not none }

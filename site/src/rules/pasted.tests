@@ -156,3 +156,30 @@ test "a dated record may cover a hundred years, and not a day more" {
 test "a year at the head of a column isn't a day's rain" {
   expect read("1991\n0\n3", new_year) fails Problem.unreadable(1, :too_wet)
 }
+
+// This leaves room for the months that follow.
+type EarlyYear = Int where 1000 <= it <= 8900
+
+test "monthly totals are refused, however they're dated and in any order" (
+  year: EarlyYear,
+  first_month: time.Month,
+  between: Gauges,
+  seed: u8,
+) {
+  var rng = random.new(seed)
+  totals: List<Gauge> = List.filled(6, Gauge.measured(4000)) + between + List.filled(6, Gauge.trace)
+  for form in DateForm.all.map(form => some(form)) + [none] {
+    var lines = List<Text>()
+    separator = [",", ";", "\t", "  "][rng.below(4)]
+    for at, total in totals {
+      if total == :left_out { continue }
+      months = first_month - 1 + at
+      date = Date { year: year + months / 12, month: months % 12 + 1, day: 1 + rng.below(28) }
+      cells = form.map(dated => cells_for(date, dated)) else ["{date.year}", "{date.month}"]
+      lines.push((cells + [cell_for(total)]).join(separator))
+    }
+
+    rng.shuffle(edit lines)
+    expect read("year, month, mm\n{lines.join("\n")}", new_year) fails _
+  }
+}
