@@ -8,10 +8,13 @@ pub type Problem =
   | no_readings
   | too_long
   | late_start
+  | monthly_totals
   | unreadable(line: Int, mistake: Mistake)
   | repeated_date(line: Int)
   | mixed_forms(line: Int)
   | uneven_columns(line: Int)
+
+const months_in_a_year = 12
 
 data Entry { line: Int, date: Date?, rain: Rain?, columns: Size }
 
@@ -31,8 +34,9 @@ pub fn read(text: Str, first_date: Date) -> Record fails Problem {
     every rain in result.rain { rain < 999 * 100 }
   }
 
-  // A month's rain is never taken for a day's.
+  // What looks like monthly totals is never taken for daily rain, and nothing else is called that.
   claim if succeeds { not looks_monthly(lines) }
+  claim if fails :monthly_totals { looks_monthly(lines) }
 
   // Each line of a bare column is a day, or is among those that are said to be left out.
   claim if succeeds and not has_dates(lines) {
@@ -117,6 +121,15 @@ spec fn has_dates(lines: [Str]) -> Bool {
 
 spec fn date_on(line: Str) -> Date? { rain_line.try_read(line)?.date }
 
+spec fn gives_date(line: Str) -> Bool { date_on(line) is not none }
+
+spec fn is_one_month(first: Date?, second: Date?) -> Bool {
+  first is some(one)
+    and second is some(other)
+    and one.year == other.year
+    and one.month == other.month
+}
+
 // The middle one of three columns is read as the day of the year.
 spec fn looks_monthly(lines: [Str]) -> Bool {
   is_year_and_month = every line in lines {
@@ -126,14 +139,10 @@ spec fn looks_monthly(lines: [Str]) -> Bool {
   }
 
   shares_a_month = any later in 0..lines.size {
-    any earlier in 0..later {
-      date_on(lines[earlier]) is some(one)
-        and date_on(lines[later]) is some(other)
-        and (one.year, one.month) == (other.year, other.month)
-    }
+    any earlier in 0..later { is_one_month(date_on(lines[earlier]), date_on(lines[later])) }
   }
 
-  lines.count(line => date_on(line) is not none) >= 12 and (is_year_and_month or not shares_a_month)
+  lines.count(gives_date) >= 12 and (is_year_and_month or not shares_a_month)
 }
 
 spec fn gives_rain(line: Str) -> Bool { rain_line.try_read(line)?.rain is not none }
@@ -146,12 +155,16 @@ fn read_lines(lines: [Str], first_date: Date) -> Record fails Problem {
     result.missing_days == result.rain.size - lines.count(gives_rain)
   }
 
+  claim if succeeds { not looks_monthly(lines) }
+  claim if fails :monthly_totals { looks_monthly(lines) }
   claim if succeeds and not has_dates(lines) {
     span_of_days(lines) is some(days) and result.rain.size == days.length()
   }
 
   entries = entries_in(lines)
   if entries.all(entry => entry.rain is none) { fail Problem.no_readings }
+  proof the_entries_look_as_the_lines_do(lines)
+  if are_monthly(entries) { fail Problem.monthly_totals }
   if entries[0].date is not none { return from_dated(entries) }
   if entries.first_where(entry => entry.date is not none) is some(dated) {
     fail Problem.mixed_forms(dated.line)
@@ -166,16 +179,29 @@ spec fn is_from(entry: Entry, lines: [Str]) -> Bool {
       == some(Reading { date: entry.date, rain: entry.rain, columns: entry.columns })
 }
 
+spec fn are_in_line_order(entries: [Entry]) -> Bool {
+  every later in 0..entries.size {
+    every earlier in 0..later { entries[earlier].line < entries[later].line }
+  }
+}
+
 // Headings come before the first day, and are passed over.
 fn entries_in(lines: [Str]) -> List<Entry> {
   claim if succeeds {
     result.count(entry => entry.rain is not none) == lines.count(gives_rain)
   }
 
+  claim if succeeds {
+    result.count(entry => entry.date is not none) == lines.count(gives_date)
+  }
+
   claim if succeeds { skips_only_headings(lines) }
   claim if succeeds {
     every entry in result { is_from(entry, lines) }
   }
+
+  claim if succeeds { are_in_line_order(result) }
+  claim if fails { fails :unreadable(_, _) }
 
   claim if succeeds {
     every at, line in lines {
@@ -200,9 +226,14 @@ fn entries_in(lines: [Str]) -> List<Entry> {
   prove every at in last + 1..lines.size { lines[at].is_blank() and not gives_rain(lines[at]) }
   prove lines[..first].count(gives_rain) == 0
   prove lines[..last + 1].count(gives_rain) == lines.count(gives_rain)
+  prove every at in last + 1..lines.size { not gives_date(lines[at]) }
+  prove lines[..first].count(gives_date) == 0
+  prove lines[..last + 1].count(gives_date) == lines.count(gives_date)
   var entries = List<Entry>()
   for at in first..last + 1 {
     invariant entries.count(entry => entry.rain is not none) == lines[..at].count(gives_rain)
+    invariant entries.count(entry => entry.date is not none) == lines[..at].count(gives_date)
+    invariant are_in_line_order(entries) and every entry in entries { entry.line <= at }
     invariant every done in first..at { rain_line.try_read(lines[done]) is not none }
     invariant every entry in entries { is_from(entry, lines) }
     invariant every done in first..at {
@@ -229,9 +260,67 @@ fn entries_in(lines: [Str]) -> List<Entry> {
   entries
 }
 
+// Three columns are read as a year, a day of the year and its rain. So a year, a month and its
+// total would pass for one of that year's first twelve days.
+fn are_monthly(entries: [Entry]) -> Bool {
+  if entries.count(entry => entry.date is not none) < months_in_a_year { return false }
+  is_year_and_month = entries.all(entry => {
+    date = entry.date else return true
+    entry.columns == 3 and date.day_of_year() <= months_in_a_year
+  })
+
+  is_year_and_month or not share_a_month(entries)
+}
+
+proof fn the_entries_look_as_the_lines_do(lines: [Str]) {
+  require entries_in(lines) succeeds
+
+  spec entries = entries_in(lines)
+  claim are_monthly(entries) == looks_monthly(lines)
+
+  prove every at, line in lines {
+    if gives_date(line) {
+      any entry in entries { entry.line == at + 1 }
+    }
+  }
+
+  prove share_a_month(entries) == any later in 0..lines.size {
+    any earlier in 0..later { is_one_month(date_on(lines[earlier]), date_on(lines[later])) }
+  }
+}
+
+fn share_a_month(entries: [Entry]) -> Bool {
+  claim result == any later in 0..entries.size {
+    any earlier in 0..later { is_one_month(entries[earlier].date, entries[later].date) }
+  }
+
+  var months = Set<(Int, Int)>()
+  for at, entry in entries {
+    // `months` has the months so far, and none of them has come twice.
+    invariant every done in entries[..at] {
+      if done.date is some(day) { months.has((day.year, day.month)) }
+    }
+
+    invariant every month in months {
+      any done in entries[..at] { done.date is some(day) and month == (day.year, day.month) }
+    }
+
+    invariant every later in 0..at {
+      every earlier in 0..later { not is_one_month(entries[earlier].date, entries[later].date) }
+    }
+
+    date = entry.date else continue
+    if months.has((date.year, date.month)) { return true }
+    months.add((date.year, date.month))
+  }
+
+  false
+}
+
 // The dates may come in any order, and may have gaps.
 fn from_dated(entries: [Entry]) -> Record {
   require entries.size > 0
+  claim never fails :monthly_totals
   claim if succeeds {
     result.missing_days == result.rain.size - entries.count(entry => entry.rain is not none)
   }
@@ -322,6 +411,8 @@ pub fn Problem.explanation(self) -> Text {
     :no_readings => "There's no rainfall here. Give one day on each line."
     :too_long => "That covers more than 100 years. Check for a mistyped year."
     :late_start => "Check the year of the first day."
+    :monthly_totals =>
+      "These look like monthly totals. Daily rain is needed, with one day on each line."
     :repeated_date(line) => "Line {line} has a date that has already been given."
     :mixed_forms(line) => "Line {line} isn't like the first. Give every line a date, or none."
     :uneven_columns(line) => "Line {line} doesn't have the same columns as the first day. Write NA where there's no reading."

@@ -138,7 +138,12 @@ test "a dated record reads back, in every form and any order" (
 
     rng.shuffle(edit lines)
     text = (["Station 9138014", "date, mm"] + lines).join(["\n", "\r\n", "\r"][rng.below(3)])
-    expect read(text, new_year) == record_for(first_date, gauges)
+
+    // The first twelve days of a year, by their numbers, can't be told from its twelve months.
+    is_twelve_days = gauges.size == 12 and not gauges.has(:left_out)
+    is_monthly = form == :numbered and first_date.day_of_year() == 1 and is_twelve_days
+    record = some(read(text, new_year)) catch :monthly_totals { none }
+    expect record == if is_monthly { none } else { record_for(first_date, gauges) }
   }
 }
 
@@ -180,6 +185,37 @@ test "monthly totals are refused, however they're dated and in any order" (
     }
 
     rng.shuffle(edit lines)
-    expect read("year, month, mm\n{lines.join("\n")}", new_year) fails _
+    expect read("year, month, mm\n{lines.join("\n")}", new_year) fails Problem.monthly_totals
   }
+}
+
+fn twelve(form: Str) -> List<Text> {
+  List.filled_by(12, at => form.replace("NN", (at + 1).zero_pad(2)))
+}
+
+test "a thirteenth day shows that the middle column isn't the month" {
+  lines = twelve("1995,NN,40")
+  expect read(lines.join("\n"), new_year) fails Problem.monthly_totals
+  expect read((lines + ["1995,13,40"]).join("\n"), new_year)
+    == Record { first_date: Date { year: 1995, month: 1, day: 1 }, rain: List.filled(13, 4000) }
+}
+
+test "two dates in one month show that the rain is daily, unless they're in different years" {
+  lines = twelve("1995-NN-01,40")
+  expect read((lines + ["1995-01-02,3"]).join("\n"), new_year).rain.size == 335
+  expect read((lines + ["1996-01-02,3"]).join("\n"), new_year) fails Problem.monthly_totals
+}
+
+test "it takes twelve dated lines to look monthly, with or without readings" {
+  lines = twelve(each("1995,NN,40", "1995-NN-01,40"))
+  expect read("mm\n{lines[..11].join("\n\n")}", new_year).rain.sum() == 44_000
+  expect read(
+    (lines[..11] + [lines[11].replace("40", "NA")]).join("\n"),
+    new_year,
+  ) fails Problem.monthly_totals
+}
+
+test "a year's first twelve days are daily rain, if their dates are written out" {
+  form = each("1995-01-NN,40", "1995,1,NN,40")
+  expect read(twelve(form).join("\n"), new_year).rain == List.filled(12, 4000)
 }
