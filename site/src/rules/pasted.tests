@@ -219,3 +219,13 @@ test "a year's first twelve days are daily rain, if their dates are written out"
   form = each("1995-01-NN,40", "1995,1,NN,40")
   expect read(twelve(form).join("\n"), new_year).rain == List.filled(12, 4000)
 }
+
+test "a missing-day code may have a decimal comma" {
+  expect read("1995-01-01;3,5\n1995-01-02;-99,9\n1995-01-03;2", new_year)
+    == read("1995-01-01;3,5\n1995-01-02;NA\n1995-01-03;2", new_year)
+}
+
+test "a spreadsheet's empty rows are blank lines" {
+  expect read("1995-01-01;3,5\n;\n1995-01-02;2\n;\n;", new_year).rain == [350, 200]
+  expect read("1995,1,1,3\n,,,\n1995,1,2,2\n,,,", new_year).rain == [300, 200]
+}
