@@ -229,3 +229,40 @@ test "a spreadsheet's empty rows are blank lines" {
   expect read("1995-01-01;3,5\n;\n1995-01-02;2\n;\n;", new_year).rain == [350, 200]
   expect read("1995,1,1,3\n,,,\n1995,1,2,2\n,,,", new_year).rain == [300, 200]
 }
+
+type Locale = english | continental | copied_cells
+
+// How a sheet writes a row of cells. A row with nothing in it still has its separators.
+fn exported(cells: [Text], locale: Locale) -> Text {
+  match locale {
+    :english => cells.join(",")
+    :continental => cells.map(cell => cell.replace(".", ",")).join(";")
+    :copied_cells => cells.map(cell => cell.replace(".", ",")).join("\t")
+  }
+}
+
+test "a sheet reads back, whatever its decimal mark and wherever its empty rows" (between: Gauges) {
+  (locale, form) = (each(Locale.all), each(DateForm.all))
+  first_date = Date { year: 1995, month: 2, day: 20 }
+  gauges: List<Gauge> = [Gauge.trace] + between + [Gauge.measured(125)]
+  empty_row = exported(List.filled(cells_for(first_date, form).size + 1, ""), locale)
+  rows = List.filled_by(gauges.size, at => {
+    date = first_date.plus_days(at) else panic("it's in the calendar")
+    cells = cells_for(date, form) + [cell_for(gauges[at])]
+    if gauges[at] == :left_out { empty_row } else { exported(cells, locale) }
+  })
+
+  expect read("{empty_row}\n{rows.join("\n")}\n{empty_row}\n{empty_row}", new_year)
+    == record_for(first_date, gauges)
+}
+
+type Mark = Int where 0 <= it < 4
+
+test "any row of separators does just what a blank line does, in a bare column too" (
+  marks: List<Mark>,
+) {
+  row = marks.map(mark => [",", ";", " ", "\t"][mark]).join("")
+  text = each("_\n3\n_\n7\n_\n", "_\n1995-01-01,3\n_\n1995-01-03,7\n_\n")
+  expect read(text.replace("_", row), new_year) == read(text.replace("_", ""), new_year)
+  expect left_out(text.replace("_", row)) == left_out(text.replace("_", ""))
+}
