@@ -63,7 +63,7 @@ pub fn left_out(text: Str) -> LeftOut {
 
 fn span_of_days(lines: [Str]) -> Span? {
   first = try lines.find_where(line => rain_line.looks_like_a_day(line))
-  last = try lines.find_last_where(line => not line.is_blank())
+  last = try lines.find_last_where(line => not rain_line.is_blank(line))
   Span { from: first, to: last + 1 }
 }
 
@@ -111,7 +111,7 @@ spec fn has_no_other_rain(record: Record, lines: [Str], first_date: Date) -> Boo
 
 spec fn skips_only_headings(lines: [Str]) -> Bool {
   every at in first_day_in(lines)..lines.size {
-    lines[at].is_blank() or rain_line.try_read(lines[at]) is not none
+    rain_line.is_blank(lines[at]) or rain_line.try_read(lines[at]) is not none
   }
 }
 
@@ -205,7 +205,7 @@ fn entries_in(lines: [Str]) -> List<Entry> {
 
   claim if succeeds {
     every at, line in lines {
-      if at >= first_day_in(lines) and not line.is_blank() {
+      if at >= first_day_in(lines) and not rain_line.is_blank(line) {
         any entry in result { entry.line == at + 1 }
       }
     }
@@ -223,7 +223,10 @@ fn entries_in(lines: [Str]) -> List<Entry> {
   (first, last) = (days.from, days.to - 1)
 
   // The lines outside these are headings, or blank.
-  prove every at in last + 1..lines.size { lines[at].is_blank() and not gives_rain(lines[at]) }
+  prove every at in last + 1..lines.size {
+    rain_line.is_blank(lines[at]) and not gives_rain(lines[at])
+  }
+
   prove lines[..first].count(gives_rain) == 0
   prove lines[..last + 1].count(gives_rain) == lines.count(gives_rain)
   prove every at in last + 1..lines.size { not gives_date(lines[at]) }
@@ -237,7 +240,7 @@ fn entries_in(lines: [Str]) -> List<Entry> {
     invariant every done in first..at { rain_line.try_read(lines[done]) is not none }
     invariant every entry in entries { is_from(entry, lines) }
     invariant every done in first..at {
-      lines[done].is_blank() or any entry in entries { entry.line == done + 1 }
+      rain_line.is_blank(lines[done]) or any entry in entries { entry.line == done + 1 }
     }
 
     invariant (entries.size == 0) == (at == first)
@@ -248,7 +251,7 @@ fn entries_in(lines: [Str]) -> List<Entry> {
     reading = rain_line.read(lines[at]) catch mistake { fail Problem.unreadable(at + 1, mistake) }
 
     // Among dated lines a blank one means nothing, but in a bare column it's a day with no reading.
-    if lines[at].is_blank() and entries[0].date is not none { continue }
+    if rain_line.is_blank(lines[at]) and entries[0].date is not none { continue }
     entries.push(Entry {
       line: at + 1,
       date: reading.date,

@@ -256,12 +256,12 @@ test "a sheet reads back, whatever its decimal mark and wherever its empty rows"
     == record_for(first_date, gauges)
 }
 
-type Mark = Int where 0 <= it < 4
+type Mark = Int where 0 <= it < 5
 
 test "any row of separators does just what a blank line does, in a bare column too" (
   marks: List<Mark>,
 ) {
-  row = marks.map(mark => [",", ";", " ", "\t"][mark]).join("")
+  row = marks.map(mark => [",", ";", " ", "\t", "\u{a0}"][mark]).join("")
   text = each("_\n3\n_\n7\n_\n", "_\n1995-01-01,3\n_\n1995-01-03,7\n_\n")
   expect read(text.replace("_", row), new_year) == read(text.replace("_", ""), new_year)
   expect left_out(text.replace("_", row)) == left_out(text.replace("_", ""))

@@ -11,12 +11,15 @@ pub type Mistake = bad_date | bad_amount | too_wet | wrong_columns
 const no_reading: List<Text> = ["", "na", "n/a", "nan", "null", "-", "m"]
 const trace_of_rain: List<Text> = ["t", "tr", "trace"]
 
+// A spreadsheet writes an empty row as its separators alone.
+pub fn is_blank(line: Str) -> Bool { line.replace(",", "").replace(";", "").is_blank() }
+
 // Whether a line is meant as a day's rain, and not as a heading.
 pub fn looks_like_a_day(line: Str) -> Bool {
   // No line that could be read is ever passed over.
-  claim if line.is_blank() { not result } else if try_read(line) is not none { result }
+  claim if is_blank(line) { not result } else if try_read(line) is not none { result }
 
-  if line.is_blank() { return false }
+  if is_blank(line) { return false }
   if try_read(line) is not none or is_only_figures(line) { return true }
   first = cells_of(line).first() else return false
   digits = first.strip_prefix("-") else first
@@ -36,7 +39,7 @@ fn is_only_figures(line: Str) -> Bool {
 fn is_a_mark(word: Str) -> Bool { no_reading.has(word) or trace_of_rain.has(word) }
 
 pub fn read(line: Str) -> Reading {
-  if line.is_blank() { return Reading { date: none, rain: none, columns: 0 } }
+  if is_blank(line) { return Reading { date: none, rain: none, columns: 0 } }
   cells = cells_of(line)
   date: Date? = match cells {
     [] | [_] => none
@@ -76,9 +79,9 @@ fn read_rain(cell: Str) -> Believable? {
   if trace_of_rain.has(word) { return 0 }
 
   // Stations and satellites write -99, -999 and the like for a missing day.
-  if word.starts_with("-9") and word.to_float() is some(code) and code <= -9.0 { return none }
-
   number = word.replace(",", ".")
+  if word.starts_with("-9") and number.to_float() is some(code) and code <= -9.0 { return none }
+
   (whole, fraction) = number.cut('.')
   decimals = fraction else ""
   digits = whole + decimals

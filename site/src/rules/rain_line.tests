@@ -30,6 +30,8 @@ expect read("2000") fails Mistake.too_wet
 expect read("2000.01") fails Mistake.too_wet
 expect read("99999999999999999999") fails Mistake.too_wet
 expect read("-3") fails Mistake.bad_amount
+expect read("2020-02-29;-3,5") fails Mistake.bad_amount
+expect read(";3") fails Mistake.bad_date
 expect read("1.2.3") fails Mistake.bad_amount
 expect read(`"2020-02-29" "1.5"`).rain == some(150)
 expect read(`1"2`) fails Mistake.bad_date
