@@ -9,22 +9,6 @@ what's entered in the browser. It's written in Stet, whose pages are experimenta
     stet prove          # proves the claims
     stet release        # writes the site to site/dist
 
-## Open questions
-
-- Should a gap in the record be able to set the size? A day with no reading counts as dry, so one
-  missing year takes the example from 20,825 to 41,155 liters, and is shown as the drought. The page
-  says how many days are missing, but not where. It could mark them, or decline to name a size.
-- Should the headline say that it counts on a full tank at the start? It only warns when the worst
-  drought depends on that. The example's 20,825 liters, started empty, has 22 empty days before the
-  first rain, with no warning. Nearly every record that begins on a dry day would get one.
-- How near must a record's last dry stretch come to the worst, to be warned of? It has to drain the
-  size named, so one that's a liter short of that when the record ends gets no warning.
-- Are blank lines at either end of a bare column days with no reading? They can't be told from stray
-  ones, nor a leading NIL from a heading, so they're left out, and the preview says how many there
-  are. Should such a paste be refused instead?
-- A missing-day code that could also be rain, such as 99.9 or 888, is read as rain, which flatters a
-  tank. Should the limit of 999 mm be lower, or the preview name the wettest day?
-
 ## Using it
 
 1. Enter the roof, the daily use in term time and in the holidays, and the holidays' dates.
@@ -112,16 +96,35 @@ Zooming by Ctrl and the wheel, and how a printed copy breaks into sheets. A page
   make a tank look a little larger than it is. A day's catch is rounded down to whole liters.
 - An empty day is one on which the family gets less than it needs. Ending a day at exactly zero
   isn't one. Nobody rations, and nothing leaks.
-- Tanks start full, or all start empty. The page warns if rain alone wouldn't have filled the size
-  named before the drought, if the roof collects less than is used, if the record is under ten
-  years, and if it ends before the size named has refilled from nothing. Of two equal droughts, the
-  earlier is shown.
-- A day with no reading counts as dry, and the page says how many there are. A line that can't be
-  read stops the paste, apart from headings before the first day. A line that begins with a number,
-  or has digits and no letters, is never a heading. Every dated line needs the same number of
-  columns. Dates are read day first, unless they begin with the year.
-- NA, -99 and the like are days with no reading, and so are 999 and 999.9. A day of 1,000 mm or more
-  stops the paste. If a saved record has a day of 999 mm or more, the page asks for it again.
+- Tanks start full, or all start empty. Whenever a size is named for a full start, the answer says
+  so, and how many empty days that tank would have if it started empty.
+- The page warns if rain alone wouldn't have filled the size named before the drought, if the roof
+  collects less than is used, if the record is under ten years, and if it ends before the size named
+  has refilled from nothing. So a last dry stretch that's a liter short of the worst gets no warning.
+  Of two equal droughts, the earlier is shown.
+- A day with no reading counts as dry, so a gap can set the size. The chart marks such days, and the
+  drought's section counts its own. The five longest runs of them are listed, the earlier of equals
+  first, and the rest are counted.
+- Where a size is named, the page also finds the least that would never fail, from the same start,
+  if each day with no reading filled the tank. If that's smaller, it's given as all that the readings
+  show a need for, and is never called sufficient. Every other figure counts those days as dry.
+- A record that was saved with only a count of such days keeps its figures. The page says that it
+  can't tell which they are, and asks for it again. Until then nothing is marked, there's no smaller
+  figure, and a day without rain is read off as "dry, or the gauge wasn't read".
+- NA, -99 and the like are days with no reading, and so are 999 and 999.9, with a decimal point or
+  a comma. A day of 1,000 mm or more stops the paste. If a saved record has a day of 999 mm or more,
+  the page asks for it again.
+- A code that could also be rain, such as 99.9 or 888, is read as rain, which flatters a tank. So
+  that it can be spotted, the preview names the wettest day, the earliest of equals, if any rain fell.
+- A line that can't be read stops the paste, apart from headings before the first day. A line that
+  begins with a number, or has digits and no letters, is never a heading. Every dated line needs the
+  same number of columns. Dates are read day first, unless they begin with the year.
+- A line of only commas or semicolons is blank. Inside a bare column, a blank line is a day with no
+  reading. At either end it can't be told from a stray one, nor a leading NIL from a heading, so
+  those are left out, and the preview says how many there are.
+- Twelve or more dated lines are refused as monthly totals if they have three columns and the middle
+  one never passes 12, or if no two of their dates are in the same month of the same year. Fewer
+  lines, or a bare column, can't be told from daily rain, and are read as that.
 - Made-up rain follows rough monthly averages for five Kenyan towns, and isn't fitted to their
   records. It's dated "year 1" to "year 30", so that nobody takes its droughts for real ones.
 - A record of under a year gives its own totals, and is never scaled up to a year.
