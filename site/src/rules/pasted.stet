@@ -3,6 +3,7 @@ import time { Date }
 import ./rain_line { Mistake, Reading }
 import ./rainfall { Rain, Record }
 import ./span { Span }
+import ./spells
 
 pub type Problem =
   | no_readings
@@ -24,6 +25,7 @@ pub fn read(text: Str, first_date: Date) -> Record fails Problem {
   spec lines = with_plain_line_ends(text).lines()
   claim if succeeds { has_every_reading(result, lines, first_date) }
   claim if succeeds { has_no_other_rain(result, lines, first_date) }
+  claim if succeeds { has_exact_gaps(result, lines, first_date) }
   claim if succeeds { skips_only_headings(lines) }
   claim if succeeds {
     result.missing_days == result.rain.size - lines.count(gives_rain)
@@ -109,6 +111,17 @@ spec fn has_no_other_rain(record: Record, lines: [Str], first_date: Date) -> Boo
   }
 }
 
+// A day is in a gap just when no line gives its rain.
+spec fn has_exact_gaps(record: Record, lines: [Str], first_date: Date) -> Bool {
+  every place in 0..record.rain.size {
+    record.is_in_gap(place) != any at, line in lines {
+      rain_line.try_read(line) is some(reading)
+        and reading.rain is not none
+        and place_for(record, lines, at, reading, first_date) == place
+    }
+  }
+}
+
 spec fn skips_only_headings(lines: [Str]) -> Bool {
   every at in first_day_in(lines)..lines.size {
     rain_line.is_blank(lines[at]) or rain_line.try_read(lines[at]) is not none
@@ -132,6 +145,8 @@ spec fn is_one_month(first: Date?, second: Date?) -> Bool {
 
 // The middle one of three columns is read as the day of the year.
 spec fn looks_monthly(lines: [Str]) -> Bool {
+  opaque
+
   is_year_and_month = every line in lines {
     if rain_line.try_read(line) is some(reading) and reading.date is some(date) {
       reading.columns == 3 and date.day_of_year() <= 12
@@ -150,6 +165,7 @@ spec fn gives_rain(line: Str) -> Bool { rain_line.try_read(line)?.rain is not no
 fn read_lines(lines: [Str], first_date: Date) -> Record fails Problem {
   claim if succeeds { has_every_reading(result, lines, first_date) }
   claim if succeeds { has_no_other_rain(result, lines, first_date) }
+  claim if succeeds { has_exact_gaps(result, lines, first_date) }
   claim if succeeds { skips_only_headings(lines) }
   claim if succeeds {
     result.missing_days == result.rain.size - lines.count(gives_rain)
@@ -170,7 +186,38 @@ fn read_lines(lines: [Str], first_date: Date) -> Record fails Problem {
     fail Problem.mixed_forms(dated.line)
   }
 
-  record_of(first_date, entries.map(entry => entry.rain))
+  record = record_of(first_date, entries.map(entry => entry.rain))
+  proof a_bare_column_keeps_its_places(record, lines, entries)
+  record
+}
+
+// Entry by entry, a bare column is the lines from its first day on.
+proof fn a_bare_column_keeps_its_places(record: Record, lines: [Str], entries: [Entry]) {
+  spec first = first_day_in(lines)
+
+  require record.rain.size == entries.size
+  require every place, entry in entries {
+    is_from(entry, lines)
+      and entry.date is none
+      and entry.line == first + place + 1
+      and record.rain[place] == (entry.rain else 0)
+      and record.is_in_gap(place) == (entry.rain is none)
+  }
+
+  require every at, line in lines {
+    if gives_rain(line) { first <= at < first + entries.size }
+  }
+
+  claim has_every_reading(record, lines, record.first_date)
+  claim has_no_other_rain(record, lines, record.first_date)
+  claim has_exact_gaps(record, lines, record.first_date)
+
+  prove every place in 0..entries.size {
+    rain_line.try_read(lines[first + place]) is some(reading)
+      and place_for(record, lines, first + place, reading, record.first_date) == place
+      and record.rain[place] == (reading.rain else 0)
+      and record.is_in_gap(place) == (reading.rain is none)
+  }
 }
 
 spec fn is_from(entry: Entry, lines: [Str]) -> Bool {
@@ -345,6 +392,16 @@ fn from_dated(entries: [Entry]) -> Record {
     }
   }
 
+  claim if succeeds {
+    every place in 0..result.rain.size {
+      result.is_in_gap(place) != any entry in entries {
+        entry.rain is not none
+          and entry.date is some(date)
+          and time.days_between(result.first_date, date) == place
+      }
+    }
+  }
+
   var by_day = Map<Int, Rain?>()
   for at, entry in entries {
     // `by_day` has the entries so far, and nothing else.
@@ -400,12 +457,17 @@ fn in_order(by_day: Map<Int, Rain?>, first: Int, last: Int) -> List<Rain?> {
 
 // Counting a missing day as dry can make a tank look worse than it is, but never better.
 fn record_of(first_date: Date, readings: [Rain?]) -> Record {
+  claim if succeeds {
+    every at, rain in readings { result.is_in_gap(at) == (rain is none) }
+  }
+
   if readings.size > rainfall.max_days { fail Problem.too_long }
   if first_date.year > rainfall.last_first_year { fail Problem.late_start }
   Record {
     first_date,
     rain: readings.map(rain => rain else 0),
     missing_days: readings.count(rain => rain is none),
+    gaps: spells.runs_of(readings.map(rain => rain is none)),
   }
 }
 

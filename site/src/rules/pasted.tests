@@ -3,6 +3,8 @@ import ./rainfall { Believable }
 
 const new_year = Date { year: 2021, month: 1, day: 1 }
 
+fn one_day(at: Size) -> Span { Span { from: at, to: at + 1 } }
+
 test "dates are put in order, and a gap counts as dry" {
   expect read(
     "\u{feff}date,mm\r\n2020-03-01,4\r\n\r\n2020-02-27,1.5\r\n2020-02-28,NA\r\n",
@@ -12,18 +14,19 @@ test "dates are put in order, and a gap counts as dry" {
       first_date: Date { year: 2020, month: 2, day: 27 },
       rain: [150, 0, 0, 400],
       missing_days: 2,
+      gaps: [Span { from: 1, to: 3 }],
     }
 }
 
 test "a blank cell in a bare column keeps the later days in their places" {
   expect read("Rain\n3\n\n7\n\n\n", new_year)
-    == Record { first_date: new_year, rain: [300, 0, 700], missing_days: 1 }
+    == Record { first_date: new_year, rain: [300, 0, 700], missing_days: 1, gaps: [one_day(1)] }
 }
 
 test "a download from NASA POWER is read as it is" {
   text = "-BEGIN HEADER-\nDates (month/day/year): 01/01/2021 through 01/02/2021\n-END HEADER-\nYEAR,DOY,PRECTOTCORR\n2021,1,0.31\n2021,2,-999.0\n"
   expect read(text, rainfall.undated_start)
-    == Record { first_date: new_year, rain: [31, 0], missing_days: 1 }
+    == Record { first_date: new_year, rain: [31, 0], missing_days: 1, gaps: [one_day(1)] }
 }
 
 expect read("", new_year) fails Problem.no_readings
@@ -67,7 +70,7 @@ test "a line that has lost its last column isn't read as rain on another day" {
 test "a first day isn't taken for a heading, whether or not it can be read" {
   expect read("mm\n\",5\"\n7", new_year).rain == [50, 700]
   expect read("mm\n\"\"\n7", new_year)
-    == Record { first_date: new_year, rain: [0, 700], missing_days: 1 }
+    == Record { first_date: new_year, rain: [0, 700], missing_days: 1, gaps: [one_day(0)] }
   for first_day in ["<0.1", "+3", "\u{a0}3", "\"2020-01-01,9"] {
     expect read("mm\n{first_day}\n7", new_year) fails Problem.unreadable(2, :bad_amount)
   }
@@ -102,11 +105,22 @@ fn cell_for(gauge: Gauge) -> Text {
   }
 }
 
+fn Gauge.was_read(self) -> Bool { self is :measured(_) | :trace }
+
 fn record_for(first_date: Date, gauges: [Gauge]) -> Record {
+  var gaps = List<Span>()
+  for at, gauge in gauges {
+    if not gauge.was_read() and (at == 0 or gauges[at - 1].was_read()) {
+      length = gauges[at..].find_where(later => later.was_read()) else gauges.size - at
+      gaps.push(Span { from: at, to: at + length })
+    }
+  }
+
   Record {
     first_date,
     rain: gauges.map(gauge => if gauge is :measured(rain) { rain } else { 0 }),
-    missing_days: gauges.count(gauge => gauge is not :measured(_) | :trace),
+    missing_days: gauges.count(gauge => not gauge.was_read()),
+    gaps,
   }
 }
 

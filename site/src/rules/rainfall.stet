@@ -23,15 +23,37 @@ pub type Believable = Rain where it < 999 * 100
 // takes its droughts for ones that happened.
 pub const undated_start = Date { year: 1, month: 1, day: 1 }
 
-// `missing_days` had no reading. They're in `rain` as dry days.
-pub data Record { first_date: Date, rain: List<Rain>, missing_days: Size = 0 }
-  where 1 <= rain.size <= max_days and first_date.year <= last_first_year
+// `missing_days` had no reading. They're in `rain` as dry days, and `gaps` has the runs of them.
+// A record that was saved by an earlier version has the count alone.
+pub data Record {
+  first_date: Date,
+  rain: List<Rain>,
+  missing_days: Size = 0,
+  gaps: List<Span> = [],
+}
+  where 1 <= rain.size <= max_days
+    and first_date.year <= last_first_year
+    and (gaps.is_empty() or are_runs_of_dry_days(gaps, rain, missing_days))
 
 pub Record is Json
+
+// The runs are in order, have a day between each two, and come to `total` days.
+fn are_runs_of_dry_days(runs: [Span], rain: [Rain], total: Int) -> Bool {
+  runs.sum(run => run.length()) == total
+    and (every i in 1..runs.size { runs[i - 1].to < runs[i].from })
+    and runs.all(run => {
+      run.from < run.to <= rain.size and every at in run.from..run.to { rain[at] == 0 }
+    })
+}
 
 pub data Year { number: Int, span: Span }
 
 pub fn Record.whole(self) -> Span { Span { from: 0, to: @rain.size } }
+
+pub fn Record.is_in_gap(self, at: Int) -> Bool { @gaps.any(gap => gap.has(at)) }
+
+// Some days had no reading, and the record doesn't say which.
+pub fn Record.has_unplaced_days(self) -> Bool { @missing_days > 0 and @gaps.is_empty() }
 
 pub fn Record.date_of(self, at: Int) -> Date {
   claim time.days_between(@first_date, result) == at
@@ -75,4 +97,9 @@ pub fn Record.per_year(self, total: Int) -> Int {
   proved require @has_every_season()
 
   (total * 36_525 + @rain.size * 50) / (@rain.size * 100)
+}
+
+// Saving a record and loading it again moves no gap, and loses none.
+pub proof fn a_saved_record_reads_back(record: Record) {
+  claim json.try_decode<Record>(json.encode(record)) == some(record)
 }

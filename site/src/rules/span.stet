@@ -1,5 +1,9 @@
+import json { Json }
+
 // Some days in a row, by their places in the record. Day `to` is the first that's left out.
 pub data Span { from: Size, to: Size } where from <= to
+
+pub Span is Json
 
 pub fn Span.length(self) -> Size { @to - @from }
 
