@@ -15,6 +15,7 @@
   --drought-pale: light-dark(#f2b73f40, #e9b65326);
   --rain: light-dark(#5b6f86, #93a7bd);
   --holiday: light-dark(#b79bd6, #8468a8);
+  --gap: light-dark(#33302b, #e4e0d8);
   --plastic: light-dark(#272d33, #aab4bd);
 }
 
@@ -97,6 +98,7 @@ main { display: grid; grid-template-columns: minmax(0, 1fr); gap: 1.25rem 2rem }
 .key-spill { --key: var(--spill) }
 .key-empty { --key: var(--empty) }
 .key-holiday { --key: var(--holiday) }
+.key-gap { --key: linear-gradient(to top, var(--gap) 2px, transparent 0), repeating-linear-gradient(135deg, var(--gap) 0 1.5px, transparent 1.5px 4px) }
 .key-pale-water { --key: var(--water-pale) }
 .key-drought { --key: var(--drought-pale) }
 

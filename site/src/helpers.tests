@@ -45,6 +45,34 @@ pub fn open_small_example() -> BrowserTab {
   tab
 }
 
+const round_household =
+  `{"roof_area": 100, "caught_percent": 100, "term_use": 100, "holiday_use": 100}`
+
+// A millimeter brings 100 liters, which is one day's use. The rain begins on 1 January 2001, and
+// is given with spaces between its days.
+pub fn open_round_example(rain: Str) -> BrowserTab {
+  tab = open_with_saved_rain([0])
+  tab.store(:local, "home", round_household)
+  tab.click("Paste real rain")
+  tab.paste("Daily rainfall", rain.replace(" ", "\n"))
+  tab.type(css("input[type=date]"), "2001-01-01")
+  tab.click("Use this rain")
+  tab
+}
+
+// The tank is filled on 1 and 8 January, and the gauge isn't read on the 4th or the 5th.
+pub const rain_with_a_gap = "10 0 0 NA NA 0 0 10 0 0"
+
+// That rain, as it was saved when a record only counted its days with no reading.
+pub fn open_with_unplaced_days() -> BrowserTab {
+  saved = `{"uses_pasted": true, "pasted": {"first_date": "2001-01-01", "rain": [1000, 0, 0, 0, 0, 0, 0, 1000, 0, 0], "missing_days": 2}}`
+  tab = open_blank_tab()
+  tab.store(:local, "rain", saved)
+  tab.store(:local, "home", round_household)
+  tab.visit("/")
+  tab
+}
+
 pub fn text_of(tab: BrowserTab, selector: Str) -> Text { tab.texts(css(selector)).join(" | ") }
 
 pub fn add_size(tab: BrowserTab, liters: Str) {

@@ -38,6 +38,19 @@ header { display: flex; flex-wrap: wrap; align-items: center; justify-content: s
 
 .drought.is-late span { left: auto; right: 0.3rem }
 
+.gap-hatching, .gap-bars { position: absolute; z-index: -1; width: 100%; fill: var(--gap); stroke: var(--gap) }
+.gap-bars { top: calc(var(--rain-height) - 0.4rem + 1px); height: 5px }
+
+.gap-hatching {
+  top: 1.2rem;
+  height: calc(100% - 2.7rem);
+  opacity: 0.55;
+  mask-image: repeating-linear-gradient(135deg, black 0 1.5px, transparent 1.5px 6px);
+}
+
+/* The outline keeps a single day visible when it's far less than a pixel wide. */
+.gap-hatching path, .gap-bars path { stroke-width: 1.2px; vector-effect: non-scaling-stroke }
+
 .axis { position: relative; height: 1.5rem; overflow: hidden; container-type: inline-size }
 
 .axis span {

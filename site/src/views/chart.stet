@@ -26,6 +26,7 @@ pub view Chart() {
       </div>
       <Surface>
         <DroughtBand shown={@shown}/>
+        <GapBands shown={@shown}/>
         <RainPlot shown={@shown} bars={@bars}/>
         for run in results.runs key run.tank.capacity { <TankPlot run={run} shown={@shown}/> }
         <Axis shown={@shown}/>
@@ -44,7 +45,11 @@ view Readout() {
 
   <p class="readout" role="status">
     <strong>{words.date(rain_source.record.date_of(focus.day))}</strong>
-    if weather.rain == 0 {
+    if rain_source.record.is_in_gap(focus.day) {
+      ": no reading, so it's counted as dry."
+    } else if weather.rain == 0 and rain_source.record.has_unplaced_days() {
+      ": dry, or the gauge wasn't read."
+    } else if weather.rain == 0 {
       ": no rain."
     } else {
       ": {F64(weather.rain) / 100.0} mm of rain brings {words.liters(water.collected)}."
@@ -76,6 +81,18 @@ view DroughtBand(shown: Span) {
   }
 }
 
+// Hatching goes behind every lane. Water may hide that, so the rain's lane also has a bar.
+view GapBands(shown: Span) {
+  live path = shapes.bands(rain_source.record.gaps, shown)
+
+  <svg class="gap-hatching" viewBox="0 0 {shown.length()} 1" preserveAspectRatio="none">
+    <path d={@path}/>
+  </svg>
+  <svg class="gap-bars" viewBox="0 0 {shown.length()} 1" preserveAspectRatio="none">
+    <path d={@path}/>
+  </svg>
+}
+
 view Axis(shown: Span) {
   <div class="axis">
     for tick in ticks.ticks(rain_source.record, shown) {
@@ -91,6 +108,9 @@ view Legend() {
     <li class="key-spill">"Spilling"</li>
     <li class="key-empty">"Empty"</li>
     <li class="key-holiday">"School holiday"</li>
+    if not rain_source.record.gaps.is_empty() {
+      <li class="key-gap">"No reading, counted as dry"</li>
+    }
     <li class="how screen-only">"Drag to move. Pinch, double-click or Ctrl+scroll to zoom."</li>
   </ul>
 }

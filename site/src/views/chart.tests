@@ -1,5 +1,8 @@
 import test_tabs { BrowserTab, css, open_tab }
-import ../helpers { add_size, open_three_tanks, paste_days, paste_rain, style_of, text_of }
+import ../helpers {
+  add_size, open_round_example, open_three_tanks, open_with_unplaced_days, rain_with_a_gap,
+  paste_days, paste_rain, style_of, text_of,
+}
 
 with test_tabs
 
@@ -95,4 +98,62 @@ test "rain that's too light to bring a liter is still rain" {
   paste_rain(tab, "2021-02-01,0.01")
   expect text_of(tab, ".readout")
     == "1 Feb 2021: 0.01 mm of rain brings 0 L. The family needs 80 L."
+}
+
+// Reads off each of the record's days in turn.
+fn weather_by_day(tab: BrowserTab, count: Int) -> List<Text> {
+  for _ in 0..count { tab.press_in(css(".plots"), "left") }
+  List.filled_by(count, _ => {
+    (weather, _) = text_of(tab, ".readout").cut_text(" The family")
+    said = Text(weather)
+    tab.press_in(css(".plots"), "right")
+    said
+  })
+}
+
+test "days with no reading are marked and read off as that, also after a reload" {
+  tab = open_round_example(rain_with_a_gap)
+  if each(false, true) { tab.reload() }
+  for layer in [".gap-hatching", ".gap-bars"] { expect path(tab, "{layer} path") == "M3 0h2v1h-2Z" }
+  expect text_of(tab, ".key-gap") == "No reading, counted as dry"
+  expect weather_by_day(tab, 10)[2..6] == [
+    "3 Jan 2001: no rain.",
+    "4 Jan 2001: no reading, so it's counted as dry.",
+    "5 Jan 2001: no reading, so it's counted as dry.",
+    "6 Jan 2001: no rain.",
+  ]
+}
+
+// The week is 6 to 12 April, and only the 10th has a reading.
+test "a zoomed chart marks the days in view that have no reading" {
+  tab = open_three_tanks()
+  tab.click("Week")
+  for layer in [".gap-hatching", ".gap-bars"] {
+    expect path(tab, "{layer} path") == "M0 0h4v1h-4ZM5 0h2v1h-2Z"
+    expect tab.attribute(css(layer), "viewBox") == "0 0 7 1"
+  }
+}
+
+test "one day with no reading is marked among thirty years, and in print" {
+  tab = open_round_example("{"2 ".repeat(5004)}NA{" 2".repeat(5952)}")
+  tab.set_printing(true)
+  for layer in [".gap-hatching", ".gap-bars"] {
+    expect path(tab, "{layer} path") == "M5004 0h1v1h-1Z"
+    expect tab.is_visible(css(layer)) and tab.bounding_box(css(layer)).height >= 5.0
+  }
+
+  expect tab.is_visible(css(".key-gap"))
+}
+
+test "a record with every reading has no marks, and no key for them" {
+  tab = open_round_example("0 0 10 0 0")
+  expect path(tab, ".gap-bars path") == "" and tab.count(css(".key-gap")) == 0
+}
+
+test "where it isn't known which days had no reading, none is marked or said to have had no rain" {
+  tab = open_with_unplaced_days()
+  expect path(tab, ".gap-bars path") == ""
+  days = weather_by_day(tab, 10)
+  expect days[0] == "1 Jan 2001: 10 mm of rain brings 1,000 L."
+  expect days[3] == "4 Jan 2001: dry, or the gauge wasn't read."
 }

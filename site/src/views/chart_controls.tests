@@ -32,7 +32,8 @@ test "the readout gives the day that the keys have reached, and the view slides 
   tab.click("Week")
   for _ in 0..4 { tab.press_in(plots, "left") }
   expect shown(tab) == "5 Apr 2021 to 11 Apr 2021"
-  expect text_of(tab, ".readout") == "5 Apr 2021: no rain. The family needs 200 L, in the holidays."
+  expect text_of(tab, ".readout")
+    == "5 Apr 2021: no reading, so it's counted as dry. The family needs 200 L, in the holidays."
   expect text_of(tab, ".level-now") == "50 L left | 799 L left | 800 L left"
   tab.press_in(plots, "right")
   expect text_of(tab, ".level-now") == "150 L short | 599 L left | 600 L left"
