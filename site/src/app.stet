@@ -7,6 +7,7 @@ import ./views/answer { Answer }
 import ./views/chart { Chart }
 import ./views/drought_story { DroughtStory }
 import ./views/dry_spells { DrySpells }
+import ./views/gap_list { GapList }
 import ./views/holidays_form { HolidaysForm }
 import ./views/home_form { RoofForm, UseForm }
 import ./views/method { Method }
@@ -34,6 +35,7 @@ view Page() {
           <DroughtStory/>
           <RoofOrTank/>
         </div>
+        <GapList/>
         <DrySpells/>
         <Accounts/>
         <Method/>

@@ -53,6 +53,11 @@ view Caveats() {
       <li>"The record is under ten years long, so it may have missed the bad droughts."</li>
     }
     if rain_source.record.missing_days > 0 { <li>{words.missing(rain_source.record)}</li> }
+    if rain_source.record.has_unplaced_days() {
+      <li>
+        "This page can't tell which days those are, since an earlier version saved the record. Paste it again."
+      </li>
+    }
     if rain_source.record.rain.any(rain => Believable.of(rain) is none) {
       <li>"The record has a day of 999 mm or more, which can't be rain. Paste it again."</li>
     }

@@ -1,5 +1,8 @@
 import test_tabs { css, open_tab }
-import ../helpers { open_small_example, open_with_saved_rain, paste_days, paste_rain, text_of }
+import ../helpers {
+  open_round_example, open_small_example, open_with_saved_rain, open_with_unplaced_days, paste_days,
+  paste_rain, rain_with_a_gap, text_of,
+}
 
 with test_tabs
 
@@ -102,4 +105,21 @@ test "a few wet weeks aren't scaled up to an average year" {
   paste_rain(tab, "2021-04-05,60\n2021-04-24,40")
   expect text_of(tab, "#roof-yield").ends_with("collects 6,800 L in the record's 20 days.")
   expect text_of(tab, "#yearly-use").ends_with("needs 2,400 L in the record's 20 days.")
+}
+
+test "a record that was saved without its gaps keeps its figures, and is asked for again" {
+  request = "This page can't tell which days those are, since an earlier version saved the record. Paste it again."
+  figures = ".answer h2, .lead, #sizes tbody, #accounts tbody"
+  tab = open_with_unplaced_days()
+  expect text_of(tab, ".answer h2 em") == "700 liters"
+  expect text_of(tab, ".caveats").contains("no reading for 2 days.") and tab.is_visible(request)
+  before = text_of(tab, figures)
+  tab.close()
+
+  pasted_again = open_round_example(rain_with_a_gap)
+  expect text_of(pasted_again, figures) == before and not pasted_again.is_visible(request)
+}
+
+test "a record that was saved with every reading isn't asked for again" {
+  expect not text_of(open_with_saved_rain([0, 500]), ".caveats").contains("Paste it again")
 }

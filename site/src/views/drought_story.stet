@@ -3,6 +3,7 @@ import ../focus
 import ../plan
 import ../rain_source
 import ../results
+import ../rules/gaps
 import ../rules/shapes
 import ../rules/sizes
 import ../rules/span { Span }
@@ -13,6 +14,7 @@ pub view DroughtStory() {
   live drought = results.findings.drought
   live record = rain_source.record
   live rain = @record.millimeters_in(Span { from: @drought.span.from + 1, to: @drought.span.to })
+  live missing = gaps.missing_days_in(@record, @drought.span)
 
   <section class="sheet" id="drought">
     <h2>"The drought that sets the size"</h2>
@@ -24,6 +26,11 @@ pub view DroughtStory() {
         "From then to {words.date(@record.date_of(@drought.span.to - 1))}, {@rain.to_fixed(0)} mm of rain falls, and it never catches up with what the family uses. No other stretch falls further behind."
       }
     </p>
+    if @missing > 0 {
+      <p class="alert warning">
+        "This drought has {words.days(@missing)} with no reading. It's assumed that no rain fell then."
+      </p>
+    }
     <Gap/>
     <dl>
       <div class="needed">

@@ -1,5 +1,7 @@
 import test_tabs { css, open_tab, wait }
-import ../helpers { add_size, open_small_example, paste_rain, style_of, text_of }
+import ../helpers {
+  add_size, open_round_example, open_small_example, paste_rain, rain_with_a_gap, style_of, text_of,
+}
 
 with test_tabs
 
@@ -59,4 +61,27 @@ test "the size named is offered only while the chart has room for it" {
   expect tab.is_visible("Try a tank of 1,750 L")
   add_size(tab, "200")
   expect not tab.is_visible("Try a tank of 1,750 L")
+}
+
+test "the drought says how many of its days have no reading, also after a reload" {
+  tab = open_round_example(rain_with_a_gap)
+  if each(false, true) { tab.reload() }
+  expect text_of(tab, ".story").contains("1 Jan 2001. From then to 7 Jan 2001")
+  expect text_of(tab, "#drought .warning")
+    == "This drought has 2 days with no reading. It's assumed that no rain fell then."
+}
+
+test "a drought counts its own first and last days, and no others" {
+  tab = open_round_example("NA 0 NA 10 NA 10")
+  expect text_of(tab, "#drought .warning").starts_with("This drought has 2 days with no reading.")
+  paste_rain(tab, "10\nNA\n10")
+  expect text_of(tab, "#drought .warning").starts_with("This drought has 1 day with no reading.")
+}
+
+test "a drought that has all its readings says nothing of a gap elsewhere" {
+  tab = open_round_example("10 0 0 0 0 10 NA 10")
+  expect text_of(tab, ".story").contains("1 Jan 2001. From then to 5 Jan 2001")
+  expect not text_of(tab, "#drought").contains("reading")
+  expect text_of(tab, "#gaps li") == "7 Jan 2001, 1 day"
+  expect tab.attribute(css(".gap-bars path"), "d") == "M6 0h1v1h-1Z"
 }
