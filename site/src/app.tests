@@ -177,7 +177,9 @@ test "the family's printed copy has the answer, its warnings and the entries, an
   tab = open_small_example()
   tab.resize(720, 1000)
   tab.set_printing(true)
-  for part in [".answer h2", ".caveats", ".plots", "#household", "#sizes", "#gaps ol", ".calendar"] {
+  for part in [
+    ".answer h2", ".caveats", ".plots", "#household", "#sizes", "#gaps ol", ".calendar",
+  ] {
     expect tab.is_visible(css(part))
   }
 

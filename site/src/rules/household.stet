@@ -86,7 +86,7 @@ pub proof fn less_rain_is_never_better(
   more_water_is_never_worse(chosen, days_under(roof, recorded), days_under(roof, real))
 }
 
-proof fn more_water_is_never_worse(chosen: Tank, less: [Day], more: [Day]) {
+pub proof fn more_water_is_never_worse(chosen: Tank, less: [Day], more: [Day]) {
   require less.size == more.size
   require every at, day in less {
     day.collected <= more[at].collected and day.wanted == more[at].wanted

@@ -39,6 +39,12 @@ pub Record is Json
 
 // The runs are in order, have a day between each two, and come to `total` days.
 fn are_runs_of_dry_days(runs: [Span], rain: [Rain], total: Int) -> Bool {
+  claim if result {
+    every run in runs {
+      run.to <= rain.size and every at in run.from..run.to { rain[at] == 0 }
+    }
+  }
+
   runs.sum(run => run.length()) == total
     and (every i in 1..runs.size { runs[i - 1].to < runs[i].from })
     and runs.all(run => {

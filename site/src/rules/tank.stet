@@ -2,8 +2,10 @@
 
 pub const max_capacity = 1_000_000
 
-// The most is far above a record day's rain on the largest roof that the page accepts.
-pub type Liters = Int where 0 <= it <= 100_000_000
+// This is far above a record day's rain on the largest roof that the page accepts.
+pub const max_liters = 100_000_000
+
+pub type Liters = Int where 0 <= it <= max_liters
 
 pub type Capacity = Int where 1 <= it <= max_capacity
 

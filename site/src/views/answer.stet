@@ -1,8 +1,10 @@
 // The size that's needed, in a sentence, and whatever a family should know before trusting it.
+import ../plan
 import ../rain_source
 import ../results
+import ../rules/gaps
 import ../rules/rainfall { Believable }
-import ../rules/tank
+import ../rules/tank { Capacity, Tank }
 import ../rules/words
 
 // A record that's shorter than this has quite likely missed the area's bad droughts.
@@ -38,8 +40,22 @@ pub view Answer() {
         }
       </p>
     }
+    if @found.least_size is some(size) { <ShownNeed size={size}/> }
     <Caveats/>
   </section>
+}
+
+view ShownNeed(size: Capacity) {
+  live named = Tank { capacity: size, start: plan.start }
+  live smaller = gaps.smaller_size(rain_source.record, results.days, @named)
+
+  if @smaller is some(least) {
+    <p class="shown-need">
+      "The readings only show a need for "
+      <strong>{words.counted(least, "liter", "liters")}</strong>
+      ". The rest of the {size.with_commas()} rests on days with no reading, which are counted as dry."
+    </p>
+  }
 }
 
 view Caveats() {

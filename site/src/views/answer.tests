@@ -1,7 +1,7 @@
 import test_tabs { css, open_tab }
 import ../helpers {
-  open_round_example, open_small_example, open_with_saved_rain, open_with_unplaced_days, paste_days,
-  paste_rain, rain_with_a_gap, text_of,
+  add_size, open_round_example, open_small_example, open_with_saved_rain, open_with_unplaced_days,
+  paste_days, paste_rain, rain_with_a_gap, rows_of, text_of,
 }
 
 with test_tabs
@@ -122,4 +122,40 @@ test "a record that was saved without its gaps keeps its figures, and is asked f
 
 test "a record that was saved with every reading isn't asked for again" {
   expect not text_of(open_with_saved_rain([0, 500]), ".caveats").contains("Paste it again")
+}
+
+test "the answer says how much of the size the readings show a need for, also after a reload" {
+  tab = open_round_example(rain_with_a_gap)
+  tab.type("Starting water", each("full", "empty"))
+  if each(false, true) { tab.reload() }
+  expect text_of(tab, ".answer h2 em") == "700 liters"
+  expect text_of(tab, ".shown-need")
+    == "The readings only show a need for 300 liters. The rest of the 700 rests on days with no reading, which are counted as dry."
+}
+
+// The smaller figure comes from 7 to 11 January.
+test "the smaller figure may come from another drought" {
+  tab = open_round_example("10 0 NA 0 0 0 10 0 0 0 0 10")
+  expect text_of(tab, ".answer h2 em") == "600 liters"
+  expect text_of(tab, ".shown-need strong") == "500 liters"
+}
+
+test "there's no smaller figure if the gap doesn't set the size" {
+  tab = open_round_example("10 0 0 0 0 10 NA 10")
+  expect text_of(tab, ".answer h2 em") == "500 liters" and tab.count(css(".shown-need")) == 0
+}
+
+test "a roof that can't keep up gets the smaller figure, but only where a size is named" {
+  tab = open_round_example("0 NA 0 0")
+  expect text_of(tab, ".lead").contains("A tank of 400 L would last")
+  expect text_of(tab, ".shown-need strong") == "300 liters"
+  tab.type("Starting water", "empty")
+  expect tab.count(css(".shown-need")) == 0
+}
+
+test "a tank of the smaller figure isn't called sufficient" {
+  tab = open_round_example(rain_with_a_gap)
+  add_size(tab, "300")
+  expect text_of(tab, ".tank-label[aria-pressed=true] .outcome") == "4 empty days"
+  expect rows_of(tab, "#sizes")[0].starts_with("300 L | 4 |")
 }
