@@ -40,7 +40,10 @@ pub view Answer() {
         }
       </p>
     }
-    if @found.least_size is some(size) { <ShownNeed size={size}/> }
+    if @found.least_size is some(size) {
+      <ShownNeed size={size}/>
+      if plan.start == :full { <FullStart size={size}/> }
+    }
     <Caveats/>
   </section>
 }
@@ -56,6 +59,14 @@ view ShownNeed(size: Capacity) {
       ". The rest of the {size.with_commas()} rests on days with no reading, which are counted as dry."
     </p>
   }
+}
+
+view FullStart(size: Capacity) {
+  live count = tank.simulate(results.days, Tank { capacity: size, start: :empty }).empty_days
+
+  <p class="full-start">
+    "The tank of {words.liters(size)} starts full. If it started empty, as a new one does, it would have {if @count == 0 { "no empty days" } else { words.empty_days(@count) }}."
+  </p>
 }
 
 view Caveats() {

@@ -159,3 +159,30 @@ test "a tank of the smaller figure isn't called sufficient" {
   expect text_of(tab, ".tank-label[aria-pressed=true] .outcome") == "4 empty days"
   expect rows_of(tab, "#sizes")[0].starts_with("300 L | 4 |")
 }
+
+test "a size for a full start says what an empty start would cost" {
+  expect text_of(open_tab("/"), ".full-start")
+    == "The tank of 20,825 L starts full. If it started empty, as a new one does, it would have 22 empty days."
+}
+
+test "the cost of an empty start is given with nothing about missing days, if there are none" {
+  tab = open_round_example("0 0 10 0 0")
+  expect text_of(tab, ".answer h2 em") == "300 liters"
+  expect text_of(tab, ".full-start").ends_with("it would have 2 empty days.")
+  expect not text_of(tab, "main").contains("reading")
+}
+
+test "a full start is owned up to even if an empty one would cost nothing" {
+  tab = open_round_example(rain_with_a_gap)
+  if each(false, true) { tab.reload() }
+  expect text_of(tab, ".full-start")
+    == "The tank of 700 L starts full. If it started empty, as a new one does, it would have no empty days."
+  tab.type("Starting water", "empty")
+  expect text_of(tab, ".answer h2 em") == "700 liters" and tab.count(css(".full-start")) == 0
+}
+
+test "a tank that lives off its first filling says what an empty start would cost too" {
+  tab = open_round_example("0 1")
+  expect text_of(tab, ".lead").contains("A tank of 100 L would last")
+  expect text_of(tab, ".full-start").ends_with("it would have 1 empty day.")
+}
