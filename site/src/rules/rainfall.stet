@@ -74,6 +74,19 @@ pub fn Record.millimeters_in(self, span: Span) -> F64 {
   F64(@rain[span.from..span.to].sum()) / 100.0
 }
 
+// Of two days that are as wet, this gives the earlier.
+pub fn Record.wettest_day(self) -> Size? {
+  claim (result is none) == every rain in @rain { rain == 0 }
+  claim if result is some(wettest) {
+    wettest < @rain.size and every at, rain in @rain {
+      if at < wettest { rain < @rain[wettest] } else { rain <= @rain[wettest] }
+    }
+  }
+
+  most = try @rain.max()
+  if most == 0 { none } else { @rain.find(most) }
+}
+
 // The calendar years that the record touches. The first and the last may be only parts of years.
 pub fn Record.years(self) -> List<Year> {
   // Each day of the record is in the year of its date, and in no other.

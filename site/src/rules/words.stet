@@ -1,11 +1,13 @@
 // How figures and dates are written and read.
 import time { Date }
-import ./rainfall { Record }
+import ./rainfall { Rain, Record }
 import ./span { Span }
 
 const jerrycan_liters = 20
 
 pub fn liters(amount: Int) -> Text { "{amount.with_commas()} L" }
+
+pub fn millimeters(rain: Rain) -> Text { "{F64(rain) / 100.0} mm" }
 
 pub fn counted(count: Int, one: Str, many: Str) -> Text {
   "{count.with_commas()} {if count == 1 { one } else { many }}"

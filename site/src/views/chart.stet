@@ -52,7 +52,7 @@ view Readout() {
     } else if weather.rain == 0 {
       ": no rain."
     } else {
-      ": {F64(weather.rain) / 100.0} mm of rain brings {words.liters(water.collected)}."
+      ": {words.millimeters(weather.rain)} of rain brings {words.liters(water.collected)}."
     }
     " The family needs {words.liters(water.wanted)}{if weather.is_holiday { ", in the holidays" } else { "" }}."
   </p>

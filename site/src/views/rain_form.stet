@@ -156,6 +156,11 @@ view PreviewNote(preview: Preview) {
     :unreadable(explanation) => <p class="alert danger">{explanation}</p>
     :readable(record, left_out) => {
       <p class="alert success">"{words.days(record.rain.size)}: {summary_of(record)}"</p>
+      if record.wettest_day() is some(at) {
+        <p class="alert wettest">
+          "The wettest day is {words.date(record.date_of(at))}, with {words.millimeters(record.rain[at])}. If that's a station's code for a missing day, write NA in its place."
+        </p>
+      }
       if record.missing_days > 0 {
         <p class="alert warning">{words.missing(record)}</p>
       }

@@ -11,6 +11,7 @@ test "a paste is described before it's used" {
   tab.type("Daily rainfall", "date,mm\n01/02/2020,4\n04/02/2020,2.5")
   expect tab.texts(css("#paste-preview p")) == [
     "4 days: 1 Feb 2020 to 4 Feb 2020, with 6.5 mm in all.",
+    "The wettest day is 1 Feb 2020, with 4 mm. If that's a station's code for a missing day, write NA in its place.",
     "The record has no reading for 2 days. It's assumed that no rain fell then.",
   ]
 }
@@ -55,7 +56,10 @@ test "a dropped file is read, unless it isn't text" {
   expect text_of(tab, "#paste-preview p").starts_with("That file isn't a text file")
   tab.drop_files("Daily rainfall", ["rain.csv"])
   wait(1s)
-  expect text_of(tab, "#paste-preview p") == "1 day: 1 Jan 2020, with 7.0 mm in all."
+  expect tab.texts(css("#paste-preview p")) == [
+    "1 day: 1 Jan 2020, with 7.0 mm in all.",
+    "The wettest day is 1 Jan 2020, with 7 mm. If that's a station's code for a missing day, write NA in its place.",
+  ]
 }
 
 test "a pasted record outlasts a reload, and a look at made-up rain" {
@@ -120,6 +124,7 @@ test "days that are left off either end of a bare column are owned up to" {
   tab.paste("Daily rainfall", "mm\nNIL\n\n3\n4\n\n\n")
   expect tab.texts(css("#paste-preview p")) == [
     "2 days: 1 Jan, year 1 to 2 Jan, year 1, with 7.0 mm in all.",
+    "The wettest day is 2 Jan, year 1, with 4 mm. If that's a station's code for a missing day, write NA in its place.",
     "This leaves out 3 lines at the top. If a day is left out, write 0 or NA for it, or all the rain will land too early.",
     "This leaves out 2 blank lines at the end. If the days go on, write 0 or NA on the last.",
   ]
@@ -141,7 +146,8 @@ test "each line of a bare column is a day, or is said to be left out" (above: Ce
   is_refused = above.any(cell => cell >= 8) or above[first_day..].any(cell => cell >= 4)
   expect tab.is_disabled("Use this rain") == is_refused
   if not is_refused {
-    notes = tab.texts(css("#paste-preview p")).filter(note => not note.contains("no reading for"))
+    notes = tab.texts(css("#paste-preview p:not(.wettest)"))
+      .filter(note => not note.contains("no reading for"))
     expect notes.sum(first_number_in) == lines.size
   }
 }
@@ -218,4 +224,31 @@ test "a year of monthly totals is refused, and daily rain is asked for" {
   expect text_of(tab, "#paste-preview p")
     == "These look like monthly totals. Daily rain is needed, with one day on each line."
   expect tab.is_disabled("Use this rain")
+}
+
+test "the preview names the wettest day, and the earliest of equals" {
+  tab = open_with_saved_rain([0])
+  tab.click("Paste real rain")
+  tab.paste("Daily rainfall", "1995-01-01,3\n1995-01-02,99.9\n1995-01-03,99.9")
+  expect text_of(tab, ".wettest").starts_with("The wettest day is 2 Jan 1995, with 99.9 mm.")
+  expect not tab.is_disabled("Use this rain")
+}
+
+test "the preview names a wettest day only if some rain fell" {
+  tab = open_with_saved_rain([0])
+  tab.click("Paste real rain")
+  tab.type("Daily rainfall", "0\nTr\n999.9")
+  expect not tab.is_disabled("Use this rain") and tab.count(css(".wettest")) == 0
+  tab.type("Daily rainfall", "0\n0.01\n999.9")
+  expect text_of(tab, ".wettest").starts_with("The wettest day is 2 Jan, year 1, with 0.01 mm.")
+}
+
+test "a sheet with decimal commas and empty rows is used, and its missing day is listed" {
+  tab = open_with_saved_rain([0])
+  tab.click("Paste real rain")
+  tab.paste("Daily rainfall", "1995-01-01;3,5\n1995-01-02;-99,9\n1995-01-03;2\n;\n;")
+  expect text_of(tab, "#paste-preview .success")
+    == "3 days: 1 Jan 1995 to 3 Jan 1995, with 5.5 mm in all."
+  tab.click("Use this rain")
+  expect text_of(tab, "#gaps li") == "2 Jan 1995, 1 day"
 }
