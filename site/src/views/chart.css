@@ -74,6 +74,7 @@ header { display: flex; flex-wrap: wrap; align-items: center; justify-content: s
   .lanes { grid-template-columns: minmax(0, 1fr) }
   .labels, .lanes > :global(.plots) { grid-area: 1 / 1 }
   .labels { z-index: 1; pointer-events: none }
+  .gap-hatching { opacity: 0.3 }
   .scope { order: 1 }
   .readout { min-height: 3.2em }
   .legend .how { margin-inline-start: 0 }
