@@ -126,6 +126,19 @@ test "a hundred years of rain is read, saved and answered" {
   expect text_of(tab, "#drought dd") == "2,922,000 L | 2,483,632 L | 438,368 L"
 }
 
+// Each wet day brings 204 liters, and has to last through the day after it.
+test "a hundred years with every other day unread is read, saved and answered" {
+  set_time_limit(120s)
+  tab = open_tab("/")
+  tab.type("In school holidays", "80")
+  tab.click("Paste real rain")
+  tab.paste("Daily rainfall", "3{"\nNA\n3".repeat(18_262)}")
+  tab.click("Use this rain")
+  tab.reload()
+  expect text_of(tab, ".answer h2 em, .shown-need strong") == "160 liters | 80 liters"
+  expect text_of(tab, "#gaps .more") == "And 18,257 more runs."
+}
+
 test "Undo is withdrawn once another tab has entered something" {
   first = open_small_example()
   first.click("Start over")

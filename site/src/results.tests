@@ -6,7 +6,7 @@ with test_tabs
 
 // Everything is small, so that tanks often just fill or just last, and every figure is under 1,000.
 type Small = Int where 1 <= it <= 30
-type Shower = dry | wet(millimeters: Small)
+type Shower = dry | unread | wet(millimeters: Small)
 
 // The rain begins on 22 December 2020, so the new year is its day 10, counting from 0.
 data Household {
@@ -31,6 +31,13 @@ fn Household.millimeters(self, at: Int) -> Int {
   if @showers[at - 1] is :wet(millimeters) { millimeters } else { 0 }
 }
 
+fn Household.is_unread(self, at: Int) -> Bool { at > 0 and @showers[at - 1] == :unread }
+
+// The first day and the length of each run of days with no reading.
+fn Household.gaps(self) -> List<(Int, Int)> {
+  runs_in(List.filled_by(day_count, at => @is_unread(at)))
+}
+
 // The roof catches half of the rain.
 fn Household.collected(self, at: Int, area: Int) -> Int { @millimeters(at) * area / 2 }
 
@@ -49,10 +56,11 @@ data History {
   level: Int,
 }
 
-fn Household.history(self, size: Int, area: Int) -> History {
+fn Household.history(self, size: Int, area: Int, do_gaps_fill: Bool = false) -> History {
   starting = if @starts_full { size } else { 0 }
   var found = History { short: [], starting, collected: 0, used: 0, spilled: 0, level: starting }
   for at in 0..day_count {
+    if do_gaps_fill and @is_unread(at) { found.level = size }
     for _ in 0..@collected(at, area) {
       found.collected += 1
       if found.level < size { found.level += 1 } else { found.spilled += 1 }
@@ -75,11 +83,13 @@ fn Household.history(self, size: Int, area: Int) -> History {
 fn History.empty_days(self) -> Int { @short.count(liters => liters > 0) }
 
 // The first day and the length of each dry spell.
-fn History.spells(self) -> List<(Int, Int)> {
+fn History.spells(self) -> List<(Int, Int)> { runs_in(@short.map(liters => liters > 0)) }
+
+fn runs_in(marks: [Bool]) -> List<(Int, Int)> {
   var found = List<(Int, Int)>()
-  for at, liters in @short {
-    if liters > 0 and (at == 0 or @short[at - 1] == 0) {
-      found.push((at, @short[at..].find(0) else day_count - at))
+  for at, is_marked in marks {
+    if is_marked and (at == 0 or not marks[at - 1]) {
+      found.push((at, marks[at..].find(false) else day_count - at))
     }
   }
 
@@ -89,8 +99,12 @@ fn History.spells(self) -> List<(Int, Int)> {
 fn open_with(home: Household) -> BrowserTab {
   rain = List.filled_by(day_count, at => "{home.millimeters(at) * 100}").join(",")
   sizes = home.sizes()
+  gaps = home.gaps().map(((from, days)) => "\{\"from\": {from}, \"to\": {from + days}}").join(",")
   saved_rain = """
-    \{"uses_pasted": true, "pasted": \{"first_date": "2020-12-22", "rain": [{rain}]}}
+    \{"uses_pasted": true, "pasted": \{
+      "first_date": "2020-12-22", "rain": [{rain}],
+      "missing_days": {home.showers.count(shower => shower == :unread)}, "gaps": [{gaps}]
+    }}
     """
   saved_home = """
     \{
@@ -149,6 +163,11 @@ fn expect_the_answer(tab: BrowserTab, home: Household) {
   expect text_of(tab, ".stored dd") == "{storage} L"
   expect text_of(tab, ".needed dt") == "Needed in {(to - from).with_noun("day", "days")}"
   expect text_of(tab, ".story").starts_with("Say the tank is brim full on {date(from)}.")
+  unread = home.showers[max(from - 1, 0)..to - 1].count(shower => shower == :unread)
+  expect tab.count(css("#drought .warning")) == min(unread, 1)
+  if unread > 0 {
+    expect text_of(tab, "#drought .warning").contains("has {unread} day")
+  }
 
   // Twenty days can't take more than 600 liters.
   var least = 1
@@ -166,6 +185,42 @@ fn expect_the_answer(tab: BrowserTab, home: Household) {
   } else {
     expect headline == "It takes {least} liters to get through all 20 days."
   }
+
+  expect_what_the_size_rests_on(tab, home, if least <= 600 { least } else { none })
+}
+
+fn expect_what_the_size_rests_on(tab: BrowserTab, home: Household, named: Int?) {
+  (shown_need, full_start) = (text_of(tab, ".shown-need strong"), text_of(tab, ".full-start"))
+  size = named else {
+    expect shown_need == "" and full_start == ""
+    return
+  }
+
+  var least = 1
+  while home.history(least, home.area, do_gaps_fill: true).empty_days() > 0 { least += 1 }
+  expect shown_need == if least < size { least.with_noun("liter", "liters") } else { "" }
+  if home.starts_full {
+    count = Household { ..home, starts_full: false }.history(size, home.area).empty_days()
+    expect full_start.ends_with(
+      "have {if count == 0 { "no empty days" } else { empty_days(count) }}."
+    )
+  } else {
+    expect full_start == ""
+  }
+}
+
+fn expect_the_gaps(tab: BrowserTab, home: Household) {
+  listed = home.gaps().sorted_by(gap => -gap.1).map(((from, days)) => {
+    if days == 1 {
+      "{date(from)}, 1 day"
+    } else {
+      "{date(from)} to {date(from + days - 1)}, {days} days"
+    }
+  })
+
+  expect tab.texts(css("#gaps li")) == listed[..min(listed.size, 5)]
+  expect tab.attribute(css(".gap-bars path"), "d")
+    == home.gaps().map(((from, days)) => "M{from} 0h{days}v1h-{days}Z").join("")
 }
 
 fn expect_each_size(tab: BrowserTab, home: Household) {
@@ -229,6 +284,7 @@ test "the page agrees with tanks that are filled and drawn a liter at a time" (h
   set_time_limit(120s)
   tab = open_with(home)
   expect_the_answer(tab, home)
+  expect_the_gaps(tab, home)
   expect_each_size(tab, home)
   expect_the_chosen_size(tab, home)
 }
