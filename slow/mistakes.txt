@@ -38,6 +38,14 @@ views/answer.stet views/answer.tests views/rain_form.tests
   storage() > tank.max_capacity  =>  storage() >= tank.max_capacity
   if rain_source.is_made_up {  =>  if not rain_source.has_pasted {
   words.days(@found.drought.span.length())  =>  words.days(@found.drought.span.to)
+  if rain_source.record.has_unplaced_days() {  =>  if rain_source.record.missing_days > 0 {
+  if plan.start == :full {  =>  if @found.needs_first_filling {
+  size, start: :empty }  =>  size, start: plan.start }
+  if @count == 0 {  =>  if @count <= 1 {
+
+views/answer.stet results.tests
+  words.counted(least,  =>  words.counted(size - least,
+  Tank { capacity: size, start: plan.start }  =>  Tank { capacity: plan.sizes.chosen, start: plan.start }
 
 views/accounts.stet
   account_for(run, focus.shown)  =>  account_for(run, rain_source.record.whole())
@@ -53,6 +61,10 @@ views/chart.stet views/chart.tests views/chart_controls.tests
   if weather.rain == 0 {  =>  if water.collected == 0 {
   at={focus.day}  =>  at={@shown.to - 1}
   100.0 / F64(shown.length())  =>  100.0 / F64(shown.to)
+  record.gaps, shown)  =>  record.gaps, rain_source.record.whole())
+  is_in_gap(focus.day)  =>  is_in_gap(focus.day + 1)
+  weather.rain == 0 and rain_source  =>  rain_source
+  class="gap-hatching" viewBox="0 0 {shown.length()} 1"  =>  class="gap-hatching" viewBox="0 0 {shown.to} 1"
 
 views/chart_controls.stet
   "Season"   | 120  =>  "Season"   | 12
@@ -68,6 +80,8 @@ views/drought_story.stet
   {@drought.storage() * 100 /  =>  {@drought.collected * 100 /
   plan.sizes.all.size < sizes.max_count  =>  plan.sizes.all.size <= sizes.max_count
   on.click={try_size(size)}  =>  on.click={try_size(min(size + 1, tank.max_capacity))}
+  missing_days_in(@record, @drought.span)  =>  missing_days_in(@record, @record.whole())
+  if @missing > 0 {  =>  if @missing > 1 {
 
 views/dry_spells.stet views/dry_spells.tests results.tests
   shapes.low_water(run, @days)  =>  shapes.high_water(run, @days)
@@ -79,6 +93,11 @@ views/dry_spells.stet views/dry_spells.tests results.tests
   millimeters_in(@days)  =>  millimeters_in(Span { from: 0, to: @days.to })
   shortfall(run, spell)  =>  shortfall(run, Span { from: 0, to: spell.to })
   words.empty_days(@empty_days)  =>  words.empty_days(run.empty_days)
+
+views/gap_list.stet
+  gaps.longest_first(rain_source.record)  =>  gaps.longest_first(rain_source.record).reversed()
+  if @runs.size > @listed {  =>  if @runs.size >= most_listed {
+  counted(@runs.size - @listed,  =>  counted(@runs.size,
 
 views/holidays_form.stet
   Holiday { ..holiday, last: value }  =>  Holiday { first: value, last: value }
@@ -108,6 +127,7 @@ views/rain_form.stet
   left_out.above > 0  =>  left_out.above > 1
   counted(left_out.below,  =>  counted(left_out.above,
   record.missing_days > 0  =>  record.missing_days > 1
+  record.date_of(at)  =>  record.date_of(0)
 
 views/roof_or_tank.stet views/roof_or_tank.tests results.tests
   start: plan.start }  =>  start: :full }
