@@ -137,5 +137,4 @@ proof fn more_water_needs_no_more_room(less: [Day], more: [Day], named: Tank) {
 
   verdict.the_size_is_exact(less, named)
   household.more_water_is_never_worse(named, less, more)
-  verdict.the_size_is_exact(more, named)
 }

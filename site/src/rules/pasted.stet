@@ -346,17 +346,13 @@ fn share_a_month(entries: [Entry]) -> Bool {
 
   var months = Set<(Int, Int)>()
   for at, entry in entries {
-    // `months` has the months so far, and none of them has come twice.
+    // `months` has the months so far, and nothing else.
     invariant every done in entries[..at] {
       if done.date is some(day) { months.has((day.year, day.month)) }
     }
 
     invariant every month in months {
       any done in entries[..at] { done.date is some(day) and month == (day.year, day.month) }
-    }
-
-    invariant every later in 0..at {
-      every earlier in 0..later { not is_one_month(entries[earlier].date, entries[later].date) }
     }
 
     date = entry.date else continue
