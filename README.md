@@ -17,7 +17,8 @@ what's entered in the browser. It's written in Stet, whose pages are experimenta
 3. Compare up to six sizes. Drag the chart to move, and pinch, double-click or use its buttons to
    zoom from decades to a week. Point at a day, or use the arrow keys, to see each tank on that day.
 4. Below the chart are what each size buys, the drought that sets the size, whether more roof would
-   help more than more tank, every dry spell, and the water account. Print gives the family a copy.
+   help more than more tank, any days with no reading, every dry spell, and the water account. Print
+   gives the family a copy.
 
 ## The rules that it keeps
 
@@ -60,12 +61,21 @@ value that's handed to a view.
   never fails (advice.stet). The larger tank is the next size listed, or else double, up to
   1,000,000 liters (sizes.stet).
 - **In a paste that's accepted, each line's rain lands on its own date, and there's no other rain.**
-  The other days are counted as missing. The only lines passed over are blank ones, and those before
-  the first day that can't be read (pasted.stet). In a bare column, the days and the lines that are
-  counted as left out add up to all the lines. A cell's digits become that amount, rounded down
-  to a hundredth, or that year, month or day (rain_line.stet), and no day gets 999 mm or more.
-  Splitting the text into lines and cells, telling which cell is which, and accepting a good paste
-  are only tested.
+  The only lines passed over are blank ones, and those before the first day that can't be read
+  (pasted.stet). In a bare column, the days and the lines that are counted as left out add up to all
+  the lines. A cell's digits become that amount, rounded down to a hundredth, or that year, month or
+  day (rain_line.stet), and no day gets 999 mm or more. Splitting the text into lines and cells,
+  telling which lines are blank and which cell is which, and accepting a good paste are only tested.
+- **A paste that looks like monthly totals is never accepted,** by the rule below, and no other is
+  refused as that (pasted.stet). The wettest day is the earliest that no other beats, and there's
+  none just when no rain fell (rainfall.stet).
+- **A paste's days with no reading are just those for which no line gives rain** (pasted.stet), and
+  a record's saved text reads back as the same record (rainfall.stet). The runs are put in order with
+  none lost, and a stretch's count of such days is its own (gaps.stet).
+- **Whatever rain really fell on the days with no reading, the size needed is no less than the
+  smaller figure, and no more than the size named.** Where there's no smaller figure, it's the size
+  named. The figure is the least that lasts if each such day fills the tank (gaps.stet). This
+  doesn't cover a record that was saved with only a count of those days.
 
 ### Only tested
 
@@ -78,13 +88,15 @@ value that's handed to a view.
   columns cover each day in view once is proved (shapes.stet), but their heights are only tested.
 
 slow/plant_mistakes.py plants the mistakes in slow/mistakes.txt one at a time, and fails unless a
-test notices each. It takes about 25 minutes, so run it by hand after changing a view. The tests
+test notices each. It takes about half an hour, so run it by hand after changing a view. The tests
 were written to catch those mistakes, and an unlisted one may well get past them.
 
 ### Checked as it runs
 
 What's loaded from the browser's storage is checked against its type's limits, and against the rule
-that the sizes are in order and include the chosen one. If it breaks them, the example is shown.
+that the sizes are in order and include the chosen one. A record's gaps, pasted or loaded, are checked
+to be dry days, in order, that add up to its count. If what's loaded breaks these, the example is
+shown.
 
 ### Not checked
 
@@ -124,7 +136,8 @@ Zooming by Ctrl and the wheel, and how a printed copy breaks into sheets. A page
   those are left out, and the preview says how many there are.
 - Twelve or more dated lines are refused as monthly totals if they have three columns and the middle
   one never passes 12, or if no two of their dates are in the same month of the same year. Fewer
-  lines, or a bare column, can't be told from daily rain, and are read as that.
+  lines, or a bare column, can't be told from daily rain, and are read as that. A line that can't be
+  read is pointed out first.
 - Made-up rain follows rough monthly averages for five Kenyan towns, and isn't fitted to their
   records. It's dated "year 1" to "year 30", so that nobody takes its droughts for real ones.
 - A record of under a year gives its own totals, and is never scaled up to a year.
@@ -150,3 +163,6 @@ zoomable's buttons. It leaves out these parts:
   reads off the day, which also suits touch and keys.
 - widgets/tabs shows one panel at a time. The chosen size applies to several sections at once, so
   it's a row of buttons.
+
+The runs of days with no reading are a plain list, since data_table has nothing to sort or page in
+five lines whose order is fixed.
