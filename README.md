@@ -16,9 +16,11 @@ what's entered in the browser. It's written in Stet, whose pages are experimenta
    millimeters, or just the millimeters. Year, month and day may also be in columns of their own.
 3. Compare up to six sizes. Drag the chart to move, and pinch, double-click or use its buttons to
    zoom from decades to a week. Point at a day, or use the arrow keys, to see each tank on that day.
-4. Below the chart are what each size buys, the drought that sets the size, whether more roof would
-   help more than more tank, any days with no reading, every dry spell, and the water account. Print
-   gives the family a copy.
+4. Enter any prices that are known, and the family's budget. Once a size has a price, the page finds
+   the best plan within the budget, and the cheapest that never fails.
+5. Below the chart are those plans, what each size buys, the drought that sets the size, whether more
+   roof would help more than more tank, any days with no reading, every dry spell, and the water
+   account. Print gives the family a copy.
 
 ## The rules that it keeps
 
@@ -141,13 +143,34 @@ Zooming by Ctrl and the wheel, and how a printed copy breaks into sheets. A page
 - Made-up rain follows rough monthly averages for five Kenyan towns, and isn't fitted to their
   records. It's dated "year 1" to "year 30", so that nobody takes its droughts for real ones.
 - A record of under a year gives its own totals, and is never scaled up to a year.
-- Roof and tank are compared by empty days, and not by price: the next size listed, or double the
-  largest, against the roof that the family could add.
-- Start over can be undone for ten seconds, or until anything else is entered for the household.
+- "More roof, or more tank?" goes by empty days, and not by price: the next size listed, or double
+  the largest, against the roof that the family could add.
+- Start over can be undone for ten seconds, or until anything else is entered for the household, even
+  a price. It clears the budget, and keeps the prices. If a size has a price, it keeps the listed
+  sizes too, and which of them is chosen.
 - One pasted record is kept. A paste that replaces it can be undone for ten seconds. What's in the
   paste dialog outlasts a reload, if it fits in the browser's storage, but goes with the tab, and a
   file that's opened takes its place.
 - Holidays fall on the same dates each year, and a day in two of them counts once.
+
+### Prices and plans
+
+- Each listed size, a square meter of added roof and a fetched jerrycan can have a price. A price or
+  a budget is whole shillings, from 0 to 10,000,000. Anything else is refused, and the figure from
+  before stands. A blank is unknown, and never free. Removing a size removes its price.
+- If a jerrycan has a price, each priced size is compared with the next smaller priced one, and the
+  smallest with fetching all the water. A step that costs no more says so. Any other pays for itself
+  just when it saves at least its extra price on jerrycans within the record.
+- The years that takes are of 365.25 days, at the record's average saving, rounded up. A record of
+  under a year gives none. As elsewhere on the page, a record of 365 days has a year.
+- A plan is one, two or three priced tanks, which may repeat a size, and work as one tank of at most
+  1,000,000 L. If roof has a price, it may add whole square meters, up to the roof that could be added.
+- The best plan has the fewest empty days within the budget. Ties go to the lower price, then fewer
+  tanks, then less roof, then more liters. If that leaves a tie, the plan with the smallest tank is
+  given. The cheapest sufficient plan has the same ties, and no budget.
+- A plan's price is that of its tanks and its roof. Its jerrycans are counted, and not added to it.
+- The best plan has the last row of the chart and of the water account, under its own roof. The
+  chart's drought, and the line that reads off a day, are still for the roof as it is.
 
 ## The code
 
