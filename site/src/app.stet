@@ -11,6 +11,7 @@ import ./views/gap_list { GapList }
 import ./views/holidays_form { HolidaysForm }
 import ./views/home_form { RoofForm, UseForm }
 import ./views/method { Method }
+import ./views/prices_form { PricesForm }
 import ./views/rain_form { RainForm }
 import ./views/roof_or_tank { RoofOrTank }
 import ./views/sizes_table { SizesTable }
@@ -28,6 +29,7 @@ view Page() {
         <HolidaysForm/>
         <RainForm/>
         <TanksForm/>
+        <PricesForm/>
       </aside>
       <div class="evidence">
         <SizesTable/>

@@ -99,3 +99,29 @@ pub fn rows_of(tab: BrowserTab, section: Str) -> List<Text> {
 pub fn style_of(tab: BrowserTab, selector: Str) -> Text {
   tab.attribute(css(selector), "style") else "no style"
 }
+
+pub const roof_price = "Added roof, per m²"
+pub const jerrycan_price = "A fetched jerrycan"
+pub const budget = "The family's budget"
+
+// Types into a field, and leaves it.
+pub fn enter(tab: BrowserTab, field: Str, text: Str) {
+  tab.type(field, text)
+  tab.press("tab")
+}
+
+// The round example, with three small tanks and a price for everything. It has no budget yet, and
+// 20 m² could be added. With this rain it takes 700 L, or 600 L under all that roof.
+pub fn open_priced_example(rain: Str = "10 0 0 0 0 0 5 0 0 0 0 0 10") -> BrowserTab {
+  tab = open_round_example(rain)
+  for size in ["5,000", "10,000", "16,000"] { tab.click("Remove {size} L") }
+  for (size, price) in [("200", "1000"), ("300", "1400"), ("700", "4000")] {
+    add_size(tab, size)
+    enter(tab, "Tank of {size} L", price)
+  }
+
+  tab.click("Remove 24,000 L")
+  enter(tab, roof_price, "10")
+  enter(tab, jerrycan_price, "50")
+  tab
+}

@@ -4,6 +4,7 @@ import storage
 import widgets/toasts
 import ./rules/holidays { DayOfYear, Holiday }
 import ./rules/household { DailyUse, Habits, Percent, Roof }
+import ./rules/money { Shillings }
 import ./rules/sizes { Sizes }
 import ./rules/tank { Capacity, Start }
 
@@ -21,6 +22,9 @@ data Home {
   holidays: List<Holiday> = holidays.kenyan,
   start: Start = :full,
   sizes: Sizes = Sizes(),
+  roof_price: Shillings? = none,
+  jerrycan_price: Shillings? = none,
+  budget: Shillings? = none,
 }
 
 Home is Json
@@ -33,6 +37,9 @@ pub live spare_roof = @home.value.spare_roof
 pub live roof = Roof { area: @roof_area, caught_percent: @home.value.caught_percent }
 pub live sizes = @home.value.sizes
 pub live start = @home.value.start
+pub live roof_price = @home.value.roof_price
+pub live jerrycan_price = @home.value.jerrycan_price
+pub live budget = @home.value.budget
 
 pub live habits = Habits {
   term_use: @home.value.term_use,
@@ -50,6 +57,14 @@ pub fn set_start(choice: Start) { @home.change(it => it.start = choice) }
 pub fn add_size(capacity: Capacity) { @home.change(it => it.sizes.add(capacity)) }
 pub fn remove_size(capacity: Capacity) { @home.change(it => it.sizes.remove(capacity)) }
 pub fn choose_size(capacity: Capacity) { @home.change(it => it.sizes.choose(capacity)) }
+
+pub fn set_size_price(capacity: Capacity, price: Shillings?) {
+  @home.change(it => it.sizes.set_price(capacity, price))
+}
+
+pub fn set_roof_price(price: Shillings?) { @home.change(it => it.roof_price = price) }
+pub fn set_jerrycan_price(price: Shillings?) { @home.change(it => it.jerrycan_price = price) }
+pub fn set_budget(amount: Shillings?) { @home.change(it => it.budget = amount) }
 
 // It starts as a half-term break.
 pub fn add_holiday() {

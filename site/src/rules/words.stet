@@ -61,11 +61,12 @@ pub fn missing(record: Record) -> Text {
   "The record has no reading for {days(record.missing_days)}. It's assumed that no rain fell then."
 }
 
-// Reads a number from 1 to `most`. Commas have to mark thousands, since "1,5" may mean a half.
-pub fn read_whole(text: Str, most: Int) -> Int? {
-  claim if result is some(number) { 1 <= number <= most }
+// Reads a number from `least` to `most`. Commas have to mark thousands, since "1,5" may mean a
+// half.
+pub fn read_whole(text: Str, most: Int, least: Int = 1) -> Int? {
+  claim if result is some(number) { least <= number <= most }
 
   number = try text.trim().replace(",", "").to_int()
   if text.has(',') and number.with_commas() != text.trim() { return none }
-  if 1 <= number <= most { number } else { none }
+  if least <= number <= most { number } else { none }
 }

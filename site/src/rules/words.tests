@@ -12,3 +12,4 @@ expect length_of(dry_record(10_900)) == "29 years"
 expect length_of(dry_record(500)) == "500 days"
 expect read_whole(" 10,000 ", 10_000) == some(10_000)
 expect ["", "0", "-4", "1,5", "2.5", "101", "ten"].all(text => read_whole(text, 100) is none)
+expect read_whole("0", 100, least: 0) == some(0) and read_whole("-1", 100, least: 0) is none
