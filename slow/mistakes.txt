@@ -15,8 +15,8 @@ plan.stet views/holidays_form.tests views/roof_or_tank.tests results.tests
   @home.value.holiday_use,  =>  max(@home.value.holiday_use, @home.value.term_use),
 
 plan.stet app.tests
-  if it == Home {} { it = before }  =>  it = before
-  if not @is_untouched { start_over  =>  if @roof_area == 1 { start_over
+  if it == after { it = before }  =>  it = before
+  if @cleared != @home.value { start_over  =>  if @roof_area == 1 { start_over
 
 rain_source.stet views/rain_form.tests
   if it.pasted == pasted { it.pasted = earlier }  =>  it.pasted = earlier

@@ -114,6 +114,7 @@ pub fn enter(tab: BrowserTab, field: Str, text: Str) {
 // 20 m² could be added. With this rain it takes 700 L, or 600 L under all that roof.
 pub fn open_priced_example(rain: Str = "10 0 0 0 0 0 5 0 0 0 0 0 10") -> BrowserTab {
   tab = open_round_example(rain)
+  tab.reload()  // This clears the paste's own Undo.
   for size in ["5,000", "10,000", "16,000"] { tab.click("Remove {size} L") }
   for (size, price) in [("200", "1000"), ("300", "1400"), ("700", "4000")] {
     add_size(tab, size)

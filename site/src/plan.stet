@@ -29,9 +29,18 @@ data Home {
 
 Home is Json
 
+// The next family pays the same prices, and a size's price goes with the list of sizes.
+fn Home.started_over(self) -> Home {
+  Home {
+    sizes: if @sizes.prices.is_empty() { Sizes() } else { @sizes },
+    roof_price: @roof_price,
+    jerrycan_price: @jerrycan_price,
+  }
+}
+
 live home = storage.slot("home", Home {})
 
-pub live is_untouched = @home.value == Home {}
+pub live is_untouched = @home.value == @home.value.started_over()
 pub live roof_area = @home.value.roof_area
 pub live spare_roof = @home.value.spare_roof
 pub live roof = Roof { area: @roof_area, caught_percent: @home.value.caught_percent }
@@ -80,20 +89,25 @@ pub fn remove_holiday(at: Size) {
   @home.change(it => if at < it.holidays.size { _ = it.holidays.remove(at) })
 }
 
+// What Start over last left, which is all that Undo may replace.
+var cleared: Home? = none
+
 // The rain is kept, since the next family is likely to be a neighbor.
 pub action start_over() {
   restart if running
 
-  before = @home.change(it => replace(edit it, Home {}))
+  before = @home.change(it => replace(edit it, it.started_over()))
+  after = before.started_over()
+  @cleared = after
   if await toasts.show_with_button("The household is back to the example.", "Undo") {
     // Another tab may have saved something that this one hasn't heard of yet.
-    @home.change(it => if it == Home {} { it = before })
+    @home.change(it => if it == after { it = before })
   }
 }
 
 // Once anything else is entered, Undo would erase it.
 task withdraw_undo {
-  restart on @is_untouched
+  restart on @home.value
 
-  if not @is_untouched { start_over.stop() }
+  if @cleared != @home.value { start_over.stop() }
 }
