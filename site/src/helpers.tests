@@ -126,3 +126,21 @@ pub fn open_priced_example(rain: Str = "10 0 0 0 0 0 5 0 0 0 0 0 10") -> Browser
   enter(tab, jerrycan_price, "50")
   tab
 }
+
+// The example that the page opens with, at a dealer's prices.
+pub fn open_dealers_example() -> BrowserTab {
+  tab = open_tab("/")
+  for (field, price) in [
+    ("Tank of 5,000 L", "45,000"),
+    ("Tank of 10,000 L", "95,000"),
+    ("Tank of 16,000 L", "210,000"),
+    ("Tank of 24,000 L", "350,000"),
+    (roof_price, "1,500"),
+    (jerrycan_price, "20"),
+    (budget, "150,000"),
+  ] {
+    tab.paste(field, price)
+  }
+
+  tab
+}

@@ -1,9 +1,11 @@
 // What each step up in size buys the family.
 import extra/data_table
+import ../plan
 import ../rain_source
 import ../results
 import ../rules/summary { Summary }
 import ../rules/words
+import ./costs_table { CostsTable }
 
 pub view SizesTable() {
   live columns = [
@@ -35,6 +37,9 @@ pub view SizesTable() {
         }
       }
     </data_table.Table>
+    if not plan.sizes.prices.is_empty() or plan.jerrycan_price is not none {
+      <CostsTable summaries={@rows}/>
+    }
   </section>
 }
 

@@ -1,0 +1,74 @@
+// What each size costs, and whether the step up to it pays for itself.
+import fields
+import extra/data_table
+import ../plan
+import ../rain_source
+import ../results
+import ../rules/payback { Costs, Step }
+import ../rules/summary { Summary }
+import ../rules/words
+
+data Row { size: Text, price: Text, fetching: Text, step: Text }
+
+Row is fields.Fields
+
+fn row_for(costs: Costs) -> Row {
+  Row {
+    size: words.liters(costs.capacity),
+    price: costs.price?.with_commas() else "Unknown",
+    fetching: costs.fetching?.with_commas() else "Unknown",
+    step: costs.step.map(step => conclusion(step)) else "–",
+  }
+}
+
+fn conclusion(step: Step) -> Text {
+  from = if step.from is some(smaller) { words.liters(smaller) } else { "fetching all the water" }
+  sums = "It costs {step.extra_price.with_commas()} more than {from}, and saves {step.saved.with_commas()}."
+  match step.payback {
+    :costs_no_more => "It costs no more than {from}."
+    :pays(some(years)) => "Pays for itself in {words.counted(years, "year", "years")}. {sums}"
+    :pays(none) => "Pays for itself within the record. {sums}"
+    :does_not_pay => "Doesn't pay for itself within the record. {sums}"
+  }
+}
+
+pub view CostsTable(summaries: [Summary]) {
+  live is_fetching_unknown = plan.jerrycan_price is none
+  live columns = [
+    data_table.column("size", "Tank", sortable: false),
+    data_table.column("price", "Price", sortable: false, numeric: true),
+    data_table.column(
+      "fetching",
+      "Its jerrycans cost",
+      sortable: false,
+      hidden: @is_fetching_unknown,
+      numeric: true,
+    ),
+    data_table.column("step", "The step up to it", sortable: false, hidden: @is_fetching_unknown),
+  ]
+  live costs = payback.costs_of(
+    rain_source.record, summaries, results.findings.wanted, plan.sizes, plan.jerrycan_price,
+  )
+  live table = data_table.table(@costs.map(row_for), row => row.size, @columns)
+
+  <div id="costs">
+    <h3>"What each size costs"</h3>
+    <p class="hint">
+      if @is_fetching_unknown {
+        "These are shillings. A jerrycan has no price, so there's no telling whether a step pays for itself."
+      } else {
+        "These are shillings. The jerrycans, and what a step saves on them, are for all {words.length_of(rain_source.record)}."
+      }
+    </p>
+    <data_table.Table table={@table} label="What each size costs">
+      view cell(row, field) {
+        match field {
+          "size" => <strong>{row.size}</strong>
+          "price" => "{row.price}"
+          "fetching" => "{row.fetching}"
+          else => <span class="step">{row.step}</span>
+        }
+      }
+    </data_table.Table>
+  </div>
+}
