@@ -106,7 +106,7 @@ pub proof fn the_roof_to_add_tips_the_advice(
 
 // The smallest roof that leaves a tank no more than `allowed` empty days, or none if even
 // `largest` leaves it more.
-fn least_roof(
+pub fn least_roof(
   conditions: [Conditions],
   roof: Roof,
   chosen: Tank,
