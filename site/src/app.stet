@@ -11,6 +11,7 @@ import ./views/gap_list { GapList }
 import ./views/holidays_form { HolidaysForm }
 import ./views/home_form { RoofForm, UseForm }
 import ./views/method { Method }
+import ./views/plans { Plans }
 import ./views/prices_form { PricesForm }
 import ./views/rain_form { RainForm }
 import ./views/roof_or_tank { RoofOrTank }
@@ -32,6 +33,7 @@ view Page() {
         <PricesForm/>
       </aside>
       <div class="evidence">
+        <Plans/>
         <SizesTable/>
         <div class="pair">
           <DroughtStory/>

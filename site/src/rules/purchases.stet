@@ -35,6 +35,9 @@ pub fn Shop.price_of(self, bought: Purchase) -> Int {
   }
 }
 
+// The cheapest plan is the cheapest tank by itself.
+pub fn Shop.lowest_price(self) -> Shillings? { @tanks.map(part => part.price).min() }
+
 pub fn Site.roof_with(self, bought: Purchase) -> Roof {
   Roof { ..@roof, area: @roof.area + bought.added_roof }
 }

@@ -13,6 +13,8 @@ pub fn counted(count: Int, one: Str, many: Str) -> Text {
   "{count.with_commas()} {if count == 1 { one } else { many }}"
 }
 
+pub fn shillings(amount: Int) -> Text { counted(amount, "shilling", "shillings") }
+
 pub fn days(count: Int) -> Text { counted(count, "day", "days") }
 
 pub fn empty_days(count: Int) -> Text { counted(count, "empty day", "empty days") }
