@@ -7,6 +7,11 @@ const jerrycan_liters = 20
 
 pub fn liters(amount: Int) -> Text { "{amount.with_commas()} L" }
 
+// A plan in short, by its joined tanks and the square meters that it adds.
+pub fn tank_and_roof(capacity: Int, added_roof: Int) -> Text {
+  "{liters(capacity)}, {if added_roof == 0 { "same" } else { "+{added_roof.with_commas()} m²" }} roof"
+}
+
 pub fn millimeters(rain: Rain) -> Text { "{F64(rain) / 100.0} mm" }
 
 pub fn counted(count: Int, one: Str, many: Str) -> Text {

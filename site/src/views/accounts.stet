@@ -1,20 +1,22 @@
-// Every tank's water account, for the days that the chart shows.
+// Every tank's water account, and the best plan's, for the days that the chart shows.
 import fields
 import extra/data_table
 import ../focus
 import ../rain_source
 import ../results
-import ../rules/ledger { Ledger }
+import ../rules/ledger
+import ../rules/span { Span }
 import ../rules/tank { Run }
 import ../rules/words
 
-data Row { capacity: Int, starting: Int, collected: Int, used: Int, spilled: Int, remaining: Int }
+data Row { name: Text, starting: Int, collected: Int, used: Int, spilled: Int, remaining: Int }
 
 Row is fields.Fields
 
-fn row_for(run: Run, account: Ledger) -> Row {
+fn row_for(name: Text, run: Run, days: Span) -> Row {
+  account = ledger.account_for(run, days)
   Row {
-    capacity: run.tank.capacity,
+    name,
     starting: account.starting,
     collected: account.collected,
     used: account.used,
@@ -25,15 +27,23 @@ fn row_for(run: Run, account: Ledger) -> Row {
 
 pub view Accounts() {
   live columns = [
-    data_table.column("capacity", "Tank", sortable: false),
+    data_table.column("name", "Tank", sortable: false, numeric: true),
     data_table.column("starting", "Starting water", sortable: false),
     data_table.column("collected", "+ Collected", sortable: false),
     data_table.column("used", "= Used", sortable: false),
     data_table.column("spilled", "+ Spilled", sortable: false),
     data_table.column("remaining", "+ Remaining", sortable: false),
   ]
-  live rows = results.runs.map(run => row_for(run, ledger.account_for(run, focus.shown)))
-  live table = data_table.table(@rows, row => "{row.capacity}", @columns)
+  live size_rows =
+    results.runs.map(run => row_for(words.liters(run.tank.capacity), run, focus.shown))
+  live plan_rows: List<Row> = if results.best_plan is some(best) {
+    name = "Best plan: {words.tank_and_roof(best.run.tank.capacity, best.bought.added_roof)}"
+    [row_for(name, best.run, focus.shown)]
+  } else {
+    []
+  }
+
+  live table = data_table.table(@size_rows + @plan_rows, row => row.name, @columns)
 
   <section class="sheet" id="accounts">
     <h2>"Where every liter went"</h2>
@@ -43,7 +53,7 @@ pub view Accounts() {
     <data_table.Table table={@table} label="Where every liter went">
       view cell(row, field) {
         match field {
-          "capacity" => <strong>{words.liters(row.capacity)}</strong>
+          "name" => <strong>{row.name}</strong>
           "starting" => "{row.starting.with_commas()}"
           "collected" => "{row.collected.with_commas()}"
           "used" => "{row.used.with_commas()}"

@@ -1,5 +1,5 @@
 import test_tabs { css, open_tab }
-import ../helpers { open_three_tanks, rows_of, text_of }
+import ../helpers { budget, enter, open_priced_example, open_three_tanks, rows_of, text_of }
 
 with test_tabs
 
@@ -27,4 +27,29 @@ test "the figures on the page balance over thirty years, at every zoom" {
     expect figures.size == 20
     for row in figures.chunks(5) { expect row[0] + row[1] == row[2] + row[3] + row[4] }
   }
+}
+
+test "the best plan has an account of its own, under its own roof" {
+  tab = open_priced_example()
+  sizes = rows_of(tab, "#accounts")
+  enter(tab, budget, "3000")
+  expect rows_of(tab, "#accounts")
+    == sizes + ["Best plan: 600 L, +20 m² roof | 600 | 3,000 | 1,300 | 1,800 | 500"]
+
+  // The week is from 7 to 13 January.
+  tab.click("Week")
+  expect rows_of(tab, "#accounts")[3]
+    == "Best plan: 600 L, +20 m² roof | 0 | 1,800 | 700 | 600 | 500"
+  for amount in ["999", ""] {
+    enter(tab, budget, amount)
+    expect sizes.size == 3 and rows_of(tab, "#accounts").size == 3
+  }
+}
+
+test "a plan of one listed tank still has a row apart from that size's" {
+  tab = open_priced_example()
+  enter(tab, budget, "1000")
+  rows = rows_of(tab, "#accounts")
+  expect rows[0] == "200 L | 200 | 2,500 | 500 | 2,100 | 100"
+  expect rows[3] == "Best plan: 200 L, same roof | 200 | 2,500 | 500 | 2,100 | 100"
 }

@@ -7,7 +7,7 @@ import ../rules/span { Span }
 import ../rules/ticks
 import ../rules/words
 import ./chart_controls { Overview, Surface, ZoomButtons }
-import ./lanes { RainLabel, RainPlot, TankLabel, TankPlot }
+import ./lanes { PlanLabel, RainLabel, RainPlot, TankLabel, TankPlot }
 
 pub view Chart() {
   live shown = focus.shown
@@ -23,12 +23,16 @@ pub view Chart() {
       <div class="labels">
         <RainLabel shown={@shown} tallest={@bars.tallest}/>
         for run in results.runs key run.tank.capacity { <TankLabel run={run} at={focus.day}/> }
+        if results.best_plan is some(best) { <PlanLabel best={best} at={focus.day}/> }
       </div>
       <Surface>
         <DroughtBand shown={@shown}/>
         <GapBands shown={@shown}/>
         <RainPlot shown={@shown} bars={@bars}/>
         for run in results.runs key run.tank.capacity { <TankPlot run={run} shown={@shown}/> }
+        if results.best_plan is some(best) {
+          <TankPlot run={best.run} shown={@shown} is_plan={true}/>
+        }
         <Axis shown={@shown}/>
         <Cursor shown={@shown}/>
       </Surface>

@@ -1,7 +1,7 @@
 import test_tabs { BrowserTab, css, open_tab }
 import ../helpers {
-  add_size, open_round_example, open_three_tanks, open_with_unplaced_days, rain_with_a_gap,
-  paste_days, paste_rain, style_of, text_of,
+  add_size, budget, enter, open_priced_example, open_round_example, open_three_tanks,
+  open_with_unplaced_days, rain_with_a_gap, paste_days, paste_rain, style_of, text_of,
 }
 
 with test_tabs
@@ -156,4 +156,31 @@ test "where it isn't known which days had no reading, none is marked or said to 
   days = weather_by_day(tab, 10)
   expect days[0] == "1 Jan 2001: 10 mm of rain brings 1,000 L."
   expect days[3] == "4 Jan 2001: dry, or the gauge wasn't read."
+}
+
+test "the best plan has the last lane, which is drawn under its own roof" {
+  tab = open_priced_example()
+  enter(tab, budget, "3000")
+  expect text_of(tab, ".tank-words strong") == "200 L | 300 L | 700 L | Best plan"
+  expect text_of(tab, ".plan-label :is(small, .outcome)")
+    == "600 L, +20 m² roof | Sufficient | 0 L left"
+  evenings = [500, 400, 300, 200, 100, 0, 500, 400, 300, 200, 100, 0, 500]
+  steps = List.filled_by(13, at => "V{600 - evenings[at]}H{at + 1}").join("")
+  expect path(tab, ".plan-plot .low") == "M0 600{steps}V600Z"
+  expect path(tab, ".plan-plot .empty-runs path") == ""
+
+  enter(tab, budget, "2999")
+  expect text_of(tab, ".plan-label :is(small, .outcome)")
+    == "600 L, same roof | 1 empty day | 100 L short"
+  expect path(tab, ".plan-plot .empty-runs path") == "M11 0h1v1h-1Z"
+  tab.click("Week")
+  expect path(tab, ".plan-plot .empty-runs path") == "M5 0h1v1h-1Z"
+}
+
+test "there's no lane for a plan unless one fits a budget" {
+  tab = open_priced_example()
+  for (amount, lanes) in [("1000", 4), ("999", 3), ("", 3)] {
+    enter(tab, budget, amount)
+    expect tab.count(css(".tank-label")) == lanes and tab.count(css(".tank-plot")) == lanes
+  }
 }

@@ -16,13 +16,17 @@
   text-align: start;
 }
 
-.tank-label:hover { background: var(--muted) }
+button.tank-label:hover { background: var(--muted) }
 .tank-label[aria-pressed="true"] { background: var(--selected); box-shadow: inset 0 0 0 1.5px var(--water) }
 .tank-words { display: grid; line-height: 1.3; white-space: nowrap }
 .tank-words strong { font-size: 1.15rem }
 .level-now { color: var(--muted-foreground); font-size: 0.8rem; font-variant-numeric: tabular-nums }
 .outcome { color: var(--empty); font-size: 0.85rem; font-weight: 600 }
 .outcome.is-sufficient { color: var(--success) }
+
+.plan-label, .plan-plot { border-top: 1px dashed var(--input); border-radius: 0 }
+.plan-name { display: grid; color: var(--primary-text) }
+.plan-name small { color: inherit; font-size: 0.8rem; line-height: 1.1; white-space: normal }
 
 .rain-plot, .tank-plot { display: grid; padding-block: 0.4rem }
 .rain-plot { grid-template-rows: minmax(0, 1fr) 4px; gap: 2px; padding-top: 1.3rem }
@@ -48,4 +52,10 @@ svg { width: 100%; height: 100% }
   .tank-words { flex: 1; display: flex; align-items: baseline; gap: 0.5rem }
   .tank-words strong { font-size: 1rem }
   .level-now { margin-inline-start: auto }
+
+  /* The plan's name takes a line of its own. */
+  .plan-label { height: 3.2rem }
+  .plan-plot { height: calc(var(--lane-height) + 1.1rem); padding-top: 3.35rem }
+  .plan-label .tank-words { flex-wrap: wrap; row-gap: 0 }
+  .plan-name { display: flex; align-items: baseline; gap: 0.5rem; width: 100% }
 }

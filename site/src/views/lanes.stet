@@ -1,7 +1,9 @@
-// The chart's lanes: one for the rain, and one for each tank. Each has a label and a plot.
+// The chart's lanes: one for the rain, one for each tank, and one for the best plan. Each has a
+// label and a plot.
 import ../plan
 import ../rain_source
 import ../results
+import ../rules/outlook { Outlook }
 import ../rules/shapes
 import ../rules/span { Span }
 import ../rules/spells
@@ -35,33 +37,49 @@ pub view RainPlot(shown: Span, bars: shapes.RainBars) {
   </div>
 }
 
-// The tank is drawn as it is on the evening of day `at`.
 pub view TankLabel(run: Run, at: Size) {
   live capacity = run.tank.capacity
-  live level = run.outcomes.get(at)?.level else 0
 
   <button
     class="plain tank-label"
     aria-pressed={@capacity == plan.sizes.chosen}
     on.click={plan.choose_size(@capacity)}
   >
-    <TankPicture
-      capacity={@capacity}
-      largest={plan.sizes.all.last() else @capacity}
-      level={@level}
-    />
-    <span class="tank-words">
-      <strong>{words.liters(@capacity)}</strong>
-      if run.is_sufficient() {
-        <span class="outcome is-sufficient">"Sufficient"</span>
-      } else {
-        <span class="outcome">{words.empty_days(run.empty_days)}</span>
-      }
-      if run.outcomes.get(at) is some(outcome) {
-        <small class="level-now">{main_event(outcome)}</small>
-      }
-    </span>
+    <Fate run={run} at={at}><strong>{words.liters(@capacity)}</strong></Fate>
   </button>
+}
+
+// It isn't a listed size, so it can't be chosen.
+pub view PlanLabel(best: Outlook, at: Size) {
+  <div class="tank-label plan-label">
+    <Fate run={best.run} at={at}>
+      <span class="plan-name">
+        <strong>"Best plan"</strong>
+        <small>{words.tank_and_roof(best.run.tank.capacity, best.bought.added_roof)}</small>
+      </span>
+    </Fate>
+  </div>
+}
+
+// The tank as it is on the evening of day `at`, its name, and how it fares. A plan that's larger
+// than every size is drawn at full size.
+view Fate(run: Run, at: Size, children: view()) {
+  live capacity = run.tank.capacity
+  live largest = plan.sizes.all.last() else @capacity
+  live level = run.outcomes.get(at)?.level else 0
+
+  <TankPicture capacity={@capacity} largest={max(@largest, @capacity)} level={@level}/>
+  <span class="tank-words">
+    children()
+    if run.is_sufficient() {
+      <span class="outcome is-sufficient">"Sufficient"</span>
+    } else {
+      <span class="outcome">{words.empty_days(run.empty_days)}</span>
+    }
+    if run.outcomes.get(at) is some(outcome) {
+      <small class="level-now">{main_event(outcome)}</small>
+    }
+  </span>
 }
 
 fn main_event(day: Outcome) -> Text {
@@ -73,11 +91,15 @@ fn main_event(day: Outcome) -> Text {
   }
 }
 
-pub view TankPlot(run: Run, shown: Span) {
+pub view TankPlot(run: Run, shown: Span, is_plan: Bool = false) {
   live spills = spells.spills(run)
   live empty_runs = spells.empty_runs(run)
 
-  <div class="tank-plot" data-capacity="{run.tank.capacity}">
+  <div
+    class="tank-plot"
+    class.plan-plot={is_plan}
+    data-capacity={if is_plan { none } else { some("{run.tank.capacity}") }}
+  >
     <svg class="spills" viewBox="0 0 {shown.length()} 1" preserveAspectRatio="none">
       <path d={shapes.bands(@spills, shown)}/>
     </svg>
