@@ -1,5 +1,8 @@
 import test_tabs { BrowserTab, becomes_true, css, open_tab, wait }
-import ./helpers { add_size, open_small_example, open_with_saved_rain, paste_rain, text_of }
+import ./helpers {
+  add_size, budget, enter, open_priced_example, open_small_example, open_with_saved_rain,
+  paste_rain, text_of,
+}
 
 with test_tabs
 
@@ -199,4 +202,53 @@ test "the family's printed copy has the answer, its warnings and the entries, an
   expect not tab.is_visible("Print") and not tab.overflows_horizontally(css("html"))
   tab.set_printing(false)
   expect tab.is_visible("Print")
+}
+
+// Nothing is enough for this family, so the plan takes all that's for sale.
+fn open_with_the_widest_figures() -> BrowserTab {
+  tab = open_tab("/")
+  tab.store(
+    :local,
+    "home",
+    """
+      \{
+        "roof_area": 100, "spare_roof": 2000, "term_use": 10000, "holiday_use": 10000,
+        "roof_price": 10, "jerrycan_price": 10000000, "budget": 10000000,
+        "sizes": \{
+          "all": [100000, 333333, 1000000], "chosen": 100000,
+          "prices": [[100000, 2000000], [333333, 3000000], [1000000, 10000000]]
+        }
+      }
+      """,
+  )
+  tab.reload()
+  tab
+}
+
+test "the widest prices and plans fit a phone, a small laptop and a printed sheet" {
+  tab = open_with_the_widest_figures()
+  expect text_of(tab, ".plan-name small") == "999,999 L, +2,000 m² roof"
+  for width in [360, 700, 1024] {
+    tab.resize(width, 800)
+    for part in ["html", "#plans", ".plan-label"] {
+      expect not tab.overflows_horizontally(css(part))
+    }
+
+    expect tab.bounding_box(css(".plan-label")).y == tab.bounding_box(css(".plan-plot")).y
+  }
+
+  tab.resize(720, 1000)
+  tab.set_printing(true)
+  for part in ["#prices", "#costs", "#best-plan", "#sufficient-plan", ".plan-plot"] {
+    expect tab.is_visible(css(part))
+  }
+
+  expect not tab.overflows_horizontally(css("html"))
+}
+
+test "clicking and typing at random breaks no plan" {
+  set_time_limit(120s)
+  tab = open_priced_example()
+  enter(tab, budget, "2999")
+  tab.run_random_steps(120)
 }

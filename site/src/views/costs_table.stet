@@ -35,7 +35,7 @@ fn conclusion(step: Step) -> Text {
 pub view CostsTable(summaries: [Summary]) {
   live is_fetching_unknown = plan.jerrycan_price is none
   live columns = [
-    data_table.column("size", "Tank", sortable: false),
+    data_table.column("size", "Tank", sortable: false, numeric: true),
     data_table.column("price", "Price", sortable: false, numeric: true),
     data_table.column(
       "fetching",

@@ -49,13 +49,12 @@ svg { width: 100%; height: 100% }
   .rain-plot { padding-top: 2.4rem }
   .tank-label { height: 2.1rem; margin-bottom: calc(var(--lane-height) - 2.1rem); padding-inline: 0.3rem; gap: 0.4rem; pointer-events: auto }
   .tank-plot { padding-top: 2.25rem }
-  .tank-words { flex: 1; display: flex; align-items: baseline; gap: 0.5rem }
+  .tank-words { flex: 1; display: flex; flex-wrap: wrap; align-items: baseline; gap: 0 0.5rem; line-height: 1.15 }
   .tank-words strong { font-size: 1rem }
   .level-now { margin-inline-start: auto }
 
   /* The plan's name takes a line of its own. */
   .plan-label { height: 3.2rem }
   .plan-plot { height: calc(var(--lane-height) + 1.1rem); padding-top: 3.35rem }
-  .plan-label .tank-words { flex-wrap: wrap; row-gap: 0 }
   .plan-name { display: flex; align-items: baseline; gap: 0.5rem; width: 100% }
 }

@@ -70,7 +70,7 @@ view CheapestSufficient(most_reliable: Outlook) {
 }
 
 view Details(shown: Outlook) {
-  <p class="parts">"Buy {parts(shown.bought)}."</p>
+  <p class="parts">{parts(shown.bought)}</p>
   <dl>
     <div><dt>"Price"</dt><dd>{words.shillings(shown.price)}</dd></div>
     <div><dt>"Holds"</dt><dd>{words.liters(shown.figures.capacity)}</dd></div>
@@ -105,7 +105,7 @@ view Details(shown: Outlook) {
 
 const tank_counts: List<Text> = ["one tank", "two tanks", "three tanks"]
 
-// Such as "two tanks of 300 L, one tank of 700 L and 20 m² more roof".
+// Such as "Two tanks of 300 L, one tank of 700 L and 20 m² more roof".
 fn parts(bought: Purchase) -> Text {
   capacities = bought.tanks.map(part => part.capacity)
   var tanks = List<Text>()
@@ -116,5 +116,6 @@ fn parts(bought: Purchase) -> Text {
   }
 
   roof = if bought.added_roof == 0 { "no" } else { "{bought.added_roof.with_commas()} m²" }
-  "{tanks.join(", ")} and {roof} more roof"
+  listed = "{tanks.join(", ")} and {roof} more roof"
+  listed[..1].upper_ascii() + listed[1..]
 }

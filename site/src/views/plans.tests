@@ -9,10 +9,10 @@ with test_tabs
 fn card(tab: BrowserTab, id: Str) -> List<Text> { tab.texts(css("#{id} :is(h3, p, dd)")) }
 
 // A plan's tanks, roof and price.
-fn bought(tab: BrowserTab, id: Str) -> Text { card(tab, id)[1..3].join(" ") }
+fn bought(tab: BrowserTab, id: Str) -> Text { card(tab, id)[1..3].join(", ") }
 
 const two_tanks_and_roof: List<Text> = [
-  "Buy two tanks of 300 L and 20 m² more roof.",
+  "Two tanks of 300 L and 20 m² more roof",
   "3,000 shillings",
   "600 L",
   "None: sufficient",
@@ -33,11 +33,10 @@ test "three smaller tanks and a little roof do what the largest size does" {
   tab = open_dealers_example()
   expect text_of(tab, "#best-plan dt")
     == "Price | Holds | Empty days | Years it runs dry | Jerrycans to fetch"
-  expect bought(tab, "best-plan")
-    == "Buy three tanks of 5,000 L and 10 m² more roof. 150,000 shillings"
+  expect bought(tab, "best-plan") == "Three tanks of 5,000 L and 10 m² more roof, 150,000 shillings"
   expect card(tab, "best-plan")[4] == "72" and card(tab, "best-plan")[6] == "311"
   expect bought(tab, "sufficient-plan")
-    == "Buy two tanks of 5,000 L, one tank of 10,000 L and 3 m² more roof. 189,500 shillings"
+    == "Two tanks of 5,000 L, one tank of 10,000 L and 3 m² more roof, 189,500 shillings"
   expect text_of(tab, ".answer h2 em") == "20,825 liters"
 }
 
@@ -66,7 +65,7 @@ test "the cheapest sufficient plan is the same whatever the budget" {
   for (amount, best) in [
     (
       "2999",
-      "The best plan within 2,999 shillings | Buy two tanks of 300 L and no more roof. | 2,800 shillings | 600 L | 1 | 1 of 1 | 5 | It leaves 199 shillings of the budget.",
+      "The best plan within 2,999 shillings | Two tanks of 300 L and no more roof | 2,800 shillings | 600 L | 1 | 1 of 1 | 5 | It leaves 199 shillings of the budget.",
     ),
     ("999", "No plan fits within 999 shillings | The lowest price of any plan is 1,000 shillings."),
     ("0", "No plan fits within 0 shillings | The lowest price of any plan is 1,000 shillings."),
@@ -84,9 +83,9 @@ test "what has no price isn't sold" {
   enter(tab, roof_price, "")
   expect text_of(tab, "#plans .hint").contains("Roof has no price, so none is added.")
   expect bought(tab, "sufficient-plan")
-    == "Buy two tanks of 200 L, one tank of 300 L and no more roof. 3,400 shillings"
+    == "Two tanks of 200 L, one tank of 300 L and no more roof, 3,400 shillings"
   enter(tab, "Tank of 700 L", "3400")
-  expect bought(tab, "sufficient-plan") == "Buy one tank of 700 L and no more roof. 3,400 shillings"
+  expect bought(tab, "sufficient-plan") == "One tank of 700 L and no more roof, 3,400 shillings"
   for size in ["300", "700"] { enter(tab, "Tank of {size} L", "") }
   expect card(tab, "sufficient-plan")
     == ["No plan is sufficient", "At any price, the fewest empty days that a plan leaves is 1."]
@@ -94,8 +93,7 @@ test "what has no price isn't sold" {
 
 test "a plan that lives off its first filling says so, and the unread day is warned of" {
   tab = open_priced_example(rain: "0 NA 0 0")
-  expect bought(tab, "sufficient-plan")
-    == "Buy two tanks of 200 L and no more roof. 2,000 shillings"
+  expect bought(tab, "sufficient-plan") == "Two tanks of 200 L and no more roof, 2,000 shillings"
   expect text_of(tab, ".empty-start").ends_with("it would have 4 empty days.")
   expect tab.texts(css("#plans .caveat")) == [
     "This plan's roof collects less than the family uses: 0 L, against 400 L. It only lasts by using up the water that it started with.",
@@ -132,5 +130,5 @@ test "a refused price changes no plan, and a removed size takes its price with i
   tab.click("Remove 300 L")
   add_size(tab, "300")
   expect bought(tab, "sufficient-plan")
-    == "Buy three tanks of 200 L and 20 m² more roof. 3,200 shillings"
+    == "Three tanks of 200 L and 20 m² more roof, 3,200 shillings"
 }
