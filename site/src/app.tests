@@ -252,3 +252,26 @@ test "clicking and typing at random breaks no plan" {
   enter(tab, budget, "2999")
   tab.run_random_steps(120)
 }
+
+// Each wet day has to last through the 99 days after it, and the first finds the tanks empty. That
+// takes 8,000 L, and 942 m² to catch it from 10 mm. From 932 m² to 941, it's a day short each time.
+test "a hundred years, six priced sizes and 2,000 m² to add are answered" {
+  set_time_limit(120s)
+  tab = open_with_saved_rain(List.filled_by(36_525, at => if at % 100 == 0 { 1000 } else { 0 }))
+  saved = """
+    \{
+      "spare_roof": 2000, "holiday_use": 80, "start": "empty", "roof_price": 100,
+      "sizes": \{
+        "all": [1000, 3000, 8000, 9000, 10000, 11000], "chosen": 1000,
+        "prices": [[1000, 60], [3000, 50], [8000, 40], [9000, 30], [10000, 20], [11000, 10]]
+      }
+    }
+    """
+  tab.store(:local, "home", saved)
+  tab.reload()
+  tab.paste(budget, "86209")
+  expect text_of(tab, ".parts")
+    == "One tank of 11,000 L and 852 m² more roof | One tank of 11,000 L and 862 m² more roof"
+  tab.type(budget, "10000000")
+  expect text_of(tab, ".parts") == "One tank of 11,000 L and 862 m² more roof"
+}

@@ -15,14 +15,11 @@ fn Found.rank(self) -> (Int, Int, Int, Int, Int) {
 // With no budget this is the cheapest sufficient plan, if any is sufficient. It's none if no plan
 // fits the budget.
 pub fn best(site: Site, shop: Shop, budget: Shillings?) -> Found? {
-  var leader: Found? = none
-  for tanks in tank_sets(shop.tanks) {
-    found = best_with(site, shop, budget, tanks) else continue
-    if leader is some(earlier) and earlier.rank() <= found.rank() { continue }
-    leader = found
-  }
-
-  leader
+  // More roof is never worse, so some tanks do best under all the roof that the money buys.
+  widest = tank_sets(shop.tanks).filter_map(tanks => with_most_roof(site, shop, budget, tanks))
+  fewest = try widest.map(found => found.empty_days).min()
+  leaders = widest.filter(found => found.empty_days == fewest)
+  leaders.map(found => with_least_roof(site, shop, found)).min_by(found => found.rank())
 }
 
 // Every choice of up to three tanks, each in one order.
@@ -41,19 +38,23 @@ fn tank_sets(offered: [PricedTank]) -> List<List<PricedTank>> {
   sets
 }
 
-// More roof is never worse. So these tanks do best under all the roof that the money buys, and
-// what's left to find is the least roof that does as well.
-fn best_with(site: Site, shop: Shop, budget: Shillings?, tanks: List<PricedTank>) -> Found? {
+// This is none if the tanks hold too much, or if they alone are beyond the budget.
+fn with_most_roof(site: Site, shop: Shop, budget: Shillings?, tanks: List<PricedTank>) -> Found? {
   bare = Purchase { tanks, added_roof: 0 }
   if bare.liters() > tank.max_capacity { return none }
-  widest = site.roof_with(Purchase { tanks, added_roof: try most_roof(shop, budget, bare) })
-  joined = site.tank_with(bare)
-  empty_days = household.empty_days_with(widest, joined, site.conditions)
-  area = advice.least_roof(site.conditions, site.roof, joined, empty_days, widest.area)
-    else panic("the widest roof does as well as itself")
-
-  bought = Purchase { tanks, added_roof: max(area - site.roof.area, 0) }
+  bought = Purchase { tanks, added_roof: try most_roof(shop, budget, bare) }
+  empty_days =
+    household.empty_days_with(site.roof_with(bought), site.tank_with(bought), site.conditions)
   Found { bought, price: shop.price_of(bought), empty_days }
+}
+
+// The same tanks, less any roof that doesn't save a day.
+fn with_least_roof(site: Site, shop: Shop, wide: Found) -> Found {
+  (joined, largest) = (site.tank_with(wide.bought), site.roof_with(wide.bought).area)
+  area = advice.least_roof(site.conditions, site.roof, joined, wide.empty_days, largest)
+    else panic("a roof does as well as itself")
+  bought = Purchase { tanks: wide.bought.tanks, added_roof: max(area - site.roof.area, 0) }
+  Found { bought, price: shop.price_of(bought), empty_days: wide.empty_days }
 }
 
 // The most roof that can be had with some tanks, or none if they alone are beyond the budget.

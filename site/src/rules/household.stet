@@ -56,8 +56,22 @@ pub fn days_under(roof: Roof, conditions: [Conditions]) -> List<Day> {
   conditions.map(day => Day { collected: roof.collect(day.rain), wanted: day.wanted })
 }
 
+// The search for a plan asks this up to a thousand times, so it keeps no history.
 pub fn empty_days_with(roof: Roof, chosen: Tank, conditions: [Conditions]) -> Size {
-  tank.simulate(days_under(roof, conditions), chosen).empty_days
+  spec days = days_under(roof, conditions)
+  claim result == tank.empty_days_in(days, chosen, days.size)
+
+  var level = chosen.starting_water(), empty_days = 0
+  for at, day in conditions {
+    invariant level == tank.level_after(days, chosen, at)
+    invariant empty_days == tank.empty_days_in(days, chosen, at)
+
+    if day.rain > 0 { level = min(level + roof.collect(day.rain), chosen.capacity) }
+    if level < day.wanted { empty_days += 1 }
+    level = max(level - day.wanted, 0)
+  }
+
+  empty_days
 }
 
 pub proof fn a_larger_roof_is_never_worse(
