@@ -1,6 +1,6 @@
 // The whole page against a plain model that shares no code with the rules.
 import test_tabs { BrowserTab, css, open_blank_tab }
-import ./helpers { rows_of, text_of }
+import ./helpers { budget, jerrycan_price, roof_price, rows_of, text_of }
 
 with test_tabs
 
@@ -287,4 +287,148 @@ test "the page agrees with tanks that are filled and drawn a liter at a time" (h
   expect_the_gaps(tab, home)
   expect_each_size(tab, home)
   expect_the_chosen_size(tab, home)
+}
+
+type Price = Int where 0 <= it <= 9
+
+// The size in place `unpriced` has no price. There are only three, so 3 leaves them all priced.
+data Market {
+  tanks: [Price; 3],
+  unpriced: Int where 0 <= it <= 3,
+  roof: Price?,
+  jerrycan: Price,
+  budget: Int where 0 <= it <= 25,
+}
+
+// Each priced size, and its price.
+fn Market.stock(self, home: Household) -> List<(Int, Int)> {
+  [0, 1, 2].filter(at => at != @unpriced).map(at => (home.sizes()[at], @tanks[at]))
+}
+
+data Plan { tanks: List<Int>, roof: Int, price: Int, history: History }
+
+// Every plan, with the best first.
+fn Market.plans(self, home: Household) -> List<Plan> {
+  var plans = List<Plan>(), piles: List<List<(Int, Int)>> = [[]]
+  for _ in 1..=3 {
+    piles = piles.flat_map(pile => @stock(home).map(added => pile + [added]))
+    for pile in piles.filter(pile => pile == pile.sorted()) {
+      for roof in 0..=if @roof is none { 0 } else { home.spare_roof } {
+        tanks = pile.map(part => part.0)
+        price = pile.sum(part => part.1) + roof * (@roof else 0)
+        plans.push(Plan {
+          tanks,
+          roof,
+          price,
+          history: home.history(tanks.sum(), home.area + roof),
+        })
+      }
+    }
+  }
+
+  plans.sorted_by(offer => {
+    (offer.history.empty_days(), offer.price, offer.tanks.size, offer.roof, -offer.tanks.sum())
+  })
+}
+
+fn expect_the_card(tab: BrowserTab, id: Str, home: Household, offer: Plan) {
+  (short, liters) = (offer.history.short, offer.tanks.sum())
+  count = offer.history.empty_days()
+  parts = text_of(tab, "{id} .parts").lower_ascii()
+  for size in offer.tanks {
+    number = ["one tank", "two tanks", "three tanks"][offer.tanks.count(other => other == size) - 1]
+    expect parts.contains("{number} of {size} l")
+  }
+
+  expect parts.ends_with(" and {if offer.roof == 0 { "no" } else { "{offer.roof} m²" }} more roof")
+  expect tab.texts(css("{id} dd")) == [
+    offer.price.with_noun("shilling", "shillings"),
+    "{liters} L",
+    if count == 0 { "None: sufficient" } else { "{count}" },
+    "{[short[..new_year].sum(), short[new_year..].sum()].count(lack => lack > 0)} of 2",
+    "{(short.sum() + 19) / 20}",
+  ]
+
+  wanted = offer.history.used + short.sum()
+  expect tab.count(css("{id} .caveat")) == if offer.history.collected < wanted { 1 } else { 0 }
+  if count == 0 and home.starts_full {
+    unfilled = Household { ..home, starts_full: false }.history(liters, home.area + offer.roof)
+    failed = unfilled.empty_days()
+    expect text_of(tab, "{id} .empty-start")
+      .ends_with("have {if failed == 0 { "no empty days" } else { empty_days(failed) }}.")
+  } else {
+    expect tab.count(css("{id} .empty-start")) == 0
+  }
+}
+
+fn expect_the_plans(tab: BrowserTab, home: Household, market: Market) {
+  plans = market.plans(home)
+  best = plans.first_where(offer => offer.price <= market.budget)
+  if best is some(offer) {
+    expect_the_card(tab, "#best-plan", home, offer)
+    expect text_of(tab, "#best-plan .left").starts_with("It leaves {market.budget - offer.price} ")
+    found = offer.history
+    expect rows_of(tab, "#accounts")[3].ends_with(
+      "roof | {found.starting} | {found.collected} | {found.used} | {found.spilled} | {found.level}"
+    )
+  } else {
+    lowest = plans.map(offer => offer.price).sorted()[0]
+    expect text_of(tab, "#best-plan p").starts_with("The lowest price of any plan is {lowest} ")
+  }
+
+  fewest = plans[0].history.empty_days()
+  if best?.history.empty_days() == 0 {
+    expect tab.count(css("#sufficient-plan")) == 0
+  } else if fewest == 0 {
+    expect_the_card(tab, "#sufficient-plan", home, plans[0])
+  } else {
+    expect text_of(tab, "#sufficient-plan p").ends_with(" is {fewest}.")
+  }
+}
+
+fn expect_the_costs(tab: BrowserTab, home: Household, market: Market) {
+  rows = rows_of(tab, "#costs")
+  wanted = List.filled_by(day_count, at => home.wanted(at)).sum()
+  var paid = 0, fetched = (wanted + 19) / 20 * market.jerrycan
+  for at, size in home.sizes() {
+    fetching = (home.history(size, home.area).short.sum() + 19) / 20 * market.jerrycan
+    if at == market.unpriced {
+      expect rows[at] == "{size} L | Unknown | {fetching} | –"
+      continue
+    }
+
+    price = market.tanks[at]
+    step = if price <= paid {
+      "It costs no more"
+    } else if price + fetching <= paid + fetched {
+      "Pays for itself within the record"
+    } else {
+      "Doesn't pay"
+    }
+
+    expect rows[at].starts_with("{size} L | {price} | {fetching} | {step}")
+    (paid, fetched) = (price, fetching)
+  }
+}
+
+// All that the page says whether or not there are prices.
+fn water_figures(tab: BrowserTab) -> List<Text> {
+  parts = ".answer, .readout, button.tank-label, #drought, #roof-or-tank, #gaps, #dry-spells"
+  tab.texts(css(parts)) + tab.texts(css("#sizes tbody tr"))[..3] + rows_of(tab, "#accounts")[..3]
+}
+
+test "prices give the plans that trying every one does, and change no other figure" (
+  home: Household,
+  market: Market,
+) {
+  set_time_limit(120s)
+  tab = open_with(home)
+  before = water_figures(tab)
+  for (size, price) in market.stock(home) { tab.paste("Tank of {size} L", "{price}") }
+  if market.roof is some(price) { tab.paste(roof_price, "{price}") }
+  tab.paste(jerrycan_price, "{market.jerrycan}")
+  tab.paste(budget, "{market.budget}")
+  expect_the_plans(tab, home, market)
+  expect_the_costs(tab, home, market)
+  expect water_figures(tab) == before
 }
