@@ -1,8 +1,8 @@
 // The search for the plan that leaves a family the fewest empty days.
 import ./advice
-import ./household
+import ./household { Roof }
 import ./money { Shillings }
-import ./purchases { PricedTank, Purchase, Shop, Site }
+import ./purchases { AddedRoof, PricedTank, Purchase, Shop, Site, cost, is_sold }
 import ./tank
 
 pub data Found { bought: Purchase, price: Int, empty_days: Size }
@@ -12,18 +12,181 @@ fn Found.rank(self) -> (Int, Int, Int, Int, Int) {
   (@empty_days, @price, @bought.tanks.size, @bought.added_roof, -@bought.liters())
 }
 
+pub spec fn fits(shop: Shop, budget: Shillings?, bought: Purchase) -> Bool {
+  is_sold(shop, bought) and if budget is some(amount) { cost(shop, bought) <= amount }
+}
+
+// It's a plan within the budget, and its figures are its own.
+pub spec fn is_true(site: Site, shop: Shop, budget: Shillings?, found: Found) -> Bool {
+  site.has_room_for(shop.spare_roof)
+    and fits(shop, budget, found.bought)
+    and found.price == cost(shop, found.bought)
+    and found.empty_days == site.empty_days_with(found.bought)
+}
+
+// Fewer empty days win. Ties go to the lower price, then fewer tanks, then less roof, then more
+// liters.
+pub spec fn is_as_good_as(site: Site, shop: Shop, found: Found, other: Purchase) -> Bool {
+  require site.has_room_for(shop.spare_roof) and is_sold(shop, other)
+
+  (mine, empty_days, price) = (found.bought, site.empty_days_with(other), cost(shop, other))
+  if found.empty_days != empty_days { return found.empty_days < empty_days }
+  if found.price != price { return found.price < price }
+  if mine.tanks.size != other.tanks.size { return mine.tanks.size < other.tanks.size }
+  if mine.added_roof != other.added_roof { return mine.added_roof < other.added_roof }
+  mine.liters() >= other.liters()
+}
+
 // With no budget this is the cheapest sufficient plan, if any is sufficient. It's none if no plan
 // fits the budget.
 pub fn best(site: Site, shop: Shop, budget: Shillings?) -> Found? {
+  require site.has_room_for(shop.spare_roof)
+  claim if result is some(found) { is_true(site, shop, budget, found) }
+  claim every other: Purchase {
+    if fits(shop, budget, other) {
+      result is some(found) and is_as_good_as(site, shop, found, other)
+    }
+  }
+
   // More roof is never worse, so some tanks do best under all the roof that the money buys.
-  widest = tank_sets(shop.tanks).filter_map(tanks => with_most_roof(site, shop, budget, tanks))
+  widest = widest_plans(site, shop, budget)
   fewest = try widest.map(found => found.empty_days).min()
   leaders = widest.filter(found => found.empty_days == fewest)
-  leaders.map(found => with_least_roof(site, shop, found)).min_by(found => found.rank())
+  trimmed = leaders.map(found => with_least_roof(site, shop, found))
+  winner = try trimmed.min_by(found => found.rank())
+
+  prove every other: Purchase {
+    if fits(shop, budget, other) { is_as_good_as(site, shop, winner, other) }
+  } by {
+    if widest.first_where(wide => widens(wide.bought, other)) is some(wide) {
+      more_roof_is_never_worse(site, wide.bought, other)
+      prove winner.empty_days == fewest
+      if leaders.find(wide) is some(at) {
+        prove winner.rank() <= trimmed[at].rank()
+        trimming_is_as_good(site, shop, wide, trimmed[at], other)
+      }
+    }
+  }
+
+  winner
+}
+
+// Two choices of tanks that no rule can tell apart, such as the same ones in another order.
+spec fn are_alike(these: [PricedTank], those: [PricedTank]) -> Bool {
+  these.size == those.size
+    and these.sum(part => part.capacity) == those.sum(part => part.capacity)
+    and these.sum(part => part.price) == those.sum(part => part.price)
+}
+
+spec fn widens(wide: Purchase, other: Purchase) -> Bool {
+  are_alike(wide.tanks, other.tanks) and wide.added_roof >= other.added_roof
+}
+
+// Each choice of tanks that fits the budget, with as much roof as does.
+fn widest_plans(site: Site, shop: Shop, budget: Shillings?) -> List<Found> {
+  require site.has_room_for(shop.spare_roof)
+  claim every wide in result { is_true(site, shop, budget, wide) }
+  claim every other: Purchase {
+    if fits(shop, budget, other) {
+      any wide in result { widens(wide.bought, other) }
+    }
+  }
+
+  sets = tank_sets(shop.tanks)
+  found = sets.filter_map(tanks => with_most_roof(site, shop, budget, tanks))
+  prove every other: Purchase {
+    if fits(shop, budget, other) {
+      any wide in found { widens(wide.bought, other) }
+    }
+  } by {
+    no_choice_is_left_out(shop.tanks, sets, other)
+    if sets.first_where(tanks => are_alike(tanks, other.tanks)) is some(tanks) {
+      prove fits(shop, budget, Purchase { tanks, added_roof: other.added_roof })
+      prove with_most_roof(site, shop, budget, tanks) is some(wide)
+        and found.has(wide)
+        and widens(wide.bought, other)
+    }
+  }
+
+  found
+}
+
+spec fn has_every_choice(sets: [List<PricedTank>], offered: [PricedTank]) -> Bool {
+  every a in 0..offered.size {
+    sets.has([offered[a]]) and every b in a..offered.size {
+      sets.has([offered[a], offered[b]])
+        and every c in b..offered.size { sets.has([offered[a], offered[b], offered[c]]) }
+    }
+  }
+}
+
+proof fn no_choice_is_left_out(offered: [PricedTank], sets: [List<PricedTank>], other: Purchase) {
+  require has_every_choice(sets, offered) and every part in other.tanks { offered.has(part) }
+  claim any tanks in sets { are_alike(tanks, other.tanks) }
+
+  a = offered.find(other.tanks[0]) else return
+  if other.tanks.size == 1 {
+    prove are_alike([offered[a]], other.tanks)
+    return
+  }
+
+  b = offered.find(other.tanks[1]) else return
+  (low, high) = (min(a, b), max(a, b))
+  if other.tanks.size == 2 {
+    prove are_alike([offered[low], offered[high]], other.tanks)
+    return
+  }
+
+  c = offered.find(other.tanks[2]) else return
+  in_order: List<PricedTank> = [
+    offered[min(low, c)],
+    offered[c.clamp(low, high)],
+    offered[max(high, c)],
+  ]
+  prove sets.has(in_order)
+  prove are_alike(in_order, other.tanks)
+}
+
+proof fn more_roof_is_never_worse(site: Site, wide: Purchase, other: Purchase) {
+  require widens(wide, other)
+  require site.has_room_for(wide.added_roof) and wide.liters() <= tank.max_capacity
+  claim site.empty_days_with(wide) <= site.empty_days_with(other)
+
+  household.a_larger_roof_is_never_worse(
+    site.conditions,
+    site.tank_with(wide),
+    site.roof_with(other),
+    site.roof_with(wide),
+  )
+}
+
+spec fn is_trimmed(site: Site, shop: Shop, wide: Found, narrow: Found) -> Bool {
+  is_true(site, shop, none, narrow)
+    and narrow.bought.tanks == wide.bought.tanks
+    and narrow.empty_days == wide.empty_days
+    and every added_roof in 0..narrow.bought.added_roof {
+      site.empty_days_with(Purchase { tanks: wide.bought.tanks, added_roof }) > wide.empty_days
+    }
+}
+
+proof fn trimming_is_as_good(site: Site, shop: Shop, wide: Found, narrow: Found, other: Purchase) {
+  require is_true(site, shop, none, wide) and is_trimmed(site, shop, wide, narrow)
+  require is_sold(shop, other) and widens(wide.bought, other)
+  claim is_as_good_as(site, shop, narrow, other)
+
+  more_roof_is_never_worse(site, wide.bought, other)
+  prove site.empty_days_with(other)
+    == site.empty_days_with(Purchase { tanks: wide.bought.tanks, added_roof: other.added_roof })
 }
 
 // Every choice of up to three tanks, each in one order.
 fn tank_sets(offered: [PricedTank]) -> List<List<PricedTank>> {
+  claim every tanks in result {
+    1 <= tanks.size <= 3 and every part in tanks { offered.has(part) }
+  }
+
+  claim has_every_choice(result, offered)
+
   var sets = List<List<PricedTank>>()
   for first in 0..offered.size {
     sets.push([offered[first]])
@@ -40,31 +203,81 @@ fn tank_sets(offered: [PricedTank]) -> List<List<PricedTank>> {
 
 // This is none if the tanks hold too much, or if they alone are beyond the budget.
 fn with_most_roof(site: Site, shop: Shop, budget: Shillings?, tanks: List<PricedTank>) -> Found? {
+  require site.has_room_for(shop.spare_roof)
+  require 1 <= tanks.size <= 3 and tanks.all(part => shop.tanks.has(part))
+  claim if result is some(found) {
+    found.bought.tanks == tanks and is_true(site, shop, budget, found)
+  }
+
+  claim every added_roof: AddedRoof {
+    if fits(shop, budget, Purchase { tanks, added_roof }) {
+      result is some(found) and added_roof <= found.bought.added_roof
+    }
+  }
+
   bare = Purchase { tanks, added_roof: 0 }
   if bare.liters() > tank.max_capacity { return none }
-  bought = Purchase { tanks, added_roof: try most_roof(shop, budget, bare) }
-  empty_days =
-    household.empty_days_with(site.roof_with(bought), site.tank_with(bought), site.conditions)
-  Found { bought, price: shop.price_of(bought), empty_days }
+  bought = Purchase { tanks, added_roof: try most_roof(shop, budget, shop.price_of(bare)) }
+  Found { bought, price: shop.price_of(bought), empty_days: site.empty_days_with(bought) }
 }
 
 // The same tanks, less any roof that doesn't save a day.
 fn with_least_roof(site: Site, shop: Shop, wide: Found) -> Found {
-  (joined, largest) = (site.tank_with(wide.bought), site.roof_with(wide.bought).area)
-  area = advice.least_roof(site.conditions, site.roof, joined, wide.empty_days, largest)
+  proved require is_true(site, shop, none, wide)
+  claim is_trimmed(site, shop, wide, result) and result.price <= wide.price
+
+  (joined, widest) = (site.tank_with(wide.bought), site.roof_with(wide.bought))
+  area = advice.least_roof(site.conditions, site.roof, joined, wide.empty_days, widest.area)
     else panic("a roof does as well as itself")
   bought = Purchase { tanks: wide.bought.tanks, added_roof: max(area - site.roof.area, 0) }
+  proof household.a_larger_roof_is_never_worse(
+    site.conditions,
+    joined,
+    Roof { ..site.roof, area },
+    site.roof_with(bought),
+  )
+  proof household.a_larger_roof_is_never_worse(
+    site.conditions,
+    joined,
+    site.roof_with(bought),
+    widest,
+  )
   Found { bought, price: shop.price_of(bought), empty_days: wide.empty_days }
 }
 
-// The most roof that can be had with some tanks, or none if they alone are beyond the budget.
-fn most_roof(shop: Shop, budget: Shillings?, bare: Purchase) -> Size? {
-  left = budget.map(amount => amount - shop.price_of(bare))
+// The most roof that can be had after paying for some tanks, or none if they're beyond the budget.
+fn most_roof(shop: Shop, budget: Shillings?, spent: Int) -> AddedRoof? {
+  left = budget.map(amount => amount - spent)
   if left is some(amount) and amount < 0 { return none }
   each_meter = shop.roof_price else return 0
   if left is some(amount) and each_meter > 0 {
     min(amount / each_meter, shop.spare_roof)
   } else {
     shop.spare_roof
+  }
+}
+
+pub proof fn more_money_never_shows_more_empty_days(
+  site: Site,
+  shop: Shop,
+  less: Shillings,
+  more: Shillings?,
+) {
+  require site.has_room_for(shop.spare_roof) and less <= (more else less)
+  claim if best(site, shop, less) returns some(poorer) and best(site, shop, more) returns outcome {
+    outcome is some(richer) and richer.empty_days <= poorer.empty_days
+  }
+}
+
+// So the page can show such a plan once, under both names.
+pub proof fn a_sufficient_best_plan_is_the_cheapest(
+  site: Site,
+  shop: Shop,
+  budget: Shillings,
+  other: Purchase,
+) {
+  require site.has_room_for(shop.spare_roof) and is_sold(shop, other)
+  claim if best(site, shop, budget) is some(found) and found.empty_days == 0 {
+    is_as_good_as(site, shop, found, other)
   }
 }

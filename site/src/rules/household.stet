@@ -6,7 +6,9 @@ import ./tank { Day, Liters, Tank }
 pub const max_use = 10_000
 
 // Square meters. This leaves room above what can be entered, for trying larger roofs.
-pub type Area = Int where 1 <= it <= 10_000
+pub const max_area = 10_000
+
+pub type Area = Int where 1 <= it <= max_area
 
 pub type Percent = Int where 1 <= it <= 100
 pub type DailyUse = Int where 1 <= it <= max_use

@@ -20,6 +20,29 @@ pub data Outlook {
 pub fn Outlook.is_roof_too_small(self) -> Bool { @collected < @wanted }
 
 pub fn outlook_for(record: Record, site: Site, found: Found) -> Outlook {
+  require site.conditions.size == record.rain.size
+  require site.has_room_for(found.bought.added_roof) and found.bought.liters() <= tank.max_capacity
+  spec own_days = household.days_under(site.roof_with(found.bought), site.conditions)
+  spec own_tank = site.tank_with(found.bought)
+
+  // Every figure is of the plan's own tanks, under its own roof.
+  claim result.bought == found.bought and result.price == found.price
+  claim result.run == tank.simulate(own_days, own_tank)
+  claim result.figures == summary.summarize(record, [result.run])[0]
+  claim result.figures.empty_days == site.empty_days_with(found.bought)
+  claim result.figures.is_sufficient
+    == every at in 0..own_days.size { tank.outcome_on(own_days, own_tank, at).short == 0 }
+
+  claim result.if_started_empty
+    == if result.figures.is_sufficient and site.start == :full {
+      some(tank.empty_days_in(own_days, Tank { ..own_tank, start: :empty }, own_days.size))
+    } else {
+      none
+    }
+
+  claim result.is_roof_too_small()
+    == (own_days.sum(day => day.collected) < own_days.sum(day => day.wanted))
+
   days = household.days_under(site.roof_with(found.bought), site.conditions)
   joined = site.tank_with(found.bought)
   run = tank.simulate(days, joined)

@@ -15,9 +15,6 @@ pub data Step { from: Int?, extra_price: Int, saved: Int, payback: Payback }
 // Whatever needs a price that's blank is none.
 pub data Costs { capacity: Int, price: Shillings?, fetching: Int?, step: Step? }
 
-// A way to get the family's water, which is a priced size or no tank at all.
-data Choice { capacity: Int?, price: Shillings, jerrycans: Int }
-
 // The rows go from the smallest size to the largest, and `wanted` is all that the family uses.
 pub fn costs_of(
   record: Record,
@@ -26,28 +23,62 @@ pub fn costs_of(
   compared: Sizes,
   jerrycan_price: Shillings?,
 ) -> List<Costs> {
-  var found = List<Costs>()
-  var below = Choice { capacity: none, price: 0, jerrycans: words.jerrycans(wanted) }
-  for row in rows {
-    price = compared.prices.get(row.capacity)
-    var step: Step? = none
-    if price is some(known) and jerrycan_price is some(each_can) {
-      this = Choice { capacity: row.capacity, price: known, jerrycans: row.jerrycans }
-      step = step_between(record, below, this, each_can)
-      below = this
-    }
-
-    fetching = jerrycan_price.map(each_can => row.jerrycans * each_can)
-    found.push(Costs { capacity: row.capacity, price, fetching, step })
+  claim result.size == rows.size
+  claim every at, costs in result {
+    costs.capacity == rows[at].capacity and costs.price == compared.prices.get(costs.capacity)
   }
 
-  found
+  claim every at, costs in result {
+    if jerrycan_price is some(each_can) {
+      costs.fetching == some(rows[at].jerrycans * each_can)
+        and costs.step == step_to(record, rows[at], rows[..at], wanted, compared, each_can)
+    } else {
+      costs.fetching is none and costs.step is none
+    }
+  }
+
+  List.filled_by(rows.size, at => {
+    row = rows[at]
+    price = compared.prices.get(row.capacity)
+    each_can = jerrycan_price
+      else return Costs { capacity: row.capacity, price, fetching: none, step: none }
+    step = step_to(record, row, rows[..at], wanted, compared, each_can)
+    Costs { capacity: row.capacity, price, fetching: row.jerrycans * each_can, step }
+  })
 }
 
-fn step_between(record: Record, below: Choice, above: Choice, jerrycan_price: Shillings) -> Step {
-  extra_price = above.price - below.price
-  saved = (below.jerrycans - above.jerrycans) * jerrycan_price
-  Step { from: below.capacity, extra_price, saved, payback: payback(record, extra_price, saved) }
+fn step_to(
+  record: Record,
+  row: Summary,
+  smaller: [Summary],
+  wanted: Int,
+  compared: Sizes,
+  jerrycan_price: Shillings,
+) -> Step? {
+  spec prices = compared.prices
+  claim (result is none) == not prices.has(row.capacity)
+  claim if result is some(step) {
+    step.payback == payback(record, step.extra_price, step.saved)
+      and if smaller.last_where(other => prices.has(other.capacity)) is some(below) {
+        step.from == some(below.capacity)
+          and step.extra_price == prices[row.capacity] - prices[below.capacity]
+          and step.saved == (below.jerrycans - row.jerrycans) * jerrycan_price
+      } else {
+        step.from is none
+          and step.extra_price == prices[row.capacity]
+          and step.saved == (words.jerrycans(wanted) - row.jerrycans) * jerrycan_price
+      }
+  }
+
+  price = try compared.prices.get(row.capacity)
+  below = smaller.last_where(other => compared.prices.has(other.capacity))
+  (paid, fetched) = match below {
+    some(other) => (Int(compared.prices[other.capacity]), other.jerrycans)
+    none => (0, words.jerrycans(wanted))
+  }
+
+  (extra_price, saved) = (price - paid, (fetched - row.jerrycans) * jerrycan_price)
+  Step { from: below?.capacity, extra_price, saved, payback: payback(record, extra_price, saved) }
 }
 
 fn payback(record: Record, extra_price: Int, saved: Int) -> Payback {
