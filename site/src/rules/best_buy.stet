@@ -55,6 +55,7 @@ pub fn best(site: Site, shop: Shop, budget: Shillings?) -> Found? {
   trimmed = leaders.map(found => with_least_roof(site, shop, found))
   winner = try trimmed.min_by(found => found.rank())
 
+  // Any other plan has more empty days than the leaders, or is no better than one that's trimmed.
   prove every other: Purchase {
     if fits(shop, budget, other) { is_as_good_as(site, shop, winner, other) }
   } by {
@@ -69,17 +70,6 @@ pub fn best(site: Site, shop: Shop, budget: Shillings?) -> Found? {
   }
 
   winner
-}
-
-// Two choices of tanks that no rule can tell apart, such as the same ones in another order.
-spec fn are_alike(these: [PricedTank], those: [PricedTank]) -> Bool {
-  these.size == those.size
-    and these.sum(part => part.capacity) == those.sum(part => part.capacity)
-    and these.sum(part => part.price) == those.sum(part => part.price)
-}
-
-spec fn widens(wide: Purchase, other: Purchase) -> Bool {
-  are_alike(wide.tanks, other.tanks) and wide.added_roof >= other.added_roof
 }
 
 // Each choice of tanks that fits the budget, with as much roof as does.
@@ -100,83 +90,9 @@ fn widest_plans(site: Site, shop: Shop, budget: Shillings?) -> List<Found> {
     }
   } by {
     no_choice_is_left_out(shop.tanks, sets, other)
-    if sets.first_where(tanks => are_alike(tanks, other.tanks)) is some(tanks) {
-      prove fits(shop, budget, Purchase { tanks, added_roof: other.added_roof })
-      prove with_most_roof(site, shop, budget, tanks) is some(wide)
-        and found.has(wide)
-        and widens(wide.bought, other)
-    }
   }
 
   found
-}
-
-spec fn has_every_choice(sets: [List<PricedTank>], offered: [PricedTank]) -> Bool {
-  every a in 0..offered.size {
-    sets.has([offered[a]]) and every b in a..offered.size {
-      sets.has([offered[a], offered[b]])
-        and every c in b..offered.size { sets.has([offered[a], offered[b], offered[c]]) }
-    }
-  }
-}
-
-proof fn no_choice_is_left_out(offered: [PricedTank], sets: [List<PricedTank>], other: Purchase) {
-  require has_every_choice(sets, offered) and every part in other.tanks { offered.has(part) }
-  claim any tanks in sets { are_alike(tanks, other.tanks) }
-
-  a = offered.find(other.tanks[0]) else return
-  if other.tanks.size == 1 {
-    prove are_alike([offered[a]], other.tanks)
-    return
-  }
-
-  b = offered.find(other.tanks[1]) else return
-  (low, high) = (min(a, b), max(a, b))
-  if other.tanks.size == 2 {
-    prove are_alike([offered[low], offered[high]], other.tanks)
-    return
-  }
-
-  c = offered.find(other.tanks[2]) else return
-  in_order: List<PricedTank> = [
-    offered[min(low, c)],
-    offered[c.clamp(low, high)],
-    offered[max(high, c)],
-  ]
-  prove sets.has(in_order)
-  prove are_alike(in_order, other.tanks)
-}
-
-proof fn more_roof_is_never_worse(site: Site, wide: Purchase, other: Purchase) {
-  require widens(wide, other)
-  require site.has_room_for(wide.added_roof) and wide.liters() <= tank.max_capacity
-  claim site.empty_days_with(wide) <= site.empty_days_with(other)
-
-  household.a_larger_roof_is_never_worse(
-    site.conditions,
-    site.tank_with(wide),
-    site.roof_with(other),
-    site.roof_with(wide),
-  )
-}
-
-spec fn is_trimmed(site: Site, shop: Shop, wide: Found, narrow: Found) -> Bool {
-  is_true(site, shop, none, narrow)
-    and narrow.bought.tanks == wide.bought.tanks
-    and narrow.empty_days == wide.empty_days
-    and every added_roof in 0..narrow.bought.added_roof {
-      site.empty_days_with(Purchase { tanks: wide.bought.tanks, added_roof }) > wide.empty_days
-    }
-}
-
-proof fn trimming_is_as_good(site: Site, shop: Shop, wide: Found, narrow: Found, other: Purchase) {
-  require is_true(site, shop, none, wide) and is_trimmed(site, shop, wide, narrow)
-  require is_sold(shop, other) and widens(wide.bought, other)
-  claim is_as_good_as(site, shop, narrow, other)
-
-  more_roof_is_never_worse(site, wide.bought, other)
-  prove site.empty_days_with(other)
-    == site.empty_days_with(Purchase { tanks: wide.bought.tanks, added_roof: other.added_roof })
 }
 
 // Every choice of up to three tanks, each in one order.
@@ -280,4 +196,85 @@ pub proof fn a_sufficient_best_plan_is_the_cheapest(
   claim if best(site, shop, budget) is some(found) and found.empty_days == 0 {
     is_as_good_as(site, shop, found, other)
   }
+}
+
+// The rest of this file is the working for `best`'s proof.
+
+// Two choices of tanks that no rule can tell apart, such as the same ones in another order.
+spec fn are_alike(these: [PricedTank], those: [PricedTank]) -> Bool {
+  these.size == those.size
+    and these.sum(part => part.capacity) == those.sum(part => part.capacity)
+    and these.sum(part => part.price) == those.sum(part => part.price)
+}
+
+// The tanks are alike, and there's at least as much roof.
+spec fn widens(wide: Purchase, other: Purchase) -> Bool {
+  are_alike(wide.tanks, other.tanks) and wide.added_roof >= other.added_roof
+}
+
+spec fn has_every_choice(sets: [List<PricedTank>], offered: [PricedTank]) -> Bool {
+  every a in 0..offered.size {
+    sets.has([offered[a]]) and every b in a..offered.size {
+      sets.has([offered[a], offered[b]])
+        and every c in b..offered.size { sets.has([offered[a], offered[b], offered[c]]) }
+    }
+  }
+}
+
+proof fn no_choice_is_left_out(offered: [PricedTank], sets: [List<PricedTank>], other: Purchase) {
+  require has_every_choice(sets, offered) and every part in other.tanks { offered.has(part) }
+  claim any tanks in sets { are_alike(tanks, other.tanks) }
+
+  a = offered.find(other.tanks[0]) else return
+  if other.tanks.size == 1 {
+    prove are_alike([offered[a]], other.tanks)
+    return
+  }
+
+  b = offered.find(other.tanks[1]) else return
+  (low, high) = (min(a, b), max(a, b))
+  if other.tanks.size == 2 {
+    prove are_alike([offered[low], offered[high]], other.tanks)
+    return
+  }
+
+  c = offered.find(other.tanks[2]) else return
+  in_order: List<PricedTank> = [
+    offered[min(low, c)],
+    offered[c.clamp(low, high)],
+    offered[max(high, c)],
+  ]
+  prove sets.has(in_order)
+  prove are_alike(in_order, other.tanks)
+}
+
+proof fn more_roof_is_never_worse(site: Site, wide: Purchase, other: Purchase) {
+  require widens(wide, other)
+  require site.has_room_for(wide.added_roof) and wide.liters() <= tank.max_capacity
+  claim site.empty_days_with(wide) <= site.empty_days_with(other)
+
+  household.a_larger_roof_is_never_worse(
+    site.conditions,
+    site.tank_with(wide),
+    site.roof_with(other),
+    site.roof_with(wide),
+  )
+}
+
+// The same tanks and empty days, with the least roof that gives them.
+spec fn is_trimmed(site: Site, shop: Shop, wide: Found, narrow: Found) -> Bool {
+  is_true(site, shop, none, narrow)
+    and narrow.bought.tanks == wide.bought.tanks
+    and narrow.empty_days == wide.empty_days
+    and every added_roof in 0..narrow.bought.added_roof {
+      site.empty_days_with(Purchase { tanks: wide.bought.tanks, added_roof }) > wide.empty_days
+    }
+}
+
+proof fn trimming_is_as_good(site: Site, shop: Shop, wide: Found, narrow: Found, other: Purchase) {
+  require is_true(site, shop, none, wide) and is_trimmed(site, shop, wide, narrow)
+  require is_sold(shop, other) and widens(wide.bought, other)
+  claim is_as_good_as(site, shop, narrow, other)
+
+  more_roof_is_never_worse(site, wide.bought, other)
 }

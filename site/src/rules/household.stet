@@ -66,7 +66,6 @@ pub fn empty_days_with(roof: Roof, chosen: Tank, conditions: [Conditions]) -> Si
   var level = chosen.starting_water(), empty_days = 0
   for at, day in conditions {
     invariant level == tank.level_after(days, chosen, at)
-    invariant empty_days == tank.empty_days_in(days, chosen, at)
 
     if day.rain > 0 { level = min(level + roof.collect(day.rain), chosen.capacity) }
     if level < day.wanted { empty_days += 1 }
