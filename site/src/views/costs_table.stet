@@ -23,7 +23,13 @@ fn row_for(costs: Costs) -> Row {
 
 fn conclusion(step: Step) -> Text {
   from = if step.from is some(smaller) { words.liters(smaller) } else { "fetching all the water" }
-  sums = "It costs {step.extra_price.with_commas()} more than {from}, and saves {step.saved.with_commas()}."
+  (extra, saved) = (step.extra_price.with_commas(), step.saved.with_commas())
+  sums = if step.from is none {
+    "It costs {extra}, and saves {saved} against {from}."
+  } else {
+    "It costs {extra} more than {from}, and saves {saved}."
+  }
+
   match step.payback {
     :costs_no_more => "It costs no more than {from}."
     :pays(some(years)) => "Pays for itself in {words.counted(years, "year", "years")}. {sums}"

@@ -11,7 +11,7 @@ test "each step's price is set against the jerrycans that it saves" {
   expect text_of(tab, "#sizes #costs thead th")
     == "Tank | Price | Its jerrycans cost | The step up to it"
   expect rows_of(tab, "#costs") == [
-    "200 L | 1,000 | 2,000 | Pays for itself within the record. It costs 1,000 more than fetching all the water, and saves 1,250.",
+    "200 L | 1,000 | 2,000 | Pays for itself within the record. It costs 1,000, and saves 1,250 against fetching all the water.",
     "300 L | 1,400 | 1,500 | Pays for itself within the record. It costs 400 more than 200 L, and saves 500.",
     "700 L | 4,000 | 0 | Doesn't pay for itself within the record. It costs 2,600 more than 300 L, and saves 1,500.",
   ]
@@ -41,7 +41,7 @@ test "a size with no price is stepped over" {
 
   enter(tab, "Tank of 200 L", "")
   expect rows_of(tab, "#costs")[2]
-    .ends_with("It costs 4,000 more than fetching all the water, and saves 3,250.")
+    .ends_with("It costs 4,000, and saves 3,250 against fetching all the water.")
 }
 
 test "a jerrycan with no price isn't taken to be free" {
