@@ -78,16 +78,32 @@ value that's handed to a view.
   smaller figure, and no more than the size named.** Where there's no smaller figure, it's the size
   named. The figure is the least that lasts if each such day fills the tank (gaps.stet). This
   doesn't cover a record that was saved with only a count of those days.
+- **The best plan is within the budget, no plan within it has fewer empty days, and none with as few
+  costs less.** The other ties go as below, up to more liters, and there's no best plan just when none
+  fits. So more money never shows more empty days. With no budget, the same search gives the cheapest
+  sufficient plan, or the fewest empty days that any leaves. A best plan that's sufficient is as cheap
+  as that one (best_buy.stet). The tanks for sale are just the priced sizes, a plan's price is the sum
+  of its parts, and the lowest price is that of the cheapest plan (purchases.stet).
+- **A plan is sufficient just when it never fails in the record.** Its figures, its count for an empty
+  start and the warning about its roof are those of its joined tanks under its own roof
+  (outlook.stet). Its water account balances, as any tank's does.
+- **A step is compared with the next smaller priced size, or with fetching all the water,** and pays
+  for itself just when it costs more and saves at least that much. Its years are the fewest that
+  cover the extra price. Nothing is worked out from a blank price (payback.stet).
+- **Only a listed size has a price.** Setting one changes no other, and neither the list nor the
+  chosen size (sizes.stet). That prices change no other figure on the page is only tested.
 
 ### Only tested
 
 - **What the page passes to the rules, and all that it writes and draws,** including which warnings
   it shows. Page tests read the figures and the paths back, and compare them with a twenty-day
   example that was worked out by hand (site/src/helpers.tests). The figures are also compared with
-  a plain model, on generated households (site/src/results.tests). After each event of each test,
-  two claims check that the runs agree with the verdict (site/src/results.stet).
-- **Making up rain, the yearly averages, zooming, saving, Undo and what's printed.** That the chart's
-  columns cover each day in view once is proved (shapes.stet), but their heights are only tested.
+  a plain model, on generated households and prices, which tries every plan (site/src/results.tests).
+  After each event of each test, two claims check that the runs agree with the verdict
+  (site/src/results.stet).
+- **Making up rain, the yearly averages, zooming, saving, Start over, Undo and what's printed.** That
+  the chart's columns cover each day in view once is proved (shapes.stet), but their heights are only
+  tested.
 
 slow/plant_mistakes.py plants the mistakes in slow/mistakes.txt one at a time, and fails unless a
 test notices each. It takes about half an hour, so run it by hand after changing a view. The tests
@@ -96,13 +112,17 @@ were written to catch those mistakes, and an unlisted one may well get past them
 ### Checked as it runs
 
 What's loaded from the browser's storage is checked against its type's limits, and against the rule
-that the sizes are in order and include the chosen one. A record's gaps, pasted or loaded, are checked
-to be dry days, in order, that add up to its count. If what's loaded breaks these, the example is
-shown.
+that the sizes are in order, and include the chosen one and each priced one. A record's gaps, pasted or
+loaded, are checked to be dry days, in order, that add up to its count. If what's loaded breaks these,
+the example is shown.
 
 ### Not checked
 
 Zooming by Ctrl and the wheel, and how a printed copy breaks into sheets. A page test can't do either.
+
+Nor does a test time the search for a plan. With six priced sizes, 2,000 m² to add and 100 years of
+rain, a new budget took under 0.2 s in Chromium on a desktop. To time it again, run
+`stet profile site/src/app.tests --only "six priced"`.
 
 ## What it decides for itself
 
@@ -175,7 +195,8 @@ Zooming by Ctrl and the wheel, and how a printed copy breaks into sheets. A page
 ## The code
 
 site/src/rules has the rules, with no vars or views. plan.stet, rain_source.stet and focus.stet hold
-what's been entered, results.stet derives the rest, and site/src/views draws it.
+what's been entered, results.stet derives the rest, and site/src/views draws it. What the page calls a
+plan is a `Purchase` in the code.
 
 The page uses Stet's look, data_table, dialog, toasts, uploads, icons, range_slider, gestures and
 zoomable's buttons. It leaves out these parts:
@@ -188,4 +209,5 @@ zoomable's buttons. It leaves out these parts:
   it's a row of buttons.
 
 The runs of days with no reading are a plain list, since data_table has nothing to sort or page in
-five lines whose order is fixed.
+five lines whose order is fixed. The plans are cards, since there are at most two, and each has
+sentences and warnings of its own.
