@@ -18,6 +18,19 @@ plan.stet app.tests
   if it == after { it = before }  =>  it = before
   if @cleared != @home.value { start_over  =>  if @roof_area == 1 { start_over
 
+plan.stet views/prices_form.tests
+  if @sizes.prices.is_empty() { Sizes() } else { @sizes }  =>  @sizes
+  jerrycan_price: @jerrycan_price,  =>  jerrycan_price: @jerrycan_price, budget: @budget,
+  roof_price: @roof_price,  =>  roof_price: none,
+  if it == after { it = before }  =>  if it == it.started_over() { it = before }
+  if @cleared != @home.value {  =>  if not @is_untouched {
+
+results.stet views/plans.tests
+  roof: plan.roof, start: plan.start }  =>  roof: plan.roof, start: :full }
+  roof_price: plan.roof_price,  =>  roof_price: plan.roof_price else 0,
+  spare_roof: plan.spare_roof,  =>  spare_roof: 20,
+  plan_within(none)  =>  plan_within(plan.budget)
+
 rain_source.stet views/rain_form.tests
   if it.pasted == pasted { it.pasted = earlier }  =>  it.pasted = earlier
   not (@has_pasted and @saved.value.uses_pasted)  =>  not @has_pasted
@@ -48,7 +61,9 @@ views/answer.stet results.tests
   Tank { capacity: size, start: plan.start }  =>  Tank { capacity: plan.sizes.chosen, start: plan.start }
 
 views/accounts.stet
-  account_for(run, focus.shown)  =>  account_for(run, rain_source.record.whole())
+  capacity), run, focus.shown)  =>  capacity), run, rain_source.record.whole())
+  best.run, focus.shown)  =>  best.run, rain_source.record.whole())
+  results.best_plan is  =>  results.most_reliable_plan is
   words.dates(rain_source.record, focus.shown)  =>  words.dates(rain_source.record, rain_source.record.whole())
   "used", "= Used"  =>  "used", "+ Spilled"
 
@@ -59,7 +74,9 @@ views/chart.stet views/chart.tests views/chart_controls.tests
   rain_bars(rain_source.record, @shown)  =>  rain_bars(rain_source.record, rain_source.record.whole())
   if weather.is_holiday {  =>  if weather.wanted > 0 {
   if weather.rain == 0 {  =>  if water.collected == 0 {
-  at={focus.day}  =>  at={@shown.to - 1}
+  run={run} at={focus.day}  =>  run={run} at={@shown.to - 1}
+  best={best} at={focus.day}  =>  best={best} at={@shown.to - 1}
+  run={best.run} shown={@shown}  =>  run={best.run} shown={rain_source.record.whole()}
   100.0 / F64(shown.length())  =>  100.0 / F64(shown.to)
   record.gaps, shown)  =>  record.gaps, rain_source.record.whole())
   is_in_gap(focus.day)  =>  is_in_gap(focus.day + 1)
@@ -72,6 +89,11 @@ views/chart_controls.stet
   on.zoom={focus.zoom_by(value)}  =>  on.zoom={focus.zoom_by(1.0 / value)}
   to: @range.high }  =>  to: rain_source.record.rain.size }
   if @taps.is_double(event) { focus.zoom_by(4.0) }  =>  if @taps.is_double(event) { focus.zoom_by(0.25) }
+
+views/costs_table.stet
+  results.findings.wanted,  =>  results.findings.collected,
+  costs.price?.with_commas() else "Unknown"  =>  costs.price?.with_commas() else "0"
+  (step.extra_price.with_commas(), step.saved.with_commas())  =>  (step.saved.with_commas(), step.extra_price.with_commas())
 
 views/drought_story.stet
   Needed in {words.days(@drought.span.length())}  =>  Needed in {words.days(@drought.span.to)}
@@ -115,10 +137,28 @@ views/lanes.stet views/chart.tests views/chart_controls.tests results.tests
   class="empty-runs" viewBox="0 0 {shown.length()} 1"  =>  class="empty-runs" viewBox="0 0 {shown.to} 1"
   {max(bars.tallest, 1)}"  =>  {max(bars.tallest, 20_000)}"
   if @width == 1 {  =>  if @width >= 1 {
-  largest={plan.sizes.all.last() else @capacity}  =>  largest={@capacity}
+  largest={max(@largest, @capacity)}  =>  largest={@capacity}
+  best.bought.added_roof)  =>  plan.spare_roof)
   run.outcomes.get(at)?.level  =>  run.outcomes.get(at)?.used
   words.liters(day.short)  =>  words.liters(day.used)
   @capacity == plan.sizes.chosen  =>  @capacity <= plan.sizes.chosen
+
+views/number_field.stet views/prices_form.tests app.tests
+  least: 0, most: money.max_shillings  =>  least: 1, most: money.max_shillings
+  if @may_be_blank and text.is_blank() { return none }  =>  if @may_be_blank and text.is_blank() { return 0 }
+  { number } else { before }  =>  { number } else { none }
+
+views/plans.stet
+  budget - best.price  =>  best.price
+  is_sufficient != true  =>  is_sufficient == false
+  record.missing_days > 0  =>  record.gaps.size > 0
+  if shown.is_roof_too_small() {  =>  if results.findings.is_roof_too_small() {
+  {shown.figures.failed_years} of  =>  {shown.figures.empty_days} of
+  if count == 0 {  =>  if count <= 4 {
+  if capacities[..at].has(capacity) { continue }  =>  if at > 0 { continue }
+
+views/prices_form.stet
+  amount={plan.jerrycan_price}  =>  amount={plan.roof_price}
 
 views/rain_form.stet
   (@text, @first_date) = ("", none)  =>  @text = ""
