@@ -67,6 +67,10 @@ test "the cheapest sufficient plan is the same whatever the budget" {
       "2999",
       "The best plan within 2,999 shillings | Two tanks of 300 L and no more roof | 2,800 shillings | 600 L | 1 | 1 of 1 | 5 | It leaves 199 shillings of the budget.",
     ),
+    (
+      "1000",
+      "The best plan within 1,000 shillings | One tank of 200 L and no more roof | 1,000 shillings | 200 L | 8 | 1 of 1 | 40 | It leaves 0 shillings of the budget.",
+    ),
     ("999", "No plan fits within 999 shillings | The lowest price of any plan is 1,000 shillings."),
     ("0", "No plan fits within 0 shillings | The lowest price of any plan is 1,000 shillings."),
     ("", ""),
