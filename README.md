@@ -106,7 +106,7 @@ value that's handed to a view.
   tested.
 
 slow/plant_mistakes.py plants the mistakes in slow/mistakes.txt one at a time, and fails unless a
-test notices each. It takes about half an hour, so run it by hand after changing a view. The tests
+test notices each. It can take over an hour, so run it by hand after changing a view. The tests
 were written to catch those mistakes, and an unlisted one may well get past them.
 
 ### Checked as it runs
