@@ -9,6 +9,13 @@ what's entered in the browser. It's written in Stet, whose pages are experimenta
     stet prove          # proves the claims
     stet release        # writes the site to site/dist
 
+## A question for the owner
+
+Should a tank that "starts empty" be dry to its floor, as a new one is? Here it has water up to its
+tap, which is what the family calls empty. From a dry start, a larger tank has more to fill before it
+gives a drop, so it could show more empty days than a smaller one, which SPEC.md rules out. With 10%
+below the tap, 150 L of rain gives a day's 100 L from a dry 200 L tank, and nothing from a 2,000 L one.
+
 ## Using it
 
 1. Enter the roof, the daily use in term time and in the holidays, and the holidays' dates.
@@ -166,12 +173,26 @@ rain, a new budget took under 0.2 s in Chromium on a desktop. To time it again, 
 - "More roof, or more tank?" goes by empty days, and not by price: the next size listed, or double
   the largest, against the roof that the family could add.
 - Start over can be undone for ten seconds, or until anything else is entered for the household, even
-  a price. It clears the budget, and keeps the prices. If a size has a price, it keeps the listed
-  sizes too, and which of them is chosen.
+  a price. It clears the budget, and keeps the prices and the tap. If a size has a price, it keeps the
+  listed sizes too, and which of them is chosen.
 - One pasted record is kept. A paste that replaces it can be undone for ten seconds. What's in the
   paste dialog outlasts a reload, if it fits in the browser's storage, but goes with the tab, and a
   file that's opened takes its place.
 - Holidays fall on the same dates each year, and a day in two of them counts once.
+
+### The tap
+
+- "Below the tap" is a whole percent from 0 to 25, for every size. Anything else is refused, and the
+  figure from before stands. It starts at 0, also in a household that was saved earlier, and Start
+  over keeps it.
+- That share of a tank's size, or of a plan's total, rounded down to whole liters, is never drawn. It's
+  still in the tank, so it counts as remaining, and in the chart's "left". A tank spills at its full size.
+- A tank is empty once its water is down to the tap, so one that starts empty has water up to its tap.
+  The page says so, and that a new tank has to be given that water first.
+- Every size that's named is the size to buy, even one that needs a full start or is beyond any
+  household tank. The drought's sum is the water that has to be drawn. Where the two differ, the answer
+  and the drought's section say how many liters lie below the tap.
+- Above 0%, each row of the chart marks the tap's level, even if less than a liter lies below it.
 
 ### Prices and plans
 
