@@ -30,7 +30,7 @@ pub view SizesTable() {
         match field {
           "capacity" => <strong>{words.liters(row.capacity)}</strong>
           "empty_days" => <EmptyDays row={row} most={@rows.first()?.empty_days else 0}/>
-          "days_saved" => "{gain(row.days_saved)}"
+          "days_saved" => <span class="gain">{gain(row.days_saved)}</span>
           "failed_years" => "{row.failed_years} of {@years}"
           "longest_run" => "{words.days(row.longest_run)}"
           else => "{row.jerrycans.with_commas()}"

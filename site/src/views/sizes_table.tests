@@ -1,5 +1,5 @@
-import test_tabs
-import ../helpers { add_size, open_three_tanks, rows_of, style_of, text_of }
+import test_tabs { BrowserTab, css, open_tab }
+import ../helpers { add_size, open_three_tanks, open_with_saved_rain, rows_of, style_of, text_of }
 
 with test_tabs
 
@@ -20,4 +20,30 @@ test "the bars are drawn against the smallest tank's empty days" {
   tab = open_three_tanks()
   expect style_of(tab, "#sizes tr:has(+ tr .track) .track span").contains("width: 100%")
   expect style_of(tab, "#sizes tr:has(+ tr .badge) .track span").contains("width: 25%")
+}
+
+test "every column is in view on a small laptop, even with the widest figures" {
+  set_time_limit(120s)
+  tab = if each(false, true) { open_with_a_century_of_thirst() } else { open_tab("/") }
+  tab.resize(1024, 800)
+  expect tab.count(css("#sizes thead th")) == 6
+  expect not tab.overflows_horizontally(css("#sizes :has(> table)"))
+  (sheet, last) =
+    (tab.bounding_box(css("#sizes")), tab.bounding_box(css("#sizes thead th:last-child")))
+  expect last.x + last.width <= sheet.x + sheet.width
+}
+
+// Each wet day fills any tank, and the largest then lasts for the hundred days until the next.
+fn open_with_a_century_of_thirst() -> BrowserTab {
+  tab = open_with_saved_rain(List.filled_by(36_525, at => if at % 100 == 0 { 90_000 } else { 0 }))
+  saved = """
+    \{
+      "roof_area": 2000, "term_use": 10000, "holiday_use": 10000,
+      "sizes": \{"all": [1, 999999, 1000000], "chosen": 1000000}
+    }
+    """
+  tab.store(:local, "home", saved)
+  tab.reload()
+  expect rows_of(tab, "#sizes")[0] == "1 L | 36,525 | – | 101 of 101 | 36,525 days | 18,262,482"
+  tab
 }
