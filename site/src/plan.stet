@@ -6,7 +6,7 @@ import ./rules/holidays { DayOfYear, Holiday }
 import ./rules/household { DailyUse, Habits, Percent, Roof }
 import ./rules/money { Shillings }
 import ./rules/sizes { Sizes }
-import ./rules/tank { Capacity, Start }
+import ./rules/tank { Capacity, Start, Tap }
 
 pub const max_roof = 2000
 
@@ -21,6 +21,7 @@ data Home {
   holiday_use: DailyUse = 120,
   holidays: List<Holiday> = holidays.kenyan,
   start: Start = :full,
+  tap: Tap = 0,
   sizes: Sizes = Sizes(),
   roof_price: Shillings? = none,
   jerrycan_price: Shillings? = none,
@@ -29,12 +30,14 @@ data Home {
 
 Home is Json
 
-// The next family pays the same prices, and a size's price goes with the list of sizes.
+// The next family is offered the same tanks at the same prices, and a size's price goes with the list
+// of sizes.
 fn Home.started_over(self) -> Home {
   Home {
     sizes: if @sizes.prices.is_empty() { Sizes() } else { @sizes },
     roof_price: @roof_price,
     jerrycan_price: @jerrycan_price,
+    tap: @tap,
   }
 }
 
@@ -46,6 +49,7 @@ pub live spare_roof = @home.value.spare_roof
 pub live roof = Roof { area: @roof_area, caught_percent: @home.value.caught_percent }
 pub live sizes = @home.value.sizes
 pub live start = @home.value.start
+pub live tap = @home.value.tap
 pub live roof_price = @home.value.roof_price
 pub live jerrycan_price = @home.value.jerrycan_price
 pub live budget = @home.value.budget

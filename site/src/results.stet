@@ -12,14 +12,16 @@ import ./rules/verdict
 
 pub live conditions = household.daily_conditions(rain_source.record, plan.habits)
 pub live days = household.days_under(plan.roof, @conditions)
-pub live findings = verdict.judge(@days, plan.start)
+pub live findings = verdict.judge(@days, plan.start, plan.tap)
 pub live holiday_spans = spells.runs_of(@conditions.map(day => day.is_holiday))
 
 // These go from the smallest tank to the largest.
-pub live runs = plan.sizes.simulate(@days, plan.start)
-pub live chosen_run = tank.simulate(@days, Tank { capacity: plan.sizes.chosen, start: plan.start })
+pub live runs = plan.sizes.simulate(@days, plan.start, plan.tap)
 
-live site = Site { conditions: @conditions, roof: plan.roof, start: plan.start }
+pub live chosen_run =
+  tank.simulate(@days, Tank { capacity: plan.sizes.chosen, start: plan.start, tap: plan.tap })
+
+live site = Site { conditions: @conditions, roof: plan.roof, start: plan.start, tap: plan.tap }
 
 pub live shop = Shop {
   tanks: purchases.priced_tanks(plan.sizes),
@@ -37,8 +39,8 @@ fn plan_within(budget: Shillings?) -> Outlook? {
   outlook.outlook_for(rain_source.record, @site, try best_buy.best(@site, @shop, budget))
 }
 
-// The proofs take the verdict and the runs to be of the same days and start. Every page test looks
-// for a sign that they aren't, after each event.
+// The proofs take the verdict and the runs to be of the same days, start and tap. Every page test
+// looks for a sign that they aren't, after each event.
 tested claim @runs.all(run => {
   run.is_sufficient() == (@findings.least_size is some(least) and run.tank.capacity >= least)
 })

@@ -16,7 +16,7 @@ pub fn compare(
 ) -> Comparison {
   spec days = household.days_under(roof, conditions)
   spec wider = Roof { area: larger_area, caught_percent: roof.caught_percent }
-  spec bigger = Tank { capacity: larger_capacity, start: chosen.start }
+  spec bigger = Tank { capacity: larger_capacity, start: chosen.start, tap: chosen.tap }
 
   // Each choice changes one thing, and leaves the other as it is.
   claim result.as_it_is == tank.empty_days_in(days, chosen, days.size)

@@ -1,5 +1,5 @@
 const small_roof = Roof { area: 10, caught_percent: 100 }
-const small_tank = Tank { capacity: 100, start: :empty }
+const small_tank = Tank { capacity: 100, start: :empty, tap: 0 }
 
 // Days on which the family wants 10 liters.
 fn weather(millimeters: [u8]) -> List<Conditions> {

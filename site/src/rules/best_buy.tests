@@ -1,5 +1,5 @@
 import ./household { Conditions, Roof }
-import ./tank { Start }
+import ./tank { Start, Tap }
 
 // A millimeter brings 100 liters, which is a day's use.
 fn round_site(millimeters: [Int]) -> Site {
@@ -7,6 +7,7 @@ fn round_site(millimeters: [Int]) -> Site {
     conditions: millimeters.map(rain => Conditions { rain: rain * 100, wanted: 100 }),
     roof: Roof { area: 100, caught_percent: 100 },
     start: :full,
+    tap: 0,
   }
 }
 
@@ -64,6 +65,7 @@ data Trial {
   millimeters: [Few; 12],
   wanted: Int where 1 <= it <= 9,
   start: Start,
+  tap: Tap,
   steps: [Few; 3],
   prices: [Few?; 3],
   roof_price: RoofPrice?,
@@ -92,10 +94,11 @@ fn Trial.ranks(self, offered: [(Int, Int)]) -> List<(Int, Int, Int, Int, Int)> {
 }
 
 fn Trial.empty_days(self, liters: Int, area: Int) -> Int {
-  var level = if @start == :full { liters } else { 0 }, count = 0
+  tap_level = liters * @tap / 100
+  var level = if @start == :full { liters } else { tap_level }, count = 0
   for rain in @millimeters {
     level = min(level + rain * area / 2, liters) - @wanted
-    if level < 0 { (level, count) = (0, count + 1) }
+    if level < tap_level { (level, count) = (tap_level, count + 1) }
   }
 
   count
@@ -114,6 +117,7 @@ test "the search finds what trying every plan does" (trial: Trial) {
     }),
     roof: Roof { area: 2, caught_percent: 50 },
     start: trial.start,
+    tap: trial.tap,
   }
 
   shop = Shop { ..selling(offered, roof_price: trial.roof_price), spare_roof: trial.spare_roof }

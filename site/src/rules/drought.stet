@@ -86,10 +86,10 @@ pub proof fn no_stretch_demands_more(days: [Day], from: Int, to: Int) {
   prove every end in from + 1..=to { storage_for(days, from, end) <= depth_after(days, end) }
 }
 
-// A tank that starts full never fails if it has the drought's storage.
+// A tank that starts full never fails if it has the drought's storage above its tap.
 pub proof fn a_full_tank_of_that_size_lasts(days: [Day], full: Tank) {
   require days.size > 0 and full.start == :full
-  require full.capacity >= worst_drought(days).storage()
+  require full.above_tap() >= worst_drought(days).storage()
   claim tank.simulate(days, full).is_sufficient()
 
   prove every count in 0..=days.size {
@@ -99,7 +99,7 @@ pub proof fn a_full_tank_of_that_size_lasts(days: [Day], full: Tank) {
 
 // With a liter less than that it fails, however it starts.
 pub proof fn less_room_always_fails(days: [Day], small: Tank) {
-  require days.size > 0 and small.capacity < worst_drought(days).storage()
+  require days.size > 0 and small.above_tap() < worst_drought(days).storage()
   claim not tank.simulate(days, small).is_sufficient()
 
   if tank.simulate(days, small).is_sufficient() {
@@ -112,13 +112,15 @@ pub proof fn less_room_always_fails(days: [Day], small: Tank) {
 // If a tank with the drought's storage fails, it's for lack of water, and a larger one fails too.
 pub proof fn more_room_is_never_needed(days: [Day], exact: Tank, larger: Tank) {
   require days.size > 0 and exact.start == larger.start
-  require worst_drought(days).storage() <= exact.capacity <= larger.capacity
+  require worst_drought(days).storage() <= exact.above_tap() <= larger.above_tap()
   require tank.simulate(days, larger).is_sufficient()
   claim tank.simulate(days, exact).is_sufficient()
 
   prove every count in 0..=days.size {
-    tank.level_after(days, exact, count)
-      == min(tank.level_after(days, larger, count), exact.capacity - depth_after(days, count))
+    tank.level_after(days, exact, count) - exact.below_tap() == min(
+      tank.level_after(days, larger, count) - larger.below_tap(),
+      exact.above_tap() - depth_after(days, count),
+    )
   }
 }
 

@@ -21,6 +21,9 @@ test "the storage is the first size that works, trying them one by one" (
 ) {
   days = days_of([first] + rain, 40)
   var capacity = 1
-  while not tank.simulate(days, Tank { capacity, start: :full }).is_sufficient() { capacity += 1 }
+  while not tank.simulate(days, Tank { capacity, start: :full, tap: 0 }).is_sufficient() {
+    capacity += 1
+  }
+
   expect worst_drought(days).storage() == capacity
 }

@@ -58,15 +58,17 @@ pub fn smaller_size(record: Record, days: [Day], named: Tank) -> Capacity? {
   claim if result is some(size) { size < named.capacity }
 
   if record.gaps.is_empty() { return none }
-  size = try verdict.judge(with_gaps_flooded(record, days), named.start).least_size
+  size = try verdict.judge(with_gaps_flooded(record, days), named.start, named.tap).least_size
   if size < named.capacity { size } else { none }
 }
 
 // If each day with no reading filled the tank to the brim, then just those tanks would last that
 // are as large as the smaller figure, or as the size named where there's no such figure.
 pub proof fn the_smaller_size_is_exact(record: Record, days: [Day], named: Tank, offered: Tank) {
-  require days.size == record.rain.size and offered.start == named.start
-  require verdict.judge(days, named.start).least_size == some(named.capacity)
+  require days.size == record.rain.size
+    and offered.start == named.start
+    and offered.tap == named.tap
+  require verdict.judge(days, named.start, named.tap).least_size == some(named.capacity)
 
   spec flooded = with_gaps_flooded(record, days)
   claim every at in 0..days.size {
@@ -99,9 +101,9 @@ pub proof fn the_real_need_is_between(
   spec days = household.days_under(roof, household.daily_conditions(record, habits))
   spec real_days = household.days_under(roof, household.daily_conditions(real, habits))
 
-  require verdict.judge(days, named.start).least_size == some(named.capacity)
+  require verdict.judge(days, named.start, named.tap).least_size == some(named.capacity)
 
-  claim verdict.judge(real_days, named.start).least_size is some(needed)
+  claim verdict.judge(real_days, named.start, named.tap).least_size is some(needed)
     and (smaller_size(record, days, named) else named.capacity) <= needed <= named.capacity
 
   prove every at, rain in record.rain {
@@ -118,8 +120,8 @@ pub proof fn the_real_need_is_between(
   }
 
   more_water_needs_no_more_room(days, real_days, named)
-  if verdict.judge(real_days, named.start).least_size is some(capacity) {
-    needed = Tank { capacity, start: named.start }
+  if verdict.judge(real_days, named.start, named.tap).least_size is some(capacity) {
+    needed = Tank { ..named, capacity }
     verdict.the_size_is_exact(real_days, needed)
     household.more_water_is_never_worse(needed, real_days, with_gaps_flooded(record, days))
     the_smaller_size_is_exact(record, days, named, needed)
@@ -132,8 +134,9 @@ proof fn more_water_needs_no_more_room(less: [Day], more: [Day], named: Tank) {
     day.collected <= more[at].collected and day.wanted == more[at].wanted
   }
 
-  require verdict.judge(less, named.start).least_size == some(named.capacity)
-  claim verdict.judge(more, named.start).least_size is some(size) and size <= named.capacity
+  require verdict.judge(less, named.start, named.tap).least_size == some(named.capacity)
+  claim verdict.judge(more, named.start, named.tap).least_size is some(size)
+    and size <= named.capacity
 
   verdict.the_size_is_exact(less, named)
   household.more_water_is_never_worse(named, less, more)

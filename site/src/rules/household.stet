@@ -63,13 +63,15 @@ pub fn empty_days_with(roof: Roof, chosen: Tank, conditions: [Conditions]) -> Si
   spec days = days_under(roof, conditions)
   claim result == tank.empty_days_in(days, chosen, days.size)
 
-  var level = chosen.starting_water(), empty_days = 0
+  below_tap = chosen.below_tap()
+  room = chosen.capacity - below_tap
+  var drawable = chosen.starting_water() - below_tap, empty_days = 0
   for at, day in conditions {
-    invariant level == tank.level_after(days, chosen, at)
+    invariant drawable + below_tap == tank.level_after(days, chosen, at)
 
-    if day.rain > 0 { level = min(level + roof.collect(day.rain), chosen.capacity) }
-    if level < day.wanted { empty_days += 1 }
-    level = max(level - day.wanted, 0)
+    if day.rain > 0 { drawable = min(drawable + roof.collect(day.rain), room) }
+    if drawable < day.wanted { empty_days += 1 }
+    drawable = max(drawable - day.wanted, 0)
   }
 
   empty_days

@@ -2,7 +2,7 @@ import ./tank { Day, Tank }
 
 fn example() -> Run {
   days = [0, 90, 0, 0, 0, 20].map(collected => Day { collected, wanted: 30 })
-  tank.simulate(days, Tank { capacity: 100, start: :full })
+  tank.simulate(days, Tank { capacity: 100, start: :full, tap: 0 })
 }
 
 test "the whole record's account" {

@@ -3,7 +3,7 @@
 import ./household { Conditions, Roof }
 import ./money { Shillings }
 import ./sizes { Sizes }
-import ./tank { Capacity, Start, Tank }
+import ./tank { Capacity, Start, Tank, Tap }
 
 pub data PricedTank { capacity: Capacity, price: Shillings }
 
@@ -13,7 +13,7 @@ pub type AddedRoof = Int where 0 <= it <= household.max_area
 pub data Shop { tanks: List<PricedTank>, roof_price: Shillings?, spare_roof: AddedRoof }
 
 // The household before it buys anything.
-pub data Site { conditions: List<Conditions>, roof: Roof, start: Start }
+pub data Site { conditions: List<Conditions>, roof: Roof, start: Start, tap: Tap }
 
 pub data Purchase { tanks: List<PricedTank>, added_roof: AddedRoof } where 1 <= tanks.size <= 3
 
@@ -83,11 +83,13 @@ pub fn Site.roof_with(self, bought: Purchase) -> Roof {
   Roof { ..@roof, area: @roof.area + bought.added_roof }
 }
 
+// The share below the tap is of the plan's total, and isn't rounded tank by tank.
 pub fn Site.tank_with(self, bought: Purchase) -> Tank {
   require bought.liters() <= tank.max_capacity
   claim result.capacity == bought.tanks.sum(part => part.capacity) and result.start == @start
+  claim result.tap == @tap
 
-  Tank { capacity: bought.liters(), start: @start }
+  Tank { capacity: bought.liters(), start: @start, tap: @tap }
 }
 
 pub fn Site.empty_days_with(self, bought: Purchase) -> Size {

@@ -5,7 +5,7 @@ import ./tank { Day, Tank }
 test "a day of empty tank still shows among ten thousand" {
   var days = List.filled(10_000, Day { collected: 100, wanted: 10 })
   days[5004] = Day { collected: 0, wanted: 500 }
-  run = tank.simulate(days, Tank { capacity: 100, start: :full })
+  run = tank.simulate(days, Tank { capacity: 100, start: :full, tap: 0 })
   whole = Span { from: 0, to: 10_000 }
   expect low_water(run, whole).contains("V10H5000V100H5010V10H5020")
   expect bands([Span { from: 5004, to: 5005 }], whole) == "M5004 0h1v1h-1Z"
@@ -30,7 +30,7 @@ test "the columns cover each day in view once" (from: u16, length: u16) {
 // In each of these, a column is two days wide.
 test "a column shows the most that a tank held in it, and all of its rain" {
   days = List.filled_by(2000, at => Day { collected: if at % 2 == 0 { 0 } else { 60 }, wanted: 30 })
-  run = tank.simulate(days, Tank { capacity: 100, start: :empty })
+  run = tank.simulate(days, Tank { capacity: 100, start: :empty, tap: 0 })
   whole = Span { from: 0, to: 2000 }
   expect high_water(run, whole).starts_with("M0 100V40H2V40H4")
 

@@ -1,7 +1,7 @@
 // The tank sizes that are being compared, their prices, and the one that's being looked at.
 import json { Json }
 import ./money { Shillings }
-import ./tank { Capacity, Day, Run, Start, Tank }
+import ./tank { Capacity, Day, Run, Start, Tank, Tap }
 
 // More than this wouldn't fit on one chart.
 pub const max_count = 6
@@ -96,7 +96,7 @@ pub fn Sizes.step_up(self) -> Capacity {
   @all.first_where(other => other > @chosen) else min(@chosen * 2, tank.max_capacity)
 }
 
-// Every size is given the same days and the same start. They go from the smallest to the largest.
-pub fn Sizes.simulate(self, days: [Day], start: Start) -> List<Run> {
-  @all.map(capacity => tank.simulate(days, Tank { capacity, start }))
+// Every size is given the same days, start and tap. They go from the smallest to the largest.
+pub fn Sizes.simulate(self, days: [Day], start: Start, tap: Tap) -> List<Run> {
+  @all.map(capacity => tank.simulate(days, Tank { capacity, start, tap }))
 }

@@ -4,7 +4,7 @@ import ./rainfall { Record, Year }
 import ./sizes { Sizes }
 import ./span { Span }
 import ./spells
-import ./tank { Day, Run, Start, Tank }
+import ./tank { Day, Run, Start, Tank, Tap }
 import ./verdict
 import ./words
 
@@ -79,18 +79,24 @@ fn jerrycans(run: Run) -> Int {
 }
 
 // The brief's rules, as they reach the table that the family reads.
-pub proof fn the_table_is_honest(record: Record, days: [Day], compared: Sizes, start: Start) {
+pub proof fn the_table_is_honest(
+  record: Record,
+  days: [Day],
+  compared: Sizes,
+  start: Start,
+  tap: Tap,
+) {
   require days.size == record.rain.size
 
-  spec rows = summarize(record, compared.simulate(days, start))
-  spec least_size = verdict.judge(days, start).least_size
+  spec rows = summarize(record, compared.simulate(days, start, tap))
+  spec least_size = verdict.judge(days, start, tap).least_size
   claim rows.size == compared.all.size
   claim every at, row in rows { row.capacity == compared.all[at] }
 
   // A size is called sufficient just when it never fails, and the headline agrees.
   claim every at, row in rows {
     row.is_sufficient == every day in 0..days.size {
-      tank.outcome_on(days, Tank { capacity: compared.all[at], start }, day).short == 0
+      tank.outcome_on(days, Tank { capacity: compared.all[at], start, tap }, day).short == 0
     }
   }
 
@@ -105,10 +111,10 @@ pub proof fn the_table_is_honest(record: Record, days: [Day], compared: Sizes, s
   }
 
   prove every capacity in compared.all {
-    tank.simulate(days, Tank { capacity, start }).is_sufficient()
+    tank.simulate(days, Tank { capacity, start, tap }).is_sufficient()
       == (least_size is some(least) and capacity >= least)
   } by {
-    verdict.the_size_is_exact(days, Tank { capacity, start })
+    verdict.the_size_is_exact(days, Tank { capacity, start, tap })
   }
 }
 
@@ -118,12 +124,13 @@ pub proof fn a_larger_size_never_shows_worse(
   days: [Day],
   compared: Sizes,
   start: Start,
+  tap: Tap,
   smaller: Int,
   larger: Int,
 ) {
   require days.size == record.rain.size and 0 <= smaller < larger < compared.all.size
 
-  spec runs = compared.simulate(days, start)
+  spec runs = compared.simulate(days, start, tap)
   spec rows = summarize(record, runs)
   claim rows[smaller].capacity < rows[larger].capacity
   claim rows[larger].empty_days <= rows[smaller].empty_days

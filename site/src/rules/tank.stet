@@ -11,7 +11,12 @@ pub type Capacity = Int where 1 <= it <= max_capacity
 
 pub type Start = full | empty
 
-pub data Tank { capacity: Capacity, start: Start }
+pub const max_tap = 25
+
+// The percent of a tank's size that lies below its tap.
+pub type Tap = Int where 0 <= it <= max_tap
+
+pub data Tank { capacity: Capacity, start: Start, tap: Tap }
 
 // What a day brings, whichever tank is there.
 pub data Day { collected: Liters, wanted: Liters }
@@ -20,28 +25,51 @@ pub data Day { collected: Liters, wanted: Liters }
 // what's left in the evening.
 pub data Outcome { collected: Liters, used: Liters, spilled: Liters, short: Liters, level: Liters }
 
-pub fn Tank.starting_water(self) -> Liters {
-  claim (@start == :full and result == @capacity) or (@start == :empty and result == 0)
+// The liters that can't be drawn.
+pub fn Tank.below_tap(self) -> Liters {
+  claim result * 100 <= @capacity * @tap < (result + 1) * 100
+  claim result < @capacity
 
-  if @start == :full { @capacity } else { 0 }
+  @capacity * @tap / 100
 }
 
-// A tank that gives its last liter to a family who needed no more hasn't failed them.
+// The most that the tank can hold for the family.
+pub spec fn Tank.above_tap(self) -> Int { @capacity - @below_tap() }
+
+// The least size that has `liters` above its tap. It may be larger than any tank.
+pub fn size_to_hold(liters: Int, tap: Tap) -> Int {
+  require liters >= 1
+  claim result - result * tap / 100 == liters
+  claim every size in 0..result { size - size * tap / 100 < liters }
+
+  (liters - 1) * 100 / (100 - tap) + 1
+}
+
+// An empty tank has water up to its tap. If it began dry, a larger tank would wait longer for its
+// first drop, and could have more empty days than a smaller one.
+pub fn Tank.starting_water(self) -> Liters {
+  claim (@start == :full and result == @capacity) or (@start == :empty and result == @below_tap())
+
+  if @start == :full { @capacity } else { @below_tap() }
+}
+
+// A tank that's drawn down to its tap by a family who needed no more hasn't failed them.
 pub fn Outcome.is_empty_day(self) -> Bool { @short > 0 }
 
 // The rain comes first, and whatever doesn't fit spills before the family draws any. Of the two
 // possible orders, that's the one that never flatters a tank.
-pub fn pass_day(level: Liters, capacity: Capacity, day: Day) -> Outcome {
+pub fn pass_day(level: Liters, tank: Tank, day: Day) -> Outcome {
+  require level >= tank.below_tap()
   claim level + day.collected == result.used + result.spilled + result.level
   claim result.collected == day.collected and result.used + result.short == day.wanted
-  claim result.level + result.used <= capacity
+  claim result.level + result.used <= tank.capacity and result.level >= tank.below_tap()
 
   // Water spills only from a full tank, and the family goes short only with an empty one.
-  claim result.spilled == 0 or result.level + result.used == capacity
-  claim result.short == 0 or result.level == 0
+  claim result.spilled == 0 or result.level + result.used == tank.capacity
+  claim result.short == 0 or result.level == tank.below_tap()
 
-  held = min(level + day.collected, capacity)
-  used = min(held, day.wanted)
+  held = min(level + day.collected, tank.capacity)
+  used = min(held - tank.below_tap(), day.wanted)
 
   Outcome {
     collected: day.collected,
@@ -55,17 +83,17 @@ pub fn pass_day(level: Liters, capacity: Capacity, day: Day) -> Outcome {
 // What the tank holds once the first `count` days have passed.
 pub spec fn level_after(days: [Day], tank: Tank, count: Int) -> Liters {
   require 0 <= count <= days.size
-  claim result <= tank.capacity
+  claim tank.below_tap() <= result <= tank.capacity
   decreases count
 
   if count == 0 { return tank.starting_water() }
-  pass_day(level_after(days, tank, count - 1), tank.capacity, days[count - 1]).level
+  pass_day(level_after(days, tank, count - 1), tank, days[count - 1]).level
 }
 
 pub spec fn outcome_on(days: [Day], tank: Tank, at: Int) -> Outcome {
   require 0 <= at < days.size
 
-  pass_day(level_after(days, tank, at), tank.capacity, days[at])
+  pass_day(level_after(days, tank, at), tank, days[at])
 }
 
 // Whether the day's rain brings the water to the brim, before the family draws any.
@@ -97,6 +125,8 @@ pub type Run {
     opening = if at == 0 { @tank.starting_water() } else { @outcomes[at - 1].level }
     opening + day.collected == day.used + day.spilled + day.level
   }
+  // The family never draws water from below the tap.
+  claim every day in @outcomes { day.level >= @tank.below_tap() }
   claim @empty_days == @outcomes.count(day => day.short > 0)
 
 pub fn simulate(days: [Day], tank: Tank) -> Run {
@@ -108,7 +138,7 @@ pub fn simulate(days: [Day], tank: Tank) -> Run {
   for at, day in days {
     invariant level == level_after(days, tank, at) and outcomes.size == at
 
-    outcome = pass_day(level, tank.capacity, day)
+    outcome = pass_day(level, tank, day)
     if outcome.is_empty_day() { empty_days += 1 }
     level = outcome.level
     outcomes.push(outcome)
@@ -127,21 +157,23 @@ pub fn Run.is_sufficient(self) -> Bool {
 // A larger tank is never empty on a day when a smaller one isn't, so it has no more empty days.
 pub proof fn a_larger_tank_is_never_worse(days: [Day], smaller: Tank, larger: Tank) {
   require smaller.capacity <= larger.capacity and smaller.start == larger.start
+  require smaller.tap == larger.tap
   claim simulate(days, larger).empty_days <= simulate(days, smaller).empty_days
   claim every at in 0..days.size {
     simulate(days, larger).outcomes[at].short <= simulate(days, smaller).outcomes[at].short
   }
 
-  // The larger tank holds at least as much water every evening, and the rest follows.
+  // The larger tank has at least as much above its tap every evening, and the rest follows.
   prove every count in 0..=days.size {
-    level_after(days, smaller, count) <= level_after(days, larger, count)
+    level_after(days, smaller, count) - smaller.below_tap()
+      <= level_after(days, larger, count) - larger.below_tap()
   }
 }
 
 // Once rain has filled a tank, it no longer matters how it started.
-pub proof fn a_filled_tank_forgets_its_start(days: [Day], capacity: Capacity, from: Int) {
-  spec unfilled = Tank { capacity, start: :empty }
-  spec full = Tank { capacity, start: :full }
+pub proof fn a_filled_tank_forgets_its_start(days: [Day], capacity: Capacity, tap: Tap, from: Int) {
+  spec unfilled = Tank { capacity, start: :empty, tap }
+  spec full = Tank { capacity, start: :full, tap }
 
   require 0 <= from < days.size and is_brim_full_on(days, unfilled, from)
 

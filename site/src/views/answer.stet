@@ -49,7 +49,7 @@ pub view Answer() {
 }
 
 view ShownNeed(size: Capacity) {
-  live named = Tank { capacity: size, start: plan.start }
+  live named = Tank { capacity: size, start: plan.start, tap: plan.tap }
   live smaller = gaps.smaller_size(rain_source.record, results.days, @named)
 
   if @smaller is some(least) {
@@ -62,7 +62,8 @@ view ShownNeed(size: Capacity) {
 }
 
 view FullStart(size: Capacity) {
-  live count = tank.simulate(results.days, Tank { capacity: size, start: :empty }).empty_days
+  live count =
+    tank.simulate(results.days, Tank { capacity: size, start: :empty, tap: plan.tap }).empty_days
 
   <p class="full-start">
     "The tank of {words.liters(size)} starts full. If it started empty, as a new one does, it would have {if @count == 0 { "no empty days" } else { words.empty_days(@count) }}."

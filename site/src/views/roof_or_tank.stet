@@ -13,7 +13,7 @@ import ./size_picker { SizePicker }
 const furthest_growth = 5
 
 pub view RoofOrTank() {
-  live chosen = Tank { capacity: plan.sizes.chosen, start: plan.start }
+  live chosen = Tank { capacity: plan.sizes.chosen, start: plan.start, tap: plan.tap }
   live larger = plan.sizes.step_up()
   live found = advice.compare(
     results.conditions,
