@@ -127,6 +127,19 @@ pub fn open_priced_example(rain: Str = "10 0 0 0 0 0 5 0 0 0 0 0 10") -> Browser
   tab
 }
 
+pub const below_the_tap = "Below the tap"
+
+// The round example, with tanks of 200, 300 and 700 L that have 10% below the tap, and no prices.
+pub fn open_tapped_example(rain: Str = "10 0 0 0 0 0 5 0 0 0 0 0 10") -> BrowserTab {
+  tab = open_round_example(rain)
+  tab.reload()  // This clears the paste's own Undo.
+  for size in ["5,000", "10,000", "16,000"] { tab.click("Remove {size} L") }
+  for size in ["200", "700", "300"] { add_size(tab, size) }
+  tab.click("Remove 24,000 L")
+  enter(tab, below_the_tap, "10")
+  tab
+}
+
 // The example that the page opens with, at a dealer's prices.
 pub fn open_dealers_example() -> BrowserTab {
   tab = open_tab("/")

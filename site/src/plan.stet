@@ -66,6 +66,7 @@ pub fn set_caught_percent(percent: Percent) { @home.change(it => it.caught_perce
 pub fn set_term_use(liters: DailyUse) { @home.change(it => it.term_use = liters) }
 pub fn set_holiday_use(liters: DailyUse) { @home.change(it => it.holiday_use = liters) }
 pub fn set_start(choice: Start) { @home.change(it => it.start = choice) }
+pub fn set_tap(percent: Tap) { @home.change(it => it.tap = percent) }
 
 pub fn add_size(capacity: Capacity) { @home.change(it => it.sizes.add(capacity)) }
 pub fn remove_size(capacity: Capacity) { @home.change(it => it.sizes.remove(capacity)) }

@@ -1,13 +1,13 @@
 import ../rules/money { Shillings }
 import ../rules/words
 
-// A whole number from 1 to `most`, and its unit. If it's left blank, it gets its number back.
-pub view NumberField(label: Str, unit: Str, amount: Int, most: Int, on.enter: Int) {
+// A whole number from `least` to `most`, and its unit. If it's left blank, it gets its number back.
+pub view NumberField(label: Str, unit: Str, amount: Int, least: Int = 1, most: Int, on.enter: Int) {
   <Field
     label={label}
     unit={unit}
     amount={amount}
-    allowed={Allowed { least: 1, most, may_be_blank: false }}
+    allowed={Allowed { least, most, may_be_blank: false }}
     on.enter={if value is some(number) { on.enter(number) }}
   />
 }

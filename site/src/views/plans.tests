@@ -1,7 +1,7 @@
 import test_tabs { BrowserTab, css, open_tab }
 import ../helpers {
-  add_size, budget, enter, jerrycan_price, open_dealers_example, open_priced_example,
-  open_with_unplaced_days, roof_price, text_of,
+  add_size, below_the_tap, budget, enter, jerrycan_price, open_dealers_example, open_priced_example,
+  open_with_unplaced_days, roof_price, rows_of, text_of,
 }
 
 with test_tabs
@@ -135,4 +135,24 @@ test "a refused price changes no plan, and a removed size takes its price with i
   add_size(tab, "300")
   expect bought(tab, "sufficient-plan")
     == "Three tanks of 200 L and 20 m² more roof, 3,200 shillings"
+}
+
+test "the dealer's plans and costs allow for the tap" {
+  tab = open_dealers_example()
+  enter(tab, below_the_tap, "5")
+  expect bought(tab, "best-plan") == "Three tanks of 5,000 L and 10 m² more roof, 150,000 shillings"
+  expect card(tab, "best-plan")[4] == "115" and card(tab, "best-plan")[6] == "500"
+  expect bought(tab, "sufficient-plan")
+    == "Two tanks of 5,000 L, one tank of 10,000 L and 6 m² more roof, 194,000 shillings"
+  expect rows_of(tab, "#costs")[1].starts_with("10,000 L | 95,000 | 102,420 |")
+}
+
+test "a plan holds its whole size, and gives only what's above its tap" {
+  tab = open_priced_example()
+  enter(tab, below_the_tap, "10")
+  enter(tab, budget, "3000")
+  expect card(tab, "best-plan")[1..7]
+    == ["Two tanks of 300 L and no more roof", "2,800 shillings", "600 L", "2", "1 of 1", "8"]
+  expect bought(tab, "sufficient-plan")
+    == "Two tanks of 200 L, one tank of 300 L and 14 m² more roof, 3,540 shillings"
 }

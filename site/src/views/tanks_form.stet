@@ -1,9 +1,10 @@
-// The sizes to compare, and how much water they start with.
+// The sizes to compare, how much of each is below its tap, and how much water they start with.
 import icons { Icon }
 import ../plan
 import ../rules/sizes
 import ../rules/tank
 import ../rules/words
+import ./number_field { NumberField }
 
 pub view TanksForm() {
   var typed = ""
@@ -60,6 +61,14 @@ pub view TanksForm() {
       <button class="small">"Add size"</button>
     </form>
     if @problem is some(message) { <p class="hint danger" role="alert">{message}</p> }
+    <NumberField
+      label="Below the tap"
+      unit="%"
+      amount={plan.tap}
+      least={0}
+      most={tank.max_tap}
+      on.enter={plan.set_tap(value)}
+    />
     <select aria-label="Starting water" value={plan.start} on.change={plan.set_start(value)}>
       <option value="full">"Each starts full"</option>
       <option value="empty">"Each starts empty"</option>
