@@ -5,6 +5,8 @@ import ./span { Span }
 
 const jerrycan_liters = 20
 
+pub const new_tank_warning = "A new tank has to be given that water first, or it may do worse."
+
 pub fn liters(amount: Int) -> Text { "{amount.with_commas()} L" }
 
 // A plan in short, by its joined tanks and the square meters that it adds.
@@ -23,6 +25,16 @@ pub fn shillings(amount: Int) -> Text { counted(amount, "shilling", "shillings")
 pub fn days(count: Int) -> Text { counted(count, "day", "days") }
 
 pub fn empty_days(count: Int) -> Text { counted(count, "empty day", "empty days") }
+
+pub fn below_tap(amount: Int) -> Text { "{counted(amount, "lies", "lie")} below the tap" }
+
+// What an empty start would cost. A new tank is dry, so it's only like one if nothing is below its
+// tap.
+pub fn empty_start(count: Int, liters_below_tap: Int, like_new: Str) -> Text {
+  cost = if count == 0 { "no empty days" } else { empty_days(count) }
+  if liters_below_tap == 0 { return "If it started empty, {like_new}, it would have {cost}." }
+  "If it started empty, with just the {liters(liters_below_tap)} below its tap, it would have {cost}. {new_tank_warning}"
+}
 
 // A can that's only partly needed still has to be fetched.
 pub fn jerrycans(amount: Int) -> Int {

@@ -25,20 +25,23 @@ pub view Answer() {
           "No size is sufficient."
         }
       </p>
+      if @found.least_size is not none { <BelowTap/> }
     } else if @found.least_size is some(size) {
       <h2>"It takes " <em>"{size.with_commas()} liters"</em> " to get through all {@length}."</h2>
       <p class="lead">
         "With a liter less, the tank fails at least once. One stretch sets that size: the {words.days(@found.drought.span.length())} from {words.dates(rain_source.record, @found.drought.span)}."
       </p>
+      <BelowTap/>
     } else {
       <h2>"No size gets through all {@length}."</h2>
       <p class="lead">
-        if @found.drought.storage() > tank.max_capacity {
-          "The worst stretch calls for {words.liters(@found.drought.storage())}, which is beyond any household tank."
+        if @found.drought_size > tank.max_capacity {
+          "The worst stretch calls for {words.liters(@found.drought_size)}, which is beyond any household tank."
         } else {
-          "A tank that starts empty runs dry before enough rain has fallen, however large it is. Filled on the first day, it would take {words.liters(@found.drought.storage())}."
+          "A tank that starts empty runs dry before enough rain has fallen, however large it is. Filled on the first day, it would take {words.liters(@found.drought_size)}."
         }
       </p>
+      <BelowTap/>
     }
     if @found.least_size is some(size) {
       <ShownNeed size={size}/>
@@ -46,6 +49,16 @@ pub view Answer() {
     }
     <Caveats/>
   </section>
+}
+
+view BelowTap() {
+  live found = results.findings
+
+  if @found.below_tap() > 0 {
+    <p class="below-tap">
+      "Of those {@found.drought_size.with_commas()} liters, {words.below_tap(@found.below_tap())} and can't be drawn."
+    </p>
+  }
 }
 
 view ShownNeed(size: Capacity) {
@@ -62,11 +75,11 @@ view ShownNeed(size: Capacity) {
 }
 
 view FullStart(size: Capacity) {
-  live count =
-    tank.simulate(results.days, Tank { capacity: size, start: :empty, tap: plan.tap }).empty_days
+  live unfilled = Tank { capacity: size, start: :empty, tap: plan.tap }
+  live count = tank.simulate(results.days, @unfilled).empty_days
 
   <p class="full-start">
-    "The tank of {words.liters(size)} starts full. If it started empty, as a new one does, it would have {if @count == 0 { "no empty days" } else { words.empty_days(@count) }}."
+    "The tank of {words.liters(size)} starts full. {words.empty_start(@count, @unfilled.below_tap(), "as a new one does")}"
   </p>
 }
 
@@ -88,6 +101,9 @@ view Caveats() {
     }
     if rain_source.record.rain.any(rain => Believable.of(rain) is none) {
       <li>"The record has a day of 999 mm or more, which can't be rain. Paste it again."</li>
+    }
+    if plan.start == :empty and plan.tap > 0 {
+      <li>"Each tank starts empty, with water up to its tap. {words.new_tank_warning}"</li>
     }
     if @found.least_size is not none and not @found.is_roof_too_small() {
       if @found.needs_first_filling {

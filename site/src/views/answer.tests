@@ -1,7 +1,8 @@
 import test_tabs { css, open_tab }
 import ../helpers {
-  add_size, open_round_example, open_small_example, open_with_saved_rain, open_with_unplaced_days,
-  paste_days, paste_rain, rain_with_a_gap, rows_of, text_of,
+  add_size, below_the_tap, enter, open_round_example, open_small_example, open_tapped_example,
+  open_with_saved_rain, open_with_unplaced_days, paste_days, paste_rain, rain_with_a_gap, rows_of,
+  text_of,
 }
 
 with test_tabs
@@ -185,4 +186,72 @@ test "a tank that lives off its first filling says what an empty start would cos
   tab = open_round_example("0 1")
   expect text_of(tab, ".lead").contains("A tank of 100 L would last")
   expect text_of(tab, ".full-start").ends_with("it would have 1 empty day.")
+}
+
+test "the answer is the size to buy, and says how much of it lies below the tap" {
+  tab = open_tab("/")
+  enter(tab, below_the_tap, "5")
+  expect text_of(tab, ".answer h2") == "It takes 21,921 liters to get through all 30 years."
+  expect text_of(tab, ".lead").contains("the 531 days from 28 Apr, year 6")
+  expect text_of(tab, ".below-tap")
+    == "Of those 21,921 liters, 1,096 lie below the tap and can't be drawn."
+  expect text_of(tab, ".full-start")
+    == "The tank of 21,921 L starts full. If it started empty, with just the 1,096 L below its tap, it would have 22 empty days. A new tank has to be given that water first, or it may do worse."
+  expect text_of(tab, "#method").contains("The 5% of its size that's below the tap")
+  expect not text_of(tab, "#method").contains("Every liter")
+}
+
+test "at 0%, only the field itself speaks of a tap" {
+  tab = open_tab("/")
+  for share in ["15", "0"] { enter(tab, below_the_tap, share) }
+  expect text_of(tab, "#method").contains("Every liter in it can be drawn.")
+  tab.type("Starting water", each("full", "empty"))
+  expect not text_of(tab, ".answer, .chart, .evidence").lower_ascii().contains("tap")
+}
+
+// One day takes 80 liters.
+test "a share that comes to less than a liter of the size named isn't mentioned beside it" {
+  tab = open_tab("/")
+  paste_rain(tab, "2021-02-01,50")
+  enter(tab, below_the_tap, "1")
+  expect text_of(tab, ".answer h2 em, .below-tap, .tap-allowance") == "80 liters"
+  enter(tab, below_the_tap, "2")
+  expect text_of(tab, ".below-tap")
+    == "Of those 81 liters, 1 lies below the tap and can't be drawn."
+}
+
+test "the smaller figure is a size to buy too" {
+  tab = open_tapped_example(rain: "10 0 0 NA 0 0 10")
+  expect text_of(tab, ".answer h2 em, .shown-need strong") == "666 liters | 333 liters"
+}
+
+test "a tank that lives off its first filling is a size to buy, and no size has no share" {
+  tab = open_tapped_example(rain: "0 0 0")
+  expect text_of(tab, ".lead").contains("A tank of 333 L would last")
+  expect text_of(tab, ".below-tap").starts_with("Of those 333 liters, 33 lie below the tap")
+  tab.type("Starting water", "empty")
+  expect text_of(tab, ".lead").ends_with("No size is sufficient.")
+  expect tab.count(css(".below-tap")) == 0
+}
+
+test "an empty start is said to be at the tap, and the size for a full one is the size to buy" {
+  warning = "Each tank starts empty, with water up to its tap. A new tank has to be given that water first, or it may do worse."
+  tab = open_tapped_example(rain: "0 10 0 0")
+  expect not tab.is_visible(warning)
+  tab.type("Starting water", "empty")
+  expect tab.is_visible(warning)
+  expect text_of(tab, ".lead").ends_with("Filled on the first day, it would take 333 L.")
+  expect text_of(tab, ".below-tap").starts_with("Of those 333 liters, 33 lie below the tap")
+}
+
+// The 95 dry days take 950,000 liters, which a tank could hold if it had no tap.
+test "a drought that the tap puts beyond any tank says so" {
+  tab = open_tab("/")
+  tab.type("Area with gutters", "2000")
+  for field in ["In term time", "In school holidays"] { tab.type(field, "10000") }
+  paste_rain(tab, "2021-01-01,0\n2021-04-06,900")
+  enter(tab, below_the_tap, "10")
+  expect text_of(tab, ".lead")
+    == "The worst stretch calls for 1,055,555 L, which is beyond any household tank."
+  expect text_of(tab, ".below-tap").contains("105,555 lie below the tap")
 }

@@ -40,6 +40,11 @@ pub view DroughtStory() {
       <div class="collected"><dt>"− Collected"</dt><dd>{words.liters(@drought.collected)}</dd></div>
       <div class="stored"><dt>"= To be stored"</dt><dd>{words.liters(@drought.storage())}</dd></div>
     </dl>
+    if results.findings.below_tap() > 0 {
+      <p class="tap-allowance">
+        "To store that above its tap, a tank has to hold {results.findings.drought_size.with_commas()} liters, of which {words.below_tap(results.findings.below_tap())}."
+      </p>
+    }
     <div class="row screen-only">
       <button class="small" on.click={focus.visit(@drought.span)}>"See it in the chart"</button>
       if results.findings.least_size is some(size)

@@ -1,6 +1,7 @@
 import test_tabs { css, open_tab, wait }
 import ../helpers {
-  add_size, open_round_example, open_small_example, paste_rain, rain_with_a_gap, style_of, text_of,
+  add_size, below_the_tap, enter, open_round_example, open_small_example, paste_rain,
+  rain_with_a_gap, style_of, text_of,
 }
 
 with test_tabs
@@ -84,4 +85,17 @@ test "a drought that has all its readings says nothing of a gap elsewhere" {
   expect not text_of(tab, "#drought").contains("reading")
   expect text_of(tab, "#gaps li") == "7 Jan 2001, 1 day"
   expect tab.attribute(css(".gap-bars path"), "d") == "M6 0h1v1h-1Z"
+}
+
+test "the drought's sum is the water to be drawn, and the size to try has its tap allowed for" {
+  tab = open_tab("/")
+  enter(tab, below_the_tap, "5")
+  expect text_of(tab, "#drought dd") == "48,120 L | 27,295 L | 20,825 L"
+  expect text_of(tab, ".tap-allowance")
+    == "To store that above its tap, a tank has to hold 21,921 liters, of which 1,096 lie below the tap."
+  chosen = ".tank-label[aria-pressed=true] .tank-words > *"
+  tab.click("Try a tank of 21,921 L")
+  expect text_of(tab, chosen) == "21,921 L | Sufficient | 1,096 L left"
+  add_size(tab, "21,920")
+  expect text_of(tab, chosen) == "21,920 L | 1 empty day | 1 L short"
 }

@@ -1,6 +1,8 @@
 // What the figures take for granted, for anyone who wants to check them.
+import ../plan
+
 pub view Method() {
-  <section class="sheet">
+  <section class="sheet" id="method">
     <h2>"How it's worked out"</h2>
     <ul>
       <li>
@@ -10,7 +12,12 @@ pub view Method() {
         "Each day the rain comes first, whatever doesn't fit spills, and then the family draws its water."
       </li>
       <li>
-        "The family doesn't ration, and the tank doesn't leak. Every liter in it can be drawn."
+        "The family doesn't ration, and the tank doesn't leak. "
+        if plan.tap == 0 {
+          "Every liter in it can be drawn."
+        } else {
+          "The {plan.tap}% of its size that's below the tap, rounded down to whole liters, can't be drawn, but counts as remaining. A tank is empty once it's down to its tap."
+        }
       </li>
       <li>
         "A size is called sufficient only if it has no empty day in the whole record. The next drought may be worse than any that's in it."

@@ -90,7 +90,7 @@ view Details(shown: Outlook) {
   </dl>
   if shown.if_started_empty is some(count) {
     <p class="empty-start">
-      "It starts full. If it started empty, as new tanks do, it would have {if count == 0 { "no empty days" } else { words.empty_days(count) }}."
+      "It starts full. {words.empty_start(count, shown.run.tank.below_tap(), "as new tanks do")}"
     </p>
   }
   if shown.is_roof_too_small() {

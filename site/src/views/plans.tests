@@ -155,4 +155,7 @@ test "a plan holds its whole size, and gives only what's above its tap" {
     == ["Two tanks of 300 L and no more roof", "2,800 shillings", "600 L", "2", "1 of 1", "8"]
   expect bought(tab, "sufficient-plan")
     == "Two tanks of 200 L, one tank of 300 L and 14 m² more roof, 3,540 shillings"
+  expect text_of(tab, ".empty-start").starts_with(
+    "It starts full. If it started empty, with just the 70 L below its tap, it would have no empty days."
+  )
 }
