@@ -16,6 +16,7 @@
   --rain: light-dark(#5b6f86, #93a7bd);
   --holiday: light-dark(#b79bd6, #8468a8);
   --gap: light-dark(#33302b, #e4e0d8);
+  --tap: light-dark(#0a2436, #f1f8fc);
   --plastic: light-dark(#272d33, #aab4bd);
 }
 
@@ -95,6 +96,7 @@ main { display: grid; grid-template-columns: minmax(0, 1fr); gap: 1.25rem 2rem }
 .legend li { display: flex; align-items: center; gap: 0.35rem; margin: 0; color: var(--muted-foreground); font-size: 0.8rem }
 .legend li::before { content: ""; width: 0.9rem; height: 0.55rem; border-radius: 2px; background: var(--key) }
 .key-water { --key: var(--water) }
+.key-tap { --key: linear-gradient(to top, var(--water) 4px, var(--tap) 0 5.5px, transparent 0) }
 .key-spill { --key: var(--spill) }
 .key-empty { --key: var(--empty) }
 .key-holiday { --key: var(--holiday) }

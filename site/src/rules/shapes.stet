@@ -3,7 +3,7 @@
 import ./drought { Drought }
 import ./rainfall { Record }
 import ./span { Span }
-import ./tank { Day, Run }
+import ./tank { Day, Run, Tank }
 
 // About as many as a chart has pixels.
 const max_columns = 1000
@@ -42,6 +42,10 @@ pub fn high_water(run: Run, shown: Span) -> Text {
     run.outcomes[column.from..column.to].map(day => day.level + day.used).max()
       else panic("a column has a day")
   })
+}
+
+pub fn tap_line(drawn: Tank, shown: Span) -> Text {
+  "M0 {drawn.capacity - drawn.below_tap()}H{shown.length()}"
 }
 
 pub data RainBars { path: Text, tallest: Int }

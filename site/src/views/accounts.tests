@@ -1,5 +1,7 @@
 import test_tabs { css, open_tab }
-import ../helpers { budget, enter, open_priced_example, open_three_tanks, rows_of, text_of }
+import ../helpers {
+  budget, enter, open_priced_example, open_tapped_example, open_three_tanks, rows_of, text_of,
+}
 
 with test_tabs
 
@@ -52,4 +54,17 @@ test "a plan of one listed tank still has a row apart from that size's" {
   rows = rows_of(tab, "#accounts")
   expect rows[0] == "200 L | 200 | 2,500 | 500 | 2,100 | 100"
   expect rows[3] == "Best plan: 200 L, same roof | 200 | 2,500 | 500 | 2,100 | 100"
+}
+
+test "water below the tap counts as remaining" {
+  tab = open_tapped_example()
+  tab.press_in("Last day in view", "left")
+  expect text_of(tab, "#accounts .hint").ends_with("1 Jan 2001 to 12 Jan 2001.")
+  expect rows_of(tab, "#accounts")[2] == "700 L | 700 | 1,500 | 1,130 | 1,000 | 70"
+}
+
+test "a tank that starts empty has the water below its tap to account for" {
+  tab = open_tapped_example(rain: "0 1 0")
+  tab.type("Starting water", "empty")
+  expect rows_of(tab, "#accounts")[2] == "700 L | 70 | 100 | 100 | 0 | 70"
 }

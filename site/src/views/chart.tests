@@ -1,7 +1,8 @@
 import test_tabs { BrowserTab, css, open_tab }
 import ../helpers {
-  add_size, budget, enter, open_priced_example, open_round_example, open_three_tanks,
-  open_with_unplaced_days, rain_with_a_gap, paste_days, paste_rain, style_of, text_of,
+  add_size, below_the_tap, budget, enter, open_priced_example, open_round_example,
+  open_tapped_example, open_three_tanks, open_with_unplaced_days, rain_with_a_gap, paste_days,
+  paste_rain, style_of, text_of,
 }
 
 with test_tabs
@@ -183,4 +184,30 @@ test "there's no lane for a plan unless one fits a budget" {
     enter(tab, budget, amount)
     expect tab.count(css(".tank-label")) == lanes and tab.count(css(".tank-plot")) == lanes
   }
+}
+
+test "a lane shows the water below its tap, on a day when the family goes short" {
+  tab = open_tapped_example()
+  evenings = [600, 500, 400, 300, 200, 100, 500, 400, 300, 200, 100, 70, 600]
+  steps = List.filled_by(13, at => "V{700 - evenings[at]}H{at + 1}").join("")
+  expect path(tab, "[data-capacity='700'] .low") == "M0 700{steps}V700Z"
+  expect path(tab, "[data-capacity='700'] .empty-runs path") == "M11 0h1v1h-1Z"
+  expect text_of(tab, ".readout strong") == "12 Jan 2001"
+  expect tab.texts(css(".level-now"))[2] == "70 L short"
+}
+
+test "each lane marks its own tap across the days in view, and at 0% none does" {
+  tab = open_priced_example()
+  enter(tab, budget, "3000")
+  enter(tab, below_the_tap, "10")
+  tab.click("Week")
+  for (lane, depth) in [("200", 180), ("300", 270), ("700", 630)] {
+    expect path(tab, "[data-capacity='{lane}'] .tap") == "M0 {depth}H7"
+  }
+
+  expect path(tab, ".plan-plot .tap") == "M0 540H7"
+  expect text_of(tab, ".key-water, .key-tap")
+    == "Water, from each tank's floor to its brim | The tap, with 10% below it"
+  enter(tab, below_the_tap, "0")
+  expect tab.count(css(".tap, .key-tap")) == 0
 }

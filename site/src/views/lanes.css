@@ -38,6 +38,7 @@ svg { width: 100%; height: 100% }
 .level { background: color-mix(in srgb, var(--water) 6%, transparent) }
 .high { fill: var(--water-pale) }
 .low { fill: var(--water) }
+.tap { stroke: var(--tap); stroke-width: 1.25px; vector-effect: non-scaling-stroke }
 .spills { fill: var(--spill); stroke: var(--spill) }
 .empty-runs { fill: var(--empty); stroke: var(--empty) }
 

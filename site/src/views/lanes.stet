@@ -110,6 +110,7 @@ pub view TankPlot(run: Run, shown: Span, is_plan: Bool = false) {
     >
       <path class="high" d={shapes.high_water(run, shown)}/>
       <path class="low" d={shapes.low_water(run, shown)}/>
+      if run.tank.tap > 0 { <path class="tap" d={shapes.tap_line(run.tank, shown)}/> }
     </svg>
     <svg class="empty-runs" viewBox="0 0 {shown.length()} 1" preserveAspectRatio="none">
       <path d={shapes.bands(@empty_runs, shown)}/>
