@@ -21,6 +21,7 @@ data Household {
   steps: [Small; 3],
   chosen: Int where 0 <= it < 3,
   starts_full: Bool,
+  tap: Int where 0 <= it <= 25,
 }
 
 const day_count = 20
@@ -47,6 +48,8 @@ fn Household.wanted(self, at: Int) -> Int {
 
 fn Household.sizes(self) -> List<Int> { List.filled_by(3, at => @steps[..=at].sum() * 3) }
 
+fn Household.below_tap(self, size: Int) -> Int { size * @tap / 100 }
+
 data History {
   short: List<Int>,
   starting: Int,
@@ -57,7 +60,7 @@ data History {
 }
 
 fn Household.history(self, size: Int, area: Int, do_gaps_fill: Bool = false) -> History {
-  starting = if @starts_full { size } else { 0 }
+  starting = if @starts_full { size } else { @below_tap(size) }
   var found = History { short: [], starting, collected: 0, used: 0, spilled: 0, level: starting }
   for at in 0..day_count {
     if do_gaps_fill and @is_unread(at) { found.level = size }
@@ -68,7 +71,7 @@ fn Household.history(self, size: Int, area: Int, do_gaps_fill: Bool = false) -> 
 
     found.short.push(0)
     for _ in 0..@wanted(at) {
-      if found.level > 0 {
+      if found.level > @below_tap(size) {
         found.level -= 1
         found.used += 1
       } else {
@@ -114,7 +117,7 @@ fn open_with(home: Household) -> BrowserTab {
         "first": \{"month": 12, "day": {22 + home.holiday_from}},
         "last": \{"month": 1, "day": {home.holiday_to - 9}}
       }],
-      "start": "{if home.starts_full { "full" } else { "empty" }}",
+      "start": "{if home.starts_full { "full" } else { "empty" }}", "tap": {home.tap},
       "sizes": \{"all": [{sizes[0]}, {sizes[1]}, {sizes[2]}], "chosen": {sizes[home.chosen]}}
     }
     """
@@ -131,6 +134,12 @@ fn date(at: Int) -> Text {
 }
 
 fn empty_days(count: Int) -> Text { count.with_noun("empty day", "empty days") }
+
+fn cost_of_an_empty_start(count: Int, below_tap: Int) -> Text {
+  cost = "it would have {if count == 0 { "no empty days" } else { empty_days(count) }}."
+  if below_tap == 0 { return cost }
+  "{below_tap} L below its tap, {cost} A new tank has to be given that water first, or it may do worse."
+}
 
 fn conclusion(counts: [Int]) -> Text {
   (now, more_tank, more_roof) = (counts[0], counts[1], counts[2])
@@ -169,24 +178,33 @@ fn expect_the_answer(tab: BrowserTab, home: Household) {
     expect text_of(tab, "#drought .warning").contains("has {unread} day")
   }
 
-  // Twenty days can't take more than 600 liters.
+  var to_buy = storage
+  while to_buy - home.below_tap(to_buy) < storage { to_buy += 1 }
+  below = home.below_tap(to_buy)
+  expect text_of(tab, ".tap-allowance").contains("{to_buy} liters, of which {below} lie")
+    == (below > 0)
+
+  // Twenty days can't take more than 600 liters, which any tank of 800 has above its tap.
   var least = 1
-  while least <= 600 and home.history(least, home.area).empty_days() > 0 { least += 1 }
+  while least <= 800 and home.history(least, home.area).empty_days() > 0 { least += 1 }
   wanted = List.filled_by(day_count, at => home.wanted(at)).sum()
   (headline, lead) = (text_of(tab, ".answer h2"), text_of(tab, ".lead"))
   if home.history(1, home.area).collected < wanted {
     expect headline.starts_with("This roof can't keep up.")
     expect lead.contains(
-      if least > 600 { "No size is sufficient." } else { "A tank of {least} L would last" }
+      if least > 800 { "No size is sufficient." } else { "A tank of {least} L would last" }
     )
-  } else if least > 600 {
+  } else if least > 800 {
     expect headline == "No size gets through all 20 days."
-    expect lead.ends_with("it would take {storage} L.")
+    expect lead.ends_with("it would take {to_buy} L.")
   } else {
     expect headline == "It takes {least} liters to get through all 20 days."
   }
 
-  expect_what_the_size_rests_on(tab, home, if least <= 600 { least } else { none })
+  is_named = not lead.contains("No size is sufficient.")
+  expect text_of(tab, ".below-tap").starts_with("Of those {to_buy} liters, {below} lie")
+    == (is_named and below > 0)
+  expect_what_the_size_rests_on(tab, home, if least <= 800 { least } else { none })
 }
 
 fn expect_what_the_size_rests_on(tab: BrowserTab, home: Household, named: Int?) {
@@ -201,9 +219,7 @@ fn expect_what_the_size_rests_on(tab: BrowserTab, home: Household, named: Int?) 
   expect shown_need == if least < size { least.with_noun("liter", "liters") } else { "" }
   if home.starts_full {
     count = Household { ..home, starts_full: false }.history(size, home.area).empty_days()
-    expect full_start.ends_with(
-      "have {if count == 0 { "no empty days" } else { empty_days(count) }}."
-    )
+    expect full_start.ends_with(cost_of_an_empty_start(count, home.below_tap(size)))
   } else {
     expect full_start == ""
   }
@@ -353,9 +369,8 @@ fn expect_the_card(tab: BrowserTab, id: Str, home: Household, offer: Plan) {
   expect tab.count(css("{id} .caveat")) == if offer.history.collected < wanted { 1 } else { 0 }
   if count == 0 and home.starts_full {
     unfilled = Household { ..home, starts_full: false }.history(liters, home.area + offer.roof)
-    failed = unfilled.empty_days()
     expect text_of(tab, "{id} .empty-start")
-      .ends_with("have {if failed == 0 { "no empty days" } else { empty_days(failed) }}.")
+      .ends_with(cost_of_an_empty_start(unfilled.empty_days(), home.below_tap(liters)))
   } else {
     expect tab.count(css("{id} .empty-start")) == 0
   }
