@@ -30,8 +30,8 @@ data Home {
 
 Home is Json
 
-// The next family is offered the same tanks at the same prices, and a size's price goes with the list
-// of sizes.
+// The next family is offered the same tanks at the same prices, and a size's price goes with the
+// list of sizes.
 fn Home.started_over(self) -> Home {
   Home {
     sizes: if @sizes.prices.is_empty() { Sizes() } else { @sizes },

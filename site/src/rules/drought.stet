@@ -122,6 +122,11 @@ pub proof fn more_room_is_never_needed(days: [Day], exact: Tank, larger: Tank) {
       exact.above_tap() - depth_after(days, count),
     )
   }
+
+  prove every at in 0..days.size { tank.outcome_on(days, exact, at).short == 0 } by {
+    prove tank.outcome_on(days, larger, at).short == 0
+    prove depth_after(days, at + 1) <= exact.above_tap()
+  }
 }
 
 // A tank that gets through a stretch has given up at least the storage that the stretch demands.

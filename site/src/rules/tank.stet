@@ -170,6 +170,37 @@ pub proof fn a_larger_tank_is_never_worse(days: [Day], smaller: Tank, larger: Ta
   }
 }
 
+// Up to any day, the family has had no more than the rain and what began above the tap.
+pub proof fn nothing_is_drawn_from_below_the_tap(days: [Day], tank: Tank, count: Int) {
+  require 0 <= count <= days.size
+
+  spec so_far = simulate(days, tank).outcomes[..count]
+  spec at_first = if tank.start == :full {
+    tank.capacity - tank.capacity * tank.tap / 100
+  } else {
+    0
+  }
+
+  claim so_far.sum(day => day.used + day.spilled) <= at_first + so_far.sum(day => day.collected)
+
+  prove every end in 0..=count {
+    level_after(days, tank, end) + so_far[..end].sum(day => day.used + day.spilled)
+      == tank.starting_water() + so_far[..end].sum(day => day.collected)
+  }
+}
+
+// Leaving more below the tap never makes a tank look better.
+pub proof fn a_higher_tap_is_never_better(days: [Day], lower: Tank, higher: Tank) {
+  require lower.capacity == higher.capacity and lower.start == higher.start
+  require lower.tap <= higher.tap
+  claim simulate(days, lower).empty_days <= simulate(days, higher).empty_days
+
+  prove every count in 0..=days.size {
+    level_after(days, higher, count) - higher.below_tap()
+      <= level_after(days, lower, count) - lower.below_tap()
+  }
+}
+
 // Once rain has filled a tank, it no longer matters how it started.
 pub proof fn a_filled_tank_forgets_its_start(days: [Day], capacity: Capacity, tap: Tap, from: Int) {
   spec unfilled = Tank { capacity, start: :empty, tap }

@@ -26,6 +26,7 @@ pub fn judge(days: [Day], start: Start, tap: Tap) -> Verdict {
   claim result.drought == drought.worst_drought(days)
   claim result.drought_size == tank.size_to_hold(max(result.drought.storage(), 1), tap)
   claim if result.least_size is some(size) { size == result.drought_size }
+  claim if result.drought.storage() > 0 { result.below_tap() == result.drought_size * tap / 100 }
   claim result.collected == days.sum(day => day.collected)
   claim result.wanted == days.sum(day => day.wanted)
   claim result.is_roof_too_small() == (days.sum(day => day.collected) < days.sum(day => day.wanted))

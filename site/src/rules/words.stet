@@ -32,7 +32,10 @@ pub fn below_tap(amount: Int) -> Text { "{counted(amount, "lies", "lie")} below 
 // tap.
 pub fn empty_start(count: Int, liters_below_tap: Int, like_new: Str) -> Text {
   cost = if count == 0 { "no empty days" } else { empty_days(count) }
-  if liters_below_tap == 0 { return "If it started empty, {like_new}, it would have {cost}." }
+  if liters_below_tap == 0 {
+    return "If it started empty, {like_new}, it would have {cost}."
+  }
+
   "If it started empty, with just the {liters(liters_below_tap)} below its tap, it would have {cost}. {new_tank_warning}"
 }
 
