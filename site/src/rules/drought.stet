@@ -124,7 +124,6 @@ pub proof fn more_room_is_never_needed(days: [Day], exact: Tank, larger: Tank) {
   }
 
   prove every at in 0..days.size { tank.outcome_on(days, exact, at).short == 0 } by {
-    prove tank.outcome_on(days, larger, at).short == 0
     prove depth_after(days, at + 1) <= exact.above_tap()
   }
 }
