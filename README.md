@@ -21,8 +21,9 @@ below the tap, 150 L of rain gives a day's 100 L from a dry 200 L tank, and noth
 1. Enter the roof, the daily use in term time and in the holidays, and the holidays' dates.
 2. Choose made-up rain, or paste a record of up to 100 years. Each line is a date and its
    millimeters, or just the millimeters. Year, month and day may also be in columns of their own.
-3. Compare up to six sizes. Drag the chart to move, and pinch, double-click or use its buttons to
-   zoom from decades to a week. Point at a day, or use the arrow keys, to see each tank on that day.
+3. Compare up to six sizes, and enter the share of each that's below its tap. Drag the chart to move,
+   and pinch, double-click or use its buttons to zoom from decades to a week. Point at a day, or use
+   the arrow keys, to see each tank on that day.
 4. Enter any prices that are known, and the family's budget. Once a size has a price, the page finds
    the best plan within the budget, and the cheapest that never fails.
 5. Below the chart are those plans, what each size buys, the drought that sets the size, whether more
@@ -33,22 +34,26 @@ below the tap, 150 L of rain gives a day's 100 L from a dry 200 L tank, and noth
 
 ### Proved
 
-These hold for any rain, any sizes and any daily use of a liter or more. The claims are in
-site/src/rules. Each is about a call that returns, so none rules out a panic, and each stops at the
-value that's handed to a view.
+These hold for any rain, any sizes, any share below the tap and any daily use of a liter or more. The
+claims are in site/src/rules. Each is about a call that returns, so none rules out a panic, and each
+stops at the value that's handed to a view.
 
 - **Starting water plus water collected equals use, spill and what remains,** in whole liters, on
   each day and over any run of days (tank.stet, ledger.stet).
+- **The family never draws water from below the tap,** and goes short only once the water is down to
+  it. What's below it is that share of the size, rounded down, and a higher tap never gives fewer
+  empty days (tank.stet). For a plan, it's that share of the total (purchases.stet).
 - **A larger tank never has more empty days,** and is never shorter of water on any day, given the
-  same days and the same kind of start (tank.stet). In "What each size buys", no row has more empty
-  days or more jerrycans than one above it (summary.stet).
+  same days, kind of start and share below the tap (tank.stet). In "What each size buys", no row has
+  more empty days or more jerrycans than one above it (summary.stet).
 - **A size is sufficient just when it never fails in the record** (tank.stet). The table says so of
   just those sizes, and agrees with the size that's named. Its empty days, days saved, years,
   longest spell and jerrycans are each that row's own (summary.stet).
 - **The size that's named is exact.** Every tank that large or larger is sufficient, and no smaller
-  one is. If none is named, no tank of up to 1,000,000 liters is sufficient (verdict.stet).
+  one is. If none is named, no tank of up to 1,000,000 liters is sufficient. The size for the drought
+  is the least that has its sum above the tap, and the rest of it is below the tap (verdict.stet).
 - **No stretch of days demands more storage than the drought in the verdict.** Its sum is that of
-  its own days, and it takes a tank of the size named from brim full to nothing (drought.stet,
+  its own days, and it takes a tank of the size named from brim full to its tap (drought.stet,
   verdict.stet).
 - **The verdict's totals and warnings mean what they say** (verdict.stet).
   - The roof is too small just when it collects less than is wanted over the whole record. A tank
@@ -56,7 +61,7 @@ value that's handed to a view.
   - Where a size is named, the first filling is warned of just when that tank, had it started empty,
     wouldn't be full as the drought begins, and would fail from then on. It may fail before the
     drought with no such warning.
-  - Where a size is named, the drought is cut off just when that tank is drained to nothing, and
+  - Where a size is named, the drought is cut off just when that tank is drained to its tap, and
     rain doesn't bring it back to the brim before the record ends.
 - **The empty runs are just the days on which the family goes short, and the spills just those on
   which water is lost.** The runs add up to the empty days that are counted (spells.stet).
@@ -108,6 +113,8 @@ value that's handed to a view.
   a plain model, on generated households and prices, which tries every plan (site/src/results.tests).
   After each event of each test, two claims check that the runs agree with the verdict
   (site/src/results.stet).
+- **That every figure at 0% is what it was before there were taps.** The tests from then still expect
+  the same figures.
 - **Making up rain, the yearly averages, zooming, saving, Start over, Undo and what's printed.** That
   the chart's columns cover each day in view once is proved (shapes.stet), but their heights are only
   tested.
@@ -135,13 +142,13 @@ rain, a new budget took under 0.2 s in Chromium on a desktop. To time it again, 
 
 - Each day, rain comes first, the excess spills, and then the family draws. The other order would
   make a tank look a little larger than it is. A day's catch is rounded down to whole liters.
-- An empty day is one on which the family gets less than it needs. Ending a day at exactly zero
+- An empty day is one on which the family gets less than it needs. Ending a day exactly at the tap
   isn't one. Nobody rations, and nothing leaks.
 - Tanks start full, or all start empty. Whenever a size is named for a full start, the answer says
   so, and how many empty days that tank would have if it started empty.
 - The page warns if rain alone wouldn't have filled the size named before the drought, if the roof
   collects less than is used, if the record is under ten years, and if it ends before the size named
-  has refilled from nothing. So a last dry stretch that's a liter short of the worst gets no warning.
+  has refilled from empty. So a last dry stretch that's a liter short of the worst gets no warning.
   Of two equal droughts, the earlier is shown.
 - A day with no reading counts as dry, so a gap can set the size. The chart marks such days, and the
   drought's section counts its own. The five longest runs of them are listed, the earlier of equals
