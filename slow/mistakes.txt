@@ -2,9 +2,12 @@
 # After a file come the tests that should notice, if those aren't just its own.
 
 results.stet results.tests
-  verdict.judge(@days, plan.start)  =>  verdict.judge(@days, :full)
-  simulate(@days, plan.start)  =>  simulate(@days, :full)
-  chosen, start: plan.start }  =>  chosen, start: :full }
+  verdict.judge(@days, plan.start,  =>  verdict.judge(@days, :full,
+  judge(@days, plan.start, plan.tap)  =>  judge(@days, plan.start, 0)
+  simulate(@days, plan.start,  =>  simulate(@days, :full,
+  simulate(@days, plan.start, plan.tap)  =>  simulate(@days, plan.start, 0)
+  chosen, start: plan.start,  =>  chosen, start: :full,
+  chosen, start: plan.start, tap: plan.tap  =>  chosen, start: plan.start, tap: 0
   days_under(plan.roof,  =>  days_under(household.Roof { ..plan.roof, caught_percent: 85 },
 
 plan.stet views/holidays_form.tests views/roof_or_tank.tests results.tests
@@ -25,8 +28,12 @@ plan.stet views/prices_form.tests
   if it == after { it = before }  =>  if it == it.started_over() { it = before }
   if @cleared != @home.value {  =>  if not @is_untouched {
 
+plan.stet views/tanks_form.tests
+  tap: @tap,  =>  tap: 0,
+
 results.stet views/plans.tests
-  roof: plan.roof, start: plan.start }  =>  roof: plan.roof, start: :full }
+  roof: plan.roof, start: plan.start,  =>  roof: plan.roof, start: :full,
+  plan.roof, start: plan.start, tap: plan.tap  =>  plan.roof, start: plan.start, tap: 0
   roof_price: plan.roof_price,  =>  roof_price: plan.roof_price else 0,
   spare_roof: plan.spare_roof,  =>  spare_roof: 20,
   plan_within(none)  =>  plan_within(plan.budget)
@@ -47,18 +54,24 @@ views/answer.stet views/answer.tests views/rain_form.tests
   @found.least_size is not none and not @found.is_roof_too_small()  =>  not @found.is_roof_too_small()
   @found.least_size is not none and not @found.is_roof_too_small()  =>  @found.least_size is not none
   "No size is sufficient."  =>  ""
-  calls for {words.liters(@found.drought.storage())}  =>  calls for {words.liters(@found.drought.wanted)}
-  storage() > tank.max_capacity  =>  storage() >= tank.max_capacity
+  calls for {words.liters(@found.drought_size)}  =>  calls for {words.liters(@found.drought.storage())}
+  take {words.liters(@found.drought_size)}  =>  take {words.liters(@found.drought.storage())}
+  drought_size > tank.max_capacity  =>  drought_size >= tank.max_capacity
+  drought_size > tank.max_capacity  =>  drought.storage() > tank.max_capacity
   if rain_source.is_made_up {  =>  if not rain_source.has_pasted {
   words.days(@found.drought.span.length())  =>  words.days(@found.drought.span.to)
   if rain_source.record.has_unplaced_days() {  =>  if rain_source.record.missing_days > 0 {
   if plan.start == :full {  =>  if @found.needs_first_filling {
-  size, start: :empty }  =>  size, start: plan.start }
-  if @count == 0 {  =>  if @count <= 1 {
+  size, start: :empty,  =>  size, start: plan.start,
+  :empty, tap: plan.tap  =>  :empty, tap: 0
+  plan.start, tap: plan.tap  =>  plan.start, tap: 0
+  if @found.below_tap() > 0 {  =>  if plan.tap > 0 {
+  if @found.least_size is not none { <BelowTap/> }  =>  <BelowTap/>
+  plan.start == :empty and plan.tap > 0  =>  plan.start == :empty
 
 views/answer.stet results.tests
   words.counted(least,  =>  words.counted(size - least,
-  Tank { capacity: size, start: plan.start }  =>  Tank { capacity: plan.sizes.chosen, start: plan.start }
+  Tank { capacity: size, start: plan.start,  =>  Tank { capacity: plan.sizes.chosen, start: plan.start,
 
 views/accounts.stet
   capacity), run, focus.shown)  =>  capacity), run, rain_source.record.whole())
@@ -104,6 +117,7 @@ views/drought_story.stet
   on.click={try_size(size)}  =>  on.click={try_size(min(size + 1, tank.max_capacity))}
   missing_days_in(@record, @drought.span)  =>  missing_days_in(@record, @record.whole())
   if @missing > 0 {  =>  if @missing > 1 {
+  results.findings.drought_size.with_commas()  =>  @drought.storage().with_commas()
 
 views/dry_spells.stet views/dry_spells.tests results.tests
   shapes.low_water(run, @days)  =>  shapes.high_water(run, @days)
@@ -140,6 +154,8 @@ views/lanes.stet views/chart.tests views/chart_controls.tests results.tests
   largest={max(@largest, @capacity)}  =>  largest={@capacity}
   best.bought.added_roof)  =>  plan.spare_roof)
   run.outcomes.get(at)?.level  =>  run.outcomes.get(at)?.used
+  if run.tank.tap > 0 {  =>  if run.tank.tap >= 0 {
+  tap_line(run.tank, shown)  =>  tap_line(results.chosen_run.tank, shown)
   words.liters(day.short)  =>  words.liters(day.used)
   @capacity == plan.sizes.chosen  =>  @capacity <= plan.sizes.chosen
 
@@ -154,7 +170,7 @@ views/plans.stet
   record.missing_days > 0  =>  record.gaps.size > 0
   if shown.is_roof_too_small() {  =>  if results.findings.is_roof_too_small() {
   {shown.figures.failed_years} of  =>  {shown.figures.empty_days} of
-  if count == 0 {  =>  if count <= 4 {
+  shown.run.tank.below_tap()  =>  0
   if capacities[..at].has(capacity) { continue }  =>  if at > 0 { continue }
 
 views/prices_form.stet
@@ -170,7 +186,8 @@ views/rain_form.stet
   record.date_of(at)  =>  record.date_of(0)
 
 views/roof_or_tank.stet views/roof_or_tank.tests results.tests
-  start: plan.start }  =>  start: :full }
+  start: plan.start,  =>  start: :full,
+  tap: plan.tap }  =>  tap: 0 }
   plan.roof_area + plan.spare_roof),  =>  plan.spare_roof),
   plan.roof_area * furthest_growth  =>  plan.roof_area * (furthest_growth - 1)
   to_beat={@found.with_more_tank}  =>  to_beat={@found.as_it_is}
@@ -190,6 +207,9 @@ views/sizes_table.stet views/sizes_table.tests results.tests
 views/tank_picture.stet views/chart.tests
   y={58.0 - @depth}  =>  y={14.0}
 
+views/tanks_form.stet
+  least={0}  =>  least={1}
+
 views/tanks_form.stet app.tests
   value={plan.start}  =>  value={tank.Start.full}
 
@@ -197,6 +217,10 @@ rules/shapes.stet
   day.level + day.used).max()  =>  day.level + day.used).min()
   record.rain[column.from..column.to].sum()  =>  record.rain[column.from]
   column => wanted[column.to - 1]  =>  column => wanted[column.from]
+
+rules/words.stet views/answer.tests
+  if count == 0 {  =>  if count <= 1 {
+  if liters_below_tap == 0 {  =>  if liters_below_tap >= 0 {
 
 rules/rainfall.stet rules/rainfall.tests views/rain_form.tests
   @rain.size >= 365  =>  @rain.size >= 30
