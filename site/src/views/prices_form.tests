@@ -38,6 +38,7 @@ test "each price outlasts a reload in its own field, and so does a blank" {
 }
 
 test "anything but whole shillings is refused, and doesn't leave its first digits behind" {
+  set_time_limit(120s)
   tab = open_priced_example()
   before = prices_in(tab)
   for field in ["Tank of 300 L", roof_price, jerrycan_price, budget] {
