@@ -35,73 +35,102 @@ below the tap, 150 L of rain gives a day's 100 L from a dry 200 L tank, and noth
 ### Proved
 
 These hold for any rain, any sizes, any share below the tap and any daily use of a liter or more. The
-claims are in site/src/rules. Each is about a call that returns, so none rules out a panic, and each
-stops at the value that's handed to a view.
+claims are in site/src/rules. Three limits apply to them all:
+
+- They're about the figures that are worked out. What the page then shows is only tested, and no claim
+  rules out a crash.
+- A tank that starts empty has water up to its tap. Nothing is proved of one that starts drier.
+- A day with no reading counts as dry, except in the smaller figure below.
+
+"The size named" is the one that the answer says will get through the record, from the chosen start.
+
+#### Tanks
 
 - **Starting water plus water collected equals use, spill and what remains,** in whole liters, on
   each day and over any run of days (tank.stet, ledger.stet).
 - **The family never draws water from below the tap,** and goes short only once the water is down to
-  it. What's below it is that share of the size, rounded down, and a higher tap never gives fewer
-  empty days (tank.stet). For a plan, it's that share of the total (purchases.stet).
+  it. The water below the tap is the entered share of the size, rounded down, and a higher tap never
+  gives fewer empty days (tank.stet). For a plan, it's that share of the total (purchases.stet).
 - **A larger tank never has more empty days,** and is never shorter of water on any day, given the
   same days, kind of start and share below the tap (tank.stet). In "What each size buys", no row has
   more empty days or more jerrycans than one above it (summary.stet).
 - **A size is sufficient just when it never fails in the record** (tank.stet). The table says so of
-  just those sizes, and agrees with the size that's named. Its empty days, days saved, years,
-  longest spell and jerrycans are each that row's own (summary.stet).
-- **The size that's named is exact.** Every tank that large or larger is sufficient, and no smaller
-  one is. If none is named, no tank of up to 1,000,000 liters is sufficient. The size for the drought
-  is the least that has its sum above the tap, and the rest of it is below the tap (verdict.stet).
-- **No stretch of days demands more storage than the drought in the verdict.** Its sum is that of
-  its own days, and it takes a tank of the size named from brim full to its tap (drought.stet,
-  verdict.stet).
-- **The verdict's totals and warnings mean what they say** (verdict.stet).
-  - The roof is too small just when it collects less than is wanted over the whole record. A tank
-    that lasts even so started full, and ends with less.
-  - Where a size is named, the first filling is warned of just when that tank, had it started empty,
-    wouldn't be full as the drought begins, and would fail from then on. It may fail before the
-    drought with no such warning.
-  - Where a size is named, the drought is cut off just when that tank is drained to its tap, and
-    rain doesn't bring it back to the brim before the record ends.
+  just those sizes, and agrees with the size named. Each row's empty days, days saved, years that it
+  runs dry, longest spell and jerrycans are those of its own tank (summary.stet).
 - **The empty runs are just the days on which the family goes short, and the spills just those on
   which water is lost.** The runs add up to the empty days that are counted (spells.stet).
 - **Each day gets its own rain and its own use.** It's a holiday just when its date is within one,
   and it's counted in the year of its date (household.stet, holidays.stet, rainfall.stet).
-- **A larger roof never gives more empty days, and less rain never gives fewer.** So counting a
-  missing day as dry can't flatter a tank (household.stet).
-- **Roof and tank are compared fairly.** The three counts are for things as they are, for the larger
-  tank alone and for the larger roof alone. Each of the five conclusions is reached just when those
-  counts bear it out. The roof to add is the least that beats the larger tank, or matches one that
-  never fails (advice.stet). The larger tank is the next size listed, or else double, up to
-  1,000,000 liters (sizes.stet).
+
+#### The answer
+
+- **The size named is exact.** Every tank that large or larger is sufficient, and no smaller one is.
+  If none is named, no tank of up to 1,000,000 liters is sufficient (verdict.stet).
+- **No stretch of days demands more storage than the drought that's found.** Its sum is what the
+  family needs in it, less what's collected after its first day. It takes a tank of the size named
+  from brim full to its tap. The size given for it is the least that holds that sum above the tap
+  (drought.stet, verdict.stet).
+- **The roof is too small just when it collects less than the family needs** over the whole record.
+  A tank that lasts even so started full, and ends with less (verdict.stet).
+- **Two risks to the size named are found exactly** (verdict.stet). The page warns of them only if the
+  roof isn't too small.
+  - It counts on a full start: had it started empty, it wouldn't be full as the drought begins, and
+    would fail in the drought or later. Failing only before the drought doesn't count.
+  - The record ends too soon: the tank is drained to its tap, and rain hasn't refilled it by the end.
+- **A larger roof never gives more empty days** (household.stet).
+- **Roof and tank are compared fairly.** Empty days are counted for things as they are, for the larger
+  tank alone and for the larger roof alone, and the advice follows from those three counts. The roof
+  to add is the least that beats the larger tank, or matches one that never fails (advice.stet). The
+  larger tank is the next size listed, or else double, up to 1,000,000 liters (sizes.stet).
+
+#### Pasted rain
+
+These start from what each line is read as. Much of that reading is only tested: splitting the text
+into lines and cells, telling a heading or a blank line from a day, which cell is which, whether the
+day or the month comes first, and that a blank cell or NA means no reading. So is accepting a good
+paste.
+
 - **In a paste that's accepted, each line's rain lands on its own date, and there's no other rain.**
-  The only lines passed over are blank ones, and those before the first day that can't be read
-  (pasted.stet). In a bare column, the days and the lines that are counted as left out add up to all
-  the lines. A cell's digits become that amount, rounded down to a hundredth, or that year, month or
-  day (rain_line.stet), and no day gets 999 mm or more. Splitting the text into lines and cells,
-  telling which lines are blank and which cell is which, and accepting a good paste are only tested.
-- **A paste that looks like monthly totals is never accepted,** by the rule below, and no other is
-  refused as that (pasted.stet). The wettest day is the earliest that no other beats, and there's
-  none just when no rain fell (rainfall.stet).
-- **A paste's days with no reading are just those for which no line gives rain** (pasted.stet), and
-  a record's saved text reads back as the same record (rainfall.stet). The runs are put in order with
-  none lost, and a stretch's count of such days is its own (gaps.stet).
-- **Whatever rain really fell on the days with no reading, the size needed is no less than the
-  smaller figure, and no more than the size named.** Where there's no smaller figure, it's the size
-  named. The figure is the least that lasts if each such day fills the tank (gaps.stet). This
-  doesn't cover a record that was saved with only a count of those days.
+  The only lines passed over are blank ones, and unreadable ones above the first day. Those count as
+  headings, even if they hold rain, as "Jan 1 1991,50" does. In a bare column, every line is either a
+  day or counted as left out (pasted.stet).
+- **Digits are read as they're written,** for a year, a month, a day or an amount. An amount is rounded
+  down to a hundredth, unless it's a code such as -99 or 999 (rain_line.stet). No day gets 999 mm or
+  more (pasted.stet).
+- **Twelve or more dated lines that look like monthly totals are never accepted,** and no other paste
+  is refused as that (pasted.stet). The rule is under "What it decides for itself". It misses totals
+  that have no dates, or that are dated month first, as 2/1/1991 for February.
+- **The wettest day is the earliest that no other beats,** and there's none just when no rain fell
+  (rainfall.stet).
+- **The days with no reading are just those for which no line gives an amount** (pasted.stet). Their
+  runs are sorted with none lost, and those in the drought are counted exactly (gaps.stet). A record's
+  saved text reads back as the same record (rainfall.stet).
+- **Counting a day with no reading as dry never lowers a tank's empty days** (household.stet). It can
+  still make a larger tank, or more roof, look more worth buying than it is.
+- **Whatever rain really fell on those days, the size needed is no more than the size named, and no
+  less than the smaller figure.** That figure is the least size that lasts if each such day fills the
+  tank. If the answer gives none, the size named is needed either way (gaps.stet). This doesn't cover
+  an answer that names no size, or a record that was saved with only a count of those days.
+
+#### Prices and plans
+
+A plan is up to three priced tanks and some added roof, and "best" and "cheapest" are among those.
+
 - **The best plan is within the budget, no plan within it has fewer empty days, and none with as few
-  costs less.** The other ties go as below, up to more liters, and there's no best plan just when none
-  fits. So more money never shows more empty days. With no budget, the same search gives the cheapest
-  sufficient plan, or the fewest empty days that any leaves. A best plan that's sufficient is as cheap
-  as that one (best_buy.stet). The tanks for sale are just the priced sizes, a plan's price is the sum
-  of its parts, and the lowest price is that of the cheapest plan (purchases.stet).
+  costs less.** Further ties go to fewer tanks, then less roof, then more liters. There's no best plan
+  just when none fits. So more money never shows more empty days (best_buy.stet).
+- **No sufficient plan costs less than the one that's called the cheapest.** If none is sufficient,
+  no plan has fewer empty days than the count that's given. A best plan that's sufficient is also the
+  cheapest that is (best_buy.stet).
+- **The tanks for sale are just the priced sizes.** A plan's price is the sum of its parts, and the
+  lowest price is that of the cheapest plan (purchases.stet).
 - **A plan is sufficient just when it never fails in the record.** Its figures, its count for an empty
   start and the warning about its roof are those of its joined tanks under its own roof
   (outlook.stet). Its water account balances, as any tank's does.
-- **A step is compared with the next smaller priced size, or with fetching all the water,** and pays
-  for itself just when it costs more and saves at least that much. Its years are the fewest that
-  cover the extra price. Nothing is worked out from a blank price (payback.stet).
+- **A step up in size pays for itself just when it costs more, and saves at least that much on
+  jerrycans within the record.** It's compared with the next smaller priced size, or with fetching all
+  the water. Its years are the fewest that cover the extra price, at the record's average saving.
+  Nothing is worked out from a blank price (payback.stet).
 - **Only a listed size has a price.** Setting one changes no other, and neither the list nor the
   chosen size (sizes.stet). That prices change no other figure on the page is only tested.
 
