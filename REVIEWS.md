@@ -66,3 +66,54 @@ as a row of rain, the roof is 100 m² and catches 100%, and the family uses 100 
 7. **Smaller things.** A double click on "Remove holiday 1" removes two holidays, with no Undo. A CSV in
    Windows' own encoding, with a ° in its heading, is refused with the advice to save it as CSV. At
    1,024 px, the water account's last column is still out of view once there's a best plan.
+
+## 9 January 2027, a second review, at 4fcefb1
+
+No new bug was found. The code hasn't changed since the review above, so its two bugs still stand.
+
+### What was tried
+
+This looked where that review didn't. All of it was on the built page, in Chromium.
+
+- 900 random entries, zooms and reloads, one after another, with 49 pasted records in eight forms, and
+  in three time zones and locales. After each, a separate model checked the chart's paths and labels,
+  the line that reads off a day, the calendar, the dry spells, the runs with no reading, the drought's
+  sum, the costs and the water account for the days in view. None differed.
+- Emulated touch at a phone's width: tapping, dragging, pinching, scrolling and a third finger. By
+  keyboard, the slider, the paste dialog and Undo. Paging and sorting the dry spells.
+- Households and records saved by three earlier builds, which opened with the same answers. A tab that
+  was still running an earlier build didn't overwrite the tap or the prices.
+- Storage that's blocked or full, which the page says, and a saved record cut short, which gives
+  made-up rain. Going Back to the page after another tab had changed it.
+- Some 45 more odd pastes, dropped files and a dozen odd numbers. PDFs with six sizes, and with 100 years.
+- 100 years with every other day unread, six priced sizes and the processor slowed four times. Nothing
+  took over 3.5 s.
+
+### For the owner to decide
+
+These follow the rules as written. In the examples given as a row of rain, the roof is 100 m² and
+catches 100%, and the family uses 100 L a day.
+
+1. **A larger tank gets the credit for the water that it starts with, which can reverse the advice.**
+   Keep the opening household, and paste 365 days with 15 mm on the 11th and on every 30th day after
+   it. The answer says "Only more roof or less use closes that gap". Below it, "More tank helps more, by
+   39 empty days", and the step to 16,000 L buys "69 days of water". All of that is the extra 6,000 L
+   that it's given on the first day. From an empty start the step buys "Nothing", and "More roof helps
+   more, by 32 empty days". It shows over 30 years too: with Lodwar's rain, the step to 24,000 L buys
+   109 days from full, and 22 from empty. The answer warns of the full start for the size that it names,
+   but the table and the advice don't.
+2. **A family with no roof to add can't say so.** "Roof that could be added" refuses 0, and goes back to
+   20 m². In the ticket's case 3, the best plan then still has "10 m² more roof" and 115 empty days,
+   where that family would have 176. Blanking the roof's price gets round it, but that price is meant
+   to be kept for the next family.
+3. **A record can end on a nearly empty tank with no warning.** This is README.md's "liter short of the
+   worst". With 10, 0, 0, 0, 0, 10, 0.01, 0, 0, 0, it "takes 500 liters", and that tank ends with 1 L.
+   With 0 for the 0.01, the page warns. A plan has no such warning of its own. With 10, 0, 0, 0, 0.9, 0,
+   10, 0, 0, 0, 0, 500 L at 1,000 and roof at 10, the cheapest sufficient plan is drained on the last
+   day, and nothing on the page says so.
+4. **Ten-day totals are taken for daily rain,** as some monthly ones are. Lines of a year, a period from
+   1 to 36 and its total are read as the first 36 days of each year. With Kitui's averages for 30 years,
+   the opening household "takes 31,040 liters", with a warning of 9,548 unread days.
+5. **Smaller things.** After Start over, a click on another tank in the chart takes away the Undo, though
+   nothing was typed. Of two files that are dropped on the paste box together, only the first is read,
+   and nothing says so. With six sizes and a best plan, the first A4 sheet is three-quarters blank.
