@@ -157,3 +157,17 @@ pub fn open_dealers_example() -> BrowserTab {
 
   tab
 }
+
+// The opening household in 2001, with 15 mm on 11 January and on every 30th day after it. That never
+// fills the smallest tank, so a larger one catches no more.
+pub fn open_dry_year() -> BrowserTab {
+  tab = open_tab("/")
+  tab.click("Paste real rain")
+  tab.paste(
+    "Daily rainfall",
+    List.filled_by(365, at => if at % 30 == 10 { "15" } else { "0" }).join("\n"),
+  )
+  tab.type(css("input[type=date]"), "2001-01-01")
+  tab.click("Use this rain")
+  tab
+}

@@ -1,6 +1,7 @@
 import test_tabs { css, open_tab }
 import ../helpers {
-  enter, jerrycan_price, open_dealers_example, open_priced_example, roof_price, rows_of, text_of,
+  enter, jerrycan_price, open_dealers_example, open_dry_year, open_priced_example, roof_price,
+  rows_of, text_of,
 }
 
 with test_tabs
@@ -69,4 +70,16 @@ test "a long record says how many years a step takes" {
     "Doesn't pay for itself within the record",
     "Doesn't pay for itself within the record",
   ]
+}
+
+test "a step that only pays with the water that it starts with says what it would save without" {
+  tab = open_dry_year()
+  enter(tab, "Tank of 5,000 L", "45,000")
+  enter(tab, "Tank of 10,000 L", "49,000")
+  enter(tab, jerrycan_price, "20")
+  expect tab.texts(css(".step"))[1]
+    == "Pays for itself in 1 year. It costs 4,000 more than 5,000 L, and saves 5,000. From an empty start it would save 0, and wouldn't pay for itself."
+  tab.type("Starting water", "empty")
+  expect tab.texts(css(".step"))[1]
+    == "Doesn't pay for itself within the record. It costs 4,000 more than 5,000 L, and saves 0."
 }

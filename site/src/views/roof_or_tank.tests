@@ -1,5 +1,5 @@
-import test_tabs { BrowserTab, css }
-import ../helpers { add_size, open_three_tanks, style_of, text_of }
+import test_tabs { BrowserTab, css, open_tab }
+import ../helpers { add_size, open_dry_year, open_three_tanks, style_of, text_of }
 
 with test_tabs
 
@@ -77,4 +77,23 @@ test "each picker shows just the size that's chosen" {
   for picker in ["#roof-or-tank", "#dry-spells"] {
     expect text_of(tab, "{picker} [aria-pressed=true]") == "1,749 L"
   }
+}
+
+test "a tank that only wins with the water that it starts with gives the advice for an empty start" {
+  tab = open_dry_year()
+  expect text_of(tab, ".advice strong") == "More tank helps more, by 39 empty days."
+  expect text_of(tab, ".advice .from-empty")
+    == "The larger tank only wins because it starts full. From an empty start, more roof helps more, by 32 empty days."
+  tab.type("Starting water", "empty")
+  expect text_of(tab, ".advice strong") == "More roof helps more, by 32 empty days."
+  expect tab.count(css(".from-empty")) == 0
+}
+
+test "advice that doesn't rest on the starting water has nothing added" {
+  (climate, conclusion) =
+    each(("lodwar", "More roof helps more, by 645 empty days."), ("kitui", "More tank helps more"))
+  tab = open_tab("/")
+  tab.type("Rainfall record", climate)
+  expect text_of(tab, ".advice strong").starts_with(conclusion)
+  expect not text_of(tab, "#roof-or-tank").contains("start")
 }

@@ -1,5 +1,7 @@
 import test_tabs { BrowserTab, css, open_tab }
-import ../helpers { add_size, open_three_tanks, open_with_saved_rain, rows_of, style_of, text_of }
+import ../helpers {
+  add_size, open_dry_year, open_three_tanks, open_with_saved_rain, rows_of, style_of, text_of,
+}
 
 with test_tabs
 
@@ -13,6 +15,34 @@ test "each size's gain is given, and so is a gain of nothing" {
     "1,749 L | 1 | 3 days of water | 1 of 1 | 1 day | 1",
     "1,750 L | None: sufficient | 1 day of water | 0 of 1 | 0 days | 0",
     "9,000 L | None: sufficient | Nothing | 0 of 1 | 0 days | 0",
+  ]
+}
+
+fn gains(tab: BrowserTab) -> List<Text> { tab.texts(css(".gain")) }
+
+test "a step that only buys the water that it starts with says so, until tanks start empty" {
+  tab = open_dry_year()
+  expect text_of(tab, ".outcome") == "177 empty days | 118 empty days | 49 empty days | Sufficient"
+  expect gains(tab) == [
+    "–",
+    "59 days of water From an empty start: nothing",
+    "69 days of water From an empty start: nothing",
+    "49 days of water From an empty start: nothing",
+  ]
+
+  tab.type("Starting water", "empty")
+  expect gains(tab) == ["–", "Nothing", "Nothing", "Nothing"]
+}
+
+test "a step's days from an empty start are given in Lodwar, and in Kitui they're no fewer" {
+  tab = open_tab("/")
+  expect gains(tab) == ["–", "1,615 days of water", "982 days of water", "76 days of water"]
+  tab.type("Rainfall record", "lodwar")
+  expect gains(tab) == [
+    "–",
+    "260 days of water From an empty start: 243 days",
+    "144 days of water From an empty start: 97 days",
+    "109 days of water From an empty start: 22 days",
   ]
 }
 
