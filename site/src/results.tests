@@ -48,6 +48,8 @@ fn Household.wanted(self, at: Int) -> Int {
 
 fn Household.sizes(self) -> List<Int> { List.filled_by(3, at => @steps[..=at].sum() * 3) }
 
+fn Household.unfilled(self) -> Household { Household { ..self, starts_full: false } }
+
 fn Household.below_tap(self, size: Int) -> Int { size * @tap / 100 }
 
 data History {
@@ -218,7 +220,7 @@ fn expect_what_the_size_rests_on(tab: BrowserTab, home: Household, named: Int?) 
   while home.history(least, home.area, do_gaps_fill: true).empty_days() > 0 { least += 1 }
   expect shown_need == if least < size { least.with_noun("liter", "liters") } else { "" }
   if home.starts_full {
-    count = Household { ..home, starts_full: false }.history(size, home.area).empty_days()
+    count = home.unfilled().history(size, home.area).empty_days()
     expect full_start.ends_with(cost_of_an_empty_start(count, home.below_tap(size)))
   } else {
     expect full_start == ""
@@ -237,6 +239,21 @@ fn expect_the_gaps(tab: BrowserTab, home: Household) {
   expect tab.texts(css("#gaps li")) == listed[..min(listed.size, 5)]
   expect tab.attribute(css(".gap-bars path"), "d")
     == home.gaps().map(((from, days)) => "M{from} 0h{days}v1h-{days}Z").join("")
+}
+
+// The empty days that the step up to the size in place `at` saves.
+fn Household.gain(self, at: Int) -> Int {
+  @history(@sizes()[at - 1], @area).empty_days() - @history(@sizes()[at], @area).empty_days()
+}
+
+fn expect_each_gain(tab: BrowserTab, home: Household) {
+  expect tab.texts(css(".gain"))
+    == ["–"] + [1, 2].map(at => {
+      (shown, unfilled) = (home.gain(at), home.unfilled().gain(at))
+      gain = if shown == 0 { "Nothing" } else { "{shown.with_noun("day", "days")} of water" }
+      if unfilled >= shown { return gain }
+      "{gain} From an empty start: {if unfilled == 0 { "nothing" } else { unfilled.with_noun("day", "days") }}"
+    })
 }
 
 fn expect_each_size(tab: BrowserTab, home: Household) {
@@ -261,20 +278,32 @@ fn expect_each_size(tab: BrowserTab, home: Household) {
   }
 }
 
+// The empty days as things are, with more tank, and with more roof.
+fn Household.choices(self) -> List<Int> {
+  size = @sizes()[@chosen]
+  larger = @sizes().get(@chosen + 1) else size * 2
+  [@history(size, @area), @history(larger, @area), @history(size, @area + @spare_roof)].map(
+    choice => choice.empty_days()
+  )
+}
+
+fn expect_the_advice(tab: BrowserTab, home: Household) {
+  (shown, unfilled) = (home.choices(), home.unfilled().choices())
+  expect tab.texts(css("#roof-or-tank .count")) == shown.map(empty_days)
+  expect text_of(tab, ".advice strong") == conclusion(shown)
+
+  note = text_of(tab, ".advice .from-empty").lower_ascii()
+  if shown[1] < shown[2] and unfilled[1] >= unfilled[2] {
+    expect note.ends_with("from an empty start, {conclusion(unfilled).lower_ascii()}")
+  } else {
+    expect note == ""
+  }
+}
+
 fn expect_the_chosen_size(tab: BrowserTab, home: Household) {
   size = home.sizes()[home.chosen]
   found = home.history(size, home.area)
-  larger = home.sizes().get(home.chosen + 1) else size * 2
-  choices = [
-    found,
-    home.history(larger, home.area),
-    home.history(size, home.area + home.spare_roof),
-  ]
-  expect tab.texts(css("#roof-or-tank .count"))
-    == choices.map(choice => empty_days(choice.empty_days()))
-
   expect text_of(tab, ".tank-label[aria-pressed=true] strong") == "{size} L"
-  expect text_of(tab, ".advice strong") == conclusion(choices.map(choice => choice.empty_days()))
 
   for row, (from, to) in [(0, new_year), (new_year, day_count)] {
     rain = List.filled_by(to - from, at => home.millimeters(from + at)).sum()
@@ -302,6 +331,8 @@ test "the page agrees with tanks that are filled and drawn a liter at a time" (h
   expect_the_answer(tab, home)
   expect_the_gaps(tab, home)
   expect_each_size(tab, home)
+  expect_each_gain(tab, home)
+  expect_the_advice(tab, home)
   expect_the_chosen_size(tab, home)
 }
 
@@ -368,7 +399,7 @@ fn expect_the_card(tab: BrowserTab, id: Str, home: Household, offer: Plan) {
   wanted = offer.history.used + short.sum()
   expect tab.count(css("{id} .caveat")) == if offer.history.collected < wanted { 1 } else { 0 }
   if count == 0 and home.starts_full {
-    unfilled = Household { ..home, starts_full: false }.history(liters, home.area + offer.roof)
+    unfilled = home.unfilled().history(liters, home.area + offer.roof)
     expect text_of(tab, "{id} .empty-start")
       .ends_with(cost_of_an_empty_start(unfilled.empty_days(), home.below_tap(liters)))
   } else {
@@ -401,12 +432,17 @@ fn expect_the_plans(tab: BrowserTab, home: Household, market: Market) {
   }
 }
 
+fn Market.fetching(self, home: Household, size: Int) -> Int {
+  (home.history(size, home.area).short.sum() + 19) / 20 * @jerrycan
+}
+
 fn expect_the_costs(tab: BrowserTab, home: Household, market: Market) {
   rows = rows_of(tab, "#costs")
   wanted = List.filled_by(day_count, at => home.wanted(at)).sum()
   var paid = 0, fetched = (wanted + 19) / 20 * market.jerrycan
+  var fetched_unfilled = fetched
   for at, size in home.sizes() {
-    fetching = (home.history(size, home.area).short.sum() + 19) / 20 * market.jerrycan
+    fetching = market.fetching(home, size)
     if at == market.unpriced {
       expect rows[at] == "{size} L | Unknown | {fetching} | –"
       continue
@@ -422,7 +458,18 @@ fn expect_the_costs(tab: BrowserTab, home: Household, market: Market) {
     }
 
     expect rows[at].starts_with("{size} L | {price} | {fetching} | {step}")
-    (paid, fetched) = (price, fetching)
+
+    fetching_unfilled = market.fetching(home.unfilled(), size)
+    saved_unfilled = fetched_unfilled - fetching_unfilled
+    if step.starts_with("Pays") and saved_unfilled < price - paid {
+      expect rows[at].ends_with(
+        "From an empty start it would save {saved_unfilled}, and wouldn't pay for itself."
+      )
+    } else {
+      expect not rows[at].contains("start")
+    }
+
+    (paid, fetched, fetched_unfilled) = (price, fetching, fetching_unfilled)
   }
 }
 
