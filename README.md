@@ -175,6 +175,12 @@ rain, a new budget took under 0.2 s in Chromium on a desktop. To time it again, 
   isn't one. Nobody rations, and nothing leaks.
 - Tanks start full, or all start empty. Whenever a size is named for a full start, the answer says
   so, and how many empty days that tank would have if it started empty.
+- A larger tank that starts full is given more water, which a new one isn't. So while tanks start
+  full, the page adds these notes, and no others:
+  - A step that would buy fewer days from an empty start gives that count too.
+  - A step that pays for itself, but wouldn't from an empty start, says so, and what it would save.
+  - If more tank helps more, but wouldn't from an empty start, the advice says so, and gives its
+    conclusion for an empty start.
 - The page warns if rain alone wouldn't have filled the size named before the drought, if the roof
   collects less than is used, if the record is under ten years, and if it ends before the size named
   has refilled from empty. So a last dry stretch that's a liter short of the worst gets no warning.

@@ -44,6 +44,8 @@ main { display: grid; grid-template-columns: minmax(0, 1fr); gap: 1.25rem 2rem }
 
 .hint { color: var(--muted-foreground); font-size: 0.85rem; line-height: 1.45 }
 
+.from-empty { display: block; margin-top: 0.2rem; color: var(--drought); font-weight: 500 }
+
 .entries {
   display: grid;
   grid-template-columns: repeat(auto-fill, minmax(min(16rem, 100%), 1fr));

@@ -4,20 +4,22 @@ import extra/data_table
 import ../plan
 import ../rain_source
 import ../results
+import ../rules/empty_start
 import ../rules/payback { Costs, Step }
 import ../rules/summary { Summary }
 import ../rules/words
 
-data Row { size: Text, price: Text, fetching: Text, step: Text }
+data Row { size: Text, price: Text, fetching: Text, step: Text, saved_from_empty: Int? }
 
 Row is fields.Fields
 
-fn row_for(costs: Costs) -> Row {
+fn row_for(costs: Costs, unfilled: Costs) -> Row {
   Row {
     size: words.liters(costs.capacity),
     price: costs.price?.with_commas() else "Unknown",
     fetching: costs.fetching?.with_commas() else "Unknown",
     step: costs.step.map(step => conclusion(step)) else "–",
+    saved_from_empty: empty_start.too_small_a_saving(costs, unfilled),
   }
 }
 
@@ -38,7 +40,14 @@ fn conclusion(step: Step) -> Text {
   }
 }
 
-pub view CostsTable(summaries: [Summary]) {
+fn costs_of(summaries: [Summary]) -> List<Costs> {
+  payback.costs_of(
+    rain_source.record, summaries, results.findings.wanted, plan.sizes, plan.jerrycan_price,
+  )
+}
+
+// `unfilled` has the same sizes as `summaries`, from an empty start.
+pub view CostsTable(summaries: [Summary], unfilled: [Summary]) {
   live is_fetching_unknown = plan.jerrycan_price is none
   live columns = [
     data_table.column("size", "Tank", sortable: false, numeric: true),
@@ -52,10 +61,10 @@ pub view CostsTable(summaries: [Summary]) {
     ),
     data_table.column("step", "The step up to it", sortable: false, hidden: @is_fetching_unknown),
   ]
-  live costs = payback.costs_of(
-    rain_source.record, summaries, results.findings.wanted, plan.sizes, plan.jerrycan_price,
-  )
-  live table = data_table.table(@costs.map(row_for), row => row.size, @columns)
+  live costs = costs_of(summaries)
+  live unfilled_costs = costs_of(unfilled)
+  live rows = List.filled_by(@costs.size, at => row_for(@costs[at], @unfilled_costs[at]))
+  live table = data_table.table(@rows, row => row.size, @columns)
 
   <div id="costs">
     <h3>"What each size costs"</h3>
@@ -72,9 +81,21 @@ pub view CostsTable(summaries: [Summary]) {
           "size" => <strong>{row.size}</strong>
           "price" => "{row.price}"
           "fetching" => "{row.fetching}"
-          else => <span class="step">{row.step}</span>
+          else => <StepUp row={row}/>
         }
       }
     </data_table.Table>
   </div>
+}
+
+view StepUp(row: Row) {
+  <span class="step">
+    {row.step}
+    if row.saved_from_empty is some(saved) {
+      " "
+      <span class="from-empty">
+        "From an empty start it would save {saved.with_commas()}, and wouldn't pay for itself."
+      </span>
+    }
+  </span>
 }

@@ -3,7 +3,8 @@ import ../plan
 import ../rain_source
 import ../results
 import ../rules/advice { Comparison }
-import ../rules/tank { Tank }
+import ../rules/empty_start
+import ../rules/tank { Capacity, Tank }
 import ../rules/words
 import ./number_field { NumberField }
 import ./size_picker { SizePicker }
@@ -15,13 +16,8 @@ const furthest_growth = 5
 pub view RoofOrTank() {
   live chosen = Tank { capacity: plan.sizes.chosen, start: plan.start, tap: plan.tap }
   live larger = plan.sizes.step_up()
-  live found = advice.compare(
-    results.conditions,
-    plan.roof,
-    @chosen,
-    plan.roof_area + plan.spare_roof,
-    @larger,
-  )
+  live found = compare(@chosen, @larger)
+  live unfilled = compare(Tank { ..@chosen, start: :empty }, @larger)
 
   <section class="sheet" id="roof-or-tank">
     <h2>"More roof, or more tank?"</h2>
@@ -51,8 +47,15 @@ pub view RoofOrTank() {
       if @found.as_it_is > 0 {
         " " <BreakEven chosen={@chosen} to_beat={@found.with_more_tank}/>
       }
+      if empty_start.overturns(@found, @unfilled) {
+        " " <FromEmpty unfilled={@unfilled}/>
+      }
     </p>
   </section>
+}
+
+fn compare(chosen: Tank, larger: Capacity) -> Comparison {
+  advice.compare(results.conditions, plan.roof, chosen, plan.roof_area + plan.spare_roof, larger)
 }
 
 fn conclusion(found: Comparison) -> Text {
@@ -64,6 +67,14 @@ fn conclusion(found: Comparison) -> Text {
     :both_the_same => "The two help equally."
     :neither_helps => "Neither of these saves a single day."
   }
+}
+
+view FromEmpty(unfilled: Comparison) {
+  sentence = conclusion(unfilled)
+
+  <span class="from-empty">
+    "The larger tank only wins because it starts full. From an empty start, {sentence[..1].lower_ascii()}{sentence[1..]}"
+  </span>
 }
 
 // The roof at which the answer tips over. A tank that never fails can be matched, but not beaten.

@@ -3,6 +3,7 @@ import extra/data_table
 import ../plan
 import ../rain_source
 import ../results
+import ../rules/empty_start
 import ../rules/summary { Summary }
 import ../rules/words
 import ./costs_table { CostsTable }
@@ -17,6 +18,7 @@ pub view SizesTable() {
     data_table.column("jerrycans", "Jerrycans to fetch", sortable: false),
   ]
   live rows = summary.summarize(rain_source.record, results.runs)
+  live unfilled = summary.summarize(rain_source.record, results.unfilled_runs)
   live table = data_table.table(@rows, row => "{row.capacity}", @columns)
   live years = rain_source.record.years().size
 
@@ -30,7 +32,7 @@ pub view SizesTable() {
         match field {
           "capacity" => <strong>{words.liters(row.capacity)}</strong>
           "empty_days" => <EmptyDays row={row} most={@rows.first()?.empty_days else 0}/>
-          "days_saved" => <span class="gain">{gain(row.days_saved)}</span>
+          "days_saved" => <Gain row={row} unfilled={@unfilled}/>
           "failed_years" => "{row.failed_years} of {@years}"
           "longest_run" => "{words.days(row.longest_run)}"
           else => "{row.jerrycans.with_commas()}"
@@ -38,9 +40,23 @@ pub view SizesTable() {
       }
     </data_table.Table>
     if not plan.sizes.prices.is_empty() or plan.jerrycan_price is not none {
-      <CostsTable summaries={@rows}/>
+      <CostsTable summaries={@rows} unfilled={@unfilled}/>
     }
   </section>
+}
+
+view Gain(row: Summary, unfilled: [Summary]) {
+  live same_size = unfilled.first_where(other => other.capacity == row.capacity)
+
+  <span class="gain">
+    {gain(row.days_saved)}
+    if @same_size is some(other) and empty_start.fewer_days(row, other) is some(days) {
+      " "
+      <small class="from-empty">
+        "From an empty start: {if days == 0 { "nothing" } else { words.days(days) }}"
+      </small>
+    }
+  </span>
 }
 
 fn gain(days_saved: Int?) -> Text {

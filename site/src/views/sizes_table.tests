@@ -1,6 +1,7 @@
 import test_tabs { BrowserTab, css, open_tab }
 import ../helpers {
-  add_size, open_dry_year, open_three_tanks, open_with_saved_rain, rows_of, style_of, text_of,
+  add_size, open_dry_year, open_priced_example, paste_rain, open_three_tanks, open_with_saved_rain,
+  rows_of, style_of, text_of,
 }
 
 with test_tabs
@@ -46,6 +47,13 @@ test "a step's days from an empty start are given in Lodwar, and in Kitui they'r
   ]
 }
 
+test "a step's note follows the rain, even if its row's other figures stay the same" {
+  tab = open_priced_example(rain: "10 0 0 0 0 0 0")
+  expect gains(tab) == ["–", "1 day of water", "4 days of water"]
+  paste_rain(tab, "4\n0\n0\n0\n0\n0\n0")
+  expect gains(tab) == ["–", "1 day of water", "4 days of water From an empty start: 1 day"]
+}
+
 test "the bars are drawn against the smallest tank's empty days" {
   tab = open_three_tanks()
   expect style_of(tab, "#sizes tr:has(+ tr .track) .track span").contains("width: 100%")
@@ -61,6 +69,32 @@ test "every column is in view on a small laptop, even with the widest figures" {
   (sheet, last) =
     (tab.bounding_box(css("#sizes")), tab.bounding_box(css("#sizes thead th:last-child")))
   expect last.x + last.width <= sheet.x + sheet.width
+}
+
+// No rain falls in a hundred years, so each tank has only the water that it starts with.
+test "the notes on an empty start are printed, and fit a small laptop and a sheet" {
+  set_time_limit(120s)
+  tab = open_with_saved_rain(List.filled(36_525, 0))
+  use = each(30, 10_000)
+  saved = """
+    \{
+      "term_use": {use}, "holiday_use": {use}, "jerrycan_price": 10000000,
+      "sizes": \{"all": [1, 1000000], "chosen": 1, "prices": [[1, 1], [1000000, 10000000]]}
+    }
+    """
+  tab.store(:local, "home", saved)
+  tab.reload()
+  for (width, is_printing) in [(1024, false), (720, true)] {
+    tab.resize(width, 800)
+    tab.set_printing(is_printing)
+    for note in [".gain", "#costs tr:last-child", ".advice"] {
+      expect tab.is_visible(css("{note} .from-empty"))
+    }
+
+    for part in ["html", "#sizes :has(> table):not(#costs *)", "#costs :has(> table)"] {
+      expect not tab.overflows_horizontally(css(part))
+    }
+  }
 }
 
 // Each wet day fills any tank, and the largest then lasts for the hundred days until the next.
