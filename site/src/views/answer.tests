@@ -255,3 +255,20 @@ test "a drought that the tap puts beyond any tank says so" {
     == "The worst stretch calls for 1,055,555 L, which is beyond any household tank."
   expect text_of(tab, ".below-tap").contains("105,555 lie below the tap")
 }
+
+test "a roof that only falls short if the unread days were dry is said to, and no more" {
+  tab = open_round_example("1 NA NA NA 1")
+  expect text_of(tab, ".answer h2")
+    == "This roof can't keep up if the days with no reading were dry. It then collects less than the family uses."
+  expect text_of(tab, ".lead")
+    == "In 5 days it collects 200 L, and the family needs 500 L. Rain on the days with no reading would narrow that gap, or close it. A tank of 400 L would last, but only by using up the water that it started with."
+  expect not text_of(tab, "main").contains("Only more roof")
+}
+
+test "a roof that falls short on a record with every reading is told what closes the gap" {
+  tab = open_round_example("1 0 0 0 1")
+  expect text_of(tab, ".answer h2")
+    == "This roof can't keep up. It collects less than the family uses."
+  expect text_of(tab, ".lead")
+    == "In 5 days it collects 200 L, and the family needs 500 L. Only more roof or less use closes that gap. A tank of 400 L would last, but only by using up the water that it started with."
+}
