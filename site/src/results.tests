@@ -34,6 +34,8 @@ fn Household.millimeters(self, at: Int) -> Int {
 
 fn Household.is_unread(self, at: Int) -> Bool { at > 0 and @showers[at - 1] == :unread }
 
+fn Household.unread_days(self) -> Int { @showers.count(shower => shower == :unread) }
+
 // The first day and the length of each run of days with no reading.
 fn Household.gaps(self) -> List<(Int, Int)> {
   runs_in(List.filled_by(day_count, at => @is_unread(at)))
@@ -108,7 +110,7 @@ fn open_with(home: Household) -> BrowserTab {
   saved_rain = """
     \{"uses_pasted": true, "pasted": \{
       "first_date": "2020-12-22", "rain": [{rain}],
-      "missing_days": {home.showers.count(shower => shower == :unread)}, "gaps": [{gaps}]
+      "missing_days": {home.unread_days()}, "gaps": [{gaps}]
     }}
     """
   saved_home = """
@@ -191,8 +193,12 @@ fn expect_the_answer(tab: BrowserTab, home: Household) {
   while least <= 800 and home.history(least, home.area).empty_days() > 0 { least += 1 }
   wanted = List.filled_by(day_count, at => home.wanted(at)).sum()
   (headline, lead) = (text_of(tab, ".answer h2"), text_of(tab, ".lead"))
-  if home.history(1, home.area).collected < wanted {
-    expect headline.starts_with("This roof can't keep up.")
+  is_roof_short = home.history(1, home.area).collected < wanted
+  expect text_of(tab, ".answer").contains("Only more roof")
+    == (is_roof_short and home.unread_days() == 0)
+  if is_roof_short {
+    condition = if home.unread_days() == 0 { "" } else { " if the days with no reading were dry" }
+    expect headline.starts_with("This roof can't keep up{condition}.")
     expect lead.contains(
       if least > 800 { "No size is sufficient." } else { "A tank of {least} L would last" }
     )
@@ -239,6 +245,15 @@ fn expect_the_gaps(tab: BrowserTab, home: Household) {
   expect tab.texts(css("#gaps li")) == listed[..min(listed.size, 5)]
   expect tab.attribute(css(".gap-bars path"), "d")
     == home.gaps().map(((from, days)) => "M{from} 0h{days}v1h-{days}Z").join("")
+}
+
+// Any section that says what more tank or roof would buy has to own up to the days with no reading.
+fn expect_the_unread_days_in(tab: BrowserTab, home: Household, sections: [Text]) {
+  count = "no reading for {home.unread_days().with_noun("day", "days")}."
+  for section in sections {
+    warning = text_of(tab, "{section} > .caveat")
+    expect if home.unread_days() == 0 { warning == "" } else { warning.contains(count) }
+  }
 }
 
 // The empty days that the step up to the size in place `at` saves.
@@ -330,6 +345,7 @@ test "the page agrees with tanks that are filled and drawn a liter at a time" (h
   tab = open_with(home)
   expect_the_answer(tab, home)
   expect_the_gaps(tab, home)
+  expect_the_unread_days_in(tab, home, ["#sizes", "#roof-or-tank"])
   expect_each_size(tab, home)
   expect_each_gain(tab, home)
   expect_the_advice(tab, home)
@@ -492,5 +508,6 @@ test "prices give the plans that trying every one does, and change no other figu
   tab.paste(budget, "{market.budget}")
   expect_the_plans(tab, home, market)
   expect_the_costs(tab, home, market)
+  expect_the_unread_days_in(tab, home, ["#plans", "#costs"])
   expect water_figures(tab) == before
 }
