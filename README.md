@@ -188,6 +188,10 @@ rain, a new budget took under 0.2 s in Chromium on a desktop. To time it again, 
 - A day with no reading counts as dry, so a gap can set the size. The chart marks such days, and the
   drought's section counts its own. The five longest runs of them are listed, the earlier of equals
   first, and the rest are counted.
+- If any day has no reading, "What each size buys", "What each size costs" and "More roof, or more
+  tank?" each say how many, and that counting them as dry can overstate what more tank or roof buys.
+  A roof is then only said to be too small if those days were dry, and the page doesn't say that only
+  more roof or less use will do.
 - Where a size is named, the page also finds the least that would never fail, from the same start,
   if each day with no reading filled the tank. If that's smaller, it's given as all that the readings
   show a need for, and is never called sufficient. Every other figure counts those days as dry.

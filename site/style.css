@@ -44,6 +44,7 @@ main { display: grid; grid-template-columns: minmax(0, 1fr); gap: 1.25rem 2rem }
 
 .hint { color: var(--muted-foreground); font-size: 0.85rem; line-height: 1.45 }
 
+.caveat { padding-left: 0.6rem; border-left: 3px solid var(--drought); color: var(--muted-foreground) }
 .from-empty { display: block; margin-top: 0.2rem; color: var(--drought); font-weight: 500 }
 
 .entries {

@@ -158,8 +158,8 @@ pub fn open_dealers_example() -> BrowserTab {
   tab
 }
 
-// The opening household in 2001, with 15 mm on 11 January and on every 30th day after it. That never
-// fills the smallest tank, so a larger one catches no more.
+// The opening household in 2001, with 15 mm on 11 January and on every 30th day after it. That
+// never fills the smallest tank, so a larger one catches no more.
 pub fn open_dry_year() -> BrowserTab {
   tab = open_tab("/")
   tab.click("Paste real rain")

@@ -19,8 +19,11 @@ pub live holiday_spans = spells.runs_of(@conditions.map(day => day.is_holiday))
 pub live runs = plan.sizes.simulate(@days, plan.start, plan.tap)
 
 // The same sizes, as they'd do if they started empty.
-pub live unfilled_runs =
-  if plan.start == :empty { @runs } else { plan.sizes.simulate(@days, :empty, plan.tap) }
+pub live unfilled_runs = if plan.start == :empty {
+  @runs
+} else {
+  plan.sizes.simulate(@days, :empty, plan.tap)
+}
 
 pub live chosen_run =
   tank.simulate(@days, Tank { capacity: plan.sizes.chosen, start: plan.start, tap: plan.tap })

@@ -13,12 +13,25 @@ const trusted_days = 3652
 pub view Answer() {
   live found = results.findings
   live length = words.length_of(rain_source.record)
+  live has_unread_days = rain_source.record.missing_days > 0
 
   <section class="answer" aria-label="The answer">
     if @found.is_roof_too_small() {
-      <h2>"This roof can't keep up. " <em>"It collects less than the family uses."</em></h2>
+      if @has_unread_days {
+        <h2>
+          "This roof can't keep up if the days with no reading were dry. "
+          <em>"It then collects less than the family uses."</em>
+        </h2>
+      } else {
+        <h2>"This roof can't keep up. " <em>"It collects less than the family uses."</em></h2>
+      }
       <p class="lead">
-        "In {@length} it collects {words.liters(@found.collected)}, and the family needs {words.liters(@found.wanted)}. Only more roof or less use closes that gap. "
+        "In {@length} it collects {words.liters(@found.collected)}, and the family needs {words.liters(@found.wanted)}. "
+        if @has_unread_days {
+          "Rain on the days with no reading would narrow that gap, or close it. "
+        } else {
+          "Only more roof or less use closes that gap. "
+        }
         if @found.least_size is some(size) {
           "A tank of {words.liters(size)} would last, but only by using up the water that it started with."
         } else {

@@ -21,7 +21,7 @@ test "a roof that's too small is told what a large tank would be living on" {
   tab = open_small_example()
   tab.type("Area with gutters", "10")
   expect text_of(tab, ".lead")
-    == "In 20 days it collects 715 L, and the family needs 2,900 L. Only more roof or less use closes that gap. A tank of 2,185 L would last, but only by using up the water that it started with."
+    == "In 20 days it collects 715 L, and the family needs 2,900 L. Rain on the days with no reading would narrow that gap, or close it. A tank of 2,185 L would last, but only by using up the water that it started with."
 }
 
 test "a size that leans on the first filling, or on where the record stops, says so" {

@@ -17,5 +17,3 @@ dl div { display: grid }
 dt { color: var(--muted-foreground); font-size: 0.8rem }
 dd { margin: 0; font-weight: 600; font-variant-numeric: tabular-nums }
 .fails { color: var(--empty) }
-
-.caveat { padding-left: 0.6rem; border-left: 3px solid var(--drought); color: var(--muted-foreground) }

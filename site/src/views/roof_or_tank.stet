@@ -6,6 +6,7 @@ import ../rules/advice { Comparison }
 import ../rules/empty_start
 import ../rules/tank { Capacity, Tank }
 import ../rules/words
+import ./gap_list { GapWarning }
 import ./number_field { NumberField }
 import ./size_picker { SizePicker }
 
@@ -51,6 +52,7 @@ pub view RoofOrTank() {
         " " <FromEmpty unfilled={@unfilled}/>
       }
     </p>
+    <GapWarning/>
   </section>
 }
 

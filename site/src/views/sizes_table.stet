@@ -7,6 +7,7 @@ import ../rules/empty_start
 import ../rules/summary { Summary }
 import ../rules/words
 import ./costs_table { CostsTable }
+import ./gap_list { GapWarning }
 
 pub view SizesTable() {
   live columns = [
@@ -39,6 +40,7 @@ pub view SizesTable() {
         }
       }
     </data_table.Table>
+    <GapWarning/>
     if not plan.sizes.prices.is_empty() or plan.jerrycan_price is not none {
       <CostsTable summaries={@rows} unfilled={@unfilled}/>
     }
