@@ -100,6 +100,7 @@ pub fn style_of(tab: BrowserTab, selector: Str) -> Text {
   tab.attribute(css(selector), "style") else "no style"
 }
 
+pub const spare_roof = "Roof that could be added, such as a kitchen or a cowshed"
 pub const roof_price = "Added roof, per m²"
 pub const jerrycan_price = "A fetched jerrycan"
 pub const budget = "The family's budget"

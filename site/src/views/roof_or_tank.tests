@@ -1,9 +1,10 @@
 import test_tabs { BrowserTab, css, open_tab }
-import ../helpers { add_size, open_dry_year, open_three_tanks, style_of, text_of }
+import ../helpers {
+  add_size, enter, open_dealers_example, roof_price, spare_roof, open_dry_year, open_three_tanks,
+  style_of, text_of,
+}
 
 with test_tabs
-
-const spare_roof = "Roof that could be added, such as a kitchen or a cowshed"
 
 fn bars(tab: BrowserTab) -> Text { text_of(tab, "#roof-or-tank li > span:not(.track)") }
 
@@ -96,4 +97,53 @@ test "advice that doesn't rest on the starting water has nothing added" {
   tab.type("Rainfall record", climate)
   expect text_of(tab, ".advice strong").starts_with(conclusion)
   expect not text_of(tab, "#roof-or-tank").contains("start")
+}
+
+test "a family with no roof to add is sold none, and the next family can be" {
+  set_time_limit(120s)
+  tab = open_dealers_example()
+  enter(tab, spare_roof, "0")
+  if each(false, true) { tab.reload() }
+  expect tab.value(spare_roof) == "0"
+  expect text_of(tab, "#best-plan :is(.parts, dl > :first-child dd, .fails)")
+    == "Three tanks of 5,000 L and no more roof | 135,000 shillings | 119"
+  expect text_of(tab, "#sufficient-plan :is(.parts, dl > :first-child dd)")
+    == "One tank of 5,000 L, two tanks of 10,000 L and no more roof | 235,000 shillings"
+  expect text_of(tab, "#plans .hint").contains("There's no roof to add.")
+  expect text_of(tab, ".advice")
+    == "There's no roof to add. A tank of 16,000 L saves 982 empty days."
+  expect bars(tab) == "As it is | 1,058 empty days | A tank of 16,000 L | 76 empty days"
+
+  tab.click("Start over")
+  expect tab.value(spare_roof) == "20" and tab.value(roof_price) == "1500"
+}
+
+test "with no roof to add, a tank that saves nothing isn't sold either" {
+  tab = open_three_tanks()
+  enter(tab, spare_roof, "0")
+  add_size(tab, "1700")
+  expect text_of(tab, ".advice") == "There's no roof to add. A tank of 1,749 L saves no empty days."
+  tab.click(css("#roof-or-tank button", text: "1,750 L"))
+  expect text_of(tab, ".advice")
+    == "There's no roof to add. This tank never fails in the record, so a larger one saves no empty days."
+}
+
+test "with no roof to add, a tank that only helps with the water that it starts with says so" {
+  tab = open_dry_year()
+  enter(tab, spare_roof, "0")
+  expect text_of(tab, ".advice")
+    == "There's no roof to add. A tank of 16,000 L saves 69 empty days. The larger tank only helps because it starts full. From an empty start, it saves no empty days."
+}
+
+test "the roof that's there can't be 0, and the roof to add can't be less" {
+  tab = open_tab("/")
+  for (field, wrong, least, kept) in [
+    ("Area with gutters", "0", 1, "80"),
+    (spare_roof, "-1", 0, "20"),
+  ] {
+    tab.type(field, wrong)
+    expect tab.is_visible("Enter a whole number from {least} to 2,000.")
+    tab.press("tab")
+    expect tab.value(field) == kept
+  }
 }
