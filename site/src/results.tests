@@ -13,7 +13,7 @@ data Household {
   first_shower: Small,
   showers: [Shower; 19],
   area: Int where 1 <= it <= 3,
-  spare_roof: Int where 1 <= it <= 3,
+  spare_roof: Int where 0 <= it <= 3,
   term_use: Small,
   holiday_use: Small,
   holiday_from: Int where 0 <= it < 10,
@@ -293,10 +293,11 @@ fn expect_each_size(tab: BrowserTab, home: Household) {
   }
 }
 
+fn Household.larger(self) -> Int { @sizes().get(@chosen + 1) else @sizes()[@chosen] * 2 }
+
 // The empty days as things are, with more tank, and with more roof.
 fn Household.choices(self) -> List<Int> {
-  size = @sizes()[@chosen]
-  larger = @sizes().get(@chosen + 1) else size * 2
+  (size, larger) = (@sizes()[@chosen], @larger())
   [@history(size, @area), @history(larger, @area), @history(size, @area + @spare_roof)].map(
     choice => choice.empty_days()
   )
@@ -304,12 +305,26 @@ fn Household.choices(self) -> List<Int> {
 
 fn expect_the_advice(tab: BrowserTab, home: Household) {
   (shown, unfilled) = (home.choices(), home.unfilled().choices())
-  expect tab.texts(css("#roof-or-tank .count")) == shown.map(empty_days)
-  expect text_of(tab, ".advice strong") == conclusion(shown)
+  (counts, advice) = (tab.texts(css("#roof-or-tank .count")), text_of(tab, ".advice strong"))
+  if home.spare_roof > 0 {
+    expect counts == shown.map(empty_days) and advice == conclusion(shown)
+  } else {
+    saved = shown[0] - shown[1]
+    expect counts == shown[..2].map(empty_days) and advice.starts_with("There's no roof to add.")
+    expect advice.ends_with(
+      if saved == 0 {
+        "saves no empty days."
+      } else {
+        "{home.larger()} L saves {empty_days(saved)}."
+      }
+    )
+    expect not text_of(tab, ".advice").contains("more roof")
+  }
 
   note = text_of(tab, ".advice .from-empty").lower_ascii()
   if shown[1] < shown[2] and unfilled[1] >= unfilled[2] {
-    expect note.ends_with("from an empty start, {conclusion(unfilled).lower_ascii()}")
+    from_empty = if home.spare_roof > 0 { conclusion(unfilled) } else { "It saves no empty days." }
+    expect note.ends_with("from an empty start, {from_empty.lower_ascii()}")
   } else {
     expect note == ""
   }
