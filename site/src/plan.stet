@@ -11,11 +11,12 @@ import ./rules/tank { Capacity, Start, Tap }
 pub const max_roof = 2000
 
 pub type RoofArea = Int where 1 <= it <= max_roof
+pub type SpareRoof = Int where 0 <= it <= max_roof
 
 // The defaults are a family of five, under iron sheets.
 data Home {
   roof_area: RoofArea = 80,
-  spare_roof: RoofArea = 20,
+  spare_roof: SpareRoof = 20,
   caught_percent: Percent = 85,
   term_use: DailyUse = 80,
   holiday_use: DailyUse = 120,
@@ -61,7 +62,7 @@ pub live habits = Habits {
 }
 
 pub fn set_roof_area(area: RoofArea) { @home.change(it => it.roof_area = area) }
-pub fn set_spare_roof(area: RoofArea) { @home.change(it => it.spare_roof = area) }
+pub fn set_spare_roof(area: SpareRoof) { @home.change(it => it.spare_roof = area) }
 pub fn set_caught_percent(percent: Percent) { @home.change(it => it.caught_percent = percent) }
 pub fn set_term_use(liters: DailyUse) { @home.change(it => it.term_use = liters) }
 pub fn set_holiday_use(liters: DailyUse) { @home.change(it => it.holiday_use = liters) }

@@ -14,7 +14,9 @@ pub view Plans() {
     <h2>"What the family's money buys"</h2>
     <p class="hint">
       "A plan is up to three tanks, joined to work as one. "
-      if plan.roof_price is none {
+      if plan.spare_roof == 0 {
+        "There's no roof to add. "
+      } else if plan.roof_price is none {
         "Roof has no price, so none is added. "
       } else {
         "It may add up to {plan.spare_roof.with_commas()} m² of roof. "

@@ -27,6 +27,7 @@ pub view RoofOrTank() {
       label="Roof that could be added, such as a kitchen or a cowshed"
       unit="m²"
       amount={plan.spare_roof}
+      least={0}
       most={plan.max_roof}
       on.enter={plan.set_spare_roof(value)}
     />
@@ -37,16 +38,22 @@ pub view RoofOrTank() {
         empty_days={@found.with_more_tank}
         most={@found.as_it_is}
       />
-      <Bar
-        label="{plan.spare_roof.with_commas()} m² more roof"
-        empty_days={@found.with_more_roof}
-        most={@found.as_it_is}
-      />
+      if plan.spare_roof > 0 {
+        <Bar
+          label="{plan.spare_roof.with_commas()} m² more roof"
+          empty_days={@found.with_more_roof}
+          most={@found.as_it_is}
+        />
+      }
     </ul>
     <p class="advice">
-      <strong>{conclusion(@found)}</strong>
-      if @found.as_it_is > 0 {
-        " " <BreakEven chosen={@chosen} to_beat={@found.with_more_tank}/>
+      if plan.spare_roof == 0 {
+        <strong>"There's no roof to add. {tank_alone(@found, @larger)}"</strong>
+      } else {
+        <strong>{conclusion(@found)}</strong>
+        if @found.as_it_is > 0 {
+          " " <BreakEven chosen={@chosen} to_beat={@found.with_more_tank}/>
+        }
       }
       if empty_start.overturns(@found, @unfilled) {
         " " <FromEmpty unfilled={@unfilled}/>
@@ -71,11 +78,27 @@ fn conclusion(found: Comparison) -> Text {
   }
 }
 
-view FromEmpty(unfilled: Comparison) {
-  sentence = conclusion(unfilled)
+fn tank_alone(found: Comparison, larger: Capacity) -> Text {
+  if found.as_it_is == 0 {
+    return "This tank never fails in the record, so a larger one saves no empty days."
+  }
 
+  "A tank of {words.liters(larger)} saves {days_saved(found)}."
+}
+
+fn days_saved(found: Comparison) -> Text {
+  count = found.as_it_is - found.with_more_tank
+  if count == 0 { "no empty days" } else { words.empty_days(count) }
+}
+
+view FromEmpty(unfilled: Comparison) {
   <span class="from-empty">
-    "The larger tank only wins because it starts full. From an empty start, {sentence[..1].lower_ascii()}{sentence[1..]}"
+    if plan.spare_roof == 0 {
+      "The larger tank only helps because it starts full. From an empty start, it saves {days_saved(unfilled)}."
+    } else {
+      sentence = conclusion(unfilled)
+      "The larger tank only wins because it starts full. From an empty start, {sentence[..1].lower_ascii()}{sentence[1..]}"
+    }
   </span>
 }
 
