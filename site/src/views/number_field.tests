@@ -1,5 +1,7 @@
 import test_tabs { BrowserTab, open_tab }
-import ../helpers { below_the_tap, budget, text_of }
+import ../helpers {
+  below_the_tap, budget, jerrycan_price, open_with_saved_rain, roof_price, spare_roof, text_of,
+}
 
 with test_tabs
 
@@ -29,4 +31,51 @@ test "without Enter, a slip's first digits settle nothing" {
   type_key_by_key(tab, "Area with gutters", "5000")
   tab.press("tab")
   expect tab.value("Area with gutters") == "80"
+}
+
+// Every field takes any of these figures. Each slip begins with digits that it would take too.
+type Figure = Int where 1 <= it <= 25
+type Slip = fraction | too_large | letter
+type Entry = good(Figure) | slip(Figure, Slip) | blank
+type Ending = carry_on | enter | shift_enter | leave
+type Entries = List<(Entry, Ending)> where it.size <= 5
+type Place = Int where 0 <= it < 10
+
+test "in any number field, a refused entry leaves the figure that was last settled" (
+  place: Place,
+  entries: Entries,
+) {
+  set_time_limit(120s)
+  money = ["Tank of 5,000 L", roof_price, jerrycan_price, budget]
+  others = [
+    "Area with gutters", "Share of rain caught", "In term time", "In school holidays",
+    below_the_tap, spare_roof,
+  ]
+  field = (money[..] + others)[place]
+  tab = open_with_saved_rain([0])
+  var settled = tab.value(field)
+  for (entry, ending) in entries + [(Entry.slip(1, :fraction), Ending.leave)] {
+    (text, standing) = match entry {
+      :good(figure) => ("{figure}", "{figure}")
+      :slip(figure, :fraction) => ("{figure}.5", copy settled)
+      :slip(figure, :too_large) => ("{figure}0000001", copy settled)
+      :slip(figure, :letter) => ("{figure}o", copy settled)
+      :blank => ("", if money.has(field) { "" } else { copy settled })
+    }
+
+    tab.type(field, "")
+    type_key_by_key(tab, field, text)
+    match ending {
+      :carry_on => continue
+      :enter => tab.press("enter")
+      :shift_enter => tab.press("shift+enter")
+      :leave => tab.press("tab")
+    }
+
+    settled = standing
+    if ending == :leave { expect tab.value(field) == settled }
+  }
+
+  tab.reload()
+  expect tab.value(field) == settled
 }
