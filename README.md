@@ -221,6 +221,8 @@ rain, a new budget took under 0.2 s in Chromium on a desktop. To time it again, 
 - That roof may be 0 m², though the roof that's there can't be. Then no plan adds roof, whatever its
   price, and the advice names none. It says that there's no roof to add, and how many empty days the
   larger tank saves. Start over brings back 20 m².
+- The page follows each key that leaves a number field valid. A refused entry leaves the figure that
+  stood when Enter was last pressed in that field, or the field was last left.
 - Start over can be undone for ten seconds, or until anything else is entered for the household, even
   a price. It clears the budget, and keeps the prices and the tap. If a size has a price, it keeps the
   listed sizes too, and which of them is chosen.

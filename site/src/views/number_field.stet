@@ -33,7 +33,7 @@ fn Allowed.amount_for(self, text: Str, before: Int?) -> Int? {
 
 // The page follows each key that leaves it valid.
 view Field(label: Str, unit: Str = "", amount: Int?, allowed: Allowed, on.enter: Int?) {
-  // While the field is being edited, this has its text, and the amount from before.
+  // While the field is being edited, this has its text, and the amount that was last settled.
   var editing: (Text, Int?)? = none
   live is_wrong =
     @editing is some((text, _)) and not text.is_blank() and allowed.amount_for(text, none) is none
@@ -54,6 +54,11 @@ view Field(label: Str, unit: Str = "", amount: Int?, allowed: Allowed, on.enter:
     on.enter(allowed.amount_for(text, before))
   }
 
+  // Enter settles an amount, as leaving the field does. Text that's refused stays, to be mended.
+  fn settle() {
+    if @editing is some((text, before)) { @editing = (text, allowed.amount_for(text, before)) }
+  }
+
   <label class="number-field">
     <span>{label}</span>
     <span class="input">
@@ -64,6 +69,7 @@ view Field(label: Str, unit: Str = "", amount: Int?, allowed: Allowed, on.enter:
         placeholder={if allowed.may_be_blank { some("unknown") } else { none }}
         value={if @editing is some((text, _)) { text } else { @settled }}
         on.input={enter(value)}
+        on.keydown={if event.key == "Enter" { settle() }}
         on.blur={@editing = none}
       />
       if not unit.is_empty() { <span class="muted">{unit}</span> }

@@ -63,8 +63,8 @@ test "in any number field, a refused entry leaves the figure that was last settl
       :blank => ("", if money.has(field) { "" } else { copy settled })
     }
 
-    tab.type(field, "")
-    type_key_by_key(tab, field, text)
+    if entry is :slip(figure, _) { tab.type(field, "{figure}") }
+    tab.type(field, text)
     match ending {
       :carry_on => continue
       :enter => tab.press("enter")
