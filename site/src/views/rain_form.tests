@@ -173,6 +173,15 @@ test "a record that another paste replaces can be got back" {
   expect text_of(tab, "#rain-summary") == "1 Jan, year 1 to 2 Jan, year 1, with 3.0 mm in all."
 }
 
+test "pasting a record again leaves the Undo for the one that it replaced" {
+  tab = open_tab("/")
+  for rain in ["1\n2", "3\n4\n5"] { paste_rain(tab, rain) }
+  wait(2s)
+  paste_rain(tab, "3\n4\n5")
+  tab.click("Undo")
+  expect text_of(tab, "#rain-summary") == "1 Jan, year 1 to 2 Jan, year 1, with 3.0 mm in all."
+}
+
 type Step = type_rain | type_date | cancel | reload | accept | accept_and_undo
 
 test "no run of steps loses the rain in the dialog, or the record before it" {
