@@ -215,6 +215,35 @@ test "no run of steps loses the rain in the dialog, or the record before it" {
   }
 }
 
+type Move = paste_same | paste_other | look_at_made_up | pause | undo
+
+test "a replaced record can be got back for just ten seconds, until another is replaced" {
+  set_time_limit(120s)
+  var rng = random.new(each(1, 2, 3)), kept = 0, replaced = 0, seconds_left = 0
+  tab = open_with_saved_rain([0])
+  for count in 1..=40 {
+    match Move.all[rng.below(Move.all.size)] {
+      :paste_same => paste_rain(tab, "{kept}")
+      :paste_other => {
+        paste_rain(tab, "{count}")
+        (kept, replaced, seconds_left) = (count, kept, 10)
+      }
+      :look_at_made_up => for choice in ["kisumu", "pasted"] { tab.type("Rainfall record", choice) }
+      :pause => {
+        wait(6s)
+        seconds_left -= 6
+      }
+      :undo => if seconds_left > 0 {
+        tab.click("Undo")
+        (kept, seconds_left) = (replaced, 0)
+      }
+    }
+
+    expect tab.is_visible("Undo") == (seconds_left > 0)
+    expect text_of(tab, "#rain-summary").ends_with("with {kept}.0 mm in all.")
+  }
+}
+
 test "undoing a paste doesn't erase one that another tab has made since" {
   first = open_with_saved_rain([0])
   paste_rain(first, "1")
