@@ -226,9 +226,9 @@ rain, a new budget took under 0.2 s in Chromium on a desktop. To time it again, 
 - Start over can be undone for ten seconds, or until anything else is entered for the household, even
   a price. It clears the budget, and keeps the prices and the tap. If a size has a price, it keeps the
   listed sizes too, and which of them is chosen.
-- One pasted record is kept. A paste that replaces it can be undone for ten seconds. What's in the
-  paste dialog outlasts a reload, if it fits in the browser's storage, but goes with the tab, and a
-  file that's opened takes its place.
+- One pasted record is kept. A paste that replaces it can be undone for ten seconds, and one that
+  changes nothing leaves that Undo for the rest of them. What's in the paste dialog outlasts a reload,
+  if it fits in the browser's storage, but goes with the tab, and a file that's opened takes its place.
 - Holidays fall on the same dates each year, and a day in two of them counts once.
 
 ### The tap

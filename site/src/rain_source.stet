@@ -37,16 +37,19 @@ pub fn make_up_again() { @saved.change(it => it.seed = it.seed +% 1) }
 
 pub fn use_pasted() { @saved.change(it => it.uses_pasted = true) }
 
-// The earlier record may be the only copy, so it can be got back.
-pub action replace_pasted(pasted: Record) {
-  restart if running
-
+pub fn replace_pasted(pasted: Record) {
   earlier = @saved.change(it => {
     it.uses_pasted = true
     replace(edit it.pasted, pasted)
   })
 
-  if earlier is none or earlier == pasted { return }
+  if earlier is some(replaced) and replaced != pasted { offer_undo(replaced, pasted) }
+}
+
+// The earlier record may be the only copy, so it can be got back. A new offer ends the last one.
+action offer_undo(earlier: Record, pasted: Record) {
+  restart if running
+
   if await toasts.show_with_button("This replaces the record that was pasted before.", "Undo") {
     // Another tab may have pasted one of its own since.
     @saved.change(it => if it.pasted == pasted { it.pasted = earlier })
