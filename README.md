@@ -83,6 +83,19 @@ claims are in site/src/rules. Three limits apply to them all:
   to add is the least that beats the larger tank, or matches one that never fails (advice.stet). The
   larger tank is the next size listed, or else double, up to 1,000,000 liters (sizes.stet).
 
+#### Starting water
+
+The claims are in empty_start.stet. That the page gives these rules the same sizes from an empty start,
+and then shows their notes, is only tested.
+
+- **A step gets its count from an empty start just when that's fewer days.** If the smaller tank would
+  never spill from an empty start, so that the larger catches no extra rain, the step always comes to
+  nothing, in its row or in its note.
+- **A step that pays for itself gets a note just when, from an empty start, it would save less than its
+  extra price.** The note has that saving, against the same smaller size.
+- **Advice for more tank gets a note unless, from an empty start, that tank beats both the larger roof
+  and things as they are.** No other advice gets one.
+
 #### Pasted rain
 
 These start from what each line is read as. Much of that reading is only tested: splitting the text
