@@ -123,8 +123,10 @@ pub fn least_roof(
 
   var low = 1, high = largest + 1
   while low < high {
-    // Every roof below `low` is too small, and `high` is enough unless it's past the largest.
+    // Every roof below `low` is too small.
     invariant every area in 1..low { not is_enough(conditions, roof, chosen, allowed, area) }
+
+    // `high` is enough, unless it's past the largest.
     invariant high > largest or is_enough(conditions, roof, chosen, allowed, high)
 
     middle = (low + high) / 2
