@@ -9,13 +9,6 @@ what's entered in the browser. It's written in Stet, whose pages are experimenta
     stet prove          # proves the claims
     stet release        # writes the site to site/dist
 
-## A question for the owner
-
-Should a tank that "starts empty" be dry to its floor, as a new one is? Here it has water up to its
-tap, which is what the family calls empty. From a dry start, a larger tank has more to fill before it
-gives a drop, so it could show more empty days than a smaller one, which SPEC.md rules out. With 10%
-below the tap, 150 L of rain gives a day's 100 L from a dry 200 L tank, and nothing from a 2,000 L one.
-
 ## Using it
 
 1. Enter the roof, the daily use in term time and in the holidays, and the holidays' dates.
@@ -155,6 +148,8 @@ A plan is up to three priced tanks and some added roof, and "best" and "cheapest
   a plain model, on generated households and prices, which tries every plan (site/src/results.tests).
   After each event of each test, two claims check that the runs agree with the verdict
   (site/src/results.stet).
+- **That a refused entry leaves the figure that was last settled,** on generated runs of entries in
+  each kind of number field (site/src/views/number_field.tests).
 - **That every figure at 0% is what it was before there were taps.** The tests from then still expect
   the same figures.
 - **Making up rain, the yearly averages, zooming, saving, Start over, Undo and what's printed.** That
@@ -226,6 +221,8 @@ rain, a new budget took under 0.2 s in Chromium on a desktop. To time it again, 
   one never passes 12, or if no two of their dates are in the same month of the same year. Fewer
   lines, or a bare column, can't be told from daily rain, and are read as that. A line that can't be
   read is pointed out first.
+- Ten-day totals pass for daily rain. Lines of a year, a period from 1 to 36 and its total are read as
+  the first 36 days of each year, with only the warning that the rest have no reading.
 - Made-up rain follows rough monthly averages for five Kenyan towns, and isn't fitted to their
   records. It's dated "year 1" to "year 30", so that nobody takes its droughts for real ones.
 - A record of under a year gives its own totals, and is never scaled up to a year.
@@ -252,7 +249,8 @@ rain, a new budget took under 0.2 s in Chromium on a desktop. To time it again, 
 - That share of a tank's size, or of a plan's total, rounded down to whole liters, is never drawn. It's
   still in the tank, so it counts as remaining, and in the chart's "left". A tank spills at its full size.
 - A tank is empty once its water is down to the tap, so one that starts empty has water up to its tap.
-  The page says so, and that a new tank has to be given that water first.
+  The page says so, and that a new tank has to be given that water first. From a dry floor, a larger
+  tank would wait longer for its first drop, and could show more empty days than a smaller one.
 - Every size that's named is the size to buy, even one that needs a full start or is beyond any
   household tank. The drought's sum is the water that has to be drawn. Where the two differ, the answer
   and the drought's section say how many liters lie below the tap.
@@ -273,6 +271,8 @@ rain, a new budget took under 0.2 s in Chromium on a desktop. To time it again, 
 - The best plan has the fewest empty days within the budget. Ties go to the lower price, then fewer
   tanks, then less roof, then more liters. If that leaves a tie, the plan with the smallest tank is
   given. The cheapest sufficient plan has the same ties, and no budget.
+- A plan has no warning that the record ends in a drought, even if its tanks are drained on the last
+  day. That warning is only for the size named.
 - A plan's price is that of its tanks and its roof. Its jerrycans are counted, and not added to it.
 - The best plan has the last row of the chart and of the water account, under its own roof. The
   chart's drought, and the line that reads off a day, are still for the roof as it is.
