@@ -10,6 +10,10 @@ results.stet results.tests
   chosen, start: plan.start, tap: plan.tap  =>  chosen, start: plan.start, tap: 0
   days_under(plan.roof,  =>  days_under(household.Roof { ..plan.roof, caught_percent: 85 },
 
+results.stet views/sizes_table.tests results.tests
+  simulate(@days, :empty, plan.tap)  =>  simulate(@days, :empty, 0)
+  unfilled_runs = if plan.start == :empty  =>  unfilled_runs = if plan.start == :full
+
 plan.stet views/holidays_form.tests views/roof_or_tank.tests results.tests
   it.spare_roof = area  =>  it.roof_area = area
   { it.holidays[at] = holiday }  =>  { it.holidays[0] = holiday }
@@ -42,6 +46,7 @@ rain_source.stet views/rain_form.tests
   if it.pasted == pasted { it.pasted = earlier }  =>  it.pasted = earlier
   not (@has_pasted and @saved.value.uses_pasted)  =>  not @has_pasted
   made_up.record(@climate,  =>  made_up.record(:kitui,
+  and replaced != pasted {  =>  {
 
 focus.stet views/chart_controls.tests views/dry_spells.tests
   (@zoomed, @pointed) = (none, none)  =>  @zoomed = none
@@ -50,7 +55,7 @@ focus.stet views/chart_controls.tests views/dry_spells.tests
 
 views/answer.stet views/answer.tests views/rain_form.tests
   const trusted_days = 3652  =>  const trusted_days = 365
-  record.missing_days > 0  =>  record.missing_days > 1
+  record.missing_days > 0 { <li>  =>  record.missing_days > 1 { <li>
   @found.least_size is not none and not @found.is_roof_too_small()  =>  not @found.is_roof_too_small()
   @found.least_size is not none and not @found.is_roof_too_small()  =>  @found.least_size is not none
   "No size is sufficient."  =>  ""
@@ -68,6 +73,9 @@ views/answer.stet views/answer.tests views/rain_form.tests
   if @found.below_tap() > 0 {  =>  if plan.tap > 0 {
   if @found.least_size is not none { <BelowTap/> }  =>  <BelowTap/>
   plan.start == :empty and plan.tap > 0  =>  plan.start == :empty
+
+views/answer.stet views/gap_list.tests
+  has_unread_days = rain_source.record.missing_days  =>  has_unread_days = rain_source.record.gaps.size
 
 views/answer.stet results.tests
   words.counted(least,  =>  words.counted(size - least,
@@ -107,6 +115,10 @@ views/costs_table.stet
   results.findings.wanted,  =>  results.findings.collected,
   costs.price?.with_commas() else "Unknown"  =>  costs.price?.with_commas() else "0"
   (step.extra_price.with_commas(), step.saved.with_commas())  =>  (step.saved.with_commas(), step.extra_price.with_commas())
+  too_small_a_saving(costs, unfilled)  =>  too_small_a_saving(unfilled, costs)
+
+views/costs_table.stet results.tests
+  would save {saved.with_commas()},  =>  would save {min(saved, 0)},
 
 views/drought_story.stet
   Needed in {words.days(@drought.span.length())}  =>  Needed in {words.days(@drought.span.to)}
@@ -131,6 +143,7 @@ views/dry_spells.stet views/dry_spells.tests results.tests
   words.empty_days(@empty_days)  =>  words.empty_days(run.empty_days)
 
 views/gap_list.stet
+  if rain_source.record.missing_days > 0 {  =>  if rain_source.record.gaps.size > 0 {
   gaps.longest_first(rain_source.record)  =>  gaps.longest_first(rain_source.record).reversed()
   if @runs.size > @listed {  =>  if @runs.size >= most_listed {
   counted(@runs.size - @listed,  =>  counted(@runs.size,
@@ -164,6 +177,10 @@ views/number_field.stet views/prices_form.tests app.tests
   if @may_be_blank and text.is_blank() { return none }  =>  if @may_be_blank and text.is_blank() { return 0 }
   { number } else { before }  =>  { number } else { none }
 
+views/number_field.stet
+  if event.key == "Enter" { settle() }  =>  if event.key == "Escape" { settle() }
+  (text, allowed.amount_for(text, before))  =>  (text, allowed.amount_for(text, none) else 1)
+
 views/plans.stet
   budget - best.price  =>  best.price
   is_sufficient != true  =>  is_sufficient == false
@@ -194,6 +211,9 @@ views/roof_or_tank.stet views/roof_or_tank.tests results.tests
   "{empty_days * 100 / max(most, 1)}%"  =>  "{most * 100 / max(empty_days, 1)}%"
   if to_beat == 0 {  =>  if to_beat <= 1 {
   found.with_more_roof - found.with_more_tank  =>  found.as_it_is - min(found.with_more_roof, found.with_more_tank)
+  Tank { ..@chosen, start: :empty }  =>  Tank { ..@chosen, start: :empty, tap: 0 }
+  sentence = conclusion(unfilled)  =>  sentence = conclusion(Comparison { ..unfilled, with_more_roof: 0 })
+  count = found.as_it_is - found.with_more_tank  =>  count = found.as_it_is
 
 views/size_picker.stet views/roof_or_tank.tests
   capacity == plan.sizes.chosen  =>  capacity >= plan.sizes.chosen
@@ -202,6 +222,7 @@ views/sizes_table.stet views/sizes_table.tests results.tests
   if row.is_sufficient {  =>  if row.failed_years == 0 or row.empty_days == 1 {
   words.days(row.longest_run)  =>  words.days(row.empty_days)
   rain_source.record.years().size  =>  max(rain_source.record.rain.size / 365, 1)
+  other.capacity == row.capacity  =>  other.capacity > row.capacity
   @rows.first()?.empty_days  =>  @rows.last()?.empty_days
 
 views/tank_picture.stet views/chart.tests
