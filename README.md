@@ -184,7 +184,7 @@ rain, a new budget took under 0.2 s in Chromium on a desktop. To time it again, 
 - Tanks start full, or all start empty. Whenever a size is named for a full start, the answer says
   so, and how many empty days that tank would have if it started empty.
 - A larger tank that starts full is given more water, which a new one isn't. So while tanks start
-  full, the page adds these notes, and no others:
+  full, the tables and the advice have these notes:
   - A step that would buy fewer days from an empty start gives that count too.
   - A step that pays for itself, but wouldn't from an empty start, says so, and what it would save.
   - If more tank helps more, but wouldn't from an empty start, the advice says so, and gives its
