@@ -1,7 +1,7 @@
 import test_tabs { BrowserTab, becomes_true, css, open_tab, wait }
 import ./helpers {
-  add_size, budget, enter, open_priced_example, open_small_example, open_with_saved_rain,
-  paste_rain, text_of,
+  add_size, begin_paste, budget, enter, open_priced_example, open_small_example,
+  open_with_saved_rain, paste_days, paste_rain, spare_roof, text_of,
 }
 
 with test_tabs
@@ -52,7 +52,7 @@ test "after a reload, each field shows its own figure" {
     ("Share of rain caught", "100"),
     ("In term time", "63"),
     ("In school holidays", "64"),
-    ("Roof that could be added, such as a kitchen or a cowshed", "65"),
+    (spare_roof, "65"),
     ("Starting water", "empty"),
   ]
 
@@ -122,9 +122,7 @@ test "a hundred years of rain is read, saved and answered" {
   set_time_limit(120s)
   tab = open_tab("/")
   tab.type("In school holidays", "80")
-  tab.click("Paste real rain")
-  tab.paste("Daily rainfall", "1\n".repeat(36_525))
-  tab.click("Use this rain")
+  paste_days(tab, "1", 36_525)
   tab.reload()
   expect text_of(tab, "#drought dd") == "2,922,000 L | 2,483,632 L | 438,368 L"
 }
@@ -134,8 +132,7 @@ test "a hundred years with every other day unread is read, saved and answered" {
   set_time_limit(120s)
   tab = open_tab("/")
   tab.type("In school holidays", "80")
-  tab.click("Paste real rain")
-  tab.paste("Daily rainfall", "3{"\nNA\n3".repeat(18_262)}")
+  begin_paste(tab, "3{"\nNA\n3".repeat(18_262)}")
   tab.click("Use this rain")
   tab.reload()
   expect text_of(tab, ".answer h2 em, .shown-need strong") == "160 liters | 80 liters"

@@ -6,10 +6,23 @@ pub fn paste_rain(tab: BrowserTab, text: Str) {
   tab.click("Use this rain")
 }
 
+pub const first_day_field = css("input[type=date]")
+
+// Opens the dialog and pastes into it, which leaves its preview in view.
+pub fn begin_paste(tab: BrowserTab, text: Str) {
+  tab.click("Paste real rain")
+  tab.paste("Daily rainfall", text)
+}
+
 // The same rain every day. It's too long to type.
 pub fn paste_days(tab: BrowserTab, millimeters: Str, count: Int) {
-  tab.click("Paste real rain")
-  tab.paste("Daily rainfall", "{millimeters}\n".repeat(count))
+  begin_paste(tab, "{millimeters}\n".repeat(count))
+  tab.click("Use this rain")
+}
+
+fn paste_from_2001(tab: BrowserTab, column: Str) {
+  begin_paste(tab, column)
+  tab.type(first_day_field, "2001-01-01")
   tab.click("Use this rain")
 }
 
@@ -53,10 +66,7 @@ const round_household =
 pub fn open_round_example(rain: Str) -> BrowserTab {
   tab = open_with_saved_rain([0])
   tab.store(:local, "home", round_household)
-  tab.click("Paste real rain")
-  tab.paste("Daily rainfall", rain.replace(" ", "\n"))
-  tab.type(css("input[type=date]"), "2001-01-01")
-  tab.click("Use this rain")
+  paste_from_2001(tab, rain.replace(" ", "\n"))
   tab
 }
 
@@ -80,13 +90,18 @@ pub fn add_size(tab: BrowserTab, liters: Str) {
   tab.click("Add size")
 }
 
+// Puts other sizes in place of those that the page opens with. The last of them is chosen.
+fn swap_sizes(tab: BrowserTab, sizes: [Text]) {
+  for size in ["5,000", "10,000", "16,000"] { tab.click("Remove {size} L") }
+  for size in sizes { add_size(tab, size) }
+  tab.click("Remove 24,000 L")
+}
+
 // The small example, with a tank that's far too small, one that's a liter short, and one that's
 // just enough. The first is chosen. It runs dry on 6 April, and is 750 liters short by 9 April.
 pub fn open_three_tanks() -> BrowserTab {
   tab = open_small_example()
-  for size in ["5,000", "10,000", "16,000"] { tab.click("Remove {size} L") }
-  for size in ["1750", "1749", "1000"] { add_size(tab, size) }
-  tab.click("Remove 24,000 L")
+  swap_sizes(tab, ["1750", "1749", "1000"])
   tab
 }
 
@@ -104,6 +119,7 @@ pub const spare_roof = "Roof that could be added, such as a kitchen or a cowshed
 pub const roof_price = "Added roof, per m²"
 pub const jerrycan_price = "A fetched jerrycan"
 pub const budget = "The family's budget"
+pub const below_the_tap = "Below the tap"
 
 // Types into a field, and leaves it.
 pub fn enter(tab: BrowserTab, field: Str, text: Str) {
@@ -111,32 +127,34 @@ pub fn enter(tab: BrowserTab, field: Str, text: Str) {
   tab.press("tab")
 }
 
-// The round example, with three small tanks and a price for everything. It has no budget yet, and
-// 20 m² could be added. With this rain it takes 700 L, or 600 L under all that roof.
-pub fn open_priced_example(rain: Str = "10 0 0 0 0 0 5 0 0 0 0 0 10") -> BrowserTab {
+// The round example, with its own sizes. The last of them is chosen.
+pub fn open_round_tanks(rain: Str, sizes: [Text]) -> BrowserTab {
   tab = open_round_example(rain)
   tab.reload()  // This clears the paste's own Undo.
-  for size in ["5,000", "10,000", "16,000"] { tab.click("Remove {size} L") }
-  for (size, price) in [("200", "1000"), ("300", "1400"), ("700", "4000")] {
-    add_size(tab, size)
-    enter(tab, "Tank of {size} L", price)
-  }
+  swap_sizes(tab, sizes)
+  tab
+}
 
-  tab.click("Remove 24,000 L")
+// Each size is given with its price.
+pub fn enter_prices(tab: BrowserTab, prices: [(Text, Text)]) {
+  for (size, price) in prices { enter(tab, "Tank of {size} L", price) }
+}
+
+// In the round example this takes 700 L, or 600 L under 20 m² more roof.
+const two_dry_spells = "10 0 0 0 0 0 5 0 0 0 0 0 10"
+
+// Three small tanks, with a price for everything and no budget yet. 20 m² could be added.
+pub fn open_priced_example(rain: Str = two_dry_spells) -> BrowserTab {
+  tab = open_round_tanks(rain, ["200", "300", "700"])
+  enter_prices(tab, [("200", "1000"), ("300", "1400"), ("700", "4000")])
   enter(tab, roof_price, "10")
   enter(tab, jerrycan_price, "50")
   tab
 }
 
-pub const below_the_tap = "Below the tap"
-
-// The round example, with tanks of 200, 300 and 700 L that have 10% below the tap, and no prices.
-pub fn open_tapped_example(rain: Str = "10 0 0 0 0 0 5 0 0 0 0 0 10") -> BrowserTab {
-  tab = open_round_example(rain)
-  tab.reload()  // This clears the paste's own Undo.
-  for size in ["5,000", "10,000", "16,000"] { tab.click("Remove {size} L") }
-  for size in ["200", "700", "300"] { add_size(tab, size) }
-  tab.click("Remove 24,000 L")
+// The same three tanks, with 10% below the tap and no prices.
+pub fn open_tapped_example(rain: Str = two_dry_spells) -> BrowserTab {
+  tab = open_round_tanks(rain, ["200", "700", "300"])
   enter(tab, below_the_tap, "10")
   tab
 }
@@ -163,12 +181,7 @@ pub fn open_dealers_example() -> BrowserTab {
 // never fills the smallest tank, so a larger one catches no more.
 pub fn open_dry_year() -> BrowserTab {
   tab = open_tab("/")
-  tab.click("Paste real rain")
-  tab.paste(
-    "Daily rainfall",
-    List.filled_by(365, at => if at % 30 == 10 { "15" } else { "0" }).join("\n"),
-  )
-  tab.type(css("input[type=date]"), "2001-01-01")
-  tab.click("Use this rain")
+  millimeters = List.filled_by(365, at => if at % 30 == 10 { "15" } else { "0" })
+  paste_from_2001(tab, millimeters.join("\n"))
   tab
 }

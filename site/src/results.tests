@@ -1,6 +1,6 @@
 // The whole page against a plain model that shares no code with the rules.
 import test_tabs { BrowserTab, css, open_blank_tab }
-import ./helpers { budget, jerrycan_price, roof_price, rows_of, text_of }
+import ./helpers { budget, jerrycan_price, roof_price, rows_of, spare_roof, text_of }
 
 with test_tabs
 

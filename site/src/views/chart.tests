@@ -1,8 +1,8 @@
 import test_tabs { BrowserTab, css, open_tab }
 import ../helpers {
   add_size, below_the_tap, budget, enter, open_priced_example, open_round_example,
-  open_tapped_example, open_three_tanks, open_with_unplaced_days, rain_with_a_gap, paste_days,
-  paste_rain, style_of, text_of,
+  open_tapped_example, open_three_tanks, open_with_unplaced_days, paste_days, paste_rain,
+  rain_with_a_gap, style_of, text_of,
 }
 
 with test_tabs

@@ -1,7 +1,7 @@
 import test_tabs { BrowserTab, css }
 import ../helpers {
-  add_size, enter, jerrycan_price, rows_of, open_round_example, open_with_unplaced_days,
-  rain_with_a_gap, text_of,
+  enter, enter_prices, jerrycan_price, open_round_example, open_round_tanks,
+  open_with_unplaced_days, rain_with_a_gap, rows_of, text_of,
 }
 
 with test_tabs
@@ -50,14 +50,8 @@ test "each section that sells tank or roof counts the unread days, and its figur
     ),
     ("0", ""),
   )
-  tab = open_round_example("10 {"{day} ".repeat(6)}10")
-  for size in ["5,000", "10,000", "16,000"] { tab.click("Remove {size} L") }
-  for (size, price) in [("700", "2000"), ("200", "1000")] {
-    add_size(tab, size)
-    enter(tab, "Tank of {size} L", price)
-  }
-
-  tab.click("Remove 24,000 L")
+  tab = open_round_tanks("10 {"{day} ".repeat(6)}10", ["700", "200"])
+  enter_prices(tab, [("700", "2000"), ("200", "1000")])
   enter(tab, jerrycan_price, "50")
   expect text_of(tab, ".gain") == "– | 5 days of water"
   expect rows_of(tab, "#costs")[1]

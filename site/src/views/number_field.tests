@@ -1,6 +1,7 @@
 import test_tabs { BrowserTab, open_tab }
 import ../helpers {
-  below_the_tap, budget, jerrycan_price, open_with_saved_rain, roof_price, spare_roof, text_of,
+  below_the_tap, budget, enter, jerrycan_price, open_with_saved_rain, roof_price, spare_roof,
+  text_of,
 }
 
 with test_tabs

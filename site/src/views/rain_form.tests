@@ -1,6 +1,9 @@
 import random
 import test_tabs { css, open_tab, wait }
-import ../helpers { open_small_example, open_with_saved_rain, paste_days, paste_rain, text_of }
+import ../helpers {
+  begin_paste, first_day_field, open_small_example, open_with_saved_rain, paste_days, paste_rain,
+  text_of,
+}
 
 with test_tabs
 
@@ -37,11 +40,10 @@ test "closing the dialog keeps the paste, and leaves the rain as it was" {
 
 test "bare amounts start on the day that's given" {
   tab = open_tab("/")
-  tab.click("Paste real rain")
-  tab.paste("Daily rainfall", "2\n".repeat(1461))
-  tab.type(css("input[type=date]"), "9999-01-01")
+  begin_paste(tab, "2\n".repeat(1461))
+  tab.type(first_day_field, "9999-01-01")
   expect tab.is_disabled("Use this rain")
-  tab.type(css("input[type=date]"), "2015-06-01")
+  tab.type(first_day_field, "2015-06-01")
   tab.click("Use this rain")
   expect text_of(tab, "#rain-summary") == "1 Jun 2015 to 31 May 2019, with 731 mm a year."
 }
@@ -97,7 +99,7 @@ test "one paste's first day isn't given to the next" {
   tab = open_tab("/")
   tab.click("Paste real rain")
   tab.type("Daily rainfall", "1")
-  tab.type(css("input[type=date]"), "2015-06-01")
+  tab.type(first_day_field, "2015-06-01")
   tab.click("Use this rain")
   paste_rain(tab, "2")
   expect text_of(tab, "#rain-summary") == "1 Jan, year 1, with 2.0 mm in all."
@@ -120,8 +122,7 @@ test "less than a year's rain isn't scaled up to a year" {
 
 test "days that are left off either end of a bare column are owned up to" {
   tab = open_tab("/")
-  tab.click("Paste real rain")
-  tab.paste("Daily rainfall", "mm\nNIL\n\n3\n4\n\n\n")
+  begin_paste(tab, "mm\nNIL\n\n3\n4\n\n\n")
   expect tab.texts(css("#paste-preview p")) == [
     "2 days: 1 Jan, year 1 to 2 Jan, year 1, with 7.0 mm in all.",
     "The wettest day is 2 Jan, year 1, with 4 mm. If that's a station's code for a missing day, write NA in its place.",
@@ -138,8 +139,7 @@ test "each line of a bare column is a day, or is said to be left out" (above: Ce
   cells = ["0", "NA", "", " ", "NIL", "#N/A", "--", "mm", "1991", "<0.1"]
   lines = above.map(cell => cells[cell]) + ["7"] + below.map(cell => cells[cell % 4])
   tab = open_with_saved_rain([0])
-  tab.click("Paste real rain")
-  tab.paste("Daily rainfall", "{lines.join("\n")}\n")
+  begin_paste(tab, "{lines.join("\n")}\n")
 
   // A word can only be a heading if it's above the first day, and the last two cells never are.
   first_day = above.find_where(cell => cell < 2) else above.size
@@ -197,7 +197,7 @@ test "no run of steps loses the rain in the dialog, or the record before it" {
       }
       :type_date => {
         first_day = "{2000 + count}-06-01"
-        tab.type(css("input[type=date]"), first_day)
+        tab.type(first_day_field, first_day)
       }
       :cancel => tab.click("Cancel")
       :reload => tab.reload()
@@ -210,7 +210,7 @@ test "no run of steps loses the rain in the dialog, or the record before it" {
     }
 
     if step is not :type_rain | :type_date { tab.click("Paste real rain") }
-    expect tab.value("Daily rainfall") == typed and tab.value(css("input[type=date]")) == first_day
+    expect tab.value("Daily rainfall") == typed and tab.value(first_day_field) == first_day
     expect text_of(tab, "#rain-summary").ends_with("with {kept}.0 mm in all.")
   }
 }
@@ -257,8 +257,7 @@ test "a year of monthly totals is refused, and daily rain is asked for" {
   form = each("1995,MM,40", "1995-MM-01,40")
   months = List.filled_by(12, at => form.replace("MM", (at + 1).zero_pad(2)))
   tab = open_with_saved_rain([0])
-  tab.click("Paste real rain")
-  tab.paste("Daily rainfall", months.join("\n"))
+  begin_paste(tab, months.join("\n"))
   expect text_of(tab, "#paste-preview p")
     == "These look like monthly totals. Daily rain is needed, with one day on each line."
   expect tab.is_disabled("Use this rain")
@@ -266,8 +265,7 @@ test "a year of monthly totals is refused, and daily rain is asked for" {
 
 test "the preview names the wettest day, and the earliest of equals" {
   tab = open_with_saved_rain([0])
-  tab.click("Paste real rain")
-  tab.paste("Daily rainfall", "1995-01-01,3\n1995-01-02,99.9\n1995-01-03,99.9")
+  begin_paste(tab, "1995-01-01,3\n1995-01-02,99.9\n1995-01-03,99.9")
   expect text_of(tab, ".wettest").starts_with("The wettest day is 2 Jan 1995, with 99.9 mm.")
   expect not tab.is_disabled("Use this rain")
 }
@@ -283,8 +281,7 @@ test "the preview names a wettest day only if some rain fell" {
 
 test "a sheet with decimal commas and empty rows is used, and its missing day is listed" {
   tab = open_with_saved_rain([0])
-  tab.click("Paste real rain")
-  tab.paste("Daily rainfall", "1995-01-01;3,5\n1995-01-02;-99,9\n1995-01-03;2\n;\n;")
+  begin_paste(tab, "1995-01-01;3,5\n1995-01-02;-99,9\n1995-01-03;2\n;\n;")
   expect text_of(tab, "#paste-preview .success")
     == "3 days: 1 Jan 1995 to 3 Jan 1995, with 5.5 mm in all."
   tab.click("Use this rain")

@@ -1,12 +1,20 @@
 import test_tabs { BrowserTab, css, open_tab }
 import ../helpers {
-  add_size, enter, open_dealers_example, roof_price, spare_roof, open_dry_year, open_three_tanks,
+  add_size, enter, open_dealers_example, open_dry_year, open_three_tanks, roof_price, spare_roof,
   style_of, text_of,
 }
 
 with test_tabs
 
 fn bars(tab: BrowserTab) -> Text { text_of(tab, "#roof-or-tank li > span:not(.track)") }
+
+// The tank of 1,550 L is chosen, and the next size is 1,600 L.
+fn open_two_close_tanks() -> BrowserTab {
+  tab = open_three_tanks()
+  for size in ["1,749", "1,750"] { tab.click("Remove {size} L") }
+  for size in ["1600", "1550"] { add_size(tab, size) }
+  tab
+}
 
 // Only 1 April's 3 mm reach the tank in the drought, and each square meter makes 1.5 liters of
 // them. With 1,000 liters of room the tank is full after them at best, and lasts to 7 April.
@@ -20,9 +28,7 @@ test "a small tank that spills is told to get more tank" {
 
 // The tank is 200 liters short, so it needs 350 liters on 1 April, which takes 234 m².
 test "the roof that's named is just the one that tips the answer" {
-  tab = open_three_tanks()
-  for size in ["1,749", "1,750"] { tab.click("Remove {size} L") }
-  for size in ["1600", "1550"] { add_size(tab, size) }
+  tab = open_two_close_tanks()
   expect text_of(tab, ".advice")
     == "Neither of these saves a single day. It takes 134 m² more roof to beat the larger tank."
   tab.type(spare_roof, "133")
@@ -60,9 +66,7 @@ test "the bars are as long as their empty days" {
 // Under a small roof both tanks have two empty days. To save one, the smaller needs 150 liters on
 // 1 April, which takes 100 m².
 test "the search stops at five times the roof, unless more than that could be added" {
-  tab = open_three_tanks()
-  for size in ["1,749", "1,750"] { tab.click("Remove {size} L") }
-  for size in ["1600", "1550"] { add_size(tab, size) }
+  tab = open_two_close_tanks()
   tab.type("Area with gutters", "20")
   expect text_of(tab, ".advice").ends_with("It takes 80 m² more roof to beat the larger tank.")
   tab.type("Area with gutters", "19")

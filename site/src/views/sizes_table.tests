@@ -1,6 +1,6 @@
 import test_tabs { BrowserTab, css, open_tab }
 import ../helpers {
-  add_size, open_dry_year, open_priced_example, paste_rain, open_three_tanks, open_with_saved_rain,
+  add_size, open_dry_year, open_priced_example, open_three_tanks, open_with_saved_rain, paste_rain,
   rows_of, style_of, text_of,
 }
 
