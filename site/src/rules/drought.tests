@@ -15,9 +15,12 @@ test "with rain every day, a tank still has to hold one day's use" {
   expect worst_drought(days_of([50, 50, 50], 10)).storage() == 10
 }
 
+// Trying every size takes time by the square of the days, so this stops at a year of them.
+type UpToAYear = List<u8> where it.size <= 365
+
 test "the storage is the first size that works, trying them one by one" (
   first: u8,
-  rain: List<u8>,
+  rain: UpToAYear,
 ) {
   days = days_of([first] + rain, 40)
   var capacity = 1
@@ -26,4 +29,15 @@ test "the storage is the first size that works, trying them one by one" (
   }
 
   expect worst_drought(days).storage() == capacity
+}
+
+test "in a record of any length, the storage works and a liter less doesn't" (
+  first: u8,
+  rain: List<u8>,
+) {
+  days = days_of([first] + rain, 40)
+  storage = worst_drought(days).storage()
+  for (capacity, works) in [(storage, true), (storage - 1, false)] {
+    expect tank.simulate(days, Tank { capacity, start: :full, tap: 0 }).is_sufficient() == works
+  }
 }
