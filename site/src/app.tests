@@ -1,7 +1,8 @@
 import test_tabs { BrowserTab, becomes_true, css, open_tab, wait }
 import ./helpers {
-  add_size, begin_paste, budget, enter, open_priced_example, open_small_example,
-  open_with_saved_rain, paste_days, paste_rain, spare_roof, text_of,
+  SavedHousehold, SavedRecord, SavedSizes, add_size, begin_paste, budget, enter,
+  open_priced_example, open_saved, open_small_example, open_with_saved_rain, paste_days, paste_rain,
+  save_unheard, spare_roof, text_of,
 }
 
 with test_tabs
@@ -71,9 +72,8 @@ test "starting over keeps the rain, and can be undone" {
 }
 
 test "saved sizes that break their rules give way to the example" {
-  tab = open_tab("/")
-  tab.store(:local, "home", `{"roof_area":50,"sizes":{"all":[],"chosen":9}}`)
-  tab.reload()
+  sizes = SavedSizes { all: [], chosen: 9 }
+  tab = open_saved(home: SavedHousehold { roof_area: 50, sizes })
   expect tab.texts(css(".answer h2")) == [opening_answer]
 }
 
@@ -162,7 +162,7 @@ test "whatever is entered after starting over, and wherever, outlasts an Undo" {
     "holiday" => editor.click("Remove holiday 1")
     "size" => add_size(editor, "700")
     "start" => editor.type("Starting water", "empty")
-    else => tab.store(:local, "home", `{"term_use":33}`, is_heard: false)
+    else => save_unheard(tab, SavedHousehold { term_use: 33 })
   }
 
   wait(1s)
@@ -203,23 +203,22 @@ test "the family's printed copy has the answer, its warnings and the entries, an
 
 // Nothing is enough for this family, so the plan takes all that's for sale.
 fn open_with_the_widest_figures() -> BrowserTab {
-  tab = open_tab("/")
-  tab.store(
-    :local,
-    "home",
-    """
-      \{
-        "roof_area": 100, "spare_roof": 2000, "term_use": 10000, "holiday_use": 10000,
-        "roof_price": 10, "jerrycan_price": 10000000, "budget": 10000000,
-        "sizes": \{
-          "all": [100000, 333333, 1000000], "chosen": 100000,
-          "prices": [[100000, 2000000], [333333, 3000000], [1000000, 10000000]]
-        }
-      }
-      """,
-  )
-  tab.reload()
-  tab
+  home = SavedHousehold {
+    roof_area: 100,
+    spare_roof: 2000,
+    term_use: 10_000,
+    holiday_use: 10_000,
+    roof_price: 10,
+    jerrycan_price: 10_000_000,
+    budget: 10_000_000,
+    sizes: SavedSizes {
+      all: [100_000, 333_333, 1_000_000],
+      chosen: 100_000,
+      prices: [(100_000, 2_000_000), (333_333, 3_000_000), (1_000_000, 10_000_000)],
+    },
+  }
+
+  open_saved(home: home)
 }
 
 test "the widest prices and plans fit a phone, a small laptop and a printed sheet" {
@@ -254,18 +253,20 @@ test "clicking and typing at random breaks no plan" {
 // takes 8,000 L, and 942 m² to catch it from 10 mm. From 932 m² to 941, it's a day short each time.
 test "a hundred years, six priced sizes and 2,000 m² to add are answered" {
   set_time_limit(120s)
-  tab = open_with_saved_rain(List.filled_by(36_525, at => if at % 100 == 0 { 1000 } else { 0 }))
-  saved = """
-    \{
-      "spare_roof": 2000, "holiday_use": 80, "start": "empty", "roof_price": 100,
-      "sizes": \{
-        "all": [1000, 3000, 8000, 9000, 10000, 11000], "chosen": 1000,
-        "prices": [[1000, 60], [3000, 50], [8000, 40], [9000, 30], [10000, 20], [11000, 10]]
-      }
-    }
-    """
-  tab.store(:local, "home", saved)
-  tab.reload()
+  home = SavedHousehold {
+    spare_roof: 2000,
+    holiday_use: 80,
+    start: "empty",
+    roof_price: 100,
+    sizes: SavedSizes {
+      all: [1000, 3000, 8000, 9000, 10_000, 11_000],
+      chosen: 1000,
+      prices: [(1000, 60), (3000, 50), (8000, 40), (9000, 30), (10_000, 20), (11_000, 10)],
+    },
+  }
+
+  rain = List.filled_by(36_525, at => if at % 100 == 0 { 1000 } else { 0 })
+  tab = open_saved(home: home, record: SavedRecord { rain })
   tab.paste(budget, "86209")
   expect text_of(tab, ".parts")
     == "One tank of 11,000 L and 852 m² more roof | One tank of 11,000 L and 862 m² more roof"

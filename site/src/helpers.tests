@@ -1,3 +1,4 @@
+import json { Json }
 import test_tabs { BrowserTab, css, open_blank_tab, open_tab }
 
 pub fn paste_rain(tab: BrowserTab, text: Str) {
@@ -26,16 +27,64 @@ fn paste_from_2001(tab: BrowserTab, column: Str) {
   tab.click("Use this rain")
 }
 
-// A saved record may have wetter days than a paste can. These are hundredths of a millimeter.
-pub fn open_with_saved_rain(rain: [Int]) -> BrowserTab {
-  days = rain.map(day => "{day}").join(",")
-  saved = """
-    \{"uses_pasted": true, "pasted": \{"first_date": "0001-01-01", "rain": [{days}]}}
-    """
+// What the browser keeps. These share nothing with the page's own types, so that a change to what's
+// saved is noticed. A field that's none is left out, and the page gives it its default.
+pub data SavedHousehold {
+  roof_area: Int? = none,
+  spare_roof: Int? = none,
+  caught_percent: Int? = none,
+  term_use: Int? = none,
+  holiday_use: Int? = none,
+  holidays: List<SavedHoliday>? = none,
+  start: Text? = none,
+  tap: Int? = none,
+  sizes: SavedSizes? = none,
+  roof_price: Int? = none,
+  jerrycan_price: Int? = none,
+  budget: Int? = none,
+}
+
+pub data SavedHoliday { first: SavedDay, last: SavedDay }
+pub data SavedDay { month: Int, day: Int }
+pub data SavedSizes { all: List<Int>, chosen: Int, prices: List<(Int, Int)>? = none }
+
+// The rain is in hundredths of a millimeter, and may have wetter days than a paste can.
+pub data SavedRecord {
+  first_date: Text = "0001-01-01",
+  rain: List<Int>,
+  missing_days: Int? = none,
+  gaps: List<SavedGap>? = none,
+}
+
+pub data SavedGap { from: Int, to: Int }
+
+data SavedRain { uses_pasted: Bool, pasted: SavedRecord }
+
+SavedHousehold is Json
+SavedHoliday is Json
+SavedDay is Json
+SavedSizes is Json
+SavedRecord is Json
+SavedGap is Json
+SavedRain is Json
+
+// With no record, the rain is made up.
+pub fn open_saved(home: SavedHousehold? = none, record: SavedRecord? = none) -> BrowserTab {
   tab = open_blank_tab()
-  tab.store(:local, "rain", saved)
+  if home is some(saved) { tab.store(:local, "home", json.encode(saved)) }
+  if record is some(pasted) {
+    tab.store(:local, "rain", json.encode(SavedRain { uses_pasted: true, pasted }))
+  }
+
   tab.visit("/")
   tab
+}
+
+pub fn open_with_saved_rain(rain: [Int]) -> BrowserTab { open_saved(record: SavedRecord { rain }) }
+
+// Another tab saves this household, and `tab` doesn't hear of it.
+pub fn save_unheard(tab: BrowserTab, home: SavedHousehold) {
+  tab.store(:local, "home", json.encode(home), is_heard: false)
 }
 
 // Twenty days from 25 March 2021, small enough to work out by hand. The roof collects 50 liters
@@ -58,14 +107,17 @@ pub fn open_small_example() -> BrowserTab {
   tab
 }
 
-const round_household =
-  `{"roof_area": 100, "caught_percent": 100, "term_use": 100, "holiday_use": 100}`
+const round_household = SavedHousehold {
+  roof_area: 100,
+  caught_percent: 100,
+  term_use: 100,
+  holiday_use: 100,
+}
 
 // A millimeter brings 100 liters, which is one day's use. The rain begins on 1 January 2001, and
 // is given with spaces between its days.
 pub fn open_round_example(rain: Str) -> BrowserTab {
-  tab = open_with_saved_rain([0])
-  tab.store(:local, "home", round_household)
+  tab = open_saved(home: round_household, record: SavedRecord { rain: [0] })
   paste_from_2001(tab, rain.replace(" ", "\n"))
   tab
 }
@@ -75,12 +127,9 @@ pub const rain_with_a_gap = "10 0 0 NA NA 0 0 10 0 0"
 
 // That rain, as it was saved when a record only counted its days with no reading.
 pub fn open_with_unplaced_days() -> BrowserTab {
-  saved = `{"uses_pasted": true, "pasted": {"first_date": "2001-01-01", "rain": [1000, 0, 0, 0, 0, 0, 0, 1000, 0, 0], "missing_days": 2}}`
-  tab = open_blank_tab()
-  tab.store(:local, "rain", saved)
-  tab.store(:local, "home", round_household)
-  tab.visit("/")
-  tab
+  rain: List<Int> = [1000, 0, 0, 0, 0, 0, 0, 1000, 0, 0]
+  record = SavedRecord { first_date: "2001-01-01", rain, missing_days: 2 }
+  open_saved(home: round_household, record: record)
 }
 
 pub fn text_of(tab: BrowserTab, selector: Str) -> Text { tab.texts(css(selector)).join(" | ") }

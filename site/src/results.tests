@@ -1,6 +1,9 @@
 // The whole page against a plain model that shares no code with the rules.
-import test_tabs { BrowserTab, css, open_blank_tab }
-import ./helpers { budget, jerrycan_price, roof_price, rows_of, spare_roof, text_of }
+import test_tabs { BrowserTab, css }
+import ./helpers {
+  SavedDay, SavedGap, SavedHoliday, SavedHousehold, SavedRecord, SavedSizes, budget, jerrycan_price,
+  open_saved, roof_price, rows_of, spare_roof, text_of,
+}
 
 with test_tabs
 
@@ -104,33 +107,30 @@ fn runs_in(marks: [Bool]) -> List<(Int, Int)> {
 }
 
 fn open_with(home: Household) -> BrowserTab {
-  rain = List.filled_by(day_count, at => "{home.millimeters(at) * 100}").join(",")
-  sizes = home.sizes()
-  gaps = home.gaps().map(((from, days)) => "\{\"from\": {from}, \"to\": {from + days}}").join(",")
-  saved_rain = """
-    \{"uses_pasted": true, "pasted": \{
-      "first_date": "2020-12-22", "rain": [{rain}],
-      "missing_days": {home.unread_days()}, "gaps": [{gaps}]
-    }}
-    """
-  saved_home = """
-    \{
-      "roof_area": {home.area}, "spare_roof": {home.spare_roof}, "caught_percent": 50,
-      "term_use": {home.term_use}, "holiday_use": {home.holiday_use},
-      "holidays": [\{
-        "first": \{"month": 12, "day": {22 + home.holiday_from}},
-        "last": \{"month": 1, "day": {home.holiday_to - 9}}
-      }],
-      "start": "{if home.starts_full { "full" } else { "empty" }}", "tap": {home.tap},
-      "sizes": \{"all": [{sizes[0]}, {sizes[1]}, {sizes[2]}], "chosen": {sizes[home.chosen]}}
-    }
-    """
+  holiday = SavedHoliday {
+    first: SavedDay { month: 12, day: 22 + home.holiday_from },
+    last: SavedDay { month: 1, day: home.holiday_to - 9 },
+  }
 
-  tab = open_blank_tab()
-  tab.store(:local, "rain", saved_rain)
-  tab.store(:local, "home", saved_home)
-  tab.visit("/")
-  tab
+  open_saved(
+    home: SavedHousehold {
+      roof_area: home.area,
+      spare_roof: home.spare_roof,
+      caught_percent: 50,
+      term_use: home.term_use,
+      holiday_use: home.holiday_use,
+      holidays: [holiday],
+      start: if home.starts_full { "full" } else { "empty" },
+      tap: home.tap,
+      sizes: SavedSizes { all: home.sizes(), chosen: home.sizes()[home.chosen] },
+    },
+    record: SavedRecord {
+      first_date: "2020-12-22",
+      rain: List.filled_by(day_count, at => home.millimeters(at) * 100),
+      missing_days: home.unread_days(),
+      gaps: home.gaps().map(((from, days)) => SavedGap { from, to: from + days }),
+    },
+  )
 }
 
 fn date(at: Int) -> Text {

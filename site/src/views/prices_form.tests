@@ -1,11 +1,13 @@
 import test_tabs { BrowserTab, becomes_true, css, open_tab, wait }
 import ../helpers {
-  add_size, budget, enter, jerrycan_price, open_priced_example, open_round_example, roof_price,
+  SavedHousehold, SavedSizes, add_size, budget, enter, jerrycan_price, open_priced_example,
+  open_round_example, open_saved, roof_price, save_unheard,
 }
 
 with test_tabs
 
 const refusal = "Enter a whole number from 0 to 10,000,000."
+const only_900_liters = SavedSizes { all: [900], chosen: 900 }
 
 // Each field's label and what's in it.
 fn prices_in(tab: BrowserTab) -> List<Text> {
@@ -13,10 +15,9 @@ fn prices_in(tab: BrowserTab) -> List<Text> {
 }
 
 test "prices start blank, also for a household that was saved before there were any" {
-  tab = open_tab("/")
-  expect prices_in(tab).size == 7 and prices_in(tab).all(field => field.ends_with(": "))
-  tab.store(:local, "home", `{"roof_area":50,"sizes":{"all":[900],"chosen":900}}`)
-  tab.reload()
+  fields = prices_in(open_tab("/"))
+  expect fields.size == 7 and fields.all(field => field.ends_with(": "))
+  tab = open_saved(home: SavedHousehold { roof_area: 50, sizes: only_900_liters })
   expect tab.value("Area with gutters") == "50"
   expect prices_in(tab) == ["Tank of 900 L: ", "{roof_price}: ", "{jerrycan_price}: ", "{budget}: "]
 }
@@ -71,7 +72,7 @@ test "two tabs that each enter a price both keep theirs" {
 
 test "a price isn't kept for a size that another tab has just removed" {
   tab = open_round_example("1")
-  tab.store(:local, "home", `{"sizes":{"all":[900],"chosen":900}}`, is_heard: false)
+  save_unheard(tab, SavedHousehold { sizes: only_900_liters })
   tab.type("Tank of 5,000 L", "1")
   add_size(tab, "5000")
   expect prices_in(tab)[..2] == ["Tank of 900 L: ", "Tank of 5,000 L: "]
@@ -129,7 +130,7 @@ test "Undo never erases a price or a size that's entered after starting over" {
 test "Undo doesn't erase a price from another tab that this one hasn't heard of" {
   tab = open_priced_example()
   tab.click("Start over")
-  tab.store(:local, "home", `{"roof_price":7}`, is_heard: false)
+  save_unheard(tab, SavedHousehold { roof_price: 7 })
   tab.click("Undo")
   expect open_tab("/").value(roof_price) == "7"
 }

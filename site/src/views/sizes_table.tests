@@ -1,7 +1,7 @@
 import test_tabs { BrowserTab, css, open_tab }
 import ../helpers {
-  add_size, open_dry_year, open_priced_example, open_three_tanks, open_with_saved_rain, paste_rain,
-  rows_of, style_of, text_of,
+  SavedHousehold, SavedRecord, SavedSizes, add_size, open_dry_year, open_priced_example, open_saved,
+  open_three_tanks, paste_rain, rows_of, style_of, text_of,
 }
 
 with test_tabs
@@ -74,16 +74,12 @@ test "every column is in view on a small laptop, even with the widest figures" {
 // No rain falls in a hundred years, so each tank has only the water that it starts with.
 test "the notes on an empty start are printed, and fit a small laptop and a sheet" {
   set_time_limit(120s)
-  tab = open_with_saved_rain(List.filled(36_525, 0))
   use = each(30, 10_000)
-  saved = """
-    \{
-      "term_use": {use}, "holiday_use": {use}, "jerrycan_price": 10000000,
-      "sizes": \{"all": [1, 1000000], "chosen": 1, "prices": [[1, 1], [1000000, 10000000]]}
-    }
-    """
-  tab.store(:local, "home", saved)
-  tab.reload()
+  sizes = SavedSizes { all: [1, 1_000_000], chosen: 1, prices: [(1, 1), (1_000_000, 10_000_000)] }
+  tab = open_saved(
+    home: SavedHousehold { term_use: use, holiday_use: use, jerrycan_price: 10_000_000, sizes },
+    record: SavedRecord { rain: List.filled(36_525, 0) },
+  )
   for (width, is_printing) in [(1024, false), (720, true)] {
     tab.resize(width, 800)
     tab.set_printing(is_printing)
@@ -99,15 +95,12 @@ test "the notes on an empty start are printed, and fit a small laptop and a shee
 
 // Each wet day fills any tank, and the largest then lasts for the hundred days until the next.
 fn open_with_a_century_of_thirst() -> BrowserTab {
-  tab = open_with_saved_rain(List.filled_by(36_525, at => if at % 100 == 0 { 90_000 } else { 0 }))
-  saved = """
-    \{
-      "roof_area": 2000, "term_use": 10000, "holiday_use": 10000,
-      "sizes": \{"all": [1, 999999, 1000000], "chosen": 1000000}
-    }
-    """
-  tab.store(:local, "home", saved)
-  tab.reload()
+  sizes = SavedSizes { all: [1, 999_999, 1_000_000], chosen: 1_000_000 }
+  rain = List.filled_by(36_525, at => if at % 100 == 0 { 90_000 } else { 0 })
+  tab = open_saved(
+    home: SavedHousehold { roof_area: 2000, term_use: 10_000, holiday_use: 10_000, sizes },
+    record: SavedRecord { rain },
+  )
   expect rows_of(tab, "#sizes")[0] == "1 L | 36,525 | – | 101 of 101 | 36,525 days | 18,262,482"
   tab
 }

@@ -1,7 +1,7 @@
 import test_tabs { css, open_tab, wait }
 import ../helpers {
-  add_size, below_the_tap, enter, open_small_example, open_tapped_example, open_three_tanks,
-  rows_of, text_of,
+  SavedHousehold, SavedSizes, add_size, below_the_tap, enter, open_saved, open_small_example,
+  open_tapped_example, open_three_tanks, rows_of, text_of,
 }
 
 with test_tabs
@@ -89,16 +89,22 @@ test "Undo never erases a share that's entered after starting over" {
 }
 
 test "a household that was saved before there were taps opens at 0%, with its figures and prices" {
-  tab = open_tapped_example()
-  saved = """
-    \{
-      "roof_area": 100, "spare_roof": 20, "caught_percent": 100, "term_use": 100, "holiday_use": 100,
-      "holidays": [], "start": "full", "roof_price": 10, "jerrycan_price": 50, "budget": 3000,
-      "sizes": \{"all": [200, 300, 700], "chosen": 300, "prices": [[200, 1000], [300, 1400]]}
-    }
-    """
-  tab.store(:local, "home", saved)
-  tab.reload()
+  open_tapped_example().close()  // This leaves its rain.
+  home = SavedHousehold {
+    roof_area: 100,
+    spare_roof: 20,
+    caught_percent: 100,
+    term_use: 100,
+    holiday_use: 100,
+    holidays: [],
+    start: "full",
+    roof_price: 10,
+    jerrycan_price: 50,
+    budget: 3000,
+    sizes: SavedSizes { all: [200, 300, 700], chosen: 300, prices: [(200, 1000), (300, 1400)] },
+  }
+
+  tab = open_saved(home: home)
   expect tab.value(below_the_tap) == "0" and tab.value("Tank of 300 L") == "1400"
   expect text_of(tab, ".answer h2 em, .parts")
     == "700 liters | Two tanks of 300 L and 20 m² more roof"
