@@ -273,3 +273,15 @@ test "a hundred years, six priced sizes and 2,000 m² to add are answered" {
   tab.type(budget, "10000000")
   expect text_of(tab, ".parts") == "One tank of 11,000 L and 862 m² more roof"
 }
+
+test "starting over can be undone for ten seconds, and then it stands" {
+  tab = open_tab("/")
+  enter(tab, "Area with gutters", "120")
+  tab.click("Start over")
+  wait(9s)
+  expect tab.is_visible("Undo")
+  wait(2s)
+  expect not tab.is_visible("Undo")
+  tab.reload()
+  expect tab.value("Area with gutters") == "80"
+}

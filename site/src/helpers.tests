@@ -234,3 +234,13 @@ pub fn open_dry_year() -> BrowserTab {
   paste_from_2001(tab, millimeters.join("\n"))
   tab
 }
+
+// The only rain is 300 L on the fourth of eight days. Of two priced sizes the smaller is chosen,
+// and 100 m² could be added.
+pub fn open_late_rain_example(tap: Int) -> BrowserTab {
+  sizes = SavedSizes { all: [300, 600], chosen: 300, prices: [(300, 1000), (600, 1500)] }
+  open_saved(
+    home: SavedHousehold { ..round_household, spare_roof: 100, jerrycan_price: 50, tap, sizes },
+    record: SavedRecord { rain: [0, 0, 0, 300, 0, 0, 0, 0] },
+  )
+}

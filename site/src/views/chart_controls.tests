@@ -1,5 +1,5 @@
 import test_tabs { BrowserTab, css, open_blank_tab, open_tab }
-import ../helpers { open_three_tanks, paste_days, paste_rain, text_of }
+import ../helpers { open_three_tanks, open_with_saved_rain, paste_days, paste_rain, text_of }
 
 with test_tabs
 
@@ -134,4 +134,26 @@ test "the view slides forward too, and other rain isn't read off on the old rain
   expect shown(tab) == "7 Apr 2021 to 13 Apr 2021"
   paste_days(tab, "0", 31)
   expect text_of(tab, ".readout strong") == "31 Jan, year 1"
+}
+
+test "with Shift, an arrow key moves a tenth of the days in view" {
+  tab = open_tab("/")
+  tab.click("Year")
+  year = "11 Apr, year 7 to 9 Apr, year 8"
+  expect shown(tab) == year and text_of(tab, ".readout strong") == "10 Oct, year 7"
+  for (key, day) in [("shift+left", "4 Sep, year 7"), ("shift+right", "10 Oct, year 7")] {
+    tab.press_in(plots, key)
+    expect shown(tab) == year and text_of(tab, ".readout strong") == day
+  }
+}
+
+test "a zoom is offered only if the record is longer than it" {
+  (day_count, offered) = each(
+    (366, "All | Year | Season | Month | Week"),
+    (365, "All | Season | Month | Week"),
+    (7, "All"),
+  )
+  tab = open_with_saved_rain([0])
+  paste_days(tab, "1", day_count)
+  expect text_of(tab, "[aria-label='Days in view'] button") == offered
 }

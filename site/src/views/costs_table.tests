@@ -1,7 +1,7 @@
 import test_tabs { css, open_tab }
 import ../helpers {
-  enter, jerrycan_price, open_dealers_example, open_dry_year, open_priced_example, roof_price,
-  rows_of, text_of,
+  enter, jerrycan_price, open_dealers_example, open_dry_year, open_late_rain_example,
+  open_priced_example, roof_price, rows_of, text_of,
 }
 
 with test_tabs
@@ -82,4 +82,11 @@ test "a step that only pays with the water that it starts with says what it woul
   tab.type("Starting water", "empty")
   expect tab.texts(css(".step"))[1]
     == "Doesn't pay for itself within the record. It costs 4,000 more than 5,000 L, and saves 0."
+}
+
+test "each step has its own saving from an empty start, and so has the smallest size" {
+  expect open_late_rain_example(10).texts(css(".step")) == [
+    "Pays for itself within the record. It costs 1,000, and saves 1,350 against fetching all the water. From an empty start it would save 650, and wouldn't pay for itself.",
+    "Pays for itself within the record. It costs 500 more than 300 L, and saves 650. From an empty start it would save 100, and wouldn't pay for itself.",
+  ]
 }

@@ -68,3 +68,13 @@ test "a spell that's picked is read off on its last day" {
   tab.click("29 Dec 2020")
   expect text_of(tab, ".readout strong") == "1 Jan 2021"
 }
+
+test "the longest spell is listed first, until a heading is clicked" {
+  tab = open_tab("/")
+  expect text_of(tab, "#dry-spells .hint").starts_with("A tank of 10,000 L runs dry 47 times.")
+  expect rows_of(tab, ".spell-list")[0] == "19 Aug, year 26 | 84 | 7,639 L"
+  tab.click(css(".spell-list th button", text: "Runs dry on"))
+  expect rows_of(tab, ".spell-list")[0] == "19 Sep, year 1 | 17 | 1,320 L"
+  tab.click(css(".spell-list th button", text: "Short by"))
+  expect rows_of(tab, ".spell-list")[0] == "11 Nov, year 30 | 1 | 84 L"
+}

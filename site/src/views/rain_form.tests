@@ -287,3 +287,24 @@ test "a sheet with decimal commas and empty rows is used, and its missing day is
   tab.click("Use this rain")
   expect text_of(tab, "#gaps li") == "2 Jan 1995, 1 day"
 }
+
+test "each kind of refusal is put in its own words" {
+  tab = open_with_saved_rain([0])
+  tab.click("Paste real rain")
+  for (text, refusal) in [
+    ("2020-01-01,1\n1/1/2020,2", "Line 2 has a date that has already been given."),
+    ("2020-01-01,1\n2", "Line 2 isn't like the first. Give every line a date, or none."),
+    (
+      "2020,2,26,0\n2020,2,27",
+      "Line 2 doesn't have the same columns as the first day. Write NA where there's no reading.",
+    ),
+    (
+      "2020-01-01,1\n2021-02-29,1",
+      "Line 2 has a date that can't be read. Write 2019-03-27 or 27/03/2019.",
+    ),
+    ("2020-01-01,1\n2120-01-02,1", "That covers more than 100 years. Check for a mistyped year."),
+  ] {
+    tab.type("Daily rainfall", text)
+    expect text_of(tab, "#paste-preview p") == refusal and tab.is_disabled("Use this rain")
+  }
+}

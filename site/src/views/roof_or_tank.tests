@@ -1,7 +1,7 @@
 import test_tabs { BrowserTab, css, open_tab }
 import ../helpers {
-  add_size, enter, open_dealers_example, open_dry_year, open_three_tanks, roof_price, spare_roof,
-  style_of, text_of,
+  add_size, enter, open_dealers_example, open_dry_year, open_late_rain_example, open_three_tanks,
+  roof_price, spare_roof, style_of, text_of,
 }
 
 with test_tabs
@@ -150,4 +150,18 @@ test "the roof that's there can't be 0, and the roof to add can't be less" {
     tab.press("tab")
     expect tab.value(field) == kept
   }
+}
+
+test "whether the larger tank would win from an empty start goes by the tap" {
+  (tap, conclusion, note) = each(
+    (10, "More tank helps more, by 4 empty days.", ""),
+    (
+      0,
+      "More tank helps more, by 2 empty days.",
+      "The larger tank only wins because it starts full. From an empty start, neither of these saves a single day.",
+    ),
+  )
+  tab = open_late_rain_example(tap)
+  expect text_of(tab, ".advice strong") == conclusion
+  expect text_of(tab, ".advice .from-empty") == note and text_of(tab, ".advice").ends_with(note)
 }

@@ -1,7 +1,7 @@
 import test_tabs { BrowserTab, css, open_tab }
 import ../helpers {
-  SavedHousehold, SavedRecord, SavedSizes, add_size, open_dry_year, open_priced_example, open_saved,
-  open_three_tanks, paste_rain, rows_of, style_of, text_of,
+  SavedHousehold, SavedRecord, SavedSizes, add_size, open_dry_year, open_late_rain_example,
+  open_priced_example, open_saved, open_three_tanks, paste_rain, rows_of, style_of, text_of,
 }
 
 with test_tabs
@@ -103,4 +103,12 @@ fn open_with_a_century_of_thirst() -> BrowserTab {
   )
   expect rows_of(tab, "#sizes")[0] == "1 L | 36,525 | – | 101 of 101 | 36,525 days | 18,262,482"
   tab
+}
+
+test "a step's days from an empty start allow for the tap" {
+  (tap, gain) = each(
+    (10, "4 days of water From an empty start: 1 day"),
+    (0, "2 days of water From an empty start: nothing"),
+  )
+  expect gains(open_late_rain_example(tap)) == ["–", gain]
 }
