@@ -53,7 +53,7 @@ claims are in site/src/rules. Three limits apply to them all:
 - **The empty runs are just the days on which the family goes short, and the spills just those on
   which water is lost.** The runs add up to the empty days that are counted (spells.stet).
 - **Each day gets its own rain and its own use.** It's a holiday just when its date is within one,
-  and it's counted in the year of its date (household.stet, holidays.stet, rainfall.stet).
+  and it's counted in the year of its date (daily_water.stet, holidays.stet, rainfall.stet).
 
 #### The answer
 
@@ -70,7 +70,7 @@ claims are in site/src/rules. Three limits apply to them all:
   - It counts on a full start: had it started empty, it wouldn't be full as the drought begins, and
     would fail in the drought or later. Failing only before the drought doesn't count.
   - The record ends too soon: the tank is drained to its tap, and rain hasn't refilled it by the end.
-- **A larger roof never gives more empty days** (household.stet).
+- **A larger roof never gives more empty days** (daily_water.stet).
 - **Roof and tank are compared fairly.** Empty days are counted for things as they are, for the larger
   tank alone and for the larger roof alone, and the advice follows from those three counts. The roof
   to add is the least that beats the larger tank, or matches one that never fails (advice.stet). The
@@ -111,7 +111,7 @@ paste.
 - **The days with no reading are just those for which no line gives an amount** (pasted.stet). Their
   runs are sorted with none lost, and those in the drought are counted exactly (gaps.stet). A record's
   saved text reads back as the same record (rainfall.stet).
-- **Counting a day with no reading as dry never lowers a tank's empty days** (household.stet). It can
+- **Counting a day with no reading as dry never lowers a tank's empty days** (daily_water.stet). It can
   still make a larger tank, or more roof, look more worth buying than it is.
 - **Whatever rain really fell on those days, the size needed is no more than the size named, and no
   less than the smaller figure.** That figure is the least size that lasts if each such day fills the
@@ -279,7 +279,7 @@ rain, a new budget took under 0.2 s in Chromium on a desktop. To time it again, 
 
 ## The code
 
-site/src/rules has the rules, with no vars or views. plan.stet, rain_source.stet and focus.stet hold
+site/src/rules has the rules, with no vars or views. household.stet, rain_source.stet and focus.stet hold
 what's been entered, results.stet derives the rest, and site/src/views draws it. What the page calls a
 plan is a `Purchase` in the code.
 

@@ -2,45 +2,45 @@
 # After a file come the tests that should notice, if those aren't just its own.
 
 results.stet results.tests
-  verdict.judge(@days, plan.start,  =>  verdict.judge(@days, :full,
-  judge(@days, plan.start, plan.tap)  =>  judge(@days, plan.start, 0)
-  simulate(@days, plan.start,  =>  simulate(@days, :full,
-  simulate(@days, plan.start, plan.tap)  =>  simulate(@days, plan.start, 0)
-  chosen, start: plan.start,  =>  chosen, start: :full,
-  chosen, start: plan.start, tap: plan.tap  =>  chosen, start: plan.start, tap: 0
-  days_under(plan.roof,  =>  days_under(household.Roof { ..plan.roof, caught_percent: 85 },
+  verdict.judge(@days, household.start,  =>  verdict.judge(@days, :full,
+  judge(@days, household.start, household.tap)  =>  judge(@days, household.start, 0)
+  simulate(@days, household.start,  =>  simulate(@days, :full,
+  simulate(@days, household.start, household.tap)  =>  simulate(@days, household.start, 0)
+  chosen, start: household.start,  =>  chosen, start: :full,
+  chosen, start: household.start, tap: household.tap  =>  chosen, start: household.start, tap: 0
+  days_under(household.roof,  =>  days_under(daily_water.Roof { ..household.roof, caught_percent: 85 },
 
 results.stet views/sizes_table.tests results.tests
-  simulate(@days, :empty, plan.tap)  =>  simulate(@days, :empty, 0)
-  unfilled_runs = if plan.start == :empty  =>  unfilled_runs = if plan.start == :full
+  simulate(@days, :empty, household.tap)  =>  simulate(@days, :empty, 0)
+  unfilled_runs = if household.start == :empty  =>  unfilled_runs = if household.start == :full
 
-plan.stet views/holidays_form.tests views/roof_or_tank.tests results.tests
+household.stet views/holidays_form.tests views/roof_or_tank.tests results.tests
   it.spare_roof = area  =>  it.roof_area = area
   { it.holidays[at] = holiday }  =>  { it.holidays[0] = holiday }
   _ = it.holidays.remove(at)  =>  _ = it.holidays.remove(0)
   it.sizes.choose(capacity)  =>  it.sizes.choose(it.sizes.chosen)
-  @home.value.holiday_use,  =>  max(@home.value.holiday_use, @home.value.term_use),
+  @saved.value.holiday_use,  =>  max(@saved.value.holiday_use, @saved.value.term_use),
 
-plan.stet app.tests
+household.stet app.tests
   if it == after { it = before }  =>  it = before
-  if @cleared != @home.value { start_over  =>  if @roof_area == 1 { start_over
+  if @cleared != @saved.value { start_over  =>  if @roof_area == 1 { start_over
 
-plan.stet views/prices_form.tests
+household.stet views/prices_form.tests
   if @sizes.prices.is_empty() { Sizes() } else { @sizes }  =>  @sizes
   jerrycan_price: @jerrycan_price,  =>  jerrycan_price: @jerrycan_price, budget: @budget,
   roof_price: @roof_price,  =>  roof_price: none,
   if it == after { it = before }  =>  if it == it.started_over() { it = before }
-  if @cleared != @home.value {  =>  if not @is_untouched {
+  if @cleared != @saved.value {  =>  if not @is_untouched {
 
-plan.stet views/tanks_form.tests
+household.stet views/tanks_form.tests
   tap: @tap,  =>  tap: 0,
 
 results.stet views/plans.tests
-  roof: plan.roof, start: plan.start,  =>  roof: plan.roof, start: :full,
-  plan.roof, start: plan.start, tap: plan.tap  =>  plan.roof, start: plan.start, tap: 0
-  roof_price: plan.roof_price,  =>  roof_price: plan.roof_price else 0,
-  spare_roof: plan.spare_roof,  =>  spare_roof: 20,
-  plan_within(none)  =>  plan_within(plan.budget)
+  roof: household.roof, start: household.start,  =>  roof: household.roof, start: :full,
+  household.roof, start: household.start, tap: household.tap  =>  household.roof, start: household.start, tap: 0
+  roof_price: household.roof_price,  =>  roof_price: household.roof_price else 0,
+  spare_roof: household.spare_roof,  =>  spare_roof: 20,
+  plan_within(none)  =>  plan_within(household.budget)
 
 rain_source.stet views/rain_form.tests
   if it.pasted == pasted { it.pasted = earlier }  =>  it.pasted = earlier
@@ -66,20 +66,20 @@ views/answer.stet views/answer.tests views/rain_form.tests
   if rain_source.is_made_up {  =>  if not rain_source.has_pasted {
   words.days(@found.drought.span.length())  =>  words.days(@found.drought.span.to)
   if rain_source.record.has_unplaced_days() {  =>  if rain_source.record.missing_days > 0 {
-  if plan.start == :full {  =>  if @found.needs_first_filling {
-  size, start: :empty,  =>  size, start: plan.start,
-  :empty, tap: plan.tap  =>  :empty, tap: 0
-  plan.start, tap: plan.tap  =>  plan.start, tap: 0
-  if @found.below_tap() > 0 {  =>  if plan.tap > 0 {
+  if household.start == :full {  =>  if @found.needs_first_filling {
+  size, start: :empty,  =>  size, start: household.start,
+  :empty, tap: household.tap  =>  :empty, tap: 0
+  household.start, tap: household.tap  =>  household.start, tap: 0
+  if @found.below_tap() > 0 {  =>  if household.tap > 0 {
   if @found.least_size is not none { <BelowTap/> }  =>  <BelowTap/>
-  plan.start == :empty and plan.tap > 0  =>  plan.start == :empty
+  household.start == :empty and household.tap > 0  =>  household.start == :empty
 
 views/answer.stet views/gap_list.tests
   has_unread_days = rain_source.record.missing_days  =>  has_unread_days = rain_source.record.gaps.size
 
 views/answer.stet results.tests
   words.counted(least,  =>  words.counted(size - least,
-  Tank { capacity: size, start: plan.start,  =>  Tank { capacity: plan.sizes.chosen, start: plan.start,
+  Tank { capacity: size, start: household.start,  =>  Tank { capacity: household.sizes.chosen, start: household.start,
 
 views/accounts.stet
   capacity), run, focus.shown)  =>  capacity), run, rain_source.record.whole())
@@ -125,7 +125,7 @@ views/drought_story.stet
   from: @drought.span.from + 1,  =>  from: @drought.span.from,
   0 0 {@drought.span.length()} {@drought.wanted}  =>  0 0 {@drought.span.length()} {@drought.storage()}
   {@drought.storage() * 100 /  =>  {@drought.collected * 100 /
-  plan.sizes.all.size < sizes.max_count  =>  plan.sizes.all.size <= sizes.max_count
+  household.sizes.all.size < sizes.max_count  =>  household.sizes.all.size <= sizes.max_count
   on.click={try_size(size)}  =>  on.click={try_size(min(size + 1, tank.max_capacity))}
   missing_days_in(@record, @drought.span)  =>  missing_days_in(@record, @record.whole())
   if @missing > 0 {  =>  if @missing > 1 {
@@ -151,9 +151,9 @@ views/gap_list.stet
 views/holidays_form.stet
   Holiday { ..holiday, last: value }  =>  Holiday { first: value, last: value }
 
-views/home_form.stet views/answer.tests app.tests
+views/roof_and_use_forms.stet views/answer.tests app.tests
   record, results.findings.collected)  =>  record, results.findings.wanted)
-  amount={plan.roof.caught_percent}  =>  amount={plan.roof_area}
+  amount={household.roof.caught_percent}  =>  amount={household.roof_area}
   most={100}  =>  most={99}
 
 views/lanes.stet views/chart.tests views/chart_controls.tests results.tests
@@ -165,12 +165,12 @@ views/lanes.stet views/chart.tests views/chart_controls.tests results.tests
   {max(bars.tallest, 1)}"  =>  {max(bars.tallest, 20_000)}"
   if @width == 1 {  =>  if @width >= 1 {
   largest={max(@largest, @capacity)}  =>  largest={@capacity}
-  best.bought.added_roof)  =>  plan.spare_roof)
+  best.bought.added_roof)  =>  household.spare_roof)
   run.outcomes.get(at)?.level  =>  run.outcomes.get(at)?.used
   if run.tank.tap > 0 {  =>  if run.tank.tap >= 0 {
   tap_line(run.tank, shown)  =>  tap_line(results.chosen_run.tank, shown)
   words.liters(day.short)  =>  words.liters(day.used)
-  @capacity == plan.sizes.chosen  =>  @capacity <= plan.sizes.chosen
+  @capacity == household.sizes.chosen  =>  @capacity <= household.sizes.chosen
 
 views/number_field.stet views/prices_form.tests app.tests
   least: 0, most: money.max_shillings  =>  least: 1, most: money.max_shillings
@@ -191,7 +191,7 @@ views/plans.stet
   if capacities[..at].has(capacity) { continue }  =>  if at > 0 { continue }
 
 views/prices_form.stet
-  amount={plan.jerrycan_price}  =>  amount={plan.roof_price}
+  amount={household.jerrycan_price}  =>  amount={household.roof_price}
 
 views/rain_form.stet
   (@text, @first_date) = ("", none)  =>  @text = ""
@@ -203,10 +203,10 @@ views/rain_form.stet
   record.date_of(at)  =>  record.date_of(0)
 
 views/roof_or_tank.stet views/roof_or_tank.tests results.tests
-  start: plan.start,  =>  start: :full,
-  tap: plan.tap }  =>  tap: 0 }
-  plan.roof_area + plan.spare_roof),  =>  plan.spare_roof),
-  plan.roof_area * furthest_growth  =>  plan.roof_area * (furthest_growth - 1)
+  start: household.start,  =>  start: :full,
+  tap: household.tap }  =>  tap: 0 }
+  household.roof_area + household.spare_roof),  =>  household.spare_roof),
+  household.roof_area * furthest_growth  =>  household.roof_area * (furthest_growth - 1)
   to_beat={@found.with_more_tank}  =>  to_beat={@found.as_it_is}
   "{empty_days * 100 / max(most, 1)}%"  =>  "{most * 100 / max(empty_days, 1)}%"
   if to_beat == 0 {  =>  if to_beat <= 1 {
@@ -216,7 +216,7 @@ views/roof_or_tank.stet views/roof_or_tank.tests results.tests
   count = found.as_it_is - found.with_more_tank  =>  count = found.as_it_is
 
 views/size_picker.stet views/roof_or_tank.tests
-  capacity == plan.sizes.chosen  =>  capacity >= plan.sizes.chosen
+  capacity == household.sizes.chosen  =>  capacity >= household.sizes.chosen
 
 views/sizes_table.stet views/sizes_table.tests results.tests
   if row.is_sufficient {  =>  if row.failed_years == 0 or row.empty_days == 1 {
@@ -232,7 +232,7 @@ views/tanks_form.stet
   least={0}  =>  least={1}
 
 views/tanks_form.stet app.tests
-  value={plan.start}  =>  value={tank.Start.full}
+  value={household.start}  =>  value={tank.Start.full}
 
 rules/shapes.stet
   day.level + day.used).max()  =>  day.level + day.used).min()

@@ -1,7 +1,7 @@
 // Thirty Years of Tank: decades of daily rain, run through one household's roof and tank.
 import icons { Icon }
 import widgets/toasts
-import ./plan
+import ./household
 import ./views/accounts { Accounts }
 import ./views/answer { Answer }
 import ./views/chart { Chart }
@@ -9,7 +9,7 @@ import ./views/drought_story { DroughtStory }
 import ./views/dry_spells { DrySpells }
 import ./views/gap_list { GapList }
 import ./views/holidays_form { HolidaysForm }
-import ./views/home_form { RoofForm, UseForm }
+import ./views/roof_and_use_forms { RoofForm, UseForm }
 import ./views/method { Method }
 import ./views/plans { Plans }
 import ./views/prices_form { PricesForm }
@@ -57,7 +57,11 @@ view Masthead() {
       <button class="ghost small to-household" on.click={Window.scroll_to("household")}>
         <Icon name={icons.house}/>"Household"
       </button>
-      <button class="ghost small" disabled={plan.is_untouched} on.click={plan.start_over()}>
+      <button
+        class="ghost small"
+        disabled={household.is_untouched}
+        on.click={household.start_over()}
+      >
         <Icon name={icons.rotate_ccw}/>"Start over"
       </button>
       <button class="ghost small" on.click={Window.print()}>

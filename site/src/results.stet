@@ -1,8 +1,9 @@
-// What follows from the plan. Every view reads these, so no two of them can disagree.
-import ./plan
+// What follows from the household and its rain. Every view reads these, so no two of them can
+// disagree.
+import ./household
 import ./rain_source
 import ./rules/best_buy
-import ./rules/household
+import ./rules/daily_water
 import ./rules/money { Shillings }
 import ./rules/outlook { Outlook }
 import ./rules/purchases { Shop, Site }
@@ -10,34 +11,42 @@ import ./rules/spells
 import ./rules/tank { Tank }
 import ./rules/verdict
 
-pub live conditions = household.daily_conditions(rain_source.record, plan.habits)
-pub live days = household.days_under(plan.roof, @conditions)
-pub live findings = verdict.judge(@days, plan.start, plan.tap)
+pub live conditions = daily_water.daily_conditions(rain_source.record, household.habits)
+pub live days = daily_water.days_under(household.roof, @conditions)
+pub live findings = verdict.judge(@days, household.start, household.tap)
 pub live holiday_spans = spells.runs_of(@conditions.map(day => day.is_holiday))
 
 // These go from the smallest tank to the largest.
-pub live runs = plan.sizes.simulate(@days, plan.start, plan.tap)
+pub live runs = household.sizes.simulate(@days, household.start, household.tap)
 
 // The same sizes, as they'd do if they started empty.
-pub live unfilled_runs = if plan.start == :empty {
+pub live unfilled_runs = if household.start == :empty {
   @runs
 } else {
-  plan.sizes.simulate(@days, :empty, plan.tap)
+  household.sizes.simulate(@days, :empty, household.tap)
 }
 
-pub live chosen_run =
-  tank.simulate(@days, Tank { capacity: plan.sizes.chosen, start: plan.start, tap: plan.tap })
+pub live chosen_run = tank.simulate(@days, Tank {
+  capacity: household.sizes.chosen,
+  start: household.start,
+  tap: household.tap,
+})
 
-live site = Site { conditions: @conditions, roof: plan.roof, start: plan.start, tap: plan.tap }
+live site = Site {
+  conditions: @conditions,
+  roof: household.roof,
+  start: household.start,
+  tap: household.tap,
+}
 
 pub live shop = Shop {
-  tanks: purchases.priced_tanks(plan.sizes),
-  roof_price: plan.roof_price,
-  spare_roof: plan.spare_roof,
+  tanks: purchases.priced_tanks(household.sizes),
+  roof_price: household.roof_price,
+  spare_roof: household.spare_roof,
 }
 
 // This is none if there's no budget, or if no plan fits it.
-pub live best_plan = if plan.budget is some(budget) { plan_within(budget) } else { none }
+pub live best_plan = if household.budget is some(budget) { plan_within(budget) } else { none }
 
 // The best plan at any price, which is the cheapest sufficient one if there's such a plan.
 pub live most_reliable_plan = plan_within(none)

@@ -1,5 +1,5 @@
 // Whether a family would do better with more roof or with more tank.
-import ./household { Area, Conditions, Roof, empty_days_with }
+import ./daily_water { Area, Conditions, Roof, empty_days_with }
 import ./tank { Capacity, Tank }
 
 pub type Better = no_need | roof | tank | both_the_same | neither_helps
@@ -14,7 +14,7 @@ pub fn compare(
   larger_area: Area,
   larger_capacity: Capacity,
 ) -> Comparison {
-  spec days = household.days_under(roof, conditions)
+  spec days = daily_water.days_under(roof, conditions)
   spec wider = Roof { area: larger_area, caught_percent: roof.caught_percent }
   spec bigger = Tank { capacity: larger_capacity, start: chosen.start, tap: chosen.tap }
 
@@ -22,7 +22,7 @@ pub fn compare(
   claim result.as_it_is == tank.empty_days_in(days, chosen, days.size)
   claim result.with_more_tank == tank.empty_days_in(days, bigger, days.size)
   claim result.with_more_roof
-    == tank.empty_days_in(household.days_under(wider, conditions), chosen, days.size)
+    == tank.empty_days_in(daily_water.days_under(wider, conditions), chosen, days.size)
 
   // Buying more is never shown to cost the family a day.
   claim if larger_capacity >= chosen.capacity { result.with_more_tank <= result.as_it_is } by {
@@ -30,7 +30,7 @@ pub fn compare(
   }
 
   claim if larger_area >= roof.area { result.with_more_roof <= result.as_it_is } by {
-    household.a_larger_roof_is_never_worse(conditions, chosen, roof, wider)
+    daily_water.a_larger_roof_is_never_worse(conditions, chosen, roof, wider)
   }
 
   Comparison {
@@ -74,7 +74,7 @@ pub fn roof_to_add(
   prove every area in least..=largest {
     is_enough(conditions, roof, chosen, max(to_beat - 1, 0), area)
   } by {
-    household.a_larger_roof_is_never_worse(
+    daily_water.a_larger_roof_is_never_worse(
       conditions,
       chosen,
       Roof { ..roof, area: least },
@@ -134,7 +134,7 @@ pub fn least_roof(
       high = middle
     } else {
       prove every area in 1..=middle { not is_enough(conditions, roof, chosen, allowed, area) } by {
-        household.a_larger_roof_is_never_worse(
+        daily_water.a_larger_roof_is_never_worse(
           conditions,
           chosen,
           Roof { ..roof, area },

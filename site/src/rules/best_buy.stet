@@ -1,6 +1,6 @@
 // The search for the plan that leaves a family the fewest empty days.
 import ./advice
-import ./household { Roof }
+import ./daily_water { Roof }
 import ./money { Shillings }
 import ./purchases { AddedRoof, PricedTank, Purchase, Shop, Site, cost, is_sold }
 import ./tank
@@ -146,13 +146,13 @@ fn with_least_roof(site: Site, shop: Shop, wide: Found) -> Found {
   area = advice.least_roof(site.conditions, site.roof, joined, wide.empty_days, widest.area)
     else panic("a roof does as well as itself")
   bought = Purchase { tanks: wide.bought.tanks, added_roof: max(area - site.roof.area, 0) }
-  proof household.a_larger_roof_is_never_worse(
+  proof daily_water.a_larger_roof_is_never_worse(
     site.conditions,
     joined,
     Roof { ..site.roof, area },
     site.roof_with(bought),
   )
-  proof household.a_larger_roof_is_never_worse(
+  proof daily_water.a_larger_roof_is_never_worse(
     site.conditions,
     joined,
     site.roof_with(bought),
@@ -253,7 +253,7 @@ proof fn more_roof_is_never_worse(site: Site, wide: Purchase, other: Purchase) {
   require site.has_room_for(wide.added_roof) and wide.liters() <= tank.max_capacity
   claim site.empty_days_with(wide) <= site.empty_days_with(other)
 
-  household.a_larger_roof_is_never_worse(
+  daily_water.a_larger_roof_is_never_worse(
     site.conditions,
     site.tank_with(wide),
     site.roof_with(other),

@@ -1,4 +1,4 @@
-import ./household { Conditions, Roof }
+import ./daily_water { Conditions, Roof }
 import ./tank { Start, Tap }
 
 // A millimeter brings 100 liters, which is a day's use.

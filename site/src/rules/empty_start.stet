@@ -1,7 +1,7 @@
 // A larger tank that starts full is given more water, which a new one isn't. These find where that
 // flatters it. Each takes what's shown, and the same thing for tanks that start empty.
 import ./advice { Comparison }
-import ./household { Area, Conditions, Roof, empty_days_with }
+import ./daily_water { Area, Conditions, Roof, empty_days_with }
 import ./money { Shillings }
 import ./payback { Costs }
 import ./rainfall { Record }

@@ -1,5 +1,5 @@
 // The days with no reading, and how much of the answer rests on them.
-import ./household { Habits, Roof }
+import ./daily_water { Habits, Roof }
 import ./rainfall { Record }
 import ./span { Span }
 import ./tank { Capacity, Day, Tank }
@@ -98,8 +98,8 @@ pub proof fn the_real_need_is_between(
   require real.first_date == record.first_date and real.rain.size == record.rain.size
   require every at, rain in real.rain { record.is_in_gap(at) or rain == record.rain[at] }
 
-  spec days = household.days_under(roof, household.daily_conditions(record, habits))
-  spec real_days = household.days_under(roof, household.daily_conditions(real, habits))
+  spec days = daily_water.days_under(roof, daily_water.daily_conditions(record, habits))
+  spec real_days = daily_water.days_under(roof, daily_water.daily_conditions(real, habits))
 
   require verdict.judge(days, named.start, named.tap).least_size == some(named.capacity)
 
@@ -123,7 +123,7 @@ pub proof fn the_real_need_is_between(
   if verdict.judge(real_days, named.start, named.tap).least_size is some(capacity) {
     needed = Tank { ..named, capacity }
     verdict.the_size_is_exact(real_days, needed)
-    household.more_water_is_never_worse(needed, real_days, with_gaps_flooded(record, days))
+    daily_water.more_water_is_never_worse(needed, real_days, with_gaps_flooded(record, days))
     the_smaller_size_is_exact(record, days, named, needed)
   }
 }
@@ -139,5 +139,5 @@ proof fn more_water_needs_no_more_room(less: [Day], more: [Day], named: Tank) {
     and size <= named.capacity
 
   verdict.the_size_is_exact(less, named)
-  household.more_water_is_never_worse(named, less, more)
+  daily_water.more_water_is_never_worse(named, less, more)
 }

@@ -1,6 +1,6 @@
 // How a family would have fared with a plan, over the whole record.
 import ./best_buy { Found }
-import ./household
+import ./daily_water
 import ./purchases { Purchase, Site }
 import ./rainfall { Record }
 import ./summary { Summary }
@@ -22,7 +22,7 @@ pub fn Outlook.is_roof_too_small(self) -> Bool { @collected < @wanted }
 pub fn outlook_for(record: Record, site: Site, found: Found) -> Outlook {
   require site.conditions.size == record.rain.size
   require site.has_room_for(found.bought.added_roof) and found.bought.liters() <= tank.max_capacity
-  spec own_days = household.days_under(site.roof_with(found.bought), site.conditions)
+  spec own_days = daily_water.days_under(site.roof_with(found.bought), site.conditions)
   spec own_tank = site.tank_with(found.bought)
 
   // Every figure is of the plan's own tanks, under its own roof.
@@ -43,7 +43,7 @@ pub fn outlook_for(record: Record, site: Site, found: Found) -> Outlook {
   claim result.is_roof_too_small()
     == (own_days.sum(day => day.collected) < own_days.sum(day => day.wanted))
 
-  days = household.days_under(site.roof_with(found.bought), site.conditions)
+  days = daily_water.days_under(site.roof_with(found.bought), site.conditions)
   joined = site.tank_with(found.bought)
   run = tank.simulate(days, joined)
   Outlook {

@@ -1,6 +1,6 @@
 // What a family could buy: a few tanks that are joined, and some more roof. The page calls that a
 // plan.
-import ./household { Conditions, Roof }
+import ./daily_water { Conditions, Roof }
 import ./money { Shillings }
 import ./sizes { Sizes }
 import ./tank { Capacity, Start, Tank, Tap }
@@ -8,7 +8,7 @@ import ./tank { Capacity, Start, Tank, Tap }
 pub data PricedTank { capacity: Capacity, price: Shillings }
 
 // Square meters.
-pub type AddedRoof = Int where 0 <= it <= household.max_area
+pub type AddedRoof = Int where 0 <= it <= daily_water.max_area
 
 pub data Shop { tanks: List<PricedTank>, roof_price: Shillings?, spare_roof: AddedRoof }
 
@@ -40,7 +40,7 @@ pub spec fn cost(shop: Shop, bought: Purchase) -> Int {
 
 // A roof that's added to as far as it can be is still one that the rules can work with.
 pub fn Site.has_room_for(self, added_roof: AddedRoof) -> Bool {
-  @roof.area + added_roof <= household.max_area
+  @roof.area + added_roof <= daily_water.max_area
 }
 
 pub fn Purchase.liters(self) -> Int {
@@ -94,8 +94,8 @@ pub fn Site.tank_with(self, bought: Purchase) -> Tank {
 
 pub fn Site.empty_days_with(self, bought: Purchase) -> Size {
   require @has_room_for(bought.added_roof) and bought.liters() <= tank.max_capacity
-  spec days = household.days_under(@roof_with(bought), @conditions)
+  spec days = daily_water.days_under(@roof_with(bought), @conditions)
   claim result == tank.empty_days_in(days, @tank_with(bought), days.size)
 
-  household.empty_days_with(@roof_with(bought), @tank_with(bought), @conditions)
+  daily_water.empty_days_with(@roof_with(bought), @tank_with(bought), @conditions)
 }

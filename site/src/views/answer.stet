@@ -1,5 +1,5 @@
 // The size that's needed, in a sentence, and whatever a family should know before trusting it.
-import ../plan
+import ../household
 import ../rain_source
 import ../results
 import ../rules/gaps
@@ -58,7 +58,7 @@ pub view Answer() {
     }
     if @found.least_size is some(size) {
       <ShownNeed size={size}/>
-      if plan.start == :full { <FullStart size={size}/> }
+      if household.start == :full { <FullStart size={size}/> }
     }
     <Caveats/>
   </section>
@@ -75,7 +75,7 @@ view BelowTap() {
 }
 
 view ShownNeed(size: Capacity) {
-  live named = Tank { capacity: size, start: plan.start, tap: plan.tap }
+  live named = Tank { capacity: size, start: household.start, tap: household.tap }
   live smaller = gaps.smaller_size(rain_source.record, results.days, @named)
 
   if @smaller is some(least) {
@@ -88,7 +88,7 @@ view ShownNeed(size: Capacity) {
 }
 
 view FullStart(size: Capacity) {
-  live unfilled = Tank { capacity: size, start: :empty, tap: plan.tap }
+  live unfilled = Tank { capacity: size, start: :empty, tap: household.tap }
   live count = tank.simulate(results.days, @unfilled).empty_days
 
   <p class="full-start">
@@ -115,7 +115,7 @@ view Caveats() {
     if rain_source.record.rain.any(rain => Believable.of(rain) is none) {
       <li>"The record has a day of 999 mm or more, which can't be rain. Paste it again."</li>
     }
-    if plan.start == :empty and plan.tap > 0 {
+    if household.start == :empty and household.tap > 0 {
       <li>"Each tank starts empty, with water up to its tap. {words.new_tank_warning}"</li>
     }
     if @found.least_size is not none and not @found.is_roof_too_small() {

@@ -1,6 +1,6 @@
 // The water in every tank, over the days in view.
 import ../focus
-import ../plan
+import ../household
 import ../rain_source
 import ../results
 import ../rules/shapes
@@ -109,11 +109,11 @@ view Axis(shown: Span) {
 
 view Legend() {
   <ul class="legend">
-    if plan.tap == 0 {
+    if household.tap == 0 {
       <li class="key-water">"Water, from empty to each tank's brim"</li>
     } else {
       <li class="key-water">"Water, from each tank's floor to its brim"</li>
-      <li class="key-tap">"The tap, with {plan.tap}% below it"</li>
+      <li class="key-tap">"The tap, with {household.tap}% below it"</li>
     }
     <li class="key-spill">"Spilling"</li>
     <li class="key-empty">"Empty"</li>

@@ -1,7 +1,7 @@
 // What each size costs, and whether the step up to it pays for itself.
 import fields
 import extra/data_table
-import ../plan
+import ../household
 import ../rain_source
 import ../results
 import ../rules/empty_start
@@ -43,13 +43,14 @@ fn conclusion(step: Step) -> Text {
 
 fn costs_of(summaries: [Summary]) -> List<Costs> {
   payback.costs_of(
-    rain_source.record, summaries, results.findings.wanted, plan.sizes, plan.jerrycan_price,
+    rain_source.record, summaries, results.findings.wanted, household.sizes,
+    household.jerrycan_price,
   )
 }
 
 // `unfilled` has the same sizes as `summaries`, from an empty start.
 pub view CostsTable(summaries: [Summary], unfilled: [Summary]) {
-  live is_fetching_unknown = plan.jerrycan_price is none
+  live is_fetching_unknown = household.jerrycan_price is none
   live columns = [
     data_table.column("size", "Tank", sortable: false, numeric: true),
     data_table.column("price", "Price", sortable: false, numeric: true),

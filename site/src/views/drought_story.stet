@@ -1,6 +1,6 @@
 // Why the size is what it is: the sum for the stretch that demands the most storage.
 import ../focus
-import ../plan
+import ../household
 import ../rain_source
 import ../results
 import ../rules/gaps
@@ -48,8 +48,8 @@ pub view DroughtStory() {
     <div class="row screen-only">
       <button class="small" on.click={focus.visit(@drought.span)}>"See it in the chart"</button>
       if results.findings.least_size is some(size)
-          and not plan.sizes.all.has(size)
-          and plan.sizes.all.size < sizes.max_count {
+          and not household.sizes.all.has(size)
+          and household.sizes.all.size < sizes.max_count {
         <button class="small" on.click={try_size(size)}>
           "Try a tank of {words.liters(size)}"
         </button>
@@ -60,7 +60,7 @@ pub view DroughtStory() {
 
 fn try_size(size: tank.Capacity) {
   // It's only refused if another tab has just added a size.
-  plan.add_size(size) catch _ { return }
+  household.add_size(size) catch _ { return }
   focus.visit(results.findings.drought.span)
 }
 

@@ -1,6 +1,6 @@
 // The dates on which more people are home.
 import icons { Icon }
-import ../plan
+import ../household
 import ../rules/holidays { DayOfYear, Holiday }
 import ../rules/words
 
@@ -8,23 +8,23 @@ pub view HolidaysForm() {
   <section>
     <h2><Icon name={icons.calendar_days}/>"School holidays"</h2>
     <ul tabindex="-1">
-      for at, holiday in plan.habits.holidays key at {
+      for at, holiday in household.habits.holidays key at {
         <li>
           <DayPicker
             label="Holiday {at + 1} begins"
             date={holiday.first}
-            on.pick={plan.set_holiday(at, Holiday { ..holiday, first: value })}
+            on.pick={household.set_holiday(at, Holiday { ..holiday, first: value })}
           />
           <span class="muted">"to"</span>
           <DayPicker
             label="Holiday {at + 1} ends"
             date={holiday.last}
-            on.pick={plan.set_holiday(at, Holiday { ..holiday, last: value })}
+            on.pick={household.set_holiday(at, Holiday { ..holiday, last: value })}
           />
           <button
             class="ghost icon small screen-only"
             aria-label="Remove holiday {at + 1}"
-            on.click={plan.remove_holiday(at)}
+            on.click={household.remove_holiday(at)}
           >
             <Icon name={icons.x}/>
           </button>
@@ -33,9 +33,11 @@ pub view HolidaysForm() {
     </ul>
     <div class="row">
       <p class="hint" id="holiday-days">
-        "{words.days(holidays.days_a_year(plan.habits.holidays))} a year"
+        "{words.days(holidays.days_a_year(household.habits.holidays))} a year"
       </p>
-      <button class="small end screen-only" on.click={plan.add_holiday()}>"Add a holiday"</button>
+      <button class="small end screen-only" on.click={household.add_holiday()}>
+        "Add a holiday"
+      </button>
     </div>
   </section>
 }

@@ -1,6 +1,6 @@
 // The chart's lanes: one for the rain, one for each tank, and one for the best plan. Each has a
 // label and a plot.
-import ../plan
+import ../household
 import ../rain_source
 import ../results
 import ../rules/outlook { Outlook }
@@ -42,8 +42,8 @@ pub view TankLabel(run: Run, at: Size) {
 
   <button
     class="plain tank-label"
-    aria-pressed={@capacity == plan.sizes.chosen}
-    on.click={plan.choose_size(@capacity)}
+    aria-pressed={@capacity == household.sizes.chosen}
+    on.click={household.choose_size(@capacity)}
   >
     <Fate run={run} at={at}><strong>{words.liters(@capacity)}</strong></Fate>
   </button>
@@ -65,7 +65,7 @@ pub view PlanLabel(best: Outlook, at: Size) {
 // than every size is drawn at full size.
 view Fate(run: Run, at: Size, children: view()) {
   live capacity = run.tank.capacity
-  live largest = plan.sizes.all.last() else @capacity
+  live largest = household.sizes.all.last() else @capacity
   live level = run.outcomes.get(at)?.level else 0
 
   <TankPicture capacity={@capacity} largest={max(@largest, @capacity)} level={@level}/>

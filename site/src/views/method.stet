@@ -1,5 +1,5 @@
 // What the figures take for granted, for anyone who wants to check them.
-import ../plan
+import ../household
 
 pub view Method() {
   <section class="sheet" id="method">
@@ -13,10 +13,10 @@ pub view Method() {
       </li>
       <li>
         "The family doesn't ration, and the tank doesn't leak. "
-        if plan.tap == 0 {
+        if household.tap == 0 {
           "Every liter in it can be drawn."
         } else {
-          "The {plan.tap}% of its size that's below the tap, rounded down to whole liters, can't be drawn, but counts as remaining. A tank is empty once it's down to its tap."
+          "The {household.tap}% of its size that's below the tap, rounded down to whole liters, can't be drawn, but counts as remaining. A tank is empty once it's down to its tap."
         }
       </li>
       <li>

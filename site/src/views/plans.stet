@@ -1,5 +1,5 @@
 // The best plan that the family can afford, and the cheapest that never fails.
-import ../plan
+import ../household
 import ../rain_source
 import ../results
 import ../rules/outlook { Outlook }
@@ -14,17 +14,17 @@ pub view Plans() {
     <h2>"What the family's money buys"</h2>
     <p class="hint">
       "A plan is up to three tanks, joined to work as one. "
-      if plan.spare_roof == 0 {
+      if household.spare_roof == 0 {
         "There's no roof to add. "
-      } else if plan.roof_price is none {
+      } else if household.roof_price is none {
         "Roof has no price, so none is added. "
       } else {
-        "It may add up to {plan.spare_roof.with_commas()} m² of roof. "
+        "It may add up to {household.spare_roof.with_commas()} m² of roof. "
       }
       "These are totals for all {words.length_of(rain_source.record)}."
     </p>
     <div class="cards">
-      if plan.budget is some(budget) {
+      if household.budget is some(budget) {
         <WithinBudget budget={budget} lowest_price={lowest_price}/>
       }
 

@@ -1,5 +1,5 @@
 // Whether the next step for the chosen tank should be more roof, or a larger tank.
-import ../plan
+import ../household
 import ../rain_source
 import ../results
 import ../rules/advice { Comparison }
@@ -15,8 +15,13 @@ import ./size_picker { SizePicker }
 const furthest_growth = 5
 
 pub view RoofOrTank() {
-  live chosen = Tank { capacity: plan.sizes.chosen, start: plan.start, tap: plan.tap }
-  live larger = plan.sizes.step_up()
+  live chosen = Tank {
+    capacity: household.sizes.chosen,
+    start: household.start,
+    tap: household.tap,
+  }
+
+  live larger = household.sizes.step_up()
   live found = compare(@chosen, @larger)
   live unfilled = compare(Tank { ..@chosen, start: :empty }, @larger)
 
@@ -26,10 +31,10 @@ pub view RoofOrTank() {
     <NumberField
       label="Roof that could be added, such as a kitchen or a cowshed"
       unit="m²"
-      amount={plan.spare_roof}
+      amount={household.spare_roof}
       least={0}
-      most={plan.max_roof}
-      on.enter={plan.set_spare_roof(value)}
+      most={household.max_roof}
+      on.enter={household.set_spare_roof(value)}
     />
     <ul>
       <Bar label="As it is" empty_days={@found.as_it_is} most={@found.as_it_is}/>
@@ -38,16 +43,16 @@ pub view RoofOrTank() {
         empty_days={@found.with_more_tank}
         most={@found.as_it_is}
       />
-      if plan.spare_roof > 0 {
+      if household.spare_roof > 0 {
         <Bar
-          label="{plan.spare_roof.with_commas()} m² more roof"
+          label="{household.spare_roof.with_commas()} m² more roof"
           empty_days={@found.with_more_roof}
           most={@found.as_it_is}
         />
       }
     </ul>
     <p class="advice">
-      if plan.spare_roof == 0 {
+      if household.spare_roof == 0 {
         <strong>"There's no roof to add. {tank_alone(@found, @larger)}"</strong>
       } else {
         <strong>{conclusion(@found)}</strong>
@@ -64,7 +69,13 @@ pub view RoofOrTank() {
 }
 
 fn compare(chosen: Tank, larger: Capacity) -> Comparison {
-  advice.compare(results.conditions, plan.roof, chosen, plan.roof_area + plan.spare_roof, larger)
+  advice.compare(
+    results.conditions,
+    household.roof,
+    chosen,
+    household.roof_area + household.spare_roof,
+    larger,
+  )
 }
 
 fn conclusion(found: Comparison) -> Text {
@@ -93,7 +104,7 @@ fn days_saved(found: Comparison) -> Text {
 
 view FromEmpty(unfilled: Comparison) {
   <span class="from-empty">
-    if plan.spare_roof == 0 {
+    if household.spare_roof == 0 {
       "The larger tank only helps because it starts full. From an empty start, it saves {days_saved(unfilled)}."
     } else {
       sentence = conclusion(unfilled)
@@ -106,10 +117,10 @@ view FromEmpty(unfilled: Comparison) {
 view BreakEven(chosen: Tank, to_beat: Size) {
   live extra = advice.roof_to_add(
     results.conditions,
-    plan.roof,
+    household.roof,
     chosen,
     to_beat,
-    max(plan.roof_area * furthest_growth, plan.roof_area + plan.spare_roof),
+    max(household.roof_area * furthest_growth, household.roof_area + household.spare_roof),
   )
   live goal = if to_beat == 0 { "match" } else { "beat" }
 

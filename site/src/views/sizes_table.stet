@@ -1,6 +1,6 @@
 // What each step up in size buys the family.
 import extra/data_table
-import ../plan
+import ../household
 import ../rain_source
 import ../results
 import ../rules/empty_start
@@ -41,7 +41,7 @@ pub view SizesTable() {
       }
     </data_table.Table>
     <GapWarning/>
-    if not plan.sizes.prices.is_empty() or plan.jerrycan_price is not none {
+    if not household.sizes.prices.is_empty() or household.jerrycan_price is not none {
       <CostsTable summaries={@rows} unfilled={@unfilled}/>
     }
   </section>

@@ -1,6 +1,6 @@
 // The sizes to compare, how much of each is below its tap, and how much water they start with.
 import icons { Icon }
-import ../plan
+import ../household
 import ../rules/sizes
 import ../rules/tank
 import ../rules/words
@@ -16,7 +16,7 @@ pub view TanksForm() {
       return
     }
 
-    plan.add_size(capacity) catch refusal {
+    household.add_size(capacity) catch refusal {
       @problem = match refusal {
         :already_there => "That size is already there."
         :too_many => "The chart holds {sizes.max_count} sizes. Remove one first."
@@ -29,20 +29,20 @@ pub view TanksForm() {
   }
 
   fn remove(capacity: tank.Capacity) {
-    plan.remove_size(capacity)
+    household.remove_size(capacity)
     @problem = none
   }
 
   <section>
     <h2><Icon name={icons.cylinder}/>"Tanks"</h2>
     <ul class="sizes" tabindex="-1">
-      for capacity in plan.sizes.all {
+      for capacity in household.sizes.all {
         <li>
           <span>{words.liters(capacity)}</span>
           <button
             class="ghost icon small screen-only"
             aria-label="Remove {words.liters(capacity)}"
-            disabled={plan.sizes.all.size == 1}
+            disabled={household.sizes.all.size == 1}
             on.click={remove(capacity)}
           >
             <Icon name={icons.x}/>
@@ -64,12 +64,16 @@ pub view TanksForm() {
     <NumberField
       label="Below the tap"
       unit="%"
-      amount={plan.tap}
+      amount={household.tap}
       least={0}
       most={tank.max_tap}
-      on.enter={plan.set_tap(value)}
+      on.enter={household.set_tap(value)}
     />
-    <select aria-label="Starting water" value={plan.start} on.change={plan.set_start(value)}>
+    <select
+      aria-label="Starting water"
+      value={household.start}
+      on.change={household.set_start(value)}
+    >
       <option value="full">"Each starts full"</option>
       <option value="empty">"Each starts empty"</option>
     </select>

@@ -1,9 +1,9 @@
 // The roof, and what the family uses.
 import icons { Icon }
-import ../plan
+import ../household
 import ../rain_source
 import ../results
-import ../rules/household
+import ../rules/daily_water
 import ../rules/words
 import ./number_field { NumberField }
 
@@ -13,16 +13,16 @@ pub view RoofForm() {
     <NumberField
       label="Area with gutters"
       unit="m²"
-      amount={plan.roof_area}
-      most={plan.max_roof}
-      on.enter={plan.set_roof_area(value)}
+      amount={household.roof_area}
+      most={household.max_roof}
+      on.enter={household.set_roof_area(value)}
     />
     <NumberField
       label="Share of rain caught"
       unit="%"
-      amount={plan.roof.caught_percent}
+      amount={household.roof.caught_percent}
       most={100}
-      on.enter={plan.set_caught_percent(value)}
+      on.enter={household.set_caught_percent(value)}
     />
     <p class="hint" id="roof-yield">
       "Measure the ground that it covers. This roof collects {words.yearly_liters(rain_source.record, results.findings.collected)}."
@@ -36,16 +36,16 @@ pub view UseForm() {
     <NumberField
       label="In term time"
       unit="L"
-      amount={plan.habits.term_use}
-      most={household.max_use}
-      on.enter={plan.set_term_use(value)}
+      amount={household.habits.term_use}
+      most={daily_water.max_use}
+      on.enter={household.set_term_use(value)}
     />
     <NumberField
       label="In school holidays"
       unit="L"
-      amount={plan.habits.holiday_use}
-      most={household.max_use}
-      on.enter={plan.set_holiday_use(value)}
+      amount={household.habits.holiday_use}
+      most={daily_water.max_use}
+      on.enter={household.set_holiday_use(value)}
     />
     <p class="hint" id="yearly-use">
       "A jerrycan is 20 L. The family needs {words.yearly_liters(rain_source.record, results.findings.wanted)}."
