@@ -43,7 +43,7 @@ claims are in site/src/rules. Three limits apply to them all:
   each day and over any run of days (tank.stet, ledger.stet).
 - **The family never draws water from below the tap,** and goes short only once the water is down to
   it. The water below the tap is the entered share of the size, rounded down, and a higher tap never
-  gives fewer empty days (tank.stet). For a plan, it's that share of the total (purchases.stet).
+  gives fewer empty days (tank.stet). For a plan, it's that share of the total (plans.stet).
 - **A larger tank never has more empty days,** and is never shorter of water on any day, given the
   same days, kind of start and share below the tap (tank.stet). In "What each size buys", no row has
   more empty days or more jerrycans than one above it (summary.stet).
@@ -124,12 +124,12 @@ A plan is up to three priced tanks and some added roof, and "best" and "cheapest
 
 - **The best plan is within the budget, no plan within it has fewer empty days, and none with as few
   costs less.** Further ties go to fewer tanks, then less roof, then more liters. There's no best plan
-  just when none fits. So more money never shows more empty days (best_buy.stet).
+  just when none fits. So more money never shows more empty days (plan_search.stet).
 - **No sufficient plan costs less than the one that's called the cheapest.** If none is sufficient,
   no plan has fewer empty days than the count that's given. A best plan that's sufficient is also the
-  cheapest that is (best_buy.stet).
+  cheapest that is (plan_search.stet).
 - **The tanks for sale are just the priced sizes.** A plan's price is the sum of its parts, and the
-  lowest price is that of the cheapest plan (purchases.stet).
+  lowest price is that of the cheapest plan (plans.stet).
 - **A plan is sufficient just when it never fails in the record.** Its figures, its count for an empty
   start and the warning about its roof are those of its joined tanks under its own roof
   (outlook.stet). Its water account balances, as any tank's does.
@@ -280,8 +280,7 @@ rain, a new budget took under 0.2 s in Chromium on a desktop. To time it again, 
 ## The code
 
 site/src/rules has the rules, with no vars or views. household.stet, rain_source.stet and focus.stet hold
-what's been entered, results.stet derives the rest, and site/src/views draws it. What the page calls a
-plan is a `Purchase` in the code.
+what's been entered, results.stet derives the rest, and site/src/views draws it.
 
 The page uses Stet's look, data_table, dialog, toasts, uploads, icons, range_slider, gestures and
 zoomable's buttons. It leaves out these parts:

@@ -165,7 +165,7 @@ views/lanes.stet views/chart.tests views/chart_controls.tests results.tests
   {max(bars.tallest, 1)}"  =>  {max(bars.tallest, 20_000)}"
   if @width == 1 {  =>  if @width >= 1 {
   largest={max(@largest, @capacity)}  =>  largest={@capacity}
-  best.bought.added_roof)  =>  household.spare_roof)
+  best.plan.added_roof)  =>  household.spare_roof)
   run.outcomes.get(at)?.level  =>  run.outcomes.get(at)?.used
   if run.tank.tap > 0 {  =>  if run.tank.tap >= 0 {
   tap_line(run.tank, shown)  =>  tap_line(results.chosen_run.tank, shown)

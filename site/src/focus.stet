@@ -18,7 +18,7 @@ pub live day =
   (@pointed else results.findings.drought.span.to - 1).clamp(@shown.from, @shown.to - 1)
 
 // A place in one record means nothing in another.
-task start_over {
+task forget_place {
   restart on rain_source.record
 
   (@zoomed, @pointed) = (none, none)

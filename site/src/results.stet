@@ -2,11 +2,11 @@
 // disagree.
 import ./household
 import ./rain_source
-import ./rules/best_buy
+import ./rules/plan_search
 import ./rules/daily_water
 import ./rules/money { Shillings }
-import ./rules/outlook { Outlook }
-import ./rules/purchases { Shop, Site }
+import ./rules/outlook { PlanOutlook }
+import ./rules/plans as purchases { Shop, Site }
 import ./rules/spells
 import ./rules/tank { Tank }
 import ./rules/verdict
@@ -51,8 +51,8 @@ pub live best_plan = if household.budget is some(budget) { plan_within(budget) }
 // The best plan at any price, which is the cheapest sufficient one if there's such a plan.
 pub live most_reliable_plan = plan_within(none)
 
-fn plan_within(budget: Shillings?) -> Outlook? {
-  outlook.outlook_for(rain_source.record, @site, try best_buy.best(@site, @shop, budget))
+fn plan_within(budget: Shillings?) -> PlanOutlook? {
+  outlook.outlook_for(rain_source.record, @site, try plan_search.best(@site, @shop, budget))
 }
 
 // The proofs take the verdict and the runs to be of the same days, start and tap. Every page test

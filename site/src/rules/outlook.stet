@@ -1,14 +1,14 @@
 // How a family would have fared with a plan, over the whole record.
-import ./best_buy { Found }
+import ./plan_search { ScoredPlan }
 import ./daily_water
-import ./purchases { Purchase, Site }
+import ./plans { Plan, Site }
 import ./rainfall { Record }
 import ./summary { Summary }
 import ./tank { Run, Tank }
 
 // `if_started_empty` is a count of empty days, and is only for a sufficient plan that starts full.
-pub data Outlook {
-  bought: Purchase,
+pub data PlanOutlook {
+  plan: Plan,
   price: Int,
   run: Run,
   figures: Summary,
@@ -17,19 +17,19 @@ pub data Outlook {
   wanted: Int,
 }
 
-pub fn Outlook.is_roof_too_small(self) -> Bool { @collected < @wanted }
+pub fn PlanOutlook.is_roof_too_small(self) -> Bool { @collected < @wanted }
 
-pub fn outlook_for(record: Record, site: Site, found: Found) -> Outlook {
+pub fn outlook_for(record: Record, site: Site, scored: ScoredPlan) -> PlanOutlook {
   require site.conditions.size == record.rain.size
-  require site.has_room_for(found.bought.added_roof) and found.bought.liters() <= tank.max_capacity
-  spec own_days = daily_water.days_under(site.roof_with(found.bought), site.conditions)
-  spec own_tank = site.tank_with(found.bought)
+  require site.has_room_for(scored.plan.added_roof) and scored.plan.liters() <= tank.max_capacity
+  spec own_days = daily_water.days_under(site.roof_with(scored.plan), site.conditions)
+  spec own_tank = site.tank_with(scored.plan)
 
   // Every figure is of the plan's own tanks, under its own roof.
-  claim result.bought == found.bought and result.price == found.price
+  claim result.plan == scored.plan and result.price == scored.price
   claim result.run == tank.simulate(own_days, own_tank)
   claim result.figures == summary.summarize(record, [result.run])[0]
-  claim result.figures.empty_days == site.empty_days_with(found.bought)
+  claim result.figures.empty_days == site.empty_days_with(scored.plan)
   claim result.figures.is_sufficient
     == every at in 0..own_days.size { tank.outcome_on(own_days, own_tank, at).short == 0 }
 
@@ -43,12 +43,12 @@ pub fn outlook_for(record: Record, site: Site, found: Found) -> Outlook {
   claim result.is_roof_too_small()
     == (own_days.sum(day => day.collected) < own_days.sum(day => day.wanted))
 
-  days = daily_water.days_under(site.roof_with(found.bought), site.conditions)
-  joined = site.tank_with(found.bought)
+  days = daily_water.days_under(site.roof_with(scored.plan), site.conditions)
+  joined = site.tank_with(scored.plan)
   run = tank.simulate(days, joined)
-  Outlook {
-    bought: found.bought,
-    price: found.price,
+  PlanOutlook {
+    plan: scored.plan,
+    price: scored.price,
     run,
     figures: summary.summarize(record, [run])[0],
     if_started_empty: if run.is_sufficient() and joined.start == :full {

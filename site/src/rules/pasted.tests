@@ -59,8 +59,8 @@ test "no jumble of dates, numbers and marks causes a panic" (pieces: List<Piece>
 
 // By itself, the short line would say that 27 mm fell on the year's second day.
 test "a line that has lost its last column isn't read as rain on another day" {
-  for gap in [" ", ",", "\t"] {
-    lines = ["2020 2 26 0", "2020 2 27", "2020 2 28 0"].map(line => line.replace(" ", gap))
+  for separator in [" ", ",", "\t"] {
+    lines = ["2020 2 26 0", "2020 2 27", "2020 2 28 0"].map(line => line.replace(" ", separator))
     expect read(lines.join("\n"), new_year) fails Problem.uneven_columns(2)
     expect read(lines[1..].join("\n"), new_year) fails Problem.uneven_columns(2)
   }

@@ -37,7 +37,7 @@ pub view Accounts() {
   live size_rows =
     results.runs.map(run => row_for(words.liters(run.tank.capacity), run, focus.shown))
   live plan_rows: List<Row> = if results.best_plan is some(best) {
-    name = "Best plan: {words.tank_and_roof(best.run.tank.capacity, best.bought.added_roof)}"
+    name = "Best plan: {words.tank_and_roof(best.run.tank.capacity, best.plan.added_roof)}"
     [row_for(name, best.run, focus.shown)]
   } else {
     []

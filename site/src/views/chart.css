@@ -68,7 +68,7 @@ header { display: flex; flex-wrap: wrap; align-items: center; justify-content: s
 
 .scope { align-self: center; font-size: 0.75rem }
 
-/* On a phone the plots take the whole width, and each label lies in a gap above its plot. */
+/* On a phone the plots take the whole width, and each label lies in a space above its plot. */
 @media (max-width: 40rem) {
   .chart { --rain-height: 5.4rem; --lane-height: 6.6rem; --tank-width: 1.6rem }
   .lanes { grid-template-columns: minmax(0, 1fr) }

@@ -1,4 +1,4 @@
-.gap { display: grid; grid-template-columns: minmax(0, 1fr) auto; gap: 0.3rem; height: 11rem }
+.running-totals { display: grid; grid-template-columns: minmax(0, 1fr) auto; gap: 0.3rem; height: 11rem }
 svg { width: 100%; height: 11rem; overflow: visible }
 path.needed { fill: var(--drought-pale); stroke: var(--drought); stroke-width: 1.5px; vector-effect: non-scaling-stroke }
 path.collected { fill: var(--water) }

@@ -31,7 +31,7 @@ pub view DroughtStory() {
         "This drought has {words.days(@missing)} with no reading. It's assumed that no rain fell then."
       </p>
     }
-    <Gap/>
+    <RunningTotals/>
     <dl>
       <div class="needed">
         <dt>"Needed in {words.days(@drought.span.length())}"</dt>
@@ -64,13 +64,13 @@ fn try_size(size: tank.Capacity) {
   focus.visit(results.findings.drought.span)
 }
 
-// Two running totals. The gap between them is what the tank has had to give so far.
-view Gap() {
+// What's needed and what's collected. The difference is what the tank has had to give so far.
+view RunningTotals() {
   live drought = results.findings.drought
   live totals = shapes.running_totals(results.days, @drought)
 
   <div
-    class="gap"
+    class="running-totals"
     role="img"
     aria-label="Water needed and water collected, added up through the drought"
   >

@@ -52,7 +52,7 @@ test "on a phone, the chart is brought back with its dates in sight" {
 test "the drought's drawing is as high as the need, and its bracket as the storage" {
   tab = open_small_example()
   expect text_of(tab, "#drought dt") == "Needed in 14 days | − Collected | = To be stored"
-  expect tab.attribute(css(".gap svg"), "viewBox") == "0 0 14 1900"
+  expect tab.attribute(css(".running-totals svg"), "viewBox") == "0 0 14 1900"
   expect text_of(tab, ".bracket") == "1,750 L" and style_of(tab, ".bracket").contains("height: 92%")
 }
 

@@ -3,7 +3,7 @@
 import ../household
 import ../rain_source
 import ../results
-import ../rules/outlook { Outlook }
+import ../rules/outlook { PlanOutlook }
 import ../rules/shapes
 import ../rules/span { Span }
 import ../rules/spells
@@ -50,12 +50,12 @@ pub view TankLabel(run: Run, at: Size) {
 }
 
 // It isn't a listed size, so it can't be chosen.
-pub view PlanLabel(best: Outlook, at: Size) {
+pub view PlanLabel(best: PlanOutlook, at: Size) {
   <div class="tank-label plan-label">
     <Fate run={best.run} at={at}>
       <span class="plan-name">
         <strong>"Best plan"</strong>
-        <small>{words.tank_and_roof(best.run.tank.capacity, best.bought.added_roof)}</small>
+        <small>{words.tank_and_roof(best.run.tank.capacity, best.plan.added_roof)}</small>
       </span>
     </Fate>
   </div>

@@ -2,8 +2,8 @@
 import ../household
 import ../rain_source
 import ../results
-import ../rules/outlook { Outlook }
-import ../rules/purchases { Purchase }
+import ../rules/outlook { PlanOutlook }
+import ../rules/plans { Plan }
 import ../rules/words
 
 pub view Plans() {
@@ -57,7 +57,7 @@ view WithinBudget(budget: Int, lowest_price: Int) {
   </article>
 }
 
-view CheapestSufficient(most_reliable: Outlook) {
+view CheapestSufficient(most_reliable: PlanOutlook) {
   <article id="sufficient-plan">
     if most_reliable.figures.is_sufficient {
       <h3>"The cheapest sufficient plan"</h3>
@@ -71,8 +71,8 @@ view CheapestSufficient(most_reliable: Outlook) {
   </article>
 }
 
-view Details(shown: Outlook) {
-  <p class="parts">{parts(shown.bought)}</p>
+view Details(shown: PlanOutlook) {
+  <p class="parts">{parts(shown.plan)}</p>
   <dl>
     <div><dt>"Price"</dt><dd>{words.shillings(shown.price)}</dd></div>
     <div><dt>"Holds"</dt><dd>{words.liters(shown.figures.capacity)}</dd></div>
@@ -108,8 +108,8 @@ view Details(shown: Outlook) {
 const tank_counts: List<Text> = ["one tank", "two tanks", "three tanks"]
 
 // Such as "Two tanks of 300 L, one tank of 700 L and 20 m² more roof".
-fn parts(bought: Purchase) -> Text {
-  capacities = bought.tanks.map(part => part.capacity)
+fn parts(plan: Plan) -> Text {
+  capacities = plan.tanks.map(part => part.capacity)
   var tanks = List<Text>()
   for at, capacity in capacities {
     if capacities[..at].has(capacity) { continue }
@@ -117,7 +117,7 @@ fn parts(bought: Purchase) -> Text {
     tanks.push("{tank_counts[count - 1]} of {words.liters(capacity)}")
   }
 
-  roof = if bought.added_roof == 0 { "no" } else { "{bought.added_roof.with_commas()} m²" }
+  roof = if plan.added_roof == 0 { "no" } else { "{plan.added_roof.with_commas()} m²" }
   listed = "{tanks.join(", ")} and {roof} more roof"
   listed[..1].upper_ascii() + listed[1..]
 }

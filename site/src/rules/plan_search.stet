@@ -2,36 +2,37 @@
 import ./advice
 import ./daily_water { Roof }
 import ./money { Shillings }
-import ./purchases { AddedRoof, PricedTank, Purchase, Shop, Site, cost, is_sold }
+import ./plans { AddedRoof, PricedTank, Plan, Shop, Site, cost, is_sold }
 import ./tank
 
-pub data Found { bought: Purchase, price: Int, empty_days: Size }
+// A plan, with the two figures that it's first ranked by.
+pub data ScoredPlan { plan: Plan, price: Int, empty_days: Size }
 
 // The lower rank is the better plan.
-fn Found.rank(self) -> (Int, Int, Int, Int, Int) {
-  (@empty_days, @price, @bought.tanks.size, @bought.added_roof, -@bought.liters())
+fn ScoredPlan.rank(self) -> (Int, Int, Int, Int, Int) {
+  (@empty_days, @price, @plan.tanks.size, @plan.added_roof, -@plan.liters())
 }
 
-pub spec fn fits(shop: Shop, budget: Shillings?, bought: Purchase) -> Bool {
-  is_sold(shop, bought) and if budget is some(amount) { cost(shop, bought) <= amount }
+pub spec fn fits(shop: Shop, budget: Shillings?, plan: Plan) -> Bool {
+  is_sold(shop, plan) and if budget is some(amount) { cost(shop, plan) <= amount }
 }
 
 // It's a plan within the budget, and its figures are its own.
-pub spec fn is_true(site: Site, shop: Shop, budget: Shillings?, found: Found) -> Bool {
+pub spec fn is_true(site: Site, shop: Shop, budget: Shillings?, scored: ScoredPlan) -> Bool {
   site.has_room_for(shop.spare_roof)
-    and fits(shop, budget, found.bought)
-    and found.price == cost(shop, found.bought)
-    and found.empty_days == site.empty_days_with(found.bought)
+    and fits(shop, budget, scored.plan)
+    and scored.price == cost(shop, scored.plan)
+    and scored.empty_days == site.empty_days_with(scored.plan)
 }
 
 // Fewer empty days win. Ties go to the lower price, then fewer tanks, then less roof, then more
 // liters.
-pub spec fn is_as_good_as(site: Site, shop: Shop, found: Found, other: Purchase) -> Bool {
+pub spec fn is_as_good_as(site: Site, shop: Shop, scored: ScoredPlan, other: Plan) -> Bool {
   require site.has_room_for(shop.spare_roof) and is_sold(shop, other)
 
-  (mine, empty_days, price) = (found.bought, site.empty_days_with(other), cost(shop, other))
-  if found.empty_days != empty_days { return found.empty_days < empty_days }
-  if found.price != price { return found.price < price }
+  (mine, empty_days, price) = (scored.plan, site.empty_days_with(other), cost(shop, other))
+  if scored.empty_days != empty_days { return scored.empty_days < empty_days }
+  if scored.price != price { return scored.price < price }
   if mine.tanks.size != other.tanks.size { return mine.tanks.size < other.tanks.size }
   if mine.added_roof != other.added_roof { return mine.added_roof < other.added_roof }
   mine.liters() >= other.liters()
@@ -39,28 +40,28 @@ pub spec fn is_as_good_as(site: Site, shop: Shop, found: Found, other: Purchase)
 
 // With no budget this is the cheapest sufficient plan, if any is sufficient. It's none if no plan
 // fits the budget.
-pub fn best(site: Site, shop: Shop, budget: Shillings?) -> Found? {
+pub fn best(site: Site, shop: Shop, budget: Shillings?) -> ScoredPlan? {
   require site.has_room_for(shop.spare_roof)
-  claim if result is some(found) { is_true(site, shop, budget, found) }
-  claim every other: Purchase {
+  claim if result is some(scored) { is_true(site, shop, budget, scored) }
+  claim every other: Plan {
     if fits(shop, budget, other) {
-      result is some(found) and is_as_good_as(site, shop, found, other)
+      result is some(scored) and is_as_good_as(site, shop, scored, other)
     }
   }
 
   // More roof is never worse, so some tanks do best under all the roof that the money buys.
   widest = widest_plans(site, shop, budget)
-  fewest = try widest.map(found => found.empty_days).min()
-  leaders = widest.filter(found => found.empty_days == fewest)
-  trimmed = leaders.map(found => with_least_roof(site, shop, found))
-  winner = try trimmed.min_by(found => found.rank())
+  fewest = try widest.map(scored => scored.empty_days).min()
+  leaders = widest.filter(scored => scored.empty_days == fewest)
+  trimmed = leaders.map(scored => with_least_roof(site, shop, scored))
+  winner = try trimmed.min_by(scored => scored.rank())
 
   // Any other plan has more empty days than the leaders, or is no better than one that's trimmed.
-  prove every other: Purchase {
+  prove every other: Plan {
     if fits(shop, budget, other) { is_as_good_as(site, shop, winner, other) }
   } by {
-    if widest.first_where(wide => widens(wide.bought, other)) is some(wide) {
-      more_roof_is_never_worse(site, wide.bought, other)
+    if widest.first_where(wide => widens(wide.plan, other)) is some(wide) {
+      more_roof_is_never_worse(site, wide.plan, other)
       prove winner.empty_days == fewest
       if leaders.find(wide) is some(at) {
         prove winner.rank() <= trimmed[at].rank()
@@ -73,26 +74,26 @@ pub fn best(site: Site, shop: Shop, budget: Shillings?) -> Found? {
 }
 
 // Each choice of tanks that fits the budget, with as much roof as does.
-fn widest_plans(site: Site, shop: Shop, budget: Shillings?) -> List<Found> {
+fn widest_plans(site: Site, shop: Shop, budget: Shillings?) -> List<ScoredPlan> {
   require site.has_room_for(shop.spare_roof)
   claim every wide in result { is_true(site, shop, budget, wide) }
-  claim every other: Purchase {
+  claim every other: Plan {
     if fits(shop, budget, other) {
-      any wide in result { widens(wide.bought, other) }
+      any wide in result { widens(wide.plan, other) }
     }
   }
 
   sets = tank_sets(shop.tanks)
-  found = sets.filter_map(tanks => with_most_roof(site, shop, budget, tanks))
-  prove every other: Purchase {
+  widest = sets.filter_map(tanks => with_most_roof(site, shop, budget, tanks))
+  prove every other: Plan {
     if fits(shop, budget, other) {
-      any wide in found { widens(wide.bought, other) }
+      any wide in widest { widens(wide.plan, other) }
     }
   } by {
     no_choice_is_left_out(shop.tanks, sets, other)
   }
 
-  found
+  widest
 }
 
 // Every choice of up to three tanks, each in one order.
@@ -118,47 +119,52 @@ fn tank_sets(offered: [PricedTank]) -> List<List<PricedTank>> {
 }
 
 // This is none if the tanks hold too much, or if they alone are beyond the budget.
-fn with_most_roof(site: Site, shop: Shop, budget: Shillings?, tanks: List<PricedTank>) -> Found? {
+fn with_most_roof(
+  site: Site,
+  shop: Shop,
+  budget: Shillings?,
+  tanks: List<PricedTank>,
+) -> ScoredPlan? {
   require site.has_room_for(shop.spare_roof)
   require 1 <= tanks.size <= 3 and tanks.all(part => shop.tanks.has(part))
-  claim if result is some(found) {
-    found.bought.tanks == tanks and is_true(site, shop, budget, found)
+  claim if result is some(scored) {
+    scored.plan.tanks == tanks and is_true(site, shop, budget, scored)
   }
 
   claim every added_roof: AddedRoof {
-    if fits(shop, budget, Purchase { tanks, added_roof }) {
-      result is some(found) and added_roof <= found.bought.added_roof
+    if fits(shop, budget, Plan { tanks, added_roof }) {
+      result is some(scored) and added_roof <= scored.plan.added_roof
     }
   }
 
-  bare = Purchase { tanks, added_roof: 0 }
+  bare = Plan { tanks, added_roof: 0 }
   if bare.liters() > tank.max_capacity { return none }
-  bought = Purchase { tanks, added_roof: try most_roof(shop, budget, shop.price_of(bare)) }
-  Found { bought, price: shop.price_of(bought), empty_days: site.empty_days_with(bought) }
+  plan = Plan { tanks, added_roof: try most_roof(shop, budget, shop.price_of(bare)) }
+  ScoredPlan { plan, price: shop.price_of(plan), empty_days: site.empty_days_with(plan) }
 }
 
 // The same tanks, less any roof that doesn't save a day.
-fn with_least_roof(site: Site, shop: Shop, wide: Found) -> Found {
+fn with_least_roof(site: Site, shop: Shop, wide: ScoredPlan) -> ScoredPlan {
   proved require is_true(site, shop, none, wide)
   claim is_trimmed(site, shop, wide, result) and result.price <= wide.price
 
-  (joined, widest) = (site.tank_with(wide.bought), site.roof_with(wide.bought))
+  (joined, widest) = (site.tank_with(wide.plan), site.roof_with(wide.plan))
   area = advice.least_roof(site.conditions, site.roof, joined, wide.empty_days, widest.area)
     else panic("a roof does as well as itself")
-  bought = Purchase { tanks: wide.bought.tanks, added_roof: max(area - site.roof.area, 0) }
+  plan = Plan { tanks: wide.plan.tanks, added_roof: max(area - site.roof.area, 0) }
   proof daily_water.a_larger_roof_is_never_worse(
     site.conditions,
     joined,
     Roof { ..site.roof, area },
-    site.roof_with(bought),
+    site.roof_with(plan),
   )
   proof daily_water.a_larger_roof_is_never_worse(
     site.conditions,
     joined,
-    site.roof_with(bought),
+    site.roof_with(plan),
     widest,
   )
-  Found { bought, price: shop.price_of(bought), empty_days: wide.empty_days }
+  ScoredPlan { plan, price: shop.price_of(plan), empty_days: wide.empty_days }
 }
 
 // The most roof that can be had after paying for some tanks, or none if they're beyond the budget.
@@ -190,11 +196,11 @@ pub proof fn a_sufficient_best_plan_is_the_cheapest(
   site: Site,
   shop: Shop,
   budget: Shillings,
-  other: Purchase,
+  other: Plan,
 ) {
   require site.has_room_for(shop.spare_roof) and is_sold(shop, other)
-  claim if best(site, shop, budget) is some(found) and found.empty_days == 0 {
-    is_as_good_as(site, shop, found, other)
+  claim if best(site, shop, budget) is some(scored) and scored.empty_days == 0 {
+    is_as_good_as(site, shop, scored, other)
   }
 }
 
@@ -208,7 +214,7 @@ spec fn are_alike(these: [PricedTank], those: [PricedTank]) -> Bool {
 }
 
 // The tanks are alike, and there's at least as much roof.
-spec fn widens(wide: Purchase, other: Purchase) -> Bool {
+spec fn widens(wide: Plan, other: Plan) -> Bool {
   are_alike(wide.tanks, other.tanks) and wide.added_roof >= other.added_roof
 }
 
@@ -221,7 +227,7 @@ spec fn has_every_choice(sets: [List<PricedTank>], offered: [PricedTank]) -> Boo
   }
 }
 
-proof fn no_choice_is_left_out(offered: [PricedTank], sets: [List<PricedTank>], other: Purchase) {
+proof fn no_choice_is_left_out(offered: [PricedTank], sets: [List<PricedTank>], other: Plan) {
   require has_every_choice(sets, offered) and every part in other.tanks { offered.has(part) }
   claim any tanks in sets { are_alike(tanks, other.tanks) }
 
@@ -248,7 +254,7 @@ proof fn no_choice_is_left_out(offered: [PricedTank], sets: [List<PricedTank>], 
   prove are_alike(in_order, other.tanks)
 }
 
-proof fn more_roof_is_never_worse(site: Site, wide: Purchase, other: Purchase) {
+proof fn more_roof_is_never_worse(site: Site, wide: Plan, other: Plan) {
   require widens(wide, other)
   require site.has_room_for(wide.added_roof) and wide.liters() <= tank.max_capacity
   claim site.empty_days_with(wide) <= site.empty_days_with(other)
@@ -262,19 +268,25 @@ proof fn more_roof_is_never_worse(site: Site, wide: Purchase, other: Purchase) {
 }
 
 // The same tanks and empty days, with the least roof that gives them.
-spec fn is_trimmed(site: Site, shop: Shop, wide: Found, narrow: Found) -> Bool {
+spec fn is_trimmed(site: Site, shop: Shop, wide: ScoredPlan, narrow: ScoredPlan) -> Bool {
   is_true(site, shop, none, narrow)
-    and narrow.bought.tanks == wide.bought.tanks
+    and narrow.plan.tanks == wide.plan.tanks
     and narrow.empty_days == wide.empty_days
-    and every added_roof in 0..narrow.bought.added_roof {
-      site.empty_days_with(Purchase { tanks: wide.bought.tanks, added_roof }) > wide.empty_days
+    and every added_roof in 0..narrow.plan.added_roof {
+      site.empty_days_with(Plan { tanks: wide.plan.tanks, added_roof }) > wide.empty_days
     }
 }
 
-proof fn trimming_is_as_good(site: Site, shop: Shop, wide: Found, narrow: Found, other: Purchase) {
+proof fn trimming_is_as_good(
+  site: Site,
+  shop: Shop,
+  wide: ScoredPlan,
+  narrow: ScoredPlan,
+  other: Plan,
+) {
   require is_true(site, shop, none, wide) and is_trimmed(site, shop, wide, narrow)
-  require is_sold(shop, other) and widens(wide.bought, other)
+  require is_sold(shop, other) and widens(wide.plan, other)
   claim is_as_good_as(site, shop, narrow, other)
 
-  more_roof_is_never_worse(site, wide.bought, other)
+  more_roof_is_never_worse(site, wide.plan, other)
 }

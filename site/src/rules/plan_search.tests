@@ -21,10 +21,10 @@ fn selling(tanks: [(Int, Int)], roof_price: Shillings? = none) -> Shop {
   }
 }
 
-fn told(plan: Found?) -> Text {
-  found = plan else return "nothing"
-  tanks = found.bought.tanks.map(part => "{part.capacity}").join("+")
-  "{tanks} and {found.bought.added_roof} for {found.price}, {found.empty_days} empty"
+fn told(outcome: ScoredPlan?) -> Text {
+  scored = outcome else return "nothing"
+  tanks = scored.plan.tanks.map(part => "{part.capacity}").join("+")
+  "{tanks} and {scored.plan.added_roof} for {scored.price}, {scored.empty_days} empty"
 }
 
 test "a shilling short of the roof that helps, no roof is sold at all" {
