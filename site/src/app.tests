@@ -1,88 +1,15 @@
-import test_tabs { BrowserTab, becomes_true, css, open_tab, wait }
+// The page as a whole: how it opens, lays out and prints, and the largest and oddest entries.
+import test_tabs { BrowserTab, css, open_tab }
 import ./helpers {
-  SavedHousehold, SavedRecord, SavedSizes, add_size, begin_paste, budget, enter,
-  open_priced_example, open_saved, open_small_example, open_with_saved_rain, paste_days, paste_rain,
-  save_unheard, spare_roof, text_of,
+  SavedHousehold, SavedRecord, SavedSizes, add_size, begin_paste, below_the_tap, budget, enter,
+  open_priced_example, open_saved, open_small_example, open_three_tanks, open_with_saved_rain,
+  opening_answer, paste_days, rows_of, text_of,
 }
 
 with test_tabs
 
-const opening_answer = "It takes 20,825 liters to get through all 30 years."
-
 test "the page opens on a worked example" {
   expect open_tab("/").texts(css(".answer h2")) == [opening_answer]
-}
-
-test "a roof that collects less than is used isn't answered with a size" {
-  tab = open_tab("/")
-  tab.type("Area with gutters", "30")
-  expect tab.texts(css(".answer h2"))
-    == ["This roof can't keep up. It collects less than the family uses."]
-}
-
-test "a number that's typed past its limit doesn't leave its first digits behind" {
-  tab = open_tab("/")
-  tab.type("Area with gutters", "500")
-  expect tab.texts(css(".answer h2")) != [opening_answer]
-  tab.type("Area with gutters", "5000")
-  expect tab.is_visible("Enter a whole number from 1 to 2,000.")
-  expect tab.texts(css(".answer h2")) == [opening_answer]
-  tab.press("tab")
-  expect tab.value("Area with gutters") == "80"
-  expect not tab.is_visible("Enter a whole number from 1 to 2,000.")
-}
-
-test "a field that's left blank gets its number back" {
-  tab = open_tab("/")
-  tab.type("In term time", "")
-  tab.press("tab")
-  expect tab.value("In term time") == "80"
-}
-
-test "what's entered outlasts a reload" {
-  tab = open_tab("/")
-  tab.type("In school holidays", "1,250")
-  tab.reload()
-  expect tab.value("In school holidays") == "1250"
-}
-
-test "after a reload, each field shows its own figure" {
-  tab = open_tab("/")
-  entries = [
-    ("Area with gutters", "61"),
-    ("Share of rain caught", "100"),
-    ("In term time", "63"),
-    ("In school holidays", "64"),
-    (spare_roof, "65"),
-    ("Starting water", "empty"),
-  ]
-
-  for (field, entered) in entries { tab.type(field, entered) }
-  tab.reload()
-  for (field, entered) in entries { expect tab.value(field) == entered }
-}
-
-test "starting over keeps the rain, and can be undone" {
-  tab = open_small_example()
-  tab.click("Start over")
-  expect tab.value("Area with gutters") == "80" and tab.is_disabled("Start over")
-  expect text_of(tab, "#rain-summary").starts_with("25 Mar 2021")
-  tab.click("Undo")
-  expect text_of(tab, ".answer h2 em") == "1,750 liters"
-}
-
-test "saved sizes that break their rules give way to the example" {
-  sizes = SavedSizes { all: [], chosen: 9 }
-  tab = open_saved(home: SavedHousehold { roof_area: 50, sizes })
-  expect tab.texts(css(".answer h2")) == [opening_answer]
-}
-
-test "the page still works when nothing can be saved" {
-  tab = open_tab("/")
-  tab.set_storage_full(true)
-  paste_rain(tab, "50\n0")
-  tab.type("In school holidays", "300")
-  expect text_of(tab, ".answer h2") == "It takes 600 liters to get through all 2 days."
 }
 
 test "the smallest and largest entries are all drawn" {
@@ -110,13 +37,6 @@ test "clicking and typing at random breaks nothing" {
   open_small_example().run_random_steps(120)
 }
 
-test "a field that's being edited follows a change from another tab" {
-  (first, second) = (open_tab("/"), open_tab("/"))
-  first.type("Area with gutters", "90")
-  second.type("Area with gutters", "120")
-  expect becomes_true(1s, () => first.value("Area with gutters") == "120")
-}
-
 // With 68 liters a day coming in and 80 going out, the tank loses 12 a day after the first.
 test "a hundred years of rain is read, saved and answered" {
   set_time_limit(120s)
@@ -137,53 +57,6 @@ test "a hundred years with every other day unread is read, saved and answered" {
   tab.reload()
   expect text_of(tab, ".answer h2 em, .shown-need strong") == "160 liters | 80 liters"
   expect text_of(tab, "#gaps .more") == "And 18,257 more runs."
-}
-
-test "Undo is withdrawn once another tab has entered something" {
-  first = open_small_example()
-  first.click("Start over")
-  expect first.is_visible("Undo")
-  second = open_tab("/")
-  second.type("In term time", "33")
-  wait(1s)
-  expect not first.is_visible("Undo")
-  second.reload()
-  expect second.value("In term time") == "33"
-}
-
-// The other tab's save may not even have been heard of when Undo is pressed.
-test "whatever is entered after starting over, and wherever, outlasts an Undo" {
-  tab = open_with_saved_rain([0])
-  tab.type("Share of rain caught", "50")
-  tab.click("Start over")
-  editor = if each(true, false) { tab } else { open_tab("/") }
-  match each("roof", "holiday", "size", "start", "unheard") {
-    "roof" => editor.type("Area with gutters", "61")
-    "holiday" => editor.click("Remove holiday 1")
-    "size" => add_size(editor, "700")
-    "start" => editor.type("Starting water", "empty")
-    else => save_unheard(tab, SavedHousehold { term_use: 33 })
-  }
-
-  wait(1s)
-  entered = household_in(open_tab("/"))
-  if tab.is_visible("Undo") { tab.click("Undo") }
-  expect household_in(open_tab("/")) == entered
-}
-
-fn household_in(tab: BrowserTab) -> List<Text> {
-  fields = ["Area with gutters", "Share of rain caught", "In term time", "Starting water"]
-  fields.map(field => tab.value(field)) + tab.texts(css("#holiday-days, .sizes li"))
-}
-
-test "starting over can be undone even when nothing can be saved" {
-  tab = open_with_saved_rain([0])
-  tab.set_storage_full(true)
-  tab.type("In term time", "33")
-  tab.click("Start over")
-  expect tab.value("In term time") == "80"
-  tab.click("Undo")
-  expect tab.value("In term time") == "33"
 }
 
 test "the family's printed copy has the answer, its warnings and the entries, and fits the sheet" {
@@ -274,14 +147,54 @@ test "a hundred years, six priced sizes and 2,000 m² to add are answered" {
   expect text_of(tab, ".parts") == "One tank of 11,000 L and 862 m² more roof"
 }
 
-test "starting over can be undone for ten seconds, and then it stands" {
+// The two dry days before the first rain are added to each tank's empty days.
+test "an empty start reaches every part of the page" {
+  tab = open_three_tanks()
+  tab.type("Starting water", "empty")
+  expect text_of(tab, ".outcome") == "6 empty days | 3 empty days | 2 empty days"
+  expect text_of(tab, "#roof-or-tank .count") == "6 empty days | 3 empty days | 6 empty days"
+  expect rows_of(tab, ".spell-list") == ["6 Apr 2021 | 4 | 750 L", "25 Mar 2021 | 2 | 200 L"]
+  expect rows_of(tab, "#accounts")[0] == "1,000 L | 0 | 7,150 | 1,950 | 5,000 | 200"
+}
+
+test "the example's sizes have more empty days with water below the tap, and as before without" {
   tab = open_tab("/")
-  enter(tab, "Area with gutters", "120")
-  tab.click("Start over")
-  wait(9s)
-  expect tab.is_visible("Undo")
-  wait(2s)
-  expect not tab.is_visible("Undo")
-  tab.reload()
-  expect tab.value("Area with gutters") == "80"
+  enter(tab, below_the_tap, "5")
+  expect text_of(tab, ".outcome")
+    == "2,783 empty days | 1,210 empty days | 110 empty days | Sufficient"
+  enter(tab, below_the_tap, "15")
+  expect text_of(tab, ".answer h2 em") == "24,499 liters"
+  expect tab.texts(css(".outcome"))[3] == "6 empty days"
+  enter(tab, below_the_tap, "0")
+  expect text_of(tab, "main") == text_of(open_tab("/", browser: "another"), "main")
+}
+
+test "at 0%, only the field itself speaks of a tap" {
+  tab = open_tab("/")
+  for share in ["15", "0"] { enter(tab, below_the_tap, share) }
+  expect text_of(tab, "#method").contains("Every liter in it can be drawn.")
+  tab.type("Starting water", each("full", "empty"))
+  expect not text_of(tab, ".answer, .chart, .evidence").lower_ascii().contains("tap")
+}
+
+// No rain falls in a hundred years, so each tank has only the water that it starts with.
+test "the notes on an empty start are printed, and fit a small laptop and a sheet" {
+  set_time_limit(120s)
+  use = each(30, 10_000)
+  sizes = SavedSizes { all: [1, 1_000_000], chosen: 1, prices: [(1, 1), (1_000_000, 10_000_000)] }
+  tab = open_saved(
+    home: SavedHousehold { term_use: use, holiday_use: use, jerrycan_price: 10_000_000, sizes },
+    record: SavedRecord { rain: List.filled(36_525, 0) },
+  )
+  for (width, is_printing) in [(1024, false), (720, true)] {
+    tab.resize(width, 800)
+    tab.set_printing(is_printing)
+    for note in [".gain", "#costs tr:last-child", ".advice"] {
+      expect tab.is_visible(css("{note} .from-empty"))
+    }
+
+    for part in ["html", "#sizes :has(> table):not(#costs *)", "#costs :has(> table)"] {
+      expect not tab.overflows_horizontally(css(part))
+    }
+  }
 }

@@ -7,6 +7,8 @@ pub fn paste_rain(tab: BrowserTab, text: Str) {
   tab.click("Use this rain")
 }
 
+pub const opening_answer = "It takes 20,825 liters to get through all 30 years."
+
 pub const first_day_field = css("input[type=date]")
 
 // Opens the dialog and pastes into it, which leaves its preview in view.
@@ -243,4 +245,9 @@ pub fn open_late_rain_example(tap: Int) -> BrowserTab {
     home: SavedHousehold { ..round_household, spare_roof: 100, jerrycan_price: 50, tap, sizes },
     record: SavedRecord { rain: [0, 0, 0, 300, 0, 0, 0, 0] },
   )
+}
+
+// Each price field's label and what's in it.
+pub fn prices_in(tab: BrowserTab) -> List<Text> {
+  tab.texts(css("#prices label > span:first-child")).map(label => "{label}: {tab.value(label)}")
 }

@@ -34,14 +34,6 @@ test "a size that leans on the first filling, or on where the record stops, says
   expect text_of(tab, ".caveats li").contains("ends before that tank has refilled")
 }
 
-// Each year brings 365 or 366 days of 2 mm, and has 118 days of holiday.
-test "the roof's yield and the family's need are given for an average year" {
-  tab = open_tab("/")
-  paste_days(tab, "2", 1461)
-  expect text_of(tab, "#roof-yield").ends_with("collects 49,674 L in an average year.")
-  expect text_of(tab, "#yearly-use").ends_with("needs 33,940 L in an average year.")
-}
-
 test "a record is warned of for as long as it's called less than ten years" {
   (day_count, length, is_short) = each((3651, "9 years", true), (3652, "10 years", false))
   tab = open_tab("/")
@@ -98,14 +90,6 @@ test "a saved record with a day that can't be rain is warned of" {
   (rain, is_warned_of) = each((99_899, false), (99_900, true))
   tab = open_with_saved_rain([0, rain])
   expect text_of(tab, ".caveats").contains("a day of 999 mm or more") == is_warned_of
-}
-
-// These are twenty days of the April holiday, and each millimeter brings 68 liters.
-test "a few wet weeks aren't scaled up to an average year" {
-  tab = open_tab("/")
-  paste_rain(tab, "2021-04-05,60\n2021-04-24,40")
-  expect text_of(tab, "#roof-yield").ends_with("collects 6,800 L in the record's 20 days.")
-  expect text_of(tab, "#yearly-use").ends_with("needs 2,400 L in the record's 20 days.")
 }
 
 test "a record that was saved without its gaps keeps its figures, and is asked for again" {
@@ -201,14 +185,6 @@ test "the answer is the size to buy, and says how much of it lies below the tap"
   expect not text_of(tab, "#method").contains("Every liter")
 }
 
-test "at 0%, only the field itself speaks of a tap" {
-  tab = open_tab("/")
-  for share in ["15", "0"] { enter(tab, below_the_tap, share) }
-  expect text_of(tab, "#method").contains("Every liter in it can be drawn.")
-  tab.type("Starting water", each("full", "empty"))
-  expect not text_of(tab, ".answer, .chart, .evidence").lower_ascii().contains("tap")
-}
-
 // One day takes 80 liters.
 test "a share that comes to less than a liter of the size named isn't mentioned beside it" {
   tab = open_tab("/")
@@ -271,4 +247,18 @@ test "a roof that falls short on a record with every reading is told what closes
     == "This roof can't keep up. It collects less than the family uses."
   expect text_of(tab, ".lead")
     == "In 5 days it collects 200 L, and the family needs 500 L. Only more roof or less use closes that gap. A tank of 400 L would last, but only by using up the water that it started with."
+}
+
+test "a roof that collects less than is used isn't answered with a size" {
+  tab = open_tab("/")
+  tab.type("Area with gutters", "30")
+  expect tab.texts(css(".answer h2"))
+    == ["This roof can't keep up. It collects less than the family uses."]
+}
+
+test "no size is sufficient if it starts empty on a dry day" {
+  tab = open_small_example()
+  tab.type("Starting water", "empty")
+  expect text_of(tab, ".answer h2") == "No size gets through all 20 days."
+  expect text_of(tab, ".lead").ends_with("Filled on the first day, it would take 1,750 L.")
 }

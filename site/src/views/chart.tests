@@ -211,3 +211,12 @@ test "each lane marks its own tap across the days in view, and at 0% none does" 
   enter(tab, below_the_tap, "0")
   expect tab.count(css(".tap, .key-tap")) == 0
 }
+
+test "a zoomed lane draws only the days in view" {
+  tab = open_three_tanks()
+  tab.click("Week")
+  expect text_of(tab, "#days-in-view") == "6 Apr 2021 to 12 Apr 2021"
+  expect tab.attribute(css("[data-capacity='1750'] .low"), "d")
+    == "M0 1750V1150H1V1350H2V1550H3V1750H4V200H5V400H6V600H7V1750Z"
+  expect tab.attribute(css("[data-capacity='1000'] .empty-runs path"), "d") == "M0 0h4v1h-4Z"
+}

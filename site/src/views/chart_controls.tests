@@ -18,15 +18,6 @@ test "the buttons zoom from decades to days, round the drought's last day" {
   expect shown(tab) == "1 Jan, year 1 to 31 Dec, year 30"
 }
 
-test "a zoomed lane draws only the days in view" {
-  tab = open_three_tanks()
-  tab.click("Week")
-  expect shown(tab) == "6 Apr 2021 to 12 Apr 2021"
-  expect tab.attribute(css("[data-capacity='1750'] .low"), "d")
-    == "M0 1750V1150H1V1350H2V1550H3V1750H4V200H5V400H6V600H7V1750Z"
-  expect tab.attribute(css("[data-capacity='1000'] .empty-runs path"), "d") == "M0 0h4v1h-4Z"
-}
-
 test "the readout gives the day that the keys have reached, and the view slides to keep it" {
   tab = open_three_tanks()
   tab.click("Week")

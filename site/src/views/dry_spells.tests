@@ -1,5 +1,5 @@
 import test_tabs { BrowserTab, css, open_tab }
-import ../helpers { add_size, open_three_tanks, paste_rain, rows_of, text_of }
+import ../helpers { add_size, open_tapped_example, open_three_tanks, paste_rain, rows_of, text_of }
 
 with test_tabs
 
@@ -77,4 +77,9 @@ test "the longest spell is listed first, until a heading is clicked" {
   expect rows_of(tab, ".spell-list")[0] == "19 Sep, year 1 | 17 | 1,320 L"
   tab.click(css(".spell-list th button", text: "Short by"))
   expect rows_of(tab, ".spell-list")[0] == "11 Nov, year 30 | 1 | 84 L"
+}
+
+test "the dry spells allow for the tap" {
+  expect rows_of(open_tapped_example(), ".spell-list")
+    == ["3 Jan 2001 | 4 | 330 L", "9 Jan 2001 | 4 | 330 L"]
 }

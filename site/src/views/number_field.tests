@@ -1,7 +1,7 @@
-import test_tabs { BrowserTab, open_tab }
+import test_tabs { BrowserTab, becomes_true, css, open_tab }
 import ../helpers {
-  below_the_tap, budget, enter, jerrycan_price, open_with_saved_rain, roof_price, spare_roof,
-  text_of,
+  below_the_tap, budget, enter, jerrycan_price, open_with_saved_rain, opening_answer, roof_price,
+  spare_roof, text_of,
 }
 
 with test_tabs
@@ -79,4 +79,43 @@ test "in any number field, a refused entry leaves the figure that was last settl
 
   tab.reload()
   expect tab.value(field) == settled
+}
+
+test "a number that's typed past its limit doesn't leave its first digits behind" {
+  tab = open_tab("/")
+  tab.type("Area with gutters", "500")
+  expect tab.texts(css(".answer h2")) != [opening_answer]
+  tab.type("Area with gutters", "5000")
+  expect tab.is_visible("Enter a whole number from 1 to 2,000.")
+  expect tab.texts(css(".answer h2")) == [opening_answer]
+  tab.press("tab")
+  expect tab.value("Area with gutters") == "80"
+  expect not tab.is_visible("Enter a whole number from 1 to 2,000.")
+}
+
+test "a field that's left blank gets its number back" {
+  tab = open_tab("/")
+  tab.type("In term time", "")
+  tab.press("tab")
+  expect tab.value("In term time") == "80"
+}
+
+test "a field that's being edited follows a change from another tab" {
+  (first, second) = (open_tab("/"), open_tab("/"))
+  first.type("Area with gutters", "90")
+  second.type("Area with gutters", "120")
+  expect becomes_true(1s, () => first.value("Area with gutters") == "120")
+}
+
+test "the roof that's there can't be 0, and the roof to add can't be less" {
+  tab = open_tab("/")
+  for (field, wrong, least, kept) in [
+    ("Area with gutters", "0", 1, "80"),
+    (spare_roof, "-1", 0, "20"),
+  ] {
+    tab.type(field, wrong)
+    expect tab.is_visible("Enter a whole number from {least} to 2,000.")
+    tab.press("tab")
+    expect tab.value(field) == kept
+  }
 }

@@ -1,7 +1,7 @@
 import test_tabs { BrowserTab, css, open_tab }
 import ../helpers {
   add_size, below_the_tap, budget, enter, jerrycan_price, open_dealers_example, open_priced_example,
-  open_with_unplaced_days, roof_price, rows_of, text_of,
+  open_with_unplaced_days, roof_price, rows_of, spare_roof, text_of,
 }
 
 with test_tabs
@@ -158,4 +158,16 @@ test "a plan holds its whole size, and gives only what's above its tap" {
   expect text_of(tab, ".empty-start").starts_with(
     "It starts full. If it started empty, with just the 70 L below its tap, it would have no empty days."
   )
+}
+
+test "a family with no roof to add is sold none" {
+  set_time_limit(120s)
+  tab = open_dealers_example()
+  enter(tab, spare_roof, "0")
+  if each(false, true) { tab.reload() }
+  expect text_of(tab, "#best-plan :is(.parts, dl > :first-child dd, .fails)")
+    == "Three tanks of 5,000 L and no more roof | 135,000 shillings | 119"
+  expect text_of(tab, "#sufficient-plan :is(.parts, dl > :first-child dd)")
+    == "One tank of 5,000 L, two tanks of 10,000 L and no more roof | 235,000 shillings"
+  expect text_of(tab, "#plans .hint").contains("There's no roof to add.")
 }

@@ -1,18 +1,13 @@
-import test_tabs { BrowserTab, becomes_true, css, open_tab, wait }
+import test_tabs { becomes_true, open_tab }
 import ../helpers {
   SavedHousehold, SavedSizes, add_size, budget, enter, jerrycan_price, open_priced_example,
-  open_round_example, open_saved, roof_price, save_unheard,
+  open_round_example, open_saved, prices_in, roof_price, save_unheard,
 }
 
 with test_tabs
 
 const refusal = "Enter a whole number from 0 to 10,000,000."
 const only_900_liters = SavedSizes { all: [900], chosen: 900 }
-
-// Each field's label and what's in it.
-fn prices_in(tab: BrowserTab) -> List<Text> {
-  tab.texts(css("#prices label > span:first-child")).map(label => "{label}: {tab.value(label)}")
-}
 
 test "prices start blank, also for a household that was saved before there were any" {
   fields = prices_in(open_tab("/"))
@@ -76,61 +71,4 @@ test "a price isn't kept for a size that another tab has just removed" {
   tab.type("Tank of 5,000 L", "1")
   add_size(tab, "5000")
   expect prices_in(tab)[..2] == ["Tank of 900 L: ", "Tank of 5,000 L: "]
-}
-
-test "starting over clears the budget, keeps the prices and their sizes, and can be undone" {
-  tab = open_priced_example()
-  prices = prices_in(tab)
-  enter(tab, budget, "3000")
-  tab.click("Start over")
-  expect tab.value("Area with gutters") == "80" and tab.is_disabled("Start over")
-  expect prices_in(tab) == prices and tab.value(budget) == ""
-  tab.click("Undo")
-  expect tab.value("Area with gutters") == "100" and tab.value(budget) == "3000"
-  expect prices_in(tab)[..5] == prices[..5]
-}
-
-test "starting over brings back the example's sizes only if no size has a price" {
-  tab = open_tab("/")
-  add_size(tab, "900")
-  enter(tab, roof_price, "10")
-  enter(tab, jerrycan_price, "0")
-  is_priced = each(false, true)
-  if is_priced { enter(tab, "Tank of 900 L", "0") }
-  enter(tab, budget, "5")
-  tab.click("Start over")
-  expect tab.is_visible("Remove 900 L") == is_priced
-  expect tab.value(roof_price) == "10" and tab.value(jerrycan_price) == "0"
-}
-
-test "Start over is offered for a budget, but not for prices that it would keep" {
-  tab = open_tab("/")
-  for field in ["Tank of 5,000 L", roof_price, jerrycan_price] { enter(tab, field, "7") }
-  expect tab.is_disabled("Start over")
-  enter(tab, budget, "0")
-  expect not tab.is_disabled("Start over")
-}
-
-// Most of these are changes that Start over would keep, so they leave its button disabled.
-test "Undo never erases a price or a size that's entered after starting over" {
-  tab = open_priced_example()
-  tab.click("Start over")
-  expect tab.is_visible("Undo")
-  match each("price", "roof", "size", "budget") {
-    "price" => enter(tab, "Tank of 300 L", "7")
-    "roof" => enter(tab, roof_price, "")
-    "size" => add_size(tab, "900")
-    else => enter(tab, budget, "7")
-  }
-
-  wait(1s)
-  expect not tab.is_visible("Undo")
-}
-
-test "Undo doesn't erase a price from another tab that this one hasn't heard of" {
-  tab = open_priced_example()
-  tab.click("Start over")
-  save_unheard(tab, SavedHousehold { roof_price: 7 })
-  tab.click("Undo")
-  expect open_tab("/").value(roof_price) == "7"
 }

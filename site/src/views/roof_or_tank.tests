@@ -1,7 +1,7 @@
 import test_tabs { BrowserTab, css, open_tab }
 import ../helpers {
-  add_size, enter, open_dealers_example, open_dry_year, open_late_rain_example, open_three_tanks,
-  roof_price, spare_roof, style_of, text_of,
+  add_size, enter, open_dealers_example, open_dry_year, open_late_rain_example, open_tapped_example,
+  open_three_tanks, roof_price, spare_roof, style_of, text_of,
 }
 
 with test_tabs
@@ -103,17 +103,12 @@ test "advice that doesn't rest on the starting water has nothing added" {
   expect not text_of(tab, "#roof-or-tank").contains("start")
 }
 
-test "a family with no roof to add is sold none, and the next family can be" {
+test "a family with no roof to add is advised none, and the next family can be" {
   set_time_limit(120s)
   tab = open_dealers_example()
   enter(tab, spare_roof, "0")
   if each(false, true) { tab.reload() }
   expect tab.value(spare_roof) == "0"
-  expect text_of(tab, "#best-plan :is(.parts, dl > :first-child dd, .fails)")
-    == "Three tanks of 5,000 L and no more roof | 135,000 shillings | 119"
-  expect text_of(tab, "#sufficient-plan :is(.parts, dl > :first-child dd)")
-    == "One tank of 5,000 L, two tanks of 10,000 L and no more roof | 235,000 shillings"
-  expect text_of(tab, "#plans .hint").contains("There's no roof to add.")
   expect text_of(tab, ".advice")
     == "There's no roof to add. A tank of 16,000 L saves 982 empty days."
   expect bars(tab) == "As it is | 1,058 empty days | A tank of 16,000 L | 76 empty days"
@@ -139,19 +134,6 @@ test "with no roof to add, a tank that only helps with the water that it starts 
     == "There's no roof to add. A tank of 16,000 L saves 69 empty days. The larger tank only helps because it starts full. From an empty start, it saves no empty days."
 }
 
-test "the roof that's there can't be 0, and the roof to add can't be less" {
-  tab = open_tab("/")
-  for (field, wrong, least, kept) in [
-    ("Area with gutters", "0", 1, "80"),
-    (spare_roof, "-1", 0, "20"),
-  ] {
-    tab.type(field, wrong)
-    expect tab.is_visible("Enter a whole number from {least} to 2,000.")
-    tab.press("tab")
-    expect tab.value(field) == kept
-  }
-}
-
 test "whether the larger tank would win from an empty start goes by the tap" {
   (tap, conclusion, note) = each(
     (10, "More tank helps more, by 4 empty days.", ""),
@@ -164,4 +146,9 @@ test "whether the larger tank would win from an empty start goes by the tap" {
   tab = open_late_rain_example(tap)
   expect text_of(tab, ".advice strong") == conclusion
   expect text_of(tab, ".advice .from-empty") == note and text_of(tab, ".advice").ends_with(note)
+}
+
+test "the advice allows for the tap" {
+  expect text_of(open_tapped_example(), ".advice strong")
+    == "More tank helps more, by 7 empty days."
 }

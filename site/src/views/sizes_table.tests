@@ -1,7 +1,8 @@
 import test_tabs { BrowserTab, css, open_tab }
 import ../helpers {
   SavedHousehold, SavedRecord, SavedSizes, add_size, open_dry_year, open_late_rain_example,
-  open_priced_example, open_saved, open_three_tanks, paste_rain, rows_of, style_of, text_of,
+  open_priced_example, open_saved, open_tapped_example, open_three_tanks, paste_rain, rows_of,
+  style_of, text_of,
 }
 
 with test_tabs
@@ -71,28 +72,6 @@ test "every column is in view on a small laptop, even with the widest figures" {
   expect last.x + last.width <= sheet.x + sheet.width
 }
 
-// No rain falls in a hundred years, so each tank has only the water that it starts with.
-test "the notes on an empty start are printed, and fit a small laptop and a sheet" {
-  set_time_limit(120s)
-  use = each(30, 10_000)
-  sizes = SavedSizes { all: [1, 1_000_000], chosen: 1, prices: [(1, 1), (1_000_000, 10_000_000)] }
-  tab = open_saved(
-    home: SavedHousehold { term_use: use, holiday_use: use, jerrycan_price: 10_000_000, sizes },
-    record: SavedRecord { rain: List.filled(36_525, 0) },
-  )
-  for (width, is_printing) in [(1024, false), (720, true)] {
-    tab.resize(width, 800)
-    tab.set_printing(is_printing)
-    for note in [".gain", "#costs tr:last-child", ".advice"] {
-      expect tab.is_visible(css("{note} .from-empty"))
-    }
-
-    for part in ["html", "#sizes :has(> table):not(#costs *)", "#costs :has(> table)"] {
-      expect not tab.overflows_horizontally(css(part))
-    }
-  }
-}
-
 // Each wet day fills any tank, and the largest then lasts for the hundred days until the next.
 fn open_with_a_century_of_thirst() -> BrowserTab {
   sizes = SavedSizes { all: [1, 999_999, 1_000_000], chosen: 1_000_000 }
@@ -111,4 +90,12 @@ test "a step's days from an empty start allow for the tap" {
     (0, "2 days of water From an empty start: nothing"),
   )
   expect gains(open_late_rain_example(tap)) == ["–", gain]
+}
+
+test "each size's figures allow for the tap" {
+  expect rows_of(open_tapped_example(), "#sizes") == [
+    "200 L | 10 | – | 1 of 1 | 5 days | 42",
+    "300 L | 8 | 2 days of water | 1 of 1 | 4 days | 33",
+    "700 L | 1 | 7 days of water | 1 of 1 | 1 day | 4",
+  ]
 }
