@@ -58,8 +58,11 @@ pub fn Record.whole(self) -> Span { Span { from: 0, to: @rain.size } }
 
 pub fn Record.is_in_gap(self, at: Int) -> Bool { @gaps.any(gap => gap.has(at)) }
 
+// It may have some and no gaps, if it was saved by an earlier version.
+pub fn Record.has_missing_days(self) -> Bool { @missing_days > 0 }
+
 // Some days had no reading, and the record doesn't say which.
-pub fn Record.has_unplaced_days(self) -> Bool { @missing_days > 0 and @gaps.is_empty() }
+pub fn Record.has_unplaced_days(self) -> Bool { @has_missing_days() and @gaps.is_empty() }
 
 pub fn Record.date_of(self, at: Int) -> Date {
   claim time.days_between(@first_date, result) == at

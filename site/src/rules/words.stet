@@ -79,10 +79,6 @@ pub fn yearly_liters(record: Record, total: Int) -> Text {
   }
 }
 
-pub fn missing(record: Record) -> Text {
-  "The record has no reading for {days(record.missing_days)}. It's assumed that no rain fell then."
-}
-
 // Reads a number from `least` to `most`. Commas have to mark thousands, since "1,5" may mean a
 // half.
 pub fn read_whole(text: Str, most: Int, least: Int = 1) -> Int? {

@@ -6,6 +6,7 @@ import ../rules/gaps
 import ../rules/rainfall { Believable }
 import ../rules/tank { Capacity, Tank }
 import ../rules/words
+import ./missing_days
 
 // A record that's shorter than this has quite likely missed the area's bad droughts.
 const trusted_days = 3652
@@ -13,11 +14,11 @@ const trusted_days = 3652
 pub view Answer() {
   live found = results.findings
   live length = words.length_of(rain_source.record)
-  live has_unread_days = rain_source.record.missing_days > 0
+  live has_missing_days = rain_source.record.has_missing_days()
 
   <section class="answer" aria-label="The answer">
     if @found.is_roof_too_small() {
-      if @has_unread_days {
+      if @has_missing_days {
         <h2>
           "This roof can't keep up if the days with no reading were dry. "
           <em>"It then collects less than the family uses."</em>
@@ -27,7 +28,7 @@ pub view Answer() {
       }
       <p class="lead">
         "In {@length} it collects {words.liters(@found.collected)}, and the family needs {words.liters(@found.wanted)}. "
-        if @has_unread_days {
+        if @has_missing_days {
           "Rain on the days with no reading would narrow that gap, or close it. "
         } else {
           "Only more roof or less use closes that gap. "
@@ -106,7 +107,7 @@ view Caveats() {
     if rain_source.record.rain.size < trusted_days {
       <li>"The record is under ten years long, so it may have missed the bad droughts."</li>
     }
-    if rain_source.record.missing_days > 0 { <li>{words.missing(rain_source.record)}</li> }
+    if missing_days.warning(rain_source.record, :assumed_dry) is some(text) { <li>{text}</li> }
     if rain_source.record.has_unplaced_days() {
       <li>
         "This page can't tell which days those are, since an earlier version saved the record. Paste it again."

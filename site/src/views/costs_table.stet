@@ -8,7 +8,7 @@ import ../rules/empty_start
 import ../rules/payback { Costs, Step }
 import ../rules/summary { Summary }
 import ../rules/words
-import ./gap_list { GapWarning }
+import ./missing_days { MissingDaysCaveat }
 
 data Row { size: Text, price: Text, fetching: Text, step: Text, saved_from_empty: Int? }
 
@@ -87,7 +87,7 @@ pub view CostsTable(summaries: [Summary], unfilled: [Summary]) {
         }
       }
     </data_table.Table>
-    <GapWarning/>
+    <MissingDaysCaveat consequence={:overstated_gain}/>
   </div>
 }
 

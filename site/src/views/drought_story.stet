@@ -9,6 +9,7 @@ import ../rules/sizes
 import ../rules/span { Span }
 import ../rules/tank
 import ../rules/words
+import ./missing_days { Consequence }
 
 pub view DroughtStory() {
   live drought = results.findings.drought
@@ -28,7 +29,7 @@ pub view DroughtStory() {
     </p>
     if @missing > 0 {
       <p class="alert warning">
-        "This drought has {words.days(@missing)} with no reading. It's assumed that no rain fell then."
+        "This drought has {words.days(@missing)} with no reading. {Consequence.assumed_dry.sentence}"
       </p>
     }
     <RunningTotals/>

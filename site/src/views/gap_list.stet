@@ -1,4 +1,4 @@
-// Where the holes in the record are, and what they can do to the figures.
+// The longest runs of days with no reading.
 import ../focus
 import ../rain_source
 import ../rules/gaps
@@ -30,14 +30,5 @@ pub view GapList() {
         <p class="more">"And {words.counted(@runs.size - @listed, "more run", "more runs")}."</p>
       }
     </section>
-  }
-}
-
-// For a section that says what more tank or roof would buy.
-pub view GapWarning() {
-  if rain_source.record.missing_days > 0 {
-    <p class="caveat">
-      "The record has no reading for {words.days(rain_source.record.missing_days)}. Counting such days as dry can overstate what more tank or roof buys."
-    </p>
   }
 }

@@ -5,6 +5,7 @@ import ../results
 import ../rules/outlook { PlanOutlook }
 import ../rules/plans { Plan }
 import ../rules/words
+import ./missing_days { MissingDaysCaveat }
 
 pub view Plans() {
   lowest_price = results.shop.lowest_price() else return
@@ -33,11 +34,7 @@ pub view Plans() {
         <CheapestSufficient most_reliable={most_reliable}/>
       }
     </div>
-    if rain_source.record.missing_days > 0 {
-      <p class="caveat">
-        "The record has no reading for {words.days(rain_source.record.missing_days)}. Days with no reading count as dry here too, so a cheaper plan might do as well."
-      </p>
-    }
+    <MissingDaysCaveat consequence={:dearer_plan}/>
   </section>
 }
 

@@ -10,6 +10,7 @@ import ../rules/made_up { Climate }
 import ../rules/pasted { LeftOut }
 import ../rules/rainfall { Record }
 import ../rules/words
+import ./missing_days
 
 data Draft { text: Text = "", first_date: Date? = none }
 
@@ -161,8 +162,8 @@ view PreviewNote(preview: Preview) {
           "The wettest day is {words.date(record.date_of(at))}, with {words.millimeters(record.rain[at])}. If that's a station's code for a missing day, write NA in its place."
         </p>
       }
-      if record.missing_days > 0 {
-        <p class="alert warning">{words.missing(record)}</p>
+      if missing_days.warning(record, :assumed_dry) is some(warning) {
+        <p class="alert warning">{warning}</p>
       }
       if left_out.above > 0 {
         <p class="alert warning">

@@ -6,7 +6,7 @@ import ../rules/advice { Comparison }
 import ../rules/empty_start
 import ../rules/tank { Capacity, Tank }
 import ../rules/words
-import ./gap_list { GapWarning }
+import ./missing_days { MissingDaysCaveat }
 import ./number_field { NumberField }
 import ./size_picker { SizePicker }
 
@@ -64,7 +64,7 @@ pub view RoofOrTank() {
         " " <FromEmpty unfilled={@unfilled}/>
       }
     </p>
-    <GapWarning/>
+    <MissingDaysCaveat consequence={:overstated_gain}/>
   </section>
 }
 

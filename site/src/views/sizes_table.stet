@@ -7,7 +7,7 @@ import ../rules/empty_start
 import ../rules/summary { Summary }
 import ../rules/words
 import ./costs_table { CostsTable }
-import ./gap_list { GapWarning }
+import ./missing_days { MissingDaysCaveat }
 
 pub view SizesTable() {
   live columns = [
@@ -40,7 +40,7 @@ pub view SizesTable() {
         }
       }
     </data_table.Table>
-    <GapWarning/>
+    <MissingDaysCaveat consequence={:overstated_gain}/>
     if not household.sizes.prices.is_empty() or household.jerrycan_price is not none {
       <CostsTable summaries={@rows} unfilled={@unfilled}/>
     }
