@@ -1,9 +1,9 @@
 // What each size costs, and whether the step up to it pays for itself in jerrycans.
+import ./jerrycan
 import ./money { Shillings }
 import ./rainfall { Record }
 import ./sizes { Sizes }
 import ./summary { Summary }
-import ./words
 
 // `years` is none for a record of under a year.
 pub type Payback = costs_no_more | pays(years: Int?) | does_not_pay
@@ -66,7 +66,7 @@ fn step_to(
       } else {
         step.from is none
           and step.extra_price == prices[row.capacity]
-          and step.saved == (words.jerrycans(wanted) - row.jerrycans) * jerrycan_price
+          and step.saved == (jerrycan.count_for(wanted) - row.jerrycans) * jerrycan_price
       }
   }
 
@@ -74,7 +74,7 @@ fn step_to(
   below = smaller.last_where(other => compared.prices.has(other.capacity))
   (paid, fetched) = match below {
     some(other) => (Int(compared.prices[other.capacity]), other.jerrycans)
-    none => (0, words.jerrycans(wanted))
+    none => (0, jerrycan.count_for(wanted))
   }
 
   (extra_price, saved) = (price - paid, (fetched - row.jerrycans) * jerrycan_price)

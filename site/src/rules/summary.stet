@@ -1,12 +1,12 @@
 // What each size buys, over the whole record.
 import fields
+import ./jerrycan
 import ./rainfall { Record, Year }
 import ./sizes { Sizes }
 import ./span { Span }
 import ./spells
 import ./tank { Day, Run, Start, Tank, Tap }
 import ./verdict
-import ./words
 
 // `days_saved` is against the next size down, and is none for the smallest.
 pub data Summary {
@@ -75,7 +75,7 @@ fn longest_run(run: Run) -> Int {
 fn jerrycans(run: Run) -> Int {
   claim (result - 1) * 20 < run.outcomes.sum(day => day.short) <= result * 20
 
-  words.jerrycans(spells.shortfall(run, Span { from: 0, to: run.outcomes.size }))
+  jerrycan.count_for(spells.shortfall(run, Span { from: 0, to: run.outcomes.size }))
 }
 
 // The brief's rules, as they reach the table that the family reads.

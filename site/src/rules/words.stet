@@ -3,8 +3,6 @@ import time { Date }
 import ./rainfall { Rain, Record }
 import ./span { Span }
 
-const jerrycan_liters = 20
-
 pub const new_tank_warning = "A new tank has to be given that water first, or it may do worse."
 
 pub fn liters(amount: Int) -> Text { "{amount.with_commas()} L" }
@@ -37,13 +35,6 @@ pub fn empty_start(count: Int, liters_below_tap: Int, like_new: Str) -> Text {
   }
 
   "If it started empty, with just the {liters(liters_below_tap)} below its tap, it would have {cost}. {new_tank_warning}"
-}
-
-// A can that's only partly needed still has to be fetched.
-pub fn jerrycans(amount: Int) -> Int {
-  claim (result - 1) * 20 < amount <= result * 20
-
-  amount.ceil_div(jerrycan_liters)
 }
 
 pub fn month(number: time.Month) -> Text { time.month_names[number - 1].first_bytes(3) }

@@ -6,7 +6,6 @@ expect date(Date { year: 2009, month: 9, day: 3 }) == "3 Sep 2009"
 expect dates(dry_record(400), Span { from: 30, to: 366 }) == "31 Jan, year 1 to 1 Jan, year 2"
 expect dates(dry_record(400), Span { from: 31, to: 32 }) == "1 Feb, year 1"
 expect empty_days(1) == "1 empty day" and empty_days(1200) == "1,200 empty days"
-expect jerrycans(40) == 2 and jerrycans(41) == 3
 expect length_of(dry_record(10_957)) == "30 years"
 expect length_of(dry_record(10_900)) == "29 years"
 expect length_of(dry_record(500)) == "500 days"

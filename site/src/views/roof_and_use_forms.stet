@@ -4,6 +4,7 @@ import ../household
 import ../rain_source
 import ../results
 import ../rules/daily_water
+import ../rules/jerrycan
 import ../rules/words
 import ./number_field { NumberField }
 
@@ -48,7 +49,7 @@ pub view UseForm() {
       on.enter={household.set_holiday_use(value)}
     />
     <p class="hint" id="yearly-use">
-      "A jerrycan is 20 L. The family needs {words.yearly_liters(rain_source.record, results.findings.wanted)}."
+      "A jerrycan is {words.liters(jerrycan.liters)}. The family needs {words.yearly_liters(rain_source.record, results.findings.wanted)}."
     </p>
   </section>
 }

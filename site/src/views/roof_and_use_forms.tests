@@ -8,7 +8,8 @@ test "the roof's yield and the family's need are given for an average year" {
   tab = open_tab("/")
   paste_days(tab, "2", 1461)
   expect text_of(tab, "#roof-yield").ends_with("collects 49,674 L in an average year.")
-  expect text_of(tab, "#yearly-use").ends_with("needs 33,940 L in an average year.")
+  expect text_of(tab, "#yearly-use")
+    == "A jerrycan is 20 L. The family needs 33,940 L in an average year."
 }
 
 // These are twenty days of the April holiday, and each millimeter brings 68 liters.
