@@ -1,5 +1,6 @@
-// A larger tank that starts full is given more water, which a new one isn't. These find where that
-// flatters it. Each takes what's shown, and the same thing for tanks that start empty.
+// A larger tank that starts full is given more water, which a new one isn't. So a figure is paired
+// with the same figure from an empty start, and the page has a note where that tells another story.
+import fields
 import ./advice { Comparison }
 import ./daily_water { Area, Conditions, Roof, empty_days_with }
 import ./money { Shillings }
@@ -9,25 +10,87 @@ import ./sizes { Sizes }
 import ./summary { Summary }
 import ./tank { Capacity, Day, Start, Tank, Tap }
 
-// The days that a step would buy, if that's fewer than it's shown to.
-pub fn fewer_days(shown: Summary, unfilled: Summary) -> Int? {
-  days = try unfilled.days_saved
-  if days < (try shown.days_saved) { days } else { none }
-}
+// `from_empty` is none where it would add nothing: if the tanks start empty anyway, or if one of
+// the rules below finds that no note is due.
+pub data Paired<T> { shown: T, from_empty: T? }
 
-// The shillings that a step would save, if it's shown to pay for itself and wouldn't.
-pub fn too_small_a_saving(shown: Costs, unfilled: Costs) -> Int? {
-  step = try unfilled.step
-  if (try shown.step).payback is :pays(_) and step.payback == :does_not_pay {
-    step.saved
-  } else {
-    none
+pub Paired<T: fields.Fields> is fields.Fields
+
+pub fn pair<T>(start: Start, figure_for: fn(Start) -> T) -> Paired<T> {
+  Paired {
+    shown: figure_for(start),
+    from_empty: if start == :full { some(figure_for(:empty)) } else { none },
   }
 }
 
-// Whether more tank is shown to help more, and wouldn't.
-pub fn overturns(shown: Comparison, unfilled: Comparison) -> Bool {
-  shown.better() == :tank and unfilled.better() != :tank
+// Works out a further figure, in the same way for both starts.
+pub fn Paired.map<T, Further>(self, work_out: fn(T) -> Further) -> Paired<Further> {
+  Paired {
+    shown: work_out(@shown),
+    from_empty: if @from_empty is some(figure) { some(work_out(figure)) } else { none },
+  }
+}
+
+// One row of two tables that have the same sizes, in the same order.
+fn row_of<T: Copy>(tables: Paired<List<T>>, at: Int) -> Paired<T> {
+  Paired {
+    shown: tables.shown[at],
+    from_empty: if tables.from_empty is some(rows) { some(rows[at]) } else { none },
+  }
+}
+
+fn noted_if<T: Copy>(figures: Paired<T>, is_due: fn(T, T) -> Bool) -> Paired<T> {
+  if figures.from_empty is some(from_empty) and is_due(figures.shown, from_empty) { return figures }
+  Paired { shown: figures.shown, from_empty: none }
+}
+
+// A step has a note if it would buy fewer days.
+pub fn with_notes_on_days(tables: Paired<List<Summary>>) -> List<Paired<Summary>> {
+  require if tables.from_empty is some(rows) { rows.size == tables.shown.size }
+
+  List.filled_by(tables.shown.size, at => noted_if(row_of(tables, at), buys_fewer_days))
+}
+
+fn buys_fewer_days(shown: Summary, from_empty: Summary) -> Bool {
+  shown.days_saved is some(days) and from_empty.days_saved is some(fewer) and fewer < days
+}
+
+// A step has a note if it's shown to pay for itself, and wouldn't.
+pub fn with_notes_on_savings(tables: Paired<List<Costs>>) -> List<Paired<Costs>> {
+  require if tables.from_empty is some(rows) { rows.size == tables.shown.size }
+
+  List.filled_by(tables.shown.size, at => noted_if(row_of(tables, at), no_longer_pays))
+}
+
+fn no_longer_pays(shown: Costs, from_empty: Costs) -> Bool {
+  shown.step?.payback is some(:pays(_)) and from_empty.step?.payback is some(:does_not_pay)
+}
+
+// The advice has a note if more tank is shown to help more, and wouldn't.
+pub fn with_note_on_advice(compared: Paired<Comparison>) -> Paired<Comparison> {
+  noted_if(
+    compared,
+    (shown, from_empty) => shown.better() == :tank and from_empty.better() != :tank,
+  )
+}
+
+// A sufficient tank that starts full always has a note, with the empty days that it would have.
+pub fn note_on_sufficient(conditions: [Conditions], roof: Roof, offered: Tank) -> Size? {
+  claim result
+    == if offered.start == :full and empty_days_with(roof, offered, conditions) == 0 {
+      some(empty_days_with(roof, Tank { ..offered, start: :empty }, conditions))
+    } else {
+      none
+    }
+
+  counts =
+    pair(offered.start, start => empty_days_with(roof, Tank { ..offered, start }, conditions))
+  noted_if(counts, (shown, _) => shown == 0).from_empty
+}
+
+// What `pair` gives, if these are the figures for the two starts.
+spec fn paired<T: Copy>(start: Start, shown: T, from_empty: T) -> Paired<T> {
+  Paired { shown, from_empty: if start == :full { some(from_empty) } else { none } }
 }
 
 // The empty days that the step up to the size in place `at` saves.
@@ -48,12 +111,14 @@ pub proof fn a_step_owns_up_to_its_starting_water(
 ) {
   require days.size == record.rain.size and 1 <= at < compared.all.size
 
-  spec shown = summary.summarize(record, compared.simulate(days, start, tap))[at]
-  spec unfilled = summary.summarize(record, compared.simulate(days, :empty, tap))[at]
+  spec rows = summary.summarize(record, compared.simulate(days, start, tap))
+  spec new_rows = summary.summarize(record, compared.simulate(days, :empty, tap))
+  spec row = with_notes_on_days(paired(start, rows, new_rows))[at]
   spec as_chosen = bought(days, compared, start, tap, at)
   spec when_new = bought(days, compared, :empty, tap, at)
-  claim shown.days_saved == some(as_chosen)
-  claim fewer_days(shown, unfilled) == if when_new < as_chosen { some(when_new) } else { none }
+  claim row.shown == rows[at]
+  claim row.shown.days_saved == some(as_chosen)
+  claim row.from_empty?.days_saved == if when_new < as_chosen { some(when_new) } else { none }
 
   // If a new tank of the smaller size would never spill, the larger catches no extra rain. Then
   // the family is always told that the step buys nothing.
@@ -61,7 +126,7 @@ pub proof fn a_step_owns_up_to_its_starting_water(
   spec larger = Tank { capacity: compared.all[at], start: :empty, tap }
   spec never_spills = every day in 0..days.size { tank.outcome_on(days, smaller, day).spilled == 0 }
   claim if never_spills {
-    shown.days_saved == some(0) or fewer_days(shown, unfilled) == some(0)
+    row.shown.days_saved == some(0) or row.from_empty?.days_saved == some(0)
   }
 
   tank.a_larger_tank_is_never_worse(days, Tank { ..smaller, start }, Tank { ..larger, start })
@@ -89,15 +154,18 @@ pub proof fn a_saving_owns_up_to_its_starting_water(
 
   spec rows = summary.summarize(record, compared.simulate(days, start, tap))
   spec new_rows = summary.summarize(record, compared.simulate(days, :empty, tap))
-  spec shown = payback.costs_of(record, rows, wanted, compared, jerrycan_price)[at]
-  spec unfilled = payback.costs_of(record, new_rows, wanted, compared, jerrycan_price)[at]
+  spec costs = payback.costs_of(record, rows, wanted, compared, jerrycan_price)
+  spec new_costs = payback.costs_of(record, new_rows, wanted, compared, jerrycan_price)
+  spec shown = costs[at]
+  spec from_empty = new_costs[at]
+  spec row = with_notes_on_savings(paired(start, costs, new_costs))[at]
+  claim row.shown == shown
   claim if shown.step is some(step) and step.payback is :pays(_) {
-    unfilled.step is some(when_new)
+    from_empty.step is some(when_new)
       and when_new.from == step.from
-      and too_small_a_saving(shown, unfilled)
-        == if when_new.saved < step.extra_price { some(when_new.saved) } else { none }
+      and row.from_empty == if when_new.saved < step.extra_price { some(from_empty) } else { none }
   } else {
-    too_small_a_saving(shown, unfilled) is none
+    row.from_empty is none
   }
 
   // Both tables have the same sizes, so each step is from the same one.
@@ -106,8 +174,8 @@ pub proof fn a_saving_owns_up_to_its_starting_water(
     rows[place].capacity == capacity and new_rows[place].capacity == capacity
   }
 
-  prove rows[..at].last_where(row => compared.prices.has(row.capacity))?.capacity
-    == new_rows[..at].last_where(row => compared.prices.has(row.capacity))?.capacity
+  prove rows[..at].last_where(below => compared.prices.has(below.capacity))?.capacity
+    == new_rows[..at].last_where(below => compared.prices.has(below.capacity))?.capacity
 }
 
 // More tank is never advised without a note, unless a new one would beat both the roof and doing
@@ -121,9 +189,15 @@ pub proof fn the_advice_owns_up_to_its_starting_water(
 ) {
   spec new = Tank { ..chosen, start: :empty }
   spec shown = advice.compare(conditions, roof, chosen, larger_area, larger_capacity)
-  spec unfilled = advice.compare(conditions, roof, new, larger_area, larger_capacity)
+  spec from_empty = advice.compare(conditions, roof, new, larger_area, larger_capacity)
+  spec noted = with_note_on_advice(pair(chosen.start, start => {
+    advice.compare(conditions, roof, Tank { ..chosen, start }, larger_area, larger_capacity)
+  }))
+
   spec with_new_tank = empty_days_with(roof, Tank { ..new, capacity: larger_capacity }, conditions)
   spec would_win = with_new_tank < empty_days_with(roof, new, conditions)
     and with_new_tank < empty_days_with(Roof { ..roof, area: larger_area }, new, conditions)
-  claim overturns(shown, unfilled) == (shown.better() == :tank and not would_win)
+  claim noted.shown == shown
+  claim noted.from_empty
+    == if shown.better() == :tank and not would_win { some(from_empty) } else { none }
 }

@@ -1,18 +1,19 @@
 // How a family would have fared with a plan, over the whole record.
 import ./plan_search { ScoredPlan }
 import ./daily_water
+import ./empty_start
 import ./plans { Plan, Site }
 import ./rainfall { Record }
 import ./summary { Summary }
 import ./tank { Run, Tank }
 
-// `if_started_empty` is a count of empty days, and is only for a sufficient plan that starts full.
+// `empty_days_from_empty` is only for a sufficient plan that starts full.
 pub data PlanOutlook {
   plan: Plan,
   price: Int,
   run: Run,
   figures: Summary,
-  if_started_empty: Size?,
+  empty_days_from_empty: Size?,
   collected: Int,
   wanted: Int,
 }
@@ -33,7 +34,7 @@ pub fn outlook_for(record: Record, site: Site, scored: ScoredPlan) -> PlanOutloo
   claim result.figures.is_sufficient
     == every at in 0..own_days.size { tank.outcome_on(own_days, own_tank, at).short == 0 }
 
-  claim result.if_started_empty
+  claim result.empty_days_from_empty
     == if result.figures.is_sufficient and site.start == :full {
       some(tank.empty_days_in(own_days, Tank { ..own_tank, start: :empty }, own_days.size))
     } else {
@@ -43,19 +44,15 @@ pub fn outlook_for(record: Record, site: Site, scored: ScoredPlan) -> PlanOutloo
   claim result.is_roof_too_small()
     == (own_days.sum(day => day.collected) < own_days.sum(day => day.wanted))
 
-  days = daily_water.days_under(site.roof_with(scored.plan), site.conditions)
-  joined = site.tank_with(scored.plan)
+  (roof, joined) = (site.roof_with(scored.plan), site.tank_with(scored.plan))
+  days = daily_water.days_under(roof, site.conditions)
   run = tank.simulate(days, joined)
   PlanOutlook {
     plan: scored.plan,
     price: scored.price,
     run,
     figures: summary.summarize(record, [run])[0],
-    if_started_empty: if run.is_sufficient() and joined.start == :full {
-      tank.simulate(days, Tank { ..joined, start: :empty }).empty_days
-    } else {
-      none
-    },
+    empty_days_from_empty: empty_start.note_on_sufficient(site.conditions, roof, joined),
     collected: days.sum(day => day.collected),
     wanted: days.sum(day => day.wanted),
   }

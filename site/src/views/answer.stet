@@ -57,9 +57,9 @@ pub view Answer() {
       </p>
       <BelowTap/>
     }
-    if @found.least_size is some(size) {
-      <ShownNeed size={size}/>
-      if household.start == :full { <FullStart size={size}/> }
+    if results.named_tank is some(named) {
+      <ShownNeed size={named.capacity}/>
+      <FullStart named={named}/>
     }
     <Caveats/>
   </section>
@@ -88,13 +88,12 @@ view ShownNeed(size: Capacity) {
   }
 }
 
-view FullStart(size: Capacity) {
-  live unfilled = Tank { capacity: size, start: :empty, tap: household.tap }
-  live count = tank.simulate(results.days, @unfilled).empty_days
-
-  <p class="full-start">
-    "The tank of {words.liters(size)} starts full. {words.empty_start(@count, @unfilled.below_tap(), "as a new one does")}"
-  </p>
+view FullStart(named: Tank) {
+  if results.named_empty_days_from_empty is some(count) {
+    <p class="full-start">
+      "The tank of {words.liters(named.capacity)} starts full. {words.empty_start(count, named.below_tap(), "as a new one does")}"
+    </p>
+  }
 }
 
 view Caveats() {

@@ -4,9 +4,8 @@ import extra/data_table
 import ../household
 import ../rain_source
 import ../results
-import ../rules/empty_start
+import ../rules/empty_start { Paired }
 import ../rules/payback { Costs, Step }
-import ../rules/summary { Summary }
 import ../rules/words
 import ./missing_days { MissingDaysCaveat }
 
@@ -14,13 +13,14 @@ data Row { size: Text, price: Text, fetching: Text, step: Text, saved_from_empty
 
 Row is fields.Fields
 
-fn row_for(costs: Costs, unfilled: Costs) -> Row {
+fn row_for(paired: Paired<Costs>) -> Row {
+  costs = paired.shown
   Row {
     size: words.liters(costs.capacity),
     price: costs.price?.with_commas() else "Unknown",
     fetching: costs.fetching?.with_commas() else "Unknown",
     step: costs.step.map(step => conclusion(step)) else "–",
-    saved_from_empty: empty_start.too_small_a_saving(costs, unfilled),
+    saved_from_empty: paired.from_empty?.step?.saved,
   }
 }
 
@@ -41,15 +41,7 @@ fn conclusion(step: Step) -> Text {
   }
 }
 
-fn costs_of(summaries: [Summary]) -> List<Costs> {
-  payback.costs_of(
-    rain_source.record, summaries, results.findings.wanted, household.sizes,
-    household.jerrycan_price,
-  )
-}
-
-// `unfilled` has the same sizes as `summaries`, from an empty start.
-pub view CostsTable(summaries: [Summary], unfilled: [Summary]) {
+pub view CostsTable() {
   live is_fetching_unknown = household.jerrycan_price is none
   live columns = [
     data_table.column("size", "Tank", sortable: false, numeric: true),
@@ -63,9 +55,7 @@ pub view CostsTable(summaries: [Summary], unfilled: [Summary]) {
     ),
     data_table.column("step", "The step up to it", sortable: false, hidden: @is_fetching_unknown),
   ]
-  live costs = costs_of(summaries)
-  live unfilled_costs = costs_of(unfilled)
-  live rows = List.filled_by(@costs.size, at => row_for(@costs[at], @unfilled_costs[at]))
+  live rows = results.costs.map(row_for)
   live table = data_table.table(@rows, row => row.size, @columns)
 
   <div id="costs">

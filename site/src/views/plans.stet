@@ -87,7 +87,7 @@ view Details(shown: PlanOutlook) {
     </div>
     <div><dt>"Jerrycans to fetch"</dt><dd>{shown.figures.jerrycans.with_commas()}</dd></div>
   </dl>
-  if shown.if_started_empty is some(count) {
+  if shown.empty_days_from_empty is some(count) {
     <p class="empty-start">
       "It starts full. {words.empty_start(count, shown.run.tank.below_tap(), "as new tanks do")}"
     </p>

@@ -1,30 +1,13 @@
 // Whether the next step for the chosen tank should be more roof, or a larger tank.
 import ../household
-import ../rain_source
 import ../results
 import ../rules/advice { Comparison }
-import ../rules/empty_start
-import ../rules/tank { Capacity, Tank }
 import ../rules/words
 import ./missing_days { MissingDaysCaveat }
 import ./number_field { NumberField }
 import ./size_picker { SizePicker }
 
-// The search for a roof that would do as well stops at this many times the present one, unless
-// the family could add more than that.
-const furthest_growth = 5
-
 pub view RoofOrTank() {
-  live chosen = Tank {
-    capacity: household.sizes.chosen,
-    start: household.start,
-    tap: household.tap,
-  }
-
-  live larger = household.sizes.step_up()
-  live found = compare(@chosen, @larger)
-  live unfilled = compare(Tank { ..@chosen, start: :empty }, @larger)
-
   <section class="sheet" id="roof-or-tank">
     <h2>"More roof, or more tank?"</h2>
     <SizePicker label="Tank to improve on"/>
@@ -36,46 +19,32 @@ pub view RoofOrTank() {
       most={household.max_roof}
       on.enter={household.set_spare_roof(value)}
     />
-    <ul>
-      <Bar label="As it is" empty_days={@found.as_it_is} most={@found.as_it_is}/>
-      <Bar
-        label="A tank of {words.liters(@larger)}"
-        empty_days={@found.with_more_tank}
-        most={@found.as_it_is}
-      />
-      if household.spare_roof > 0 {
-        <Bar
-          label="{household.spare_roof.with_commas()} m² more roof"
-          empty_days={@found.with_more_roof}
-          most={@found.as_it_is}
-        />
-      }
-    </ul>
-    <p class="advice">
-      if household.spare_roof == 0 {
-        <strong>"There's no roof to add. {tank_alone(@found, @larger)}"</strong>
-      } else {
-        <strong>{conclusion(@found)}</strong>
-        if @found.as_it_is > 0 {
-          " " <BreakEven chosen={@chosen} to_beat={@found.with_more_tank}/>
-        }
-      }
-      if empty_start.overturns(@found, @unfilled) {
-        " " <FromEmpty unfilled={@unfilled}/>
-      }
-    </p>
+    if household.spare_roof == 0 { <TankAlone/> } else { <RoofAgainstTank/> }
     <MissingDaysCaveat consequence={:overstated_gain}/>
   </section>
 }
 
-fn compare(chosen: Tank, larger: Capacity) -> Comparison {
-  advice.compare(
-    results.conditions,
-    household.roof,
-    chosen,
-    household.roof_area + household.spare_roof,
-    larger,
-  )
+view RoofAgainstTank() {
+  live shown = results.comparison.shown
+
+  <ul>
+    <TankBars/>
+    <Bar
+      label="{household.spare_roof.with_commas()} m² more roof"
+      empty_days={@shown.with_more_roof}
+    />
+  </ul>
+  <p class="advice">
+    <strong>{conclusion(@shown)}</strong>
+    if @shown.as_it_is > 0 { " " <BreakEven/> }
+    if results.comparison.from_empty is some(from_empty) {
+      sentence = conclusion(from_empty)
+      " "
+      <span class="from-empty">
+        "The larger tank only wins because it starts full. From an empty start, {sentence[..1].lower_ascii()}{sentence[1..]}"
+      </span>
+    }
+  </p>
 }
 
 fn conclusion(found: Comparison) -> Text {
@@ -89,12 +58,37 @@ fn conclusion(found: Comparison) -> Text {
   }
 }
 
-fn tank_alone(found: Comparison, larger: Capacity) -> Text {
+// A tank that never fails can be matched, but not beaten.
+view BreakEven() {
+  live goal = if results.comparison.shown.with_more_tank == 0 { "match" } else { "beat" }
+
+  if results.roof_to_add is some(area) {
+    "It takes {area.with_commas()} m² more roof to {@goal} the larger tank."
+  } else {
+    "Even {results.furthest_growth} times the roof wouldn't {@goal} the larger tank."
+  }
+}
+
+// With no roof to add, the larger tank is only compared with things as they are.
+view TankAlone() {
+  <ul><TankBars/></ul>
+  <p class="advice">
+    <strong>"There's no roof to add. {conclusion_for_tank(results.comparison.shown)}"</strong>
+    if results.comparison.from_empty is some(from_empty) {
+      " "
+      <span class="from-empty">
+        "The larger tank only helps because it starts full. From an empty start, it saves {days_saved(from_empty)}."
+      </span>
+    }
+  </p>
+}
+
+fn conclusion_for_tank(found: Comparison) -> Text {
   if found.as_it_is == 0 {
     return "This tank never fails in the record, so a larger one saves no empty days."
   }
 
-  "A tank of {words.liters(larger)} saves {days_saved(found)}."
+  "A tank of {words.liters(results.larger_size)} saves {days_saved(found)}."
 }
 
 fn days_saved(found: Comparison) -> Text {
@@ -102,41 +96,21 @@ fn days_saved(found: Comparison) -> Text {
   if count == 0 { "no empty days" } else { words.empty_days(count) }
 }
 
-view FromEmpty(unfilled: Comparison) {
-  <span class="from-empty">
-    if household.spare_roof == 0 {
-      "The larger tank only helps because it starts full. From an empty start, it saves {days_saved(unfilled)}."
-    } else {
-      sentence = conclusion(unfilled)
-      "The larger tank only wins because it starts full. From an empty start, {sentence[..1].lower_ascii()}{sentence[1..]}"
-    }
-  </span>
+view TankBars() {
+  live shown = results.comparison.shown
+
+  <Bar label="As it is" empty_days={@shown.as_it_is}/>
+  <Bar label="A tank of {words.liters(results.larger_size)}" empty_days={@shown.with_more_tank}/>
 }
 
-// The roof at which the answer tips over. A tank that never fails can be matched, but not beaten.
-view BreakEven(chosen: Tank, to_beat: Size) {
-  live extra = advice.roof_to_add(
-    results.conditions,
-    household.roof,
-    chosen,
-    to_beat,
-    max(household.roof_area * furthest_growth, household.roof_area + household.spare_roof),
-  )
-  live goal = if to_beat == 0 { "match" } else { "beat" }
+view Bar(label: Str, empty_days: Size) {
+  live most = results.comparison.shown.as_it_is
 
-  if @extra is some(area) {
-    "It takes {area.with_commas()} m² more roof to {@goal} the larger tank."
-  } else {
-    "Even {furthest_growth} times the roof wouldn't {@goal} the larger tank."
-  }
-}
-
-view Bar(label: Str, empty_days: Size, most: Size) {
   <li>
     <span>{label}</span>
     <span class="track">
       if empty_days > 0 {
-        <span style.width="{empty_days * 100 / max(most, 1)}%"></span>
+        <span style.width="{empty_days * 100 / max(@most, 1)}%"></span>
       }
     </span>
     <span class="count">{words.empty_days(empty_days)}</span>

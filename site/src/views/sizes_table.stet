@@ -3,7 +3,7 @@ import extra/data_table
 import ../household
 import ../rain_source
 import ../results
-import ../rules/empty_start
+import ../rules/empty_start { Paired }
 import ../rules/summary { Summary }
 import ../rules/words
 import ./costs_table { CostsTable }
@@ -11,16 +11,15 @@ import ./missing_days { MissingDaysCaveat }
 
 pub view SizesTable() {
   live columns = [
-    data_table.column("capacity", "Tank", sortable: false),
-    data_table.column("empty_days", "Empty days", sortable: false),
-    data_table.column("days_saved", "This step buys", sortable: false),
-    data_table.column("failed_years", "Years it runs dry", sortable: false),
-    data_table.column("longest_run", "Longest empty", sortable: false),
-    data_table.column("jerrycans", "Jerrycans to fetch", sortable: false),
+    data_table.column("shown.capacity", "Tank", sortable: false),
+    data_table.column("shown.empty_days", "Empty days", sortable: false),
+    data_table.column("shown.days_saved", "This step buys", sortable: false),
+    data_table.column("shown.failed_years", "Years it runs dry", sortable: false),
+    data_table.column("shown.longest_run", "Longest empty", sortable: false),
+    data_table.column("shown.jerrycans", "Jerrycans to fetch", sortable: false),
   ]
-  live rows = summary.summarize(rain_source.record, results.runs)
-  live unfilled = summary.summarize(rain_source.record, results.unfilled_runs)
-  live table = data_table.table(@rows, row => "{row.capacity}", @columns)
+  live table = data_table.table(results.summaries, row => "{row.shown.capacity}", @columns)
+  live most_empty_days = results.summaries.first()?.shown.empty_days else 0
   live years = rain_source.record.years().size
 
   <section class="sheet" id="sizes">
@@ -31,28 +30,26 @@ pub view SizesTable() {
     <data_table.Table table={@table} label="What each size buys">
       view cell(row, field) {
         match field {
-          "capacity" => <strong>{words.liters(row.capacity)}</strong>
-          "empty_days" => <EmptyDays row={row} most={@rows.first()?.empty_days else 0}/>
-          "days_saved" => <Gain row={row} unfilled={@unfilled}/>
-          "failed_years" => "{row.failed_years} of {@years}"
-          "longest_run" => "{words.days(row.longest_run)}"
-          else => "{row.jerrycans.with_commas()}"
+          "shown.capacity" => <strong>{words.liters(row.shown.capacity)}</strong>
+          "shown.empty_days" => <EmptyDays row={row.shown} most={@most_empty_days}/>
+          "shown.days_saved" => <Gain row={row}/>
+          "shown.failed_years" => "{row.shown.failed_years} of {@years}"
+          "shown.longest_run" => "{words.days(row.shown.longest_run)}"
+          else => "{row.shown.jerrycans.with_commas()}"
         }
       }
     </data_table.Table>
     <MissingDaysCaveat consequence={:overstated_gain}/>
     if not household.sizes.prices.is_empty() or household.jerrycan_price is not none {
-      <CostsTable summaries={@rows} unfilled={@unfilled}/>
+      <CostsTable/>
     }
   </section>
 }
 
-view Gain(row: Summary, unfilled: [Summary]) {
-  live same_size = unfilled.first_where(other => other.capacity == row.capacity)
-
+view Gain(row: Paired<Summary>) {
   <span class="gain">
-    {gain(row.days_saved)}
-    if @same_size is some(other) and empty_start.fewer_days(row, other) is some(days) {
+    {gain(row.shown.days_saved)}
+    if row.from_empty?.days_saved is some(days) {
       " "
       <small class="from-empty">
         "From an empty start: {if days == 0 { "nothing" } else { words.days(days) }}"
