@@ -1,30 +1,38 @@
-// What follows from the household and its rain. Every view reads these, so no two of them can
-// disagree.
+// What follows from the household and its rain. Each figure for the whole record is worked out
+// here, and the views word it and draw it, so no two of them can disagree. The chart's paths and
+// the water account depend on the days in view, and are read off the runs that are here.
+import fields
 import ./household
 import ./rain_source
-import ./rules/plan_search
 import ./rules/advice
 import ./rules/daily_water
 import ./rules/empty_start
-import ./rules/payback
+import ./rules/gaps
 import ./rules/money { Shillings }
 import ./rules/outlook { PlanOutlook }
+import ./rules/payback
+import ./rules/plan_search
 import ./rules/plans { Shop, Site }
+import ./rules/rainfall { Year }
+import ./rules/span { Span }
 import ./rules/spells
 import ./rules/summary
 import ./rules/tank { Capacity, Tank }
 import ./rules/verdict
 
+// The record, day by day.
 pub live conditions = daily_water.daily_conditions(rain_source.record, household.habits)
 pub live days = daily_water.days_under(household.roof, @conditions)
-pub live findings = verdict.judge(@days, household.start, household.tap)
 pub live holiday_spans = spells.runs_of(@conditions.map(day => day.is_holiday))
+pub live years = rain_source.record.years()
+pub live longest_gaps = gaps.longest_first(rain_source.record)
 
 fn tank_of(capacity: Capacity) -> Tank {
   Tank { capacity, start: household.start, tap: household.tap }
 }
 
-// The tank that the answer names, if it names one.
+// The answer, and the tank that it names, if it names one.
+pub live findings = verdict.judge(@days, household.start, household.tap)
 pub live named_tank = @findings.least_size.map(size => tank_of(size))
 
 pub live named_empty_days_from_empty = if @named_tank is some(named) {
@@ -32,6 +40,20 @@ pub live named_empty_days_from_empty = if @named_tank is some(named) {
 } else {
   none
 }
+
+pub live smaller_size = if @named_tank is some(named) {
+  gaps.smaller_size(rain_source.record, @days, named)
+} else {
+  none
+}
+
+// The drought that sets the size. Its first day's rain is what fills the tank, so that's left out.
+live worst_days = @findings.drought.span
+
+pub live drought_millimeters =
+  rain_source.record.millimeters_in(Span { from: @worst_days.from + 1, to: @worst_days.to })
+
+pub live drought_missing_days = gaps.missing_days_in(rain_source.record, @worst_days)
 
 // Each of these has a row for every listed size, from the smallest to the largest.
 live paired_runs =
@@ -74,8 +96,28 @@ pub live roof_to_add = advice.roof_to_add(
   max(household.roof_area * furthest_growth, @larger_area),
 )
 
-pub live chosen_run = tank.simulate(@days, @chosen_tank)
+// When the chosen size runs dry, and how each year goes for it.
+pub data DrySpell { from: Size, days: Size, short: Int }
+pub data YearFigures { year: Year, millimeters: F64, empty_days: Int }
 
+pub DrySpell is fields.Fields
+
+pub live chosen_run = tank.simulate(@days, @chosen_tank)
+pub live empty_runs = spells.empty_runs(@chosen_run)
+
+pub live dry_spells = @empty_runs.map(spell => DrySpell {
+  from: spell.from,
+  days: spell.length(),
+  short: spells.shortfall(@chosen_run, spell),
+})
+
+pub live year_figures = @years.map(year => YearFigures {
+  year,
+  millimeters: rain_source.record.millimeters_in(year.span),
+  empty_days: @empty_runs.sum(spell => spell.overlap(year.span)?.length() else 0),
+})
+
+// The plans, which start from the household as it is and from what's for sale.
 live site = Site {
   conditions: @conditions,
   roof: household.roof,
@@ -83,11 +125,14 @@ live site = Site {
   tap: household.tap,
 }
 
-pub live shop = Shop {
+live shop = Shop {
   tanks: plans.priced_tanks(household.sizes),
   roof_price: household.roof_price,
   spare_roof: household.spare_roof,
 }
+
+// This is none until a size has a price.
+pub live lowest_price = @shop.lowest_price()
 
 // This is none if there's no budget, or if no plan fits it.
 pub live best_plan = if household.budget is some(budget) { plan_within(budget) } else { none }

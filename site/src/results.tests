@@ -283,11 +283,13 @@ fn expect_each_size(tab: BrowserTab, home: Household) {
       "{size} L | {if count == 0 { "None: sufficient" } else { "{count}" }} |"
     )
 
-    years =
+    failed_years =
       [found.short[..new_year].sum(), found.short[new_year..].sum()].count(liters => liters > 0)
     longest = found.spells().map(spell => spell.1).max() else 0
     jerrycans = (found.short.sum() + 19) / 20
-    expect table[at].ends_with("| {years} of 2 | {longest.with_noun("day", "days")} | {jerrycans}")
+    expect table[at].ends_with(
+      "| {failed_years} of 2 | {longest.with_noun("day", "days")} | {jerrycans}"
+    )
     expect accounts[at]
       == "{size} L | {found.starting} | {found.collected} | {found.used} | {found.spilled} | {found.level}"
   }

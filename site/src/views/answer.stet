@@ -2,7 +2,6 @@
 import ../household
 import ../rain_source
 import ../results
-import ../rules/gaps
 import ../rules/rainfall { Believable }
 import ../rules/tank { Capacity, Tank }
 import ../rules/words
@@ -76,10 +75,7 @@ view BelowTap() {
 }
 
 view ShownNeed(size: Capacity) {
-  live named = Tank { capacity: size, start: household.start, tap: household.tap }
-  live smaller = gaps.smaller_size(rain_source.record, results.days, @named)
-
-  if @smaller is some(least) {
+  if results.smaller_size is some(least) {
     <p class="shown-need">
       "The readings only show a need for "
       <strong>{words.counted(least, "liter", "liters")}</strong>

@@ -3,10 +3,8 @@ import ../focus
 import ../household
 import ../rain_source
 import ../results
-import ../rules/gaps
 import ../rules/shapes
 import ../rules/sizes
-import ../rules/span { Span }
 import ../rules/tank
 import ../rules/words
 import ./missing_days { Consequence }
@@ -14,8 +12,6 @@ import ./missing_days { Consequence }
 pub view DroughtStory() {
   live drought = results.findings.drought
   live record = rain_source.record
-  live rain = @record.millimeters_in(Span { from: @drought.span.from + 1, to: @drought.span.to })
-  live missing = gaps.missing_days_in(@record, @drought.span)
 
   <section class="sheet" id="drought">
     <h2>"The drought that sets the size"</h2>
@@ -24,12 +20,12 @@ pub view DroughtStory() {
       if @drought.span.length() == 1 {
         "No longer stretch falls further behind, so it only has to hold that one day's water."
       } else {
-        "From then to {words.date(@record.date_of(@drought.span.to - 1))}, {@rain.to_fixed(0)} mm of rain falls, and it never catches up with what the family uses. No other stretch falls further behind."
+        "From then to {words.date(@record.date_of(@drought.span.to - 1))}, {results.drought_millimeters.to_fixed(0)} mm of rain falls, and it never catches up with what the family uses. No other stretch falls further behind."
       }
     </p>
-    if @missing > 0 {
+    if results.drought_missing_days > 0 {
       <p class="alert warning">
-        "This drought has {words.days(@missing)} with no reading. {Consequence.assumed_dry.sentence}"
+        "This drought has {words.days(results.drought_missing_days)} with no reading. {Consequence.assumed_dry.sentence}"
       </p>
     }
     <RunningTotals/>

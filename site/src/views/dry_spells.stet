@@ -1,24 +1,17 @@
 // Every time that the chosen tank runs dry, as a calendar and as a list.
-import fields
 import extra/data_table
 import ../focus
 import ../rain_source
-import ../results
-import ../rules/rainfall { Year }
+import ../results { YearFigures }
 import ../rules/shapes
 import ../rules/span { Span }
-import ../rules/spells
 import ../rules/tank { Run }
 import ../rules/words
 import ./size_picker { SizePicker }
 
-data Spell { from: Size, days: Size, short: Int }
-
-Spell is fields.Fields
-
 pub view DrySpells() {
   live run = results.chosen_run
-  live empty_runs = spells.empty_runs(@run)
+  live empty_runs = results.empty_runs
 
   <section class="sheet" id="dry-spells">
     <header>
@@ -35,7 +28,7 @@ pub view DrySpells() {
     </p>
     <div class="both">
       <Calendar run={@run} empty_runs={@empty_runs}/>
-      if not @empty_runs.is_empty() { <SpellList run={@run} empty_runs={@empty_runs}/> }
+      if not @empty_runs.is_empty() { <SpellList/> }
     </div>
   </section>
 }
@@ -50,8 +43,8 @@ view Calendar(run: Run, empty_runs: [Span]) {
       <span>"Rain"</span>
       <span>"Empty"</span>
     </div>
-    for year in rain_source.record.years() key year.number {
-      <YearRow year={year} run={run} empty_runs={empty_runs}/>
+    for figures in results.year_figures key figures.year.number {
+      <YearRow figures={figures} run={run} empty_runs={empty_runs}/>
     }
     <ul class="legend">
       <li class="key-pale-water">"Water"</li>
@@ -61,18 +54,18 @@ view Calendar(run: Run, empty_runs: [Span]) {
   </div>
 }
 
-view YearRow(year: Year, run: Run, empty_runs: [Span]) {
-  live days = year.span
+view YearRow(figures: YearFigures, run: Run, empty_runs: [Span]) {
+  live days = figures.year.span
   live first_day = rain_source.record.date_of(@days.from).day_of_year() - 1
-  live rain = "{rain_source.record.millimeters_in(@days).to_fixed(0)} mm"
-  live empty_days = empty_runs.sum(spell => spell.overlap(@days)?.length() else 0)
+  live rain = "{figures.millimeters.to_fixed(0)} mm"
+  live name = words.year(figures.year.number)
 
   <button
     class="plain year"
-    aria-label="{words.year(year.number)}: {@rain}, {words.empty_days(@empty_days)}"
+    aria-label="{@name}: {@rain}, {words.empty_days(figures.empty_days)}"
     on.click={focus.visit_exactly(@days)}
   >
-    <span>{words.year(year.number)}</span>
+    <span>{@name}</span>
     <span class="strip">
       <svg viewBox="{-@first_day} 0 366 {run.tank.capacity}" preserveAspectRatio="none">
         <path class="water" d={shapes.low_water(run, @days)}/>
@@ -83,25 +76,19 @@ view YearRow(year: Year, run: Run, empty_runs: [Span]) {
       </svg>
     </span>
     <span>{@rain}</span>
-    <span class.has-failed={@empty_days > 0}>"{@empty_days}"</span>
+    <span class.has-failed={figures.empty_days > 0}>"{figures.empty_days}"</span>
   </button>
 }
 
-view SpellList(run: Run, empty_runs: [Span]) {
+view SpellList() {
   var query = data_table.Query { page_size: 10 }
   live columns = [
     data_table.column("from", "Runs dry on"),
     data_table.column("days", "Days"),
     data_table.column("short", "Short by"),
   ]
-  live rows = empty_runs.map(spell => Spell {
-    from: spell.from,
-    days: spell.length(),
-    short: spells.shortfall(run, spell),
-  })
-
   live table = data_table.table(
-    @rows,
+    results.dry_spells,
     row => "{row.from}",
     @columns,
     @query,

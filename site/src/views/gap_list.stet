@@ -1,13 +1,13 @@
 // The longest runs of days with no reading.
 import ../focus
 import ../rain_source
-import ../rules/gaps
+import ../results
 import ../rules/words
 
 const most_listed = 5
 
 pub view GapList() {
-  live runs = gaps.longest_first(rain_source.record)
+  live runs = results.longest_gaps
   live listed = min(@runs.size, most_listed)
 
   if not @runs.is_empty() {

@@ -8,7 +8,7 @@ import ../rules/words
 import ./missing_days { MissingDaysCaveat }
 
 pub view Plans() {
-  lowest_price = results.shop.lowest_price() else return
+  lowest_price = results.lowest_price else return
   most_reliable = results.most_reliable_plan else return
 
   <section class="sheet" id="plans">
@@ -83,7 +83,7 @@ view Details(shown: PlanOutlook) {
     </div>
     <div>
       <dt>"Years it runs dry"</dt>
-      <dd>"{shown.figures.failed_years} of {rain_source.record.years().size}"</dd>
+      <dd>"{shown.figures.failed_years} of {results.years.size}"</dd>
     </div>
     <div><dt>"Jerrycans to fetch"</dt><dd>{shown.figures.jerrycans.with_commas()}</dd></div>
   </dl>

@@ -20,7 +20,6 @@ pub view SizesTable() {
   ]
   live table = data_table.table(results.summaries, row => "{row.shown.capacity}", @columns)
   live most_empty_days = results.summaries.first()?.shown.empty_days else 0
-  live years = rain_source.record.years().size
 
   <section class="sheet" id="sizes">
     <h2>"What each size buys"</h2>
@@ -33,7 +32,7 @@ pub view SizesTable() {
           "shown.capacity" => <strong>{words.liters(row.shown.capacity)}</strong>
           "shown.empty_days" => <EmptyDays row={row.shown} most={@most_empty_days}/>
           "shown.days_saved" => <Gain row={row}/>
-          "shown.failed_years" => "{row.shown.failed_years} of {@years}"
+          "shown.failed_years" => "{row.shown.failed_years} of {results.years.size}"
           "shown.longest_run" => "{words.days(row.shown.longest_run)}"
           else => "{row.shown.jerrycans.with_commas()}"
         }
