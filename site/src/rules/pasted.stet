@@ -5,6 +5,8 @@ import ./rainfall { Rain, Record }
 import ./span { Span }
 import ./spells
 
+part pasted/promises, pasted/proofs
+
 pub type Problem =
   | no_readings
   | too_long
@@ -73,95 +75,6 @@ fn with_plain_line_ends(text: Str) -> Text {
   (text.strip_prefix("\u{feff}") else text).replace("\r\n", "\n").replace("\r", "\n")
 }
 
-spec fn first_day_in(lines: [Str]) -> Int {
-  lines.find_where(line => rain_line.looks_like_a_day(line)) else lines.size
-}
-
-// Where a line's rain belongs: on its date, or else as many days after `first_date` as the line
-// is below the first day's.
-spec fn place_for(
-  record: Record,
-  lines: [Str],
-  at: Int,
-  reading: Reading,
-  first_date: Date,
-) -> Int {
-  match reading.date {
-    some(date) => time.days_between(record.first_date, date)
-    none => time.days_between(record.first_date, first_date) + at - first_day_in(lines)
-  }
-}
-
-spec fn has_every_reading(record: Record, lines: [Str], first_date: Date) -> Bool {
-  every at, line in lines {
-    if rain_line.try_read(line) is some(reading) and reading.rain is some(rain) {
-      place = place_for(record, lines, at, reading, first_date)
-      0 <= place < record.rain.size and record.rain[place] == rain
-    }
-  }
-}
-
-spec fn has_no_other_rain(record: Record, lines: [Str], first_date: Date) -> Bool {
-  every place, rain in record.rain {
-    rain == 0 or any at, line in lines {
-      rain_line.try_read(line) is some(reading)
-        and reading.rain == some(rain)
-        and place_for(record, lines, at, reading, first_date) == place
-    }
-  }
-}
-
-// A day is in a gap just when no line gives its rain.
-spec fn has_exact_gaps(record: Record, lines: [Str], first_date: Date) -> Bool {
-  every place in 0..record.rain.size {
-    record.is_in_gap(place) != any at, line in lines {
-      rain_line.try_read(line) is some(reading)
-        and reading.rain is not none
-        and place_for(record, lines, at, reading, first_date) == place
-    }
-  }
-}
-
-spec fn skips_only_headings(lines: [Str]) -> Bool {
-  every at in first_day_in(lines)..lines.size {
-    rain_line.is_blank(lines[at]) or rain_line.try_read(lines[at]) is not none
-  }
-}
-
-spec fn has_dates(lines: [Str]) -> Bool {
-  any line in lines { rain_line.try_read(line)?.date is not none }
-}
-
-spec fn date_on(line: Str) -> Date? { rain_line.try_read(line)?.date }
-
-spec fn gives_date(line: Str) -> Bool { date_on(line) is not none }
-
-spec fn is_one_month(first: Date?, second: Date?) -> Bool {
-  first is some(one)
-    and second is some(other)
-    and one.year == other.year
-    and one.month == other.month
-}
-
-// The middle one of three columns is read as the day of the year.
-spec fn looks_monthly(lines: [Str]) -> Bool {
-  opaque
-
-  is_year_and_month = every line in lines {
-    if rain_line.try_read(line) is some(reading) and reading.date is some(date) {
-      reading.columns == 3 and date.day_of_year() <= 12
-    }
-  }
-
-  shares_a_month = any later in 0..lines.size {
-    any earlier in 0..later { is_one_month(date_on(lines[earlier]), date_on(lines[later])) }
-  }
-
-  lines.count(gives_date) >= 12 and (is_year_and_month or not shares_a_month)
-}
-
-spec fn gives_rain(line: Str) -> Bool { rain_line.try_read(line)?.rain is not none }
-
 fn read_lines(lines: [Str], first_date: Date) -> Record fails Problem {
   claim if succeeds { has_every_reading(result, lines, first_date) }
   claim if succeeds { has_no_other_rain(result, lines, first_date) }
@@ -189,47 +102,6 @@ fn read_lines(lines: [Str], first_date: Date) -> Record fails Problem {
   record = record_of(first_date, entries.map(entry => entry.rain))
   proof a_bare_column_keeps_its_places(record, lines, entries)
   record
-}
-
-// Entry by entry, a bare column is the lines from its first day on.
-proof fn a_bare_column_keeps_its_places(record: Record, lines: [Str], entries: [Entry]) {
-  spec first = first_day_in(lines)
-
-  require record.rain.size == entries.size
-  require every place, entry in entries {
-    is_from(entry, lines)
-      and entry.date is none
-      and entry.line == first + place + 1
-      and record.rain[place] == (entry.rain else 0)
-      and record.is_in_gap(place) == (entry.rain is none)
-  }
-
-  require every at, line in lines {
-    if gives_rain(line) { first <= at < first + entries.size }
-  }
-
-  claim has_every_reading(record, lines, record.first_date)
-  claim has_no_other_rain(record, lines, record.first_date)
-  claim has_exact_gaps(record, lines, record.first_date)
-
-  prove every place in 0..entries.size {
-    rain_line.try_read(lines[first + place]) is some(reading)
-      and place_for(record, lines, first + place, reading, record.first_date) == place
-      and record.rain[place] == (reading.rain else 0)
-      and record.is_in_gap(place) == (reading.rain is none)
-  }
-}
-
-spec fn is_from(entry: Entry, lines: [Str]) -> Bool {
-  1 <= entry.line <= lines.size
-    and rain_line.try_read(lines[entry.line - 1])
-      == some(Reading { date: entry.date, rain: entry.rain, columns: entry.columns })
-}
-
-spec fn are_in_line_order(entries: [Entry]) -> Bool {
-  every later in 0..entries.size {
-    every earlier in 0..later { entries[earlier].line < entries[later].line }
-  }
 }
 
 // Headings come before the first day, and are passed over.
@@ -320,23 +192,6 @@ fn are_monthly(entries: [Entry]) -> Bool {
   })
 
   is_year_and_month or not share_a_month(entries)
-}
-
-proof fn the_entries_look_as_the_lines_do(lines: [Str]) {
-  require entries_in(lines) succeeds
-
-  spec entries = entries_in(lines)
-  claim are_monthly(entries) == looks_monthly(lines)
-
-  prove every at, line in lines {
-    if gives_date(line) {
-      any entry in entries { entry.line == at + 1 }
-    }
-  }
-
-  prove share_a_month(entries) == any later in 0..lines.size {
-    any earlier in 0..later { is_one_month(date_on(lines[earlier]), date_on(lines[later])) }
-  }
 }
 
 fn share_a_month(entries: [Entry]) -> Bool {
@@ -465,25 +320,4 @@ fn record_of(first_date: Date, readings: [Rain?]) -> Record {
     missing_days: readings.count(rain => rain is none),
     gaps: spells.runs_of(readings.map(rain => rain is none)),
   }
-}
-
-pub fn Problem.explanation(self) -> Text {
-  match self {
-    :no_readings => "There's no rainfall here. Give one day on each line."
-    :too_long => "That covers more than 100 years. Check for a mistyped year."
-    :late_start => "Check the year of the first day."
-    :monthly_totals =>
-      "These look like monthly totals. Daily rain is needed, with one day on each line."
-    :repeated_date(line) => "Line {line} has a date that has already been given."
-    :mixed_forms(line) => "Line {line} isn't like the first. Give every line a date, or none."
-    :uneven_columns(line) => "Line {line} doesn't have the same columns as the first day. Write NA where there's no reading."
-    :unreadable(line, mistake) => "Line {line} {complaint(mistake)}"
-  }
-}
-
-table complaint(mistake: Mistake) -> Str {
-  :bad_date      => "has a date that can't be read. Write 2019-03-27 or 27/03/2019."
-  :bad_amount    => "has an amount that can't be read. Write millimeters, such as 12.5."
-  :too_wet       => "has 1,000 mm or more, which can't be one day's rain. Remove a year or a total, and write NA where there's no reading."
-  :wrong_columns => "has too many columns. Give one day on each line."
 }

@@ -1,4 +1,5 @@
 import random
+import ./paste_refusals
 import ./rainfall { Believable }
 
 const new_year = Date { year: 2021, month: 1, day: 1 }
@@ -53,7 +54,7 @@ type Piece = Int where 0 <= it < 14
 test "no jumble of dates, numbers and marks causes a panic" (pieces: List<Piece>) {
   parts = ["\n", "\r", ",", "\t", " ", "\"", "-", ".", "2020", "1", "2020-01-01", "NA", "é", "9000"]
   _ = read(pieces.map(piece => parts[piece]).join(""), new_year) catch problem {
-    expect problem.explanation() != ""
+    expect paste_refusals.explanation(problem) != ""
   }
 }
 

@@ -7,6 +7,7 @@ import uploads
 import widgets/dialog
 import ../rain_source
 import ../rules/made_up { Climate }
+import ../rules/paste_refusals
 import ../rules/pasted { LeftOut }
 import ../rules/rainfall { Record }
 import ../rules/words
@@ -83,7 +84,7 @@ fn summary_of(record: Record) -> Text {
 
 fn preview_of(typed: Str, from: Date?) -> Preview {
   record = pasted.read(typed, from else rainfall.undated_start) catch problem {
-    return :unreadable(problem.explanation())
+    return :unreadable(paste_refusals.explanation(problem))
   }
 
   :readable(record, pasted.left_out(typed))
