@@ -1,4 +1,8 @@
 // Reads pasted rainfall into a record. A line that can't be read stops it, and is never skipped.
+//
+// The claims on `read` are what's promised, in the terms of pasted/promises.stet. Every other
+// claim, invariant and proof line here only carries those through, from pasted/proofs.stet, and can
+// be passed over.
 import time { Date }
 import ./rain_line { Mistake, Reading }
 import ./rainfall { Rain, Record }
@@ -19,6 +23,7 @@ pub type Problem =
 
 const months_in_a_year = 12
 
+// A line that stands for a day. `line` is counted from 1, as the agent counts it.
 data Entry { line: Int, date: Date?, rain: Rain?, columns: Size }
 
 // If the lines have no dates, they're days in a row from `first_date`.
@@ -65,6 +70,7 @@ pub fn left_out(text: Str) -> LeftOut {
   LeftOut { above: days.from, below: lines.size - days.to }
 }
 
+// The lines from the first day to the last that isn't blank.
 fn span_of_days(lines: [Str]) -> Span? {
   first = try lines.find_where(line => rain_line.looks_like_a_day(line))
   last = try lines.find_last_where(line => not rain_line.is_blank(line))
@@ -75,97 +81,39 @@ fn with_plain_line_ends(text: Str) -> Text {
   (text.strip_prefix("\u{feff}") else text).replace("\r\n", "\n").replace("\r", "\n")
 }
 
+// The lines become entries, and the first entry says whether they're dated or a bare column.
 fn read_lines(lines: [Str], first_date: Date) -> Record fails Problem {
-  claim if succeeds { has_every_reading(result, lines, first_date) }
-  claim if succeeds { has_no_other_rain(result, lines, first_date) }
-  claim if succeeds { has_exact_gaps(result, lines, first_date) }
-  claim if succeeds { skips_only_headings(lines) }
-  claim if succeeds {
-    result.missing_days == result.rain.size - lines.count(gives_rain)
-  }
-
-  claim if succeeds { not looks_monthly(lines) }
+  claim if succeeds { is_the_record_of(result, lines, first_date) }
   claim if fails :monthly_totals { looks_monthly(lines) }
-  claim if succeeds and not has_dates(lines) {
-    span_of_days(lines) is some(days) and result.rain.size == days.length()
-  }
 
   entries = entries_in(lines)
   if entries.all(entry => entry.rain is none) { fail Problem.no_readings }
   proof the_entries_look_as_the_lines_do(lines)
   if are_monthly(entries) { fail Problem.monthly_totals }
-  if entries[0].date is not none { return from_dated(entries) }
-  if entries.first_where(entry => entry.date is not none) is some(dated) {
-    fail Problem.mixed_forms(dated.line)
+  if entries[0].date is not none {
+    dated = from_dated(entries)
+    proof dated_lines_keep_their_dates(dated, lines, entries, first_date)
+    return dated
   }
 
-  record = record_of(first_date, entries.map(entry => entry.rain))
-  proof a_bare_column_keeps_its_places(record, lines, entries)
-  record
+  if entries.first_where(entry => entry.date is not none) is some(stray) {
+    fail Problem.mixed_forms(stray.line)
+  }
+
+  column = record_of(first_date, entries.map(entry => entry.rain))
+  proof a_bare_column_keeps_its_places(column, lines, entries)
+  column
 }
 
 // Headings come before the first day, and are passed over.
 fn entries_in(lines: [Str]) -> List<Entry> {
-  claim if succeeds {
-    result.count(entry => entry.rain is not none) == lines.count(gives_rain)
-  }
-
-  claim if succeeds {
-    result.count(entry => entry.date is not none) == lines.count(gives_date)
-  }
-
-  claim if succeeds { skips_only_headings(lines) }
-  claim if succeeds {
-    every entry in result { is_from(entry, lines) }
-  }
-
-  claim if succeeds { are_in_line_order(result) }
-  claim if fails { fails :unreadable(_, _) }
-
-  claim if succeeds {
-    every at, line in lines {
-      if at >= first_day_in(lines) and not rain_line.is_blank(line) {
-        any entry in result { entry.line == at + 1 }
-      }
-    }
-  }
-
-  claim if succeeds and result.first() is some(top) and top.date is none {
-    every i, entry in result { entry.line == first_day_in(lines) + i + 1 }
-  }
-
-  claim if succeeds and result.first() is some(top) and top.date is none {
-    span_of_days(lines) is some(days) and result.size == days.length()
-  }
+  claim if succeeds { are_the_entries_of(result, lines) } else { fails :unreadable(_, _) }
 
   days = span_of_days(lines) else return []
-  (first, last) = (days.from, days.to - 1)
-
-  // The lines outside these are headings, or blank.
-  prove every at in last + 1..lines.size {
-    rain_line.is_blank(lines[at]) and not gives_rain(lines[at])
-  }
-
-  prove lines[..first].count(gives_rain) == 0
-  prove lines[..last + 1].count(gives_rain) == lines.count(gives_rain)
-  prove every at in last + 1..lines.size { not gives_date(lines[at]) }
-  prove lines[..first].count(gives_date) == 0
-  prove lines[..last + 1].count(gives_date) == lines.count(gives_date)
+  proof no_reading_lies_outside_the_days(lines, days)
   var entries = List<Entry>()
-  for at in first..last + 1 {
-    invariant entries.count(entry => entry.rain is not none) == lines[..at].count(gives_rain)
-    invariant entries.count(entry => entry.date is not none) == lines[..at].count(gives_date)
-    invariant are_in_line_order(entries) and every entry in entries { entry.line <= at }
-    invariant every done in first..at { rain_line.try_read(lines[done]) is not none }
-    invariant every entry in entries { is_from(entry, lines) }
-    invariant every done in first..at {
-      rain_line.is_blank(lines[done]) or any entry in entries { entry.line == done + 1 }
-    }
-
-    invariant (entries.size == 0) == (at == first)
-    invariant if entries.first() is some(top) and top.date is none {
-      entries.size == at - first and every i, entry in entries { entry.line == first + i + 1 }
-    }
+  for at in days.from..days.to {
+    invariant are_the_entries_between(entries, lines, days.from, at)
 
     reading = rain_line.read(lines[at]) catch mistake { fail Problem.unreadable(at + 1, mistake) }
 
@@ -195,20 +143,11 @@ fn are_monthly(entries: [Entry]) -> Bool {
 }
 
 fn share_a_month(entries: [Entry]) -> Bool {
-  claim result == any later in 0..entries.size {
-    any earlier in 0..later { is_one_month(entries[earlier].date, entries[later].date) }
-  }
+  claim result == has_two_in_a_month(entries)
 
   var months = Set<(Int, Int)>()
   for at, entry in entries {
-    // `months` has the months so far, and nothing else.
-    invariant every done in entries[..at] {
-      if done.date is some(day) { months.has((day.year, day.month)) }
-    }
-
-    invariant every month in months {
-      any done in entries[..at] { done.date is some(day) and month == (day.year, day.month) }
-    }
+    invariant are_the_months_of(months, entries[..at])
 
     date = entry.date else continue
     if months.has((date.year, date.month)) { return true }
@@ -222,52 +161,25 @@ fn share_a_month(entries: [Entry]) -> Bool {
 fn from_dated(entries: [Entry]) -> Record {
   require entries.size > 0
   claim never fails :monthly_totals
-  claim if succeeds {
-    result.missing_days == result.rain.size - entries.count(entry => entry.rain is not none)
-  }
+  claim if succeeds { has_each_on_its_date(result, entries) }
 
-  claim if succeeds {
-    every entry in entries {
-      entry.date is some(date)
-        and result.rain.get(time.days_between(result.first_date, date)) == some(entry.rain else 0)
-    }
-  }
+  by_day = rain_by_day(entries)
+  days = by_day.keys().sorted()
+  (first, last) = (days[0], days[days.size - 1])
+  if last - first >= rainfall.max_days { fail Problem.too_long }
+  readings = in_order(by_day, first, last)
+  record = record_of(Date.from_day_number(first), readings)
+  proof each_entry_lands_on_its_date(record, readings, by_day, entries, first, last)
+  record
+}
 
-  claim if succeeds {
-    every place, rain in result.rain {
-      rain == 0 or any entry in entries {
-        entry.rain == some(rain)
-          and entry.date is some(date)
-          and time.days_between(result.first_date, date) == place
-      }
-    }
-  }
-
-  claim if succeeds {
-    every place in 0..result.rain.size {
-      result.is_in_gap(place) != any entry in entries {
-        entry.rain is not none
-          and entry.date is some(date)
-          and time.days_between(result.first_date, date) == place
-      }
-    }
-  }
+// Each entry's rain, by its date's day number.
+fn rain_by_day(entries: [Entry]) -> Map<Int, Rain?> {
+  claim if succeeds { is_the_rain_of(result, entries) } else { never fails :monthly_totals }
 
   var by_day = Map<Int, Rain?>()
   for at, entry in entries {
-    // `by_day` has the entries so far, and nothing else.
-    invariant every done in entries[..at] {
-      done.date is some(day) and by_day.get(day.day_number()) == some(done.rain)
-    }
-
-    invariant every number, rain in by_day {
-      any done in entries[..at] {
-        done.date is some(day) and day.day_number() == number and done.rain == rain
-      }
-    }
-
-    invariant by_day.values().count(rain => rain is not none)
-      == entries[..at].count(done => done.rain is not none)
+    invariant is_the_rain_of(by_day, entries[..at])
 
     date = entry.date else fail Problem.mixed_forms(entry.line)
 
@@ -277,28 +189,17 @@ fn from_dated(entries: [Entry]) -> Record {
     by_day[date.day_number()] = entry.rain
   }
 
-  days = by_day.keys().sorted()
-  (first, last) = (days[0], days[days.size - 1])
-  if last - first >= rainfall.max_days { fail Problem.too_long }
-  proof time.date_round_trip_from_day(first)
-  record_of(Date.from_day_number(first), in_order(by_day, first, last))
+  by_day
 }
 
+// A day that no line gave has no reading.
 fn in_order(by_day: Map<Int, Rain?>, first: Int, last: Int) -> List<Rain?> {
   proved require first <= last and every number, _ in by_day { first <= number <= last }
-  claim result.size == last - first + 1
-  claim every at, rain in result { rain == (by_day.get(first + at) else none) }
-  claim result.count(rain => rain is not none) == by_day.values().count(rain => rain is not none)
+  claim is_laid_out(result, by_day, first, last)
 
   var readings: List<Rain?> = List.filled(last - first + 1, none)
   for number, rain in by_day {
-    invariant every at, placed in readings {
-      placed == if _rest.has(first + at) { none } else { by_day.get(first + at) else none }
-    }
-
-    invariant readings.count(placed => placed is not none)
-        + _rest.entry_list().count(left => left.value is not none)
-      == by_day.values().count(given => given is not none)
+    invariant is_laid_out_but_for(readings, by_day, first, _rest)
 
     readings[number - first] = rain
   }
@@ -309,7 +210,7 @@ fn in_order(by_day: Map<Int, Rain?>, first: Int, last: Int) -> List<Rain?> {
 // Counting a missing day as dry can make a tank look worse than it is, but never better.
 fn record_of(first_date: Date, readings: [Rain?]) -> Record {
   claim if succeeds {
-    every at, rain in readings { result.is_in_gap(at) == (rain is none) }
+    result.first_date == first_date and is_made_of(result, readings)
   }
 
   if readings.size > rainfall.max_days { fail Problem.too_long }
