@@ -3,13 +3,33 @@ import test_tabs { BrowserTab, css, open_tab }
 import ./helpers {
   SavedHousehold, SavedRecord, SavedSizes, add_size, begin_paste, below_the_tap, budget, enter,
   open_priced_example, open_saved, open_small_example, open_three_tanks, open_with_saved_rain,
-  opening_answer, paste_days, rows_of, text_of,
+  opening_answer, paste_days, paste_rain, rows_of, text_of,
 }
 
 with test_tabs
 
 test "the page opens on a worked example" {
   expect open_tab("/").texts(css(".answer h2")) == [opening_answer]
+}
+
+test "the example in README.md runs as it's shown" {
+  set_time_limit(120s)
+  tab = open_tab("/")
+  for field in ["Area with gutters", "Share of rain caught", "In term time", "In school holidays"] {
+    tab.type(field, "100")
+  }
+
+  paste_rain(
+    tab,
+    "2021-03-01,10\n2021-03-02,0\n2021-03-03,0\n2021-03-04,0\n2021-03-05,0\n2021-03-06,10",
+  )
+  expect tab.texts(css(".answer h2, .lead")) == [
+    "It takes 500 liters to get through all 6 days.",
+    "With a liter less, the tank fails at least once. One stretch sets that size: the 5 days from 1 Mar 2021 to 5 Mar 2021.",
+  ]
+
+  add_size(tab, "300")
+  expect text_of(tab, ".outcome") == "2 empty days{" | Sufficient".repeat(4)}"
 }
 
 test "the smallest and largest entries are all drawn" {
