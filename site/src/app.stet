@@ -9,11 +9,11 @@ import ./views/drought_story { DroughtStory }
 import ./views/dry_spells { DrySpells }
 import ./views/gap_list { GapList }
 import ./views/holidays_form { HolidaysForm }
-import ./views/roof_and_use_forms { RoofForm, UseForm }
 import ./views/method { Method }
 import ./views/plans { Plans }
 import ./views/prices_form { PricesForm }
 import ./views/rain_form { RainForm }
+import ./views/roof_and_use_forms { RoofForm, UseForm }
 import ./views/roof_or_tank { RoofOrTank }
 import ./views/sizes_table { SizesTable }
 import ./views/tanks_form { TanksForm }

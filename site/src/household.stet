@@ -2,8 +2,8 @@
 import json { Json }
 import storage
 import widgets/toasts
-import ./rules/holidays { DayOfYear, Holiday }
 import ./rules/daily_water { DailyUse, Habits, Percent, Roof }
+import ./rules/holidays { DayOfYear, Holiday }
 import ./rules/money { Shillings }
 import ./rules/sizes { Sizes }
 import ./rules/tank { Capacity, Start, Tap }
@@ -42,6 +42,7 @@ fn Household.started_over(self) -> Household {
   }
 }
 
+// Households are already saved under this key, so it has to stay.
 live saved = storage.slot("home", Household {})
 
 pub live is_untouched = @saved.value == @saved.value.started_over()

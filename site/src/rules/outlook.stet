@@ -1,7 +1,7 @@
 // How a family would have fared with a plan, over the whole record.
-import ./plan_search { ScoredPlan }
 import ./daily_water
 import ./empty_start
+import ./plan_search { ScoredPlan }
 import ./plans { Plan, Site }
 import ./rainfall { Record }
 import ./summary { Summary }

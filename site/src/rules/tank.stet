@@ -203,20 +203,20 @@ pub proof fn a_higher_tap_is_never_better(days: [Day], lower: Tank, higher: Tank
 
 // Once rain has filled a tank, it no longer matters how it started.
 pub proof fn a_filled_tank_forgets_its_start(days: [Day], capacity: Capacity, tap: Tap, from: Int) {
-  spec unfilled = Tank { capacity, start: :empty, tap }
+  spec from_empty = Tank { capacity, start: :empty, tap }
   spec full = Tank { capacity, start: :full, tap }
 
-  require 0 <= from < days.size and is_brim_full_on(days, unfilled, from)
+  require 0 <= from < days.size and is_brim_full_on(days, from_empty, from)
 
   claim every at in from..days.size {
-    outcome_on(days, unfilled, at).short == outcome_on(days, full, at).short
+    outcome_on(days, from_empty, at).short == outcome_on(days, full, at).short
   }
 
   prove every count in 0..=days.size {
-    level_after(days, unfilled, count) <= level_after(days, full, count)
+    level_after(days, from_empty, count) <= level_after(days, full, count)
   }
 
   prove every count in from + 1..=days.size {
-    level_after(days, unfilled, count) == level_after(days, full, count)
+    level_after(days, from_empty, count) == level_after(days, full, count)
   }
 }

@@ -146,14 +146,14 @@ pub proof fn the_first_filling_is_warned_of(days: [Day], start: Start, tap: Tap,
   require days.size > 0 and days.all(day => day.wanted > 0)
 
   spec found = judge(days, start, tap)
-  spec unfilled = Tank { capacity: size, start: :empty, tap }
+  spec from_empty = Tank { capacity: size, start: :empty, tap }
 
   require found.least_size == some(size)
 
   claim found.needs_first_filling
-    == not tank.is_brim_full_on(days, unfilled, found.drought.span.from)
+    == not tank.is_brim_full_on(days, from_empty, found.drought.span.from)
   claim found.needs_first_filling == any at in found.drought.span.from..days.size {
-    tank.outcome_on(days, unfilled, at).short > 0
+    tank.outcome_on(days, from_empty, at).short > 0
   }
 
   claim if start == :empty { not found.needs_first_filling }
@@ -163,9 +163,9 @@ pub proof fn the_first_filling_is_warned_of(days: [Day], start: Start, tap: Tap,
     drought.a_full_tank_of_that_size_lasts(days, Tank { capacity: size, start: :full, tap })
     tank.a_filled_tank_forgets_its_start(days, size, tap, stretch.from)
   } else if every at in stretch.from..stretch.to {
-    tank.outcome_on(days, unfilled, at).short == 0
+    tank.outcome_on(days, from_empty, at).short == 0
   } {
-    drought.a_stretch_takes_its_storage(days, unfilled, stretch.from, stretch.to)
+    drought.a_stretch_takes_its_storage(days, from_empty, stretch.from, stretch.to)
   }
 }
 
