@@ -81,7 +81,7 @@ views/accounts.stet
   words.dates(rain_source.record, focus.shown)  =>  words.dates(rain_source.record, rain_source.record.whole())
   "used", "= Used"  =>  "used", "+ Spilled"
 
-views/answer.stet views/answer.tests views/rain_form.tests
+views/answer.stet views/answer.tests rain_source.tests
   const trusted_days = 3652  =>  const trusted_days = 365
   is some(text) { <li>  =>  is some(text) and rain_source.record.missing_days > 1 { <li>
   @found.least_size is not none and not @found.is_roof_too_small()  =>  not @found.is_roof_too_small()
