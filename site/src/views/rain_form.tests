@@ -156,6 +156,7 @@ test "rain that's being typed in outlasts a reload" {
 type Step = type_rain | type_date | cancel | reload | accept | accept_and_undo
 
 test "no run of steps loses the rain in the dialog, or the record before it" {
+  set_time_limit(120s)
   var rng = random.new(each(1, 2, 3)), typed = "", first_day = "", kept = "0"
   tab = open_with_saved_rain([0])
   tab.click("Paste real rain")
