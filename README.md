@@ -277,7 +277,7 @@ those of the household, results.tests the plain model, and helpers.tests the exa
 To time the search for a plan, run `stet profile site/src/app.tests --only "six priced"`.
 
 slow/plant_mistakes.py plants the mistakes in slow/mistakes.txt one at a time, and fails unless a test
-notices each. It takes most of an hour, so run it by hand after changing a view. The tests were written
+notices each. It takes over an hour, so run it by hand after changing a view. The tests were written
 to catch those mistakes, and an unlisted one may well get past them.
 
 The page uses Stet's look, data_table, dialog, toasts, uploads, icons, range_slider, gestures and
