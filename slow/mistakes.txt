@@ -201,12 +201,14 @@ views/prices_form.stet
 
 views/rain_form.stet
   (@text, @first_date) = ("", none)  =>  @text = ""
-  if rain_source.is_made_up { rain_source.climate.name }  =>  if not rain_source.has_pasted { rain_source.climate.name }
   restart on @text, @first_date  =>  restart on @text
   left_out.above > 0  =>  left_out.above > 1
   counted(left_out.below,  =>  counted(left_out.above,
   is some(warning) {  =>  is some(warning) and record.missing_days > 1 {
   record.date_of(at)  =>  record.date_of(0)
+
+views/rain_form.stet rain_source.tests
+  if rain_source.is_made_up { rain_source.climate.name }  =>  if not rain_source.has_pasted { rain_source.climate.name }
 
 views/roof_and_use_forms.stet views/roof_and_use_forms.tests saving.tests
   record, results.findings.collected)  =>  record, results.findings.wanted)
